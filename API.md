@@ -1,0 +1,46 @@
+# What keyturn needs from the two servers
+
+Bodies are JSON, times are RFC 3339, and each call carries that server's bearer token. Every field
+shown is required unless it's called optional, and other fields are ignored. A read has to show
+every write that the server has acknowledged. An account has to exist on both servers already.
+
+## The issuer
+
+`GET /accounts/ACCOUNT/keys` lists the live keys, and when each caller last used each of them.
+
+    {"usage_through": "2027-03-01T09:00:00Z",
+     "keys": [{"id": "k1", "label": "", "created_at": "2026-11-01T00:00:00Z",
+               "last_used": {"checkout": "2027-03-01T08:59:00Z"}}]}
+
+- Usage may lag. Every successful use up to `usage_through` has been counted.
+- A caller is named as in the inventory. One that the issuer can't identify still has to be listed,
+  say by its address. Ids and callers' names are printed, so they mustn't be secrets, or text that
+  the caller chose.
+- `label` is optional, and an id is never used again.
+
+`POST /accounts/ACCOUNT/keys` with `{"label": "keyturn replaces k1"}` creates a key, and answers
+`{"id": "k2", "value": "…"}`. That's the only time that the value is shown. If the account has two
+live keys already, it answers 409.
+
+`DELETE /accounts/ACCOUNT/keys/ID` revokes a key, or answers 404 if it isn't live.
+
+## The configuration server
+
+It holds key values, and hands each consumer the value of the key that's assigned to it. keyturn
+never reads a value back.
+
+`GET /accounts/ACCOUNT` says what it has. `replace` is optional.
+
+    {"keys": {"k1": "stored", "k2": "lost"},
+     "consumers": {"checkout": {"key_id": "k1", "since": "2026-11-01T00:00:00Z"}},
+     "replace": "k1"}
+
+`PUT /accounts/ACCOUNT/keys/ID` with `{"state": "stored", "value": "…"}` or `{"state": "lost"}`
+records a key. It's sent with `If-None-Match: *`, and the server has to answer 412 if that id has a
+record already. So a key that's been written off as lost can never be stored and handed out later.
+
+`PUT /accounts/ACCOUNT/consumers/NAME` with `{"key_id": "k2"}` assigns a stored key to a consumer.
+The server sets `since` when the assignment changes.
+
+`PUT /accounts/ACCOUNT/replace` with `{"key_id": "k1"}` records that a person wants that key replaced
+ahead of its time.
