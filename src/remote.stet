@@ -1,0 +1,20 @@
+// What the clients of the two servers have in common.
+import error
+import json { Json }
+import system
+import web
+
+// Reads are tried again, and so are writes that are safe to repeat. A POST isn't one of those.
+pub fn with_retries(take api: web.Client) -> web.Client {
+  retry = web.Retry { statuses: [429, 500, 502, 503, 504], first_delay: 500ms }
+  web.Client { ..api, timeout: 10s, retry }
+}
+
+// Unlike `get_json`, this refuses a repeated name, and a null in place of a collection. Either
+// could make a key that's in use look silent.
+pub fn get_strictly<T: Json + Owned>(api: web.Client, path: Url) -> T {
+  response = api.request(path, web.Request { max_body: system.no_limit })
+  json.decode_strict<T>(response.full_body(), ignores_unknown_names: true) catch json.Error(e) {
+    fail error.other("its reply isn't valid: {e}")
+  }
+}

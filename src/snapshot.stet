@@ -1,0 +1,31 @@
+// All that's known about one account at one time. Nothing is saved between runs: each decision is
+// made from a new snapshot, so a run can be killed at any point.
+import json { Json }
+import ./inventory { Account }
+
+// A live key. `last_used` has the latest use by each caller.
+pub data Key { id: Text, label: Text? = none, created_at: Moment, last_used: Map<Text, Moment> }
+
+// What the issuer says. Uses after `usage_through` may not have been counted yet.
+pub data Issued { keys: List<Key>, usage_through: Moment }
+pub Issued is Json
+
+// What became of a key's value. The configuration server accepts one answer, once.
+pub type Fate = stored | lost
+
+pub data Assignment { key_id: Text, since: Moment }
+
+// What the configuration server says. `replace` is a key that a person has asked to have replaced.
+pub data Configured {
+  keys: Map<Text, Fate>,
+  consumers: Map<Text, Assignment>,
+  replace: Text? = none,
+}
+
+pub Configured is Json
+
+pub data Snapshot { account: Account, issued: Issued, configured: Configured, now: Moment }
+
+pub fn Snapshot.is_assigned(self, consumer: Str, key: Key) -> Bool {
+  @configured.consumers.get(consumer) is some(assignment) and assignment.key_id == key.id
+}
