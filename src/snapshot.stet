@@ -29,3 +29,12 @@ pub data Snapshot { account: Account, issued: Issued, configured: Configured, no
 pub fn Snapshot.is_assigned(self, consumer: Str, key: Key) -> Bool {
   @configured.consumers.get(consumer) is some(assignment) and assignment.key_id == key.id
 }
+
+// Silence is measured up to here. It's the earlier of two clocks, so that one which runs ahead
+// can't make a key look silent.
+pub fn Snapshot.watched_until(self) -> Moment { min(@now, @issued.usage_through) }
+
+// If usage is further behind than this, a key that looks silent may be back in use.
+const max_usage_lag = 6h
+
+pub fn Snapshot.is_usage_stale(self) -> Bool { @now - @issued.usage_through > max_usage_lag }

@@ -1,0 +1,88 @@
+// Chooses the next change to an account. Nothing here calls a server.
+import ./rules
+import ./snapshot { Key, Snapshot }
+import ./stage { Pair, has_switched }
+
+pub type Step =
+  | create(replaces: Text)
+  | assign(key_id: Text, consumers: List<Text>)
+  | retire(key_id: Text)
+
+// Returns none if there's nothing to do but wait.
+pub fn next_step(seen: Snapshot) -> Step? {
+  claim if result is some(:create(_)) { rules.may_create(seen) }
+  claim if result is some(:assign(key_id, names)) {
+    every name in names { rules.may_assign(seen, name, key_id) }
+  }
+
+  claim if result is some(:retire(key_id)) { rules.may_retire(seen, key_id) }
+
+  match stage.of(seen) {
+    :single(key) => step_for_single(seen, key)
+    :rotating(pair) if is_finished(seen, pair) => :retire(pair.old_key.id)
+    :rotating(pair) => assignment(pair.new_key, next_wave(seen, pair))
+    :unstored(_) | :unmanaged => none
+  }
+}
+
+fn assignment(key: Key, take consumers: List<Text>) -> Step? {
+  if consumers.is_empty() { none } else { :assign(key.id, consumers) }
+}
+
+// ## One live key
+
+// A consumer with no working key has nothing to lose, so it doesn't wait for its turn.
+fn step_for_single(seen: Snapshot, key: Key) -> Step? {
+  is_stored = seen.configured.keys.get(key.id) == :stored
+  if is_stored and assignment(key, consumers_without(seen, key)) is some(step) { return step }
+
+  is_wanted = seen.now >= due_at(seen, key) or seen.configured.replace == key.id
+  if is_wanted { :create(key.id) } else { none }
+}
+
+pub fn due_at(seen: Snapshot, key: Key) -> Moment {
+  key.created_at + 24h * seen.account.rotate_after_days
+}
+
+pub fn consumers_without(seen: Snapshot, key: Key) -> List<Text> {
+  seen.account.consumers.keys().filter(name => not seen.is_assigned(name, key))
+}
+
+// ## An old key and a new one
+
+// The consumers that lack the new key, and have no less risky one left to wait for.
+fn next_wave(seen: Snapshot, pair: Pair) -> List<Text> {
+  claim every name in result {
+    seen.account.consumers.get(name) is some(consumer)
+      and rules.was_tried_below(seen, consumer.risk, pair.new_key)
+  }
+
+  var open_rank = Int.max_value()
+  for name, consumer in seen.account.consumers {
+    invariant every done, other in seen.account.consumers {
+      _rest.has(done) or pair.new_key.last_used.has(done) or open_rank <= other.risk.rank
+    }
+
+    if not has_switched(seen, pair, name) { open_rank = min(open_rank, consumer.risk.rank) }
+  }
+
+  consumers_without(seen, pair.new_key)
+    .filter(name => seen.account.consumers[name].risk.rank <= open_rank)
+}
+
+fn is_finished(seen: Snapshot, pair: Pair) -> Bool {
+  claim if result { rules.is_replaced(seen, pair.old_key, pair.new_key) }
+
+  known = seen.account.consumers
+  quiet_period = seen.account.quiet_period()
+  watched = seen.watched_until()
+
+  not seen.is_usage_stale()
+    and known.all((name, _) => has_switched(seen, pair, name))
+    and seen.configured.consumers.all((_, assigned) => assigned.key_id == pair.new_key.id)
+    and watched - pair.new_key.created_at >= quiet_period
+    and pair.old_key.last_used.all((_, used) => watched - used >= quiet_period)
+    and pair.new_key.last_used.all(
+      (caller, used) => known.has(caller) or watched - used >= quiet_period
+    )
+}

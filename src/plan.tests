@@ -1,0 +1,92 @@
+import ./samples {
+  all_switched, assign, before_rotation, days_ago, now, switch, use_key, with_new_key,
+}
+
+test "a key is replaced when it's due, or sooner if a person asks" {
+  var seen = before_rotation()
+  seen.account.rotate_after_days = 120
+  expect next_step(seen) == :create("k1")
+
+  seen.now -= 1s
+  expect next_step(seen) is none
+  seen.configured.replace = "k0"
+  expect next_step(seen) is none
+  seen.configured.replace = "k1"
+  expect next_step(seen) == :create("k1")
+}
+
+test "each level of risk waits until all below it have switched" {
+  var seen = with_new_key()
+  expect next_step(seen) == :assign("k2", ["preview", "docs"])
+
+  switch(edit seen, "preview")
+  assign(edit seen, "docs", "k2", days_ago(8))
+  expect next_step(seen) is none
+  switch(edit seen, "docs")
+  expect next_step(seen) == :assign("k2", ["invoices"])
+  switch(edit seen, "invoices")
+  expect next_step(seen) == :assign("k2", ["checkout"])
+
+  use_key(edit seen, "preview", "k1", now)  // It went back, so the new key may be bad.
+  expect next_step(seen) is none
+}
+
+test "the old key is retired after 8 silent days, however the keys are listed or dated" {
+  var seen = all_switched()
+  if each(false, true) { seen.issued.keys.reverse() }
+  if each(false, true) {
+    for edit key in seen.issued.keys { key.created_at = days_ago(30) }
+  }
+
+  use_key(edit seen, "10.0.0.9", each("k1", "k2"), days_ago(8))
+  expect next_step(seen) == :retire("k1")
+}
+
+test "a use in the last 8 days keeps the old key, and so does one that's dated in the future" {
+  var seen = all_switched()
+  (caller, key_id) = each(("invoices", "k1"), ("10.0.0.9", "k1"), ("10.0.0.9", "k2"))
+  use_key(edit seen, caller, key_id, each(days_ago(8) + 1s, days_ago(-9000)))
+  expect next_step(seen) is none
+}
+
+test "a consumer that has never used the new key keeps the old one, however silent that is" {
+  var seen = all_switched()
+  _ = seen.issued.keys[1].last_used.swap_remove("invoices")
+  expect next_step(seen) is none
+}
+
+test "a consumer that only the configuration server knows keeps the old key" {
+  var seen = all_switched()
+  assign(edit seen, "year-end", "k1", days_ago(100))
+  expect next_step(seen) is none
+}
+
+test "one clock that runs ahead doesn't make a key silent" {
+  var seen = all_switched()
+  use_key(edit seen, "invoices", "k1", days_ago(8) + 1h)
+  if each(false, true) { seen.now += 2h } else { seen.issued.usage_through += 24h * 400 }
+  expect next_step(seen) is none
+}
+
+test "silence in usage that's over six hours behind doesn't count" {
+  var seen = all_switched()
+  seen.now += 6h
+  expect next_step(seen) == :retire("k1")
+  seen.now += 1s
+  expect next_step(seen) is none
+}
+
+test "an account is left alone if it has no key, or a second one that we didn't make" {
+  var seen = all_switched()
+  seen.issued.keys[1].label = each("", "made by hand", "keyturn replaces k0")
+  expect next_step(seen) is none
+  seen.issued.keys.clear()
+  expect next_step(seen) is none
+}
+
+test "if a person revokes the old key early, everyone gets the new one at once" {
+  var seen = with_new_key()
+  switch(edit seen, "preview")
+  _ = seen.issued.keys.remove(0)
+  expect next_step(seen) == :assign("k2", ["checkout", "invoices", "docs"])
+}

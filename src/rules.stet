@@ -1,0 +1,84 @@
+// The rules in NOTES.md, as conditions on a snapshot. Only claims use them. They call nothing of
+// the program's, so that a slip in the code can't also be a slip here.
+import ./inventory { Cadence, Risk }
+import ./snapshot { Key, Snapshot }
+
+// There's room for one more key.
+pub spec fn may_create(seen: Snapshot) -> Bool { seen.issued.keys.size < 2 }
+
+// The key is live and its value is stored. While another is live too, every less risky consumer has
+// used this one.
+pub spec fn may_assign(seen: Snapshot, name: Str, key_id: Str) -> Bool {
+  consumer = seen.account.consumers.get(name) else return false
+  seen.configured.keys.get(key_id) == :stored and any key in seen.issued.keys {
+    key.id == key_id and (seen.issued.keys.size == 1 or was_tried_below(seen, consumer.risk, key))
+  }
+}
+
+pub spec fn was_tried_below(seen: Snapshot, risk: Risk, key: Key) -> Bool {
+  every name, other in seen.account.consumers {
+    if is_less_risky(other.risk, risk) { key.last_used.has(name) }
+  }
+}
+
+spec fn is_less_risky(risk: Risk, than: Risk) -> Bool {
+  match than {
+    :low => false
+    :medium => risk is :low
+    :high => risk is :low | :medium
+    :critical => risk is not :critical
+  }
+}
+
+// The key is one of two, and the other has taken its place.
+pub spec fn may_retire(seen: Snapshot, key_id: Str) -> Bool {
+  [first, second] = seen.issued.keys else return false
+  first.id != second.id
+    and ((first.id == key_id and is_replaced(seen, first, second))
+      or (second.id == key_id and is_replaced(seen, second, first)))
+}
+
+pub spec fn is_replaced(seen: Snapshot, old_key: Key, new_key: Key) -> Bool {
+  everyone_has_moved(seen, new_key)
+    and is_silent(seen, old_key)
+    and has_no_unknown_caller(seen, new_key)
+    and usage_is_recent(seen)
+}
+
+spec fn everyone_has_moved(seen: Snapshot, new_key: Key) -> Bool {
+  (every name, _ in seen.account.consumers { new_key.last_used.has(name) })
+    and every _, assignment in seen.configured.consumers { assignment.key_id == new_key.id }
+}
+
+// This covers known and unknown callers alike.
+spec fn is_silent(seen: Snapshot, key: Key) -> Bool {
+  every _, used in key.last_used { is_long_past(seen, used) }
+}
+
+spec fn has_no_unknown_caller(seen: Snapshot, key: Key) -> Bool {
+  every caller, used in key.last_used {
+    seen.account.consumers.has(caller) or is_long_past(seen, used)
+  }
+}
+
+// It has to be so by the issuer's clock and by ours.
+spec fn is_long_past(seen: Snapshot, used: Moment) -> Bool {
+  silence = min(seen.now, seen.issued.usage_through) - used
+  silence >= 24h * 8
+    and silence >= 24h * seen.account.quiet_days
+    and every _, consumer in seen.account.consumers { silence > longest_gap(consumer.runs) }
+}
+
+spec fn longest_gap(runs: Cadence) -> Duration {
+  match runs {
+    :always => 0s
+    :hourly => 1h
+    :daily => 25h
+    :weekly => 24h * 7
+    :monthly => 24h * 31
+    :quarterly => 24h * 92
+    :yearly => 24h * 366
+  }
+}
+
+spec fn usage_is_recent(seen: Snapshot) -> Bool { seen.now - seen.issued.usage_through <= 6h }
