@@ -5,3 +5,7 @@ limits src/main.stet
   may run nothing
   may connect to $CONFIG_URL with CONFIG_TOKEN, $ISSUER_URL with ISSUER_TOKEN
   may read $--inventory, inventory.json
+  only src/issuer, src/config_server, src/remote may use network
+
+  // A key's value goes from the issuer to the configuration server, and nowhere else.
+  only src/config_server may use src/key_value.KeyValue.expose

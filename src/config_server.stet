@@ -1,5 +1,7 @@
 // The server that holds key values and hands them to consumers. API.md describes its calls.
+import json
 import web
+import ./key_value { KeyValue }
 import ./remote
 import ./snapshot { Configured }
 
@@ -11,4 +13,24 @@ pub fn connect() -> ConfigServer {
 
 pub fn ConfigServer.configuration(self, account: Str) -> Configured {
   remote.get_strictly<Configured>(@api, "/accounts/{account}")
+}
+
+// Returns false if the key's fate was settled already.
+pub fn ConfigServer.store(self, account: Str, key_id: Str, value: KeyValue) -> Bool {
+  record = json.object().put("state", "stored").put("value", value.expose()).finish()
+  @settle_fate(account, key_id, record)
+}
+
+fn ConfigServer.settle_fate(self, account: Str, key_id: Str, record: Str) -> Bool {
+  call = web.Request { method: "PUT", headers: [("if-none-match", "*")], body: :json(record) }
+  remote.write_once(@api, "/accounts/{account}/keys/{key_id}", call, already_status: "412")
+}
+
+pub fn ConfigServer.assign(self, account: Str, consumer: Str, key_id: Str) {
+  @put_key_id("/accounts/{account}/consumers/{consumer}", key_id)
+}
+
+fn ConfigServer.put_key_id(self, path: Url, key_id: Str) {
+  body = json.object().put("key_id", key_id).finish()
+  _ = @api.request(path, web.Request { method: "PUT", body: :json(body) })
 }

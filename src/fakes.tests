@@ -2,7 +2,7 @@
 // on 2027-03-01 at 09:00 UTC.
 import json
 import server/scenarios { FakeResponse, PeerRequest, Peers, peer_address }
-import ./snapshot { Assignment, Configured, Issued, Key }
+import ./snapshot { Assignment, Configured, Fate, Issued, Key }
 
 // Billing's key is due for rotation, and search's isn't. Billing's consumers are listed out of
 // order.
@@ -60,16 +60,101 @@ fn FakeAccount.answer_as_issuer(
     ["GET", "accounts", _, "keys"] => FakeResponse {
       body: json.encode(Issued { keys: @keys, usage_through }),
     }
+    ["POST", "accounts", _, "keys"] => @create_key(request)
+    ["DELETE", "accounts", _, "keys", id] => @revoke_key(id, request.at)
     else => panic("the issuer has no such call")
   }
+}
+
+pub const value_prefix = "s3cr3t"
+
+fn value_of(id: Str) -> Text { "{value_prefix}-{id}" }
+
+fn FakeAccount.create_key(edit self, request: PeerRequest) -> FakeResponse {
+  if @keys.size == 2 { return FakeResponse { status: 409 } }
+
+  @keys_made += 1
+  id = "k{@keys_made}"
+  @keys.push(Key { id, label: request.text_at("label"), created_at: request.at, last_used: Map() })
+  FakeResponse {
+    status: 201,
+    body: json.object().put("id", id).put("value", value_of(id)).finish(),
+  }
+}
+
+fn FakeAccount.revoke_key(edit self, id: Str, now: Moment) -> FakeResponse {
+  revoked =
+    @keys.remove(@keys.find_where(key => key.id == id) else return FakeResponse { status: 404 })
+
+  // Nobody is cut off: every consumer has the key that's left, and nobody has used this one lately.
+  expect @keys.size == 1
+  expect @configured.consumers.all((_, assigned) => assigned.key_id == @keys[0].id)
+  expect revoked.last_used.all((_, used) => now - used >= 24h * 8)
+  if revoked.created_at < @keys[0].created_at {
+    expect @configured.consumers.all((name, _) => @keys[0].last_used.has(name))
+  }
+
+  FakeResponse { status: 204 }
 }
 
 fn FakeAccount.answer_as_config(edit self, request: PeerRequest) -> FakeResponse {
   match request.route {
     ["GET", "accounts", _] => FakeResponse { body: json.encode(@configured) }
+    ["PUT", "accounts", _, "keys", id] => @record_key(id, request)
+    ["PUT", "accounts", _, "consumers", name] => @assign_key(name, request)
     else => panic("the configuration server has no such call")
   }
 }
+
+fn FakeAccount.record_key(edit self, id: Str, request: PeerRequest) -> FakeResponse {
+  expect request.header("if-none-match") == "*"
+  if @configured.keys.has(id) { return FakeResponse { status: 412 } }
+
+  fate = Fate.from_name(request.text_at("state")) else panic("there's no such state")
+  if fate is :stored { expect request.text_at("value") == value_of(id) }
+  @configured.keys[id] = fate
+  FakeResponse { status: 201 }
+}
+
+fn FakeAccount.assign_key(edit self, name: Str, request: PeerRequest) -> FakeResponse {
+  key_id = request.text_at("key_id")
+
+  // A consumer only gets a key that works, and only in its turn.
+  key = @keys.first_where(key => key.id == key_id) else panic("a dead key was assigned")
+  expect @configured.keys.get(key_id) == :stored
+  turn = in_order_of_risk.find(name) else panic("there's no such consumer")
+  expect @keys.size == 1 or in_order_of_risk[..turn].all(earlier => key.last_used.has(earlier))
+
+  if @configured.consumers.get(name)?.key_id != key_id {
+    @configured.consumers[name] = Assignment { key_id, since: request.at }
+  }
+
+  FakeResponse { status: 204 }
+}
+
+// ## What a test can do to the billing account
+
+pub fn Servers.live_ids(self) -> List<Text> { @accounts["billing"].keys.map(key => key.id) }
+
+// The key that each consumer has, in order of risk.
+pub fn Servers.assigned_ids(self) -> List<Text> {
+  @accounts["billing"].configured.consumers.map((_, assigned) => assigned.key_id)
+}
+
+pub fn Servers.use_key(edit self, caller: Str, key_id: Str, now: Moment) {
+  edit key = @accounts["billing"].keys.first_where(key => key.id == key_id)
+    else panic("a caller was cut off")
+  key.last_used[caller] = now
+}
+
+pub fn Servers.run_consumers(edit self, names: [Text], now: Moment) {
+  for name in names {
+    key_id = copy @accounts["billing"].configured.consumers[name].key_id
+    @use_key(name, key_id, now)
+  }
+}
+
+// ## The scene
 
 pub fn scene(main: concurrent fn() -> u8, story: fn()) {
   variables: [Str] = [

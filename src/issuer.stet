@@ -1,5 +1,8 @@
 // The server that issues keys and sees them used. API.md describes its calls.
+import error
+import json { Json }
 import web
+import ./key_value { KeyValue }
 import ./remote
 import ./snapshot { Issued }
 
@@ -11,4 +14,25 @@ pub fn connect() -> Issuer {
 
 pub fn Issuer.live_keys(self, account: Str) -> Issued {
   remote.get_strictly<Issued>(@api, "/accounts/{account}/keys")
+}
+
+pub data NewKey { id: Text, value: KeyValue }
+
+data Created is Json { id: Text, value: Text } where not id.is_empty() and not value.is_empty()
+
+// An unanswered call isn't repeated, since it may have made a key.
+pub fn Issuer.create(self, account: Str, label: Str) -> NewKey {
+  body = json.object().put("label", label).finish()
+  response = @api.post("/accounts/{account}/keys", :json(body))
+
+  // The reply has the value in it, so the message doesn't say what's wrong with it.
+  created = json.try_decode<Created>(response.text())
+    else fail error.other("the issuer's reply doesn't have an id and a value")
+  NewKey { id: created.id, value: KeyValue(created.value) }
+}
+
+// Returns false if the key wasn't live.
+pub fn Issuer.revoke(self, account: Str, key_id: Str) -> Bool {
+  call = web.Request { method: "DELETE" }
+  remote.write_once(@api, "/accounts/{account}/keys/{key_id}", call, already_status: "404")
 }

@@ -9,6 +9,28 @@ import ./inventory { Account, Inventory }
 import ./issuer
 import ./report { Report }
 import ./rotation { Servers }
+import ./rules
+
+// Each change is allowed by the latest snapshot of that same account.
+claim before issuer.Issuer.create(_, account, _) inside rotation.advance {
+  last rotation.observe(_, observed) returned seen
+    and observed == account
+    and rules.may_create(seen)
+}
+
+claim before config_server.ConfigServer.assign(
+  _, account, consumer, key_id,
+) inside rotation.advance {
+  last rotation.observe(_, observed) returned seen
+    and observed == account
+    and rules.may_assign(seen, consumer, key_id)
+}
+
+claim before issuer.Issuer.revoke(_, account, key_id) inside rotation.advance {
+  last rotation.observe(_, observed) returned seen
+    and observed == account
+    and rules.may_retire(seen, key_id)
+}
 
 const accounts_at_once = 8
 
@@ -19,7 +41,8 @@ data Options {
 }
 
 type Command =
-  | status(accounts: List<Text>)  // report on these accounts, or all, and change nothing
+  | status(accounts: List<Text>)   // report on these accounts, or all, and change nothing
+  | advance(accounts: List<Text>)  // take every step that's safe now, and then report
 
 Options is cli.Cli { inventory as "-i --inventory FILE", command as "COMMAND" }
 
@@ -31,7 +54,7 @@ fn load_inventory(path: Path) -> Inventory {
 // Returns each account that the command is about, once.
 fn chosen_accounts(command: Command, known: Inventory) -> List<Text> {
   named = match command {
-    :status(names) => names
+    :status(names) | :advance(names) => names
   }
 
   if named.first_where(name => not known.accounts.has(name)) is some(name) {
@@ -44,6 +67,7 @@ fn chosen_accounts(command: Command, known: Inventory) -> List<Text> {
 fn handle(command: Command, servers: Servers, name: Str, account: Account) -> Report {
   seen = match command {
     :status(_) => rotation.observe(servers, name, account)
+    :advance(_) => rotation.advance(servers, name, account)
   }
 
   report.of_snapshot(name, seen)

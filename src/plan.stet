@@ -8,6 +8,17 @@ pub type Step =
   | assign(key_id: Text, consumers: List<Text>)
   | retire(key_id: Text)
 
+pub Step is Shown {
+  fn text(self) -> LogLine {
+    match self {
+      :create(replaces) => "create a key to replace {replaces}"
+      :assign(key_id, [consumer]) => "give {key_id} to {consumer}"
+      :assign(key_id, consumers) => "give {key_id} to {consumers.size} consumers"
+      :retire(key_id) => "revoke the old key {key_id}"
+    }
+  }
+}
+
 // Returns none if there's nothing to do but wait.
 pub fn next_step(seen: Snapshot) -> Step? {
   claim if result is some(:create(_)) { rules.may_create(seen) }

@@ -18,3 +18,14 @@ pub fn get_strictly<T: Json + Owned>(api: web.Client, path: Url) -> T {
     fail error.other("its reply isn't valid: {e}")
   }
 }
+
+// Returns false if the server answers with `already_status`, which says that another run got there
+// first, or that an earlier try of this call did.
+pub fn write_once(api: web.Client, path: Url, call: web.Request, already_status: Str) -> Bool {
+  _ = api.request(path, call) catch e {
+    if e.code == already_status { return false }
+    fail e
+  }
+
+  true
+}

@@ -1,9 +1,12 @@
 // Carries out one account's rotation on the two servers.
 import error
+import system
 import ./config_server { ConfigServer }
 import ./inventory { Account }
 import ./issuer { Issuer }
+import ./plan { Step }
 import ./snapshot { Snapshot }
+import ./stage
 
 pub data Servers { issuer: Issuer, config: ConfigServer }
 
@@ -17,3 +20,37 @@ pub fn observe(servers: Servers, name: Str, account: Account) -> Snapshot {
   issued = servers.issuer.live_keys(name) catch e { fail error.other("can't read the issuer: {e}") }
   Snapshot { account, issued, configured, now: Clock.now() }
 }
+
+// Takes every step that's safe now, and returns how that leaves the account.
+pub fn advance(servers: Servers, name: Str, account: Account) -> Snapshot {
+  claim if succeeds { plan.next_step(result) is none }
+
+  var taken = List<Step>()
+  loop {
+    seen = observe(servers, name, account)
+    step = plan.next_step(seen) else return seen
+    if taken.has(step) {
+      fail error.other("the servers agreed to {step}, but don't show that they did")
+    }
+
+    take_step(servers, name, step) catch e { fail error.other("can't {step}: {e}") }
+    taken.push(step)
+  }
+}
+
+fn take_step(servers: Servers, name: Str, step: Step) {
+  match step {
+    :create(replaces) => {
+      key = servers.issuer.create(name, stage.label_replacing(replaces))
+      log(name, "created {key.id} to replace {replaces}")
+      if servers.config.store(name, key.id, key.value) { log(name, "stored {key.id}") }
+    }
+    :assign(key_id, consumers) => for consumer in consumers {
+      servers.config.assign(name, consumer, key_id)
+      log(name, "gave {key_id} to {consumer}")
+    }
+    :retire(key_id) => if servers.issuer.revoke(name, key_id) { log(name, "revoked {key_id}") }
+  }
+}
+
+fn log(account: Str, change: LogLine) { Log.line("{system.unquoted_line(account)}: {change}") }
