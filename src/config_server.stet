@@ -21,6 +21,11 @@ pub fn ConfigServer.store(self, account: Str, key_id: Str, value: KeyValue) -> B
   @settle_fate(account, key_id, record)
 }
 
+// Returns false if the key's fate was settled already.
+pub fn ConfigServer.write_off(self, account: Str, key_id: Str) -> Bool {
+  @settle_fate(account, key_id, `{"state":"lost"}`)
+}
+
 fn ConfigServer.settle_fate(self, account: Str, key_id: Str, record: Str) -> Bool {
   call = web.Request { method: "PUT", headers: [("if-none-match", "*")], body: :json(record) }
   remote.write_once(@api, "/accounts/{account}/keys/{key_id}", call, already_status: "412")

@@ -30,7 +30,11 @@ fn account_of(consumers: [Text]) -> FakeAccount {
   FakeAccount { configured: Configured { keys: Map(), consumers: assigned } }
 }
 
-pub shared type Servers { pub accounts: Map<Text, FakeAccount>, pub usage_lag: Duration = 0s }
+pub shared type Servers {
+  pub accounts: Map<Text, FakeAccount>,
+  pub usage_lag: Duration = 0s,
+  pub next_create_reply: FakeResponse? = none,  // sent in place of the real one, once
+}
 
 pub fn Servers.new() -> Servers {
   Servers {
@@ -43,11 +47,10 @@ pub Servers is Peers {
     expect request.header("authorization") == "Bearer {request.peer}-token"
     usage_through = request.at - @usage_lag
     edit account = @accounts.get(request.route[2]) else return FakeResponse { status: 404 }
-    if request.peer == "issuer" {
-      account.answer_as_issuer(request, usage_through)
-    } else {
-      account.answer_as_config(request)
-    }
+    if request.peer == "config" { return account.answer_as_config(request) }
+
+    response = account.answer_as_issuer(request, usage_through)
+    if request.route[0] == "POST" { @next_create_reply.take() else response } else { response }
   }
 }
 

@@ -29,7 +29,7 @@ claim before config_server.ConfigServer.assign(
 claim before issuer.Issuer.revoke(_, account, key_id) inside rotation.advance {
   last rotation.observe(_, observed) returned seen
     and observed == account
-    and rules.may_retire(seen, key_id)
+    and (rules.may_retire(seen, key_id) or rules.may_clear(seen, key_id))
 }
 
 const accounts_at_once = 8

@@ -1,6 +1,8 @@
 // These tests run the real main against the servers in fakes.tests.
+import tasks
 import server/scenarios {
-  Behavior, CommandResult, Peers, checkpoint, day, run_command, set_peer_behavior, wait, write_file,
+  Behavior, CommandResult, FakeResponse, count_writes_containing, Peers, checkpoint, day,
+  run_command, set_peer, set_peer_behavior, wait, write_file,
 }
 import ./fakes { in_order_of_risk, scene }
 
@@ -111,5 +113,128 @@ test "a server that agrees to a change and doesn't make it is reported, and not 
     ran = run_command("advance billing")
     expect ran.exit_code == 3
       and ran.stdout.contains("agreed to give k2 to preview, but don't show")
+  })
+}
+
+// ## Lost keys and other failures
+
+test "a key whose creation wasn't answered is cleared, and another is made" {
+  scene(main, () => {
+    Peers.next_create_reply = FakeResponse { status: each(0, 500, 504) }
+    expect run_command("advance billing").exit_code == 3
+    expect run_command("advance billing").exit_code == 0
+    expect Peers.live_ids() == ["k1", "k2"] and Peers.assigned_ids() == ["k1", "k1", "k1"]
+
+    wait(10m)
+    expect run_command("advance billing").stderr.lines() == [
+      "billing: wrote off k2 as lost",
+      "billing: revoked k2",
+      "billing: created k3 to replace k1",
+      "billing: stored k3",
+      "billing: gave k3 to preview",
+    ]
+  })
+}
+
+test "a store that arrives after its key was cleared does nothing" {
+  scene(main, () => {
+    set_peer_behavior("config", Behavior { path: "/accounts/billing/keys", response: :late(12m) })
+    expect run_command("advance billing").exit_code == 3
+    set_peer_behavior("config", Behavior { path: "/accounts/billing/keys" })
+    for _ in 0..2 {
+      wait(11m)
+      expect run_command("advance billing").exit_code == 0
+      expect Peers.live_ids() == ["k1", "k3"] and Peers.assigned_ids() == ["k3", "k1", "k1"]
+    }
+  })
+}
+
+// Runs the rotation to its end, wherever it had got to. The fakes check the rules at each call.
+fn expect_rotation_to_finish() {
+  for days in [1, 1, 1, 9] {
+    wait(days * day)
+    run_everyone()
+    expect run_command("advance billing").exit_code == 0
+  }
+
+  expect Peers.live_ids() is [id] and id != "k1" and Peers.assigned_ids() == [id, id, id]
+}
+
+test "whatever fails as a key is created, the rotation finishes" {
+  scene(main, () => {
+    _ = simulate(() => run_command("advance billing"))
+    expect_rotation_to_finish()
+  })
+}
+
+test "whatever fails as a lost key is cleared, the rotation finishes" {
+  scene(main, () => {
+    Peers.next_create_reply = FakeResponse { status: 0 }
+    _ = run_command("advance billing")
+    wait(10m)
+    _ = simulate(() => run_command("advance billing"))
+    expect_rotation_to_finish()
+  })
+}
+
+test "whatever fails as the old key is revoked, the rotation finishes" {
+  scene(main, () => {
+    for _ in in_order_of_risk {
+      _ = run_command("advance billing")
+      run_everyone()
+    }
+
+    wait(9 * day)
+    _ = simulate(() => run_command("advance billing"))
+    expect_rotation_to_finish()
+  })
+}
+
+test "three runs at once, against flaky servers, keep the rules" {
+  scene(main, () => {
+    for peer in ["issuer", "config"] { set_peer(peer, :flaky(25)) }
+    simulate(
+      only: [],
+      () => for _ in 0..5 {
+        _ = tasks.map_index(3, _ => run_command("advance billing"))
+        run_everyone()
+        wait(9 * day)
+      },
+    )
+
+    for peer in ["issuer", "config"] { set_peer(peer, :ok) }
+    expect_rotation_to_finish()
+  })
+}
+
+// ## Secrecy
+
+test "a key's value goes to the configuration server and nowhere else" {
+  scene(main, () => {
+    since = checkpoint()
+    expect_rotation_to_finish()
+    expect since.places_reached(fakes.value_prefix) == [:peer("config")]
+    expect not since.output().contains(fakes.value_prefix)
+    expect count_writes_containing(fakes.value_prefix) == 0
+  })
+}
+
+test "a value isn't printed even if a server repeats it in a bad reply" {
+  scene(main, () => {
+    body = each(
+      `{"id": "k2", "value": "s3cr3t-k2`,
+      `{"id": "k2", "value": ["s3cr3t-k2"]}`,
+      `{"id": "k2", "s3cr3t-k2": ?}`,
+      "s3cr3t-k2",
+    )
+    if each(false, true) {
+      Peers.next_create_reply = FakeResponse { status: each(201, 400, 500), body }
+    } else {
+      refusal = Behavior { path: "/accounts/billing/keys", response: :status(each(400, 500)), body }
+      set_peer_behavior("config", refusal)
+    }
+
+    ran = run_command("advance billing")
+    expect ran.exit_code == 3 and not (ran.stdout + ran.stderr).contains(fakes.value_prefix)
   })
 }

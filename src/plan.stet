@@ -7,6 +7,8 @@ pub type Step =
   | create(replaces: Text)
   | assign(key_id: Text, consumers: List<Text>)
   | retire(key_id: Text)
+  | write_off(key_id: Text)
+  | clear(key_id: Text)
 
 pub Step is Shown {
   fn text(self) -> LogLine {
@@ -15,6 +17,8 @@ pub Step is Shown {
       :assign(key_id, [consumer]) => "give {key_id} to {consumer}"
       :assign(key_id, consumers) => "give {key_id} to {consumers.size} consumers"
       :retire(key_id) => "revoke the old key {key_id}"
+      :write_off(key_id) => "write off {key_id} as lost"
+      :clear(key_id) => "revoke the lost key {key_id}"
     }
   }
 }
@@ -27,12 +31,14 @@ pub fn next_step(seen: Snapshot) -> Step? {
   }
 
   claim if result is some(:retire(key_id)) { rules.may_retire(seen, key_id) }
+  claim if result is some(:clear(key_id)) { rules.may_clear(seen, key_id) }
 
   match stage.of(seen) {
     :single(key) => step_for_single(seen, key)
     :rotating(pair) if is_finished(seen, pair) => :retire(pair.old_key.id)
     :rotating(pair) => assignment(pair.new_key, next_wave(seen, pair))
-    :unstored(_) | :unmanaged => none
+    :unstored(key) => step_for_unstored(seen, key)
+    :unmanaged => none
   }
 }
 
@@ -57,6 +63,26 @@ pub fn due_at(seen: Snapshot, key: Key) -> Moment {
 
 pub fn consumers_without(seen: Snapshot, key: Key) -> List<Text> {
   seen.account.consumers.keys().filter(name => not seen.is_assigned(name, key))
+}
+
+// ## A new key whose value wasn't stored
+
+// A run that has just created a key gets this long to store it.
+const time_to_store = 10m
+
+// The write-off comes first, because only one of it and a late store can succeed. After it, nobody
+// can be given the key.
+fn step_for_unstored(seen: Snapshot, key: Key) -> Step? {
+  if is_in_use(seen, key) or seen.is_usage_stale() { return none }
+  if seen.configured.keys.get(key.id) == :lost { return :clear(key.id) }
+  if seen.watched_until() >= lost_at(key) { :write_off(key.id) } else { none }
+}
+
+pub fn lost_at(key: Key) -> Moment { key.created_at + time_to_store }
+
+pub fn is_in_use(seen: Snapshot, key: Key) -> Bool {
+  not key.last_used.is_empty()
+    or seen.configured.consumers.any((_, assigned) => assigned.key_id == key.id)
 }
 
 // ## An old key and a new one

@@ -90,3 +90,31 @@ test "if a person revokes the old key early, everyone gets the new one at once" 
   _ = seen.issued.keys.remove(0)
   expect next_step(seen) == :assign("k2", ["checkout", "invoices", "docs"])
 }
+
+fn with_unstored_key() -> Snapshot {
+  var seen = with_new_key()
+  seen.configured.keys.clear()
+  seen
+}
+
+test "a key that isn't stored within ten minutes is written off, and only then revoked" {
+  var seen = with_unstored_key()
+  seen.issued.keys[1].created_at = now - 10m + 1s
+  expect next_step(seen) is none
+  seen.issued.keys[1].created_at = now - 10m
+  expect next_step(seen) == :write_off("k2")
+  seen.configured.keys["k2"] = :lost
+  expect next_step(seen) == :clear("k2")
+}
+
+test "a key isn't cleared if somebody has it, has used it or made it by hand" {
+  var seen = with_unstored_key()
+  if each(false, true) { seen.configured.keys["k2"] = :lost }
+  match each(0..3) {
+    0 => assign(edit seen, "invoices", "k2", days_ago(1))
+    1 => use_key(edit seen, "10.0.0.9", "k2", days_ago(20))
+    else => seen.issued.keys[1].label = none
+  }
+
+  expect next_step(seen) is none
+}

@@ -49,7 +49,12 @@ fn take_step(servers: Servers, name: Str, step: Step) {
       servers.config.assign(name, consumer, key_id)
       log(name, "gave {key_id} to {consumer}")
     }
-    :retire(key_id) => if servers.issuer.revoke(name, key_id) { log(name, "revoked {key_id}") }
+    :write_off(key_id) => if servers.config.write_off(name, key_id) {
+      log(name, "wrote off {key_id} as lost")
+    }
+    :retire(key_id) | :clear(key_id) => if servers.issuer.revoke(name, key_id) {
+      log(name, "revoked {key_id}")
+    }
   }
 }
 

@@ -30,6 +30,15 @@ spec fn is_less_risky(risk: Risk, than: Risk) -> Bool {
   }
 }
 
+// The key has been written off, nobody has it or has ever used it, and it isn't the only one.
+pub spec fn may_clear(seen: Snapshot, key_id: Str) -> Bool {
+  seen.configured.keys.get(key_id) == :lost
+    and (every _, assignment in seen.configured.consumers { assignment.key_id != key_id })
+    and (every key in seen.issued.keys { key.id != key_id or key.last_used.is_empty() })
+    and (any key in seen.issued.keys { key.id != key_id })
+    and usage_is_recent(seen)
+}
+
 // The key is one of two, and the other has taken its place.
 pub spec fn may_retire(seen: Snapshot, key_id: Str) -> Bool {
   [first, second] = seen.issued.keys else return false
