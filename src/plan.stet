@@ -107,7 +107,7 @@ fn next_wave(seen: Snapshot, pair: Pair) -> List<Text> {
     .filter(name => seen.account.consumers[name].risk.rank <= open_rank)
 }
 
-fn is_finished(seen: Snapshot, pair: Pair) -> Bool {
+pub fn is_finished(seen: Snapshot, pair: Pair) -> Bool {
   claim if result { rules.is_replaced(seen, pair.old_key, pair.new_key) }
 
   known = seen.account.consumers

@@ -1,0 +1,90 @@
+// Finds who a rotation is waiting for, and why.
+import ./inventory { Consumer }
+import ./plan
+import ./snapshot { Key, Snapshot }
+import ./stage { Pair }
+
+pub type Reason =
+  | queued                  // It hasn't been given the new key.
+  | switching(due: Moment)  // It has the new key, but may not have run since.
+  | overdue(due: Moment)
+  | still_on_old_key(used: Moment)  // It has used the new key, but hasn't let go of the old one.
+  | recently_switched(used: Moment)
+  | no_live_key
+  | unknown_caller(key_id: Text, used: Moment)
+  | unlisted(key_id: Text)  // Only the configuration server knows it.
+
+// Time alone mends the others.
+pub table needs_attention(reason: Reason) -> Bool {
+  :queued or :switching(_) or :recently_switched(_)   => false
+  :overdue(_) or :still_on_old_key(_) or :no_live_key => true
+  :unknown_caller(_, _) or :unlisted(_)               => true
+}
+
+pub data Holdup { name: Text, reason: Reason }
+
+pub fn of(seen: Snapshot, pair: Pair) -> List<Holdup> {
+  // Everyone who hasn't used the new key is named.
+  claim every name, _ in seen.account.consumers {
+    pair.new_key.last_used.has(name) or result.any(holdup => holdup.name == name)
+  }
+
+  // Apart from stale usage and a new key's age, a rotation waits exactly when somebody is named.
+  claim plan.is_finished(seen, pair)
+    == (result.is_empty()
+      and not seen.is_usage_stale()
+      and seen.watched_until() - pair.new_key.created_at >= seen.account.quiet_period())
+
+  quiet_period = seen.account.quiet_period()
+  known_consumers(seen, pair, quiet_period)
+    + unknown_callers(seen, pair.old_key, quiet_period)
+    + unknown_callers(seen, pair.new_key, quiet_period)
+    + unlisted_consumers(seen, pair.new_key)
+}
+
+fn known_consumers(seen: Snapshot, pair: Pair, quiet_period: Duration) -> List<Holdup> {
+  seen.account.consumers.filter_map((name, consumer) => {
+    Holdup { name, reason: try reason_for(seen, pair, quiet_period, name, consumer) }
+  })
+}
+
+fn reason_for(
+  seen: Snapshot,
+  pair: Pair,
+  quiet_period: Duration,
+  name: Str,
+  consumer: Consumer,
+) -> Reason? {
+  assigned = seen.configured.consumers.get(name) else return :no_live_key
+  if assigned.key_id != pair.new_key.id {
+    return if assigned.key_id == pair.old_key.id { :queued } else { :no_live_key }
+  }
+
+  watched = seen.watched_until()
+  due = assigned.since + consumer.runs.allowance
+  has_switched = stage.has_switched(seen, pair, name)
+  if not has_switched and watched < due { return :switching(due) }
+  if not pair.new_key.last_used.has(name) { return :overdue(due) }
+
+  used = try pair.old_key.last_used.get(name)
+  uses_both = used > due and watched - used < consumer.runs.allowance
+  if not has_switched or uses_both { return :still_on_old_key(used) }
+  if watched - used < quiet_period { :recently_switched(used) } else { none }
+}
+
+fn unknown_callers(seen: Snapshot, key: Key, quiet_period: Duration) -> List<Holdup> {
+  key.last_used.filter_map((name, used) => {
+    if seen.account.consumers.has(name) or seen.watched_until() - used >= quiet_period {
+      return none
+    }
+
+    Holdup { name, reason: :unknown_caller(key.id, used) }
+  })
+}
+
+fn unlisted_consumers(seen: Snapshot, new_key: Key) -> List<Holdup> {
+  seen.configured.consumers.filter_map((name, assigned) => {
+    if seen.account.consumers.has(name) or assigned.key_id == new_key.id { return none }
+    Holdup { name, reason: :unlisted(assigned.key_id) }
+  })
+}

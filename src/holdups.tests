@@ -1,0 +1,45 @@
+import ./samples { all_switched, assign, days_ago, now, use_key }
+
+fn found_in(seen: Snapshot) -> List<(Text, Reason)> {
+  :rotating(pair) = stage.of(seen) else panic("it isn't rotating")
+  of(seen, pair).map(holdup => (holdup.name, holdup.reason))
+}
+
+expect found_in(all_switched()).is_empty()
+
+test "a weekly job isn't overdue until it has had the new key for 8 days" {
+  var seen = all_switched()
+  _ = seen.issued.keys[1].last_used.swap_remove("invoices")
+  expect found_in(seen) == [("invoices", :overdue(now))]
+
+  assign(edit seen, "invoices", "k2", days_ago(8) + 1s)
+  seen.now += 1h  // A run in this hour wouldn't have been counted yet.
+  expect found_in(seen) == [("invoices", :switching(now + 1s))]
+}
+
+test "a consumer that went back, or that runs on both keys, is told from one that switched late" {
+  var seen = all_switched()
+  use_key(edit seen, "checkout", "k1", now - 1m)
+  expect found_in(seen) == [("checkout", :still_on_old_key(now - 1m))]
+  use_key(edit seen, "checkout", "k2", now)
+  expect found_in(seen) == [("checkout", :still_on_old_key(now - 1m))]
+  use_key(edit seen, "checkout", "k1", now - 1h)
+  expect found_in(seen) == [("checkout", :recently_switched(now - 1h))]
+}
+
+test "consumers without the new key, and callers that aren't listed, are all named" {
+  var seen = all_switched()
+  assign(edit seen, "checkout", "k1", days_ago(100))
+  assign(edit seen, "docs", "k0", days_ago(100))
+  assign(edit seen, "year-end", "k1", days_ago(100))
+  use_key(edit seen, "10.0.0.7", "k1", days_ago(7))
+  use_key(edit seen, "10.0.0.8", "k1", days_ago(8))
+  use_key(edit seen, "10.0.0.9", "k2", now)
+  expect found_in(seen) == [
+    ("checkout", :queued),
+    ("docs", :no_live_key),
+    ("10.0.0.7", :unknown_caller("k1", days_ago(7))),
+    ("10.0.0.9", :unknown_caller("k2", now)),
+    ("year-end", :unlisted("k1")),
+  ]
+}
