@@ -13,10 +13,14 @@ with Peers = fakes.Servers.new()
 
 test "status reports on every account, or on those that are named" {
   scene(main, () => {
-    expect run_command("status").stdout.lines().map(line => line.cut(':').0)
-      == ["billing", "search"]
-    expect run_command("status search search")
-      == CommandResult { stdout: "search: live keys: k1\n" }
+    expect run_command("status").stdout.lines() == [
+      "billing: k1 is the only live key, and is due for rotation at 2026-04-01T00:00:00Z",
+      "  advance will create a key to replace k1",
+      "search: k1 is the only live key, and is due for rotation at 2035-12-30T00:00:00Z",
+    ]
+    expect run_command("status search search") == CommandResult {
+      stdout: "search: k1 is the only live key, and is due for rotation at 2035-12-30T00:00:00Z\n",
+    }
   })
 }
 
@@ -100,6 +104,47 @@ test "a weekly job that nobody listed keeps the old key until it stops" {
       expect Peers.live_ids().has("k1") == (today < 21 + 8)
       wait(day - 1m)
     }
+  })
+}
+
+test "status names who is holding up a rotation, worst first, and changes nothing" {
+  scene(main, () => {
+    for _ in 0..2 {
+      run_everyone()
+      _ = run_command("advance billing")
+      wait(1h)
+    }
+
+    Peers.use_key("10.0.0.9", "k1", Clock.now())
+    Peers.run_consumers(["invoices"], Clock.now())
+    since = checkpoint()
+    ran = run_command("status billing")
+    expect ran.exit_code == 1
+    expect ran.stdout.lines() == [
+      "billing: replacing k1 with k2, 2 of 3 switched (needs attention)",
+      "  ! 10.0.0.9 isn't in the inventory, and used k1 at 2027-03-01T11:00:00Z",
+      "  - preview (low) has switched, and last used the old key at 2027-03-01T09:00:00Z",
+      "  - invoices (medium, finance) has switched, and last used the old key at 2027-03-01T10:00:00Z",
+      "  - checkout (critical, payments) waits its turn for the new key",
+      "  k1 stays live until at least 2027-03-09T11:00:00Z",
+      "  advance will give k2 to checkout",
+    ]
+    expect ["POST", "PUT", "DELETE"].all(method => since.outgoing_calls(method).is_empty())
+  })
+}
+
+test "while the issuer's usage is stale, the old key stays" {
+  scene(main, () => {
+    Peers.usage_lag = 7h
+    for _ in 0..5 {
+      expect run_command("advance billing").exit_code == 1
+      run_everyone()
+      wait(9 * day)
+    }
+
+    expect Peers.live_ids() == ["k1", "k2"]
+    Peers.usage_lag = 5h
+    expect run_command("advance billing").stderr == "billing: revoked k1\n"
   })
 }
 

@@ -1,38 +1,171 @@
 // What a run tells the operator about each account.
-import ./snapshot { Snapshot }
+import ./holdups { Holdup, Reason }
+import ./inventory { Risk }
+import ./plan
+import ./snapshot { Key, Snapshot }
+import ./stage { Pair }
 
-pub type Phase = settled | failed
+pub type Phase = settled | unstored | rotating | unmanaged | failed
 
-pub data Report { account: Text, phase: Phase, summary: Text }
+pub data Report {
+  account: Text,
+  phase: Phase,
+  needs_attention: Bool,
+  summary: Text,
+  holdups: List<Entry> = [],
+  notes: List<Text> = [],
+}
+
+// A holdup, in words. Only a consumer in the inventory has a risk or an owner.
+pub data Entry { name: Text, risk: Risk?, owner: Text?, needs_attention: Bool, detail: Text }
 
 pub fn of_snapshot(account: Str, seen: Snapshot) -> Report {
-  ids = seen.issued.keys.map(key => key.id).join(", ")
-  Report { account, phase: :settled, summary: "live keys: {ids}" }
+  var report = match stage.of(seen) {
+    :single(key) => of_single(account, seen, key)
+    :unstored(key) => of_unstored(account, seen, key)
+    :rotating(pair) => of_rotating(account, seen, pair)
+    :unmanaged => of_unmanaged(account, seen.issued.keys)
+  }
+
+  if seen.is_usage_stale() {
+    report.needs_attention = true
+    report.notes.push(
+      "nothing can be revoked, since the issuer's usage stops at {shown(seen.issued.usage_through)}"
+    )
+  }
+
+  if plan.next_step(seen) is some(step) { report.notes.push("advance will {step}") }
+  report
 }
 
 pub fn of_failure(account: Str, message: Str) -> Report {
-  Report { account, phase: :failed, summary: "failed: {message}" }
+  Report { account, phase: :failed, needs_attention: true, summary: "failed: {message}" }
 }
 
-// Names come from other servers, so they mustn't be able to add lines or control the terminal.
+fn of_single(account: Str, seen: Snapshot, key: Key) -> Report {
+  stranded = plan.consumers_without(seen, key)
+  Report {
+    account,
+    phase: :settled,
+    needs_attention: not stranded.is_empty(),
+    summary: "{key.id} is the only live key, and is due for rotation at {shown(plan.due_at(seen, key))}",
+    holdups: stranded.map(name => entry(seen, Holdup { name, reason: :no_live_key })),
+  }
+}
+
+fn of_unstored(account: Str, seen: Snapshot, key: Key) -> Report {
+  is_in_use = plan.is_in_use(seen, key)
+  summary = if is_in_use {
+    "{key.id} is in use, but the configuration server lacks its value"
+  } else {
+    "{key.id} was created but not stored, and counts as lost from {shown(plan.lost_at(key))}"
+  }
+
+  Report {
+    account,
+    phase: :unstored,
+    needs_attention: is_in_use,
+    summary,
+    notes: [usage_note(key)],
+  }
+}
+
+fn of_rotating(account: Str, seen: Snapshot, pair: Pair) -> Report {
+  known = seen.account.consumers
+  switched = known.count((name, _) => stage.has_switched(seen, pair, name))
+  entries = holdups.of(seen, pair).map(holdup => entry(seen, holdup))
+
+  var silent_from = pair.new_key.created_at
+  for _, used in pair.old_key.last_used { silent_from = max(silent_from, used) }
+  earliest = silent_from + seen.account.quiet_period()
+
+  Report {
+    account,
+    phase: :rotating,
+    needs_attention: entries.any(held => held.needs_attention),
+    summary: "replacing {pair.old_key.id} with {pair.new_key.id}, {switched} of {known.size} switched",
+    holdups: entries.sorted_by(held => (not held.needs_attention, held.risk?.rank else -1)),
+    notes: ["{pair.old_key.id} stays live until at least {shown(earliest)}"],
+  }
+}
+
+fn of_unmanaged(account: Str, keys: [Key]) -> Report {
+  summary: Text = if keys.is_empty() {
+    "it has no live key to replace"
+  } else {
+    "it has {keys.size} live keys that aren't one of keyturn's rotations, so revoke all but one by hand"
+  }
+
+  Report { account, phase: :unmanaged, needs_attention: true, summary, notes: keys.map(usage_note) }
+}
+
+fn usage_note(key: Key) -> Text {
+  uses = key.last_used.entry_list()
+  latest = uses.max_by(use => use.value) else return "{key.id} has no recorded use"
+  "{key.id} was last used by {latest.key} at {shown(latest.value)}"
+}
+
+fn entry(seen: Snapshot, holdup: Holdup) -> Entry {
+  consumer = seen.account.consumers.get(holdup.name)
+  Entry {
+    name: holdup.name,
+    risk: consumer?.risk,
+    owner: consumer?.owner,
+    needs_attention: holdups.needs_attention(holdup.reason),
+    detail: explain(holdup.reason),
+  }
+}
+
+fn explain(reason: Reason) -> Text {
+  match reason {
+    :queued => "waits its turn for the new key"
+    :switching(due) => "has the new key, and should switch by {shown(due)}"
+    :overdue(due) => "hasn't used the new key, and should have by {shown(due)}"
+    :still_on_old_key(used) =>
+      "has used the new key, but was still using the old one at {shown(used)}"
+    :recently_switched(used) => "has switched, and last used the old key at {shown(used)}"
+    :no_live_key => "has no live key on the configuration server"
+    :unknown_caller(key_id, used) => "isn't in the inventory, and used {key_id} at {shown(used)}"
+    :unlisted(key_id) => "isn't in the inventory, and has {key_id} on the configuration server"
+  }
+}
+
+fn shown(moment: Moment) -> Text { "{moment.round_down(1s)}".replace(".000Z", "Z") }
+
+// ## Output
+
 pub fn as_text(reports: [Report]) -> Text {
   var text = ""
   for report in reports {
-    text.add(printable("{report.account}: {report.summary}") + "\n")
+    mark = if report.needs_attention { " (needs attention)" } else { "" }
+    text.add(line("{report.account}: {report.summary}{mark}"))
+    for held in report.holdups {
+      bullet = if held.needs_attention { "!" } else { "-" }
+      text.add(line("  {bullet} {held.title()} {held.detail}"))
+    }
+
+    for note in report.notes { text.add(line("  {note}")) }
   }
 
   text
 }
 
-fn printable(line: Str) -> Text {
+fn Entry.title(self) -> Text {
+  risk = @risk else return @name
+  if @owner is some(owner) { "{@name} ({risk.name}, {owner})" } else { "{@name} ({risk.name})" }
+}
+
+// Names come from other servers, so they mustn't be able to add lines or control the terminal.
+fn line(text: Str) -> Text {
   var safe = ""
-  for char in line.chars {
+  for char in text.chars {
     safe.push_char(if char.is_unsafe_to_print() { '?' } else { char })
   }
 
-  safe
+  safe + "\n"
 }
 
 pub fn exit_code(reports: [Report]) -> u8 {
-  if reports.any(report => report.phase is :failed) { 3 } else { 0 }
+  if reports.any(report => report.phase is :failed) { return 3 }
+  if reports.any(report => report.needs_attention) { 1 } else { 0 }
 }

@@ -1,0 +1,60 @@
+import ./samples { all_switched, assign, before_rotation, now, use_key, with_new_key }
+
+fn printed(seen: Snapshot) -> List<Text> {
+  text = as_text([of_snapshot("billing", seen)])
+  text.lines().map(each_line => "{each_line}")
+}
+
+test "a consumer whose key is dead needs attention" {
+  var seen = before_rotation()
+  assign(edit seen, "docs", "k0", now)
+  expect printed(seen) == [
+    "billing: k1 is the only live key, and is due for rotation at 2027-01-30T00:00:00Z (needs attention)",
+    "  ! docs (low) has no live key on the configuration server",
+    "  advance will create a key to replace k1",
+  ]
+}
+
+test "a key that wasn't stored needs attention only if it's in use" {
+  var seen = with_new_key()
+  seen.configured.keys.clear()
+  expect printed(seen) == [
+    "billing: k2 was created but not stored, and counts as lost from 2027-01-30T00:10:00Z",
+    "  k2 has no recorded use",
+    "  advance will write off k2 as lost",
+  ]
+
+  use_key(edit seen, "docs", "k2", now)
+  expect printed(seen) == [
+    "billing: k2 is in use, but the configuration server lacks its value (needs attention)",
+    "  k2 was last used by docs at 2027-03-01T00:00:00Z",
+  ]
+}
+
+test "a second key that a person made is reported with the use of both" {
+  var seen = all_switched()
+  seen.issued.keys[1].label = none
+  report = of_snapshot("billing", seen)
+  expect report.phase is :unmanaged and report.notes.size == 2 and exit_code([report]) == 1
+}
+
+test "stale usage is given as the reason for waiting" {
+  var seen = all_switched()
+  seen.now += 7h
+  expect printed(seen) == [
+    "billing: replacing k1 with k2, 4 of 4 switched (needs attention)",
+    "  k1 stays live until at least 2027-03-01T00:00:00Z",
+    "  nothing can be revoked, since the issuer's usage stops at 2027-03-01T00:00:00Z",
+  ]
+}
+
+test "a caller's name can't add a line or control the terminal" {
+  var seen = all_switched()
+  use_key(edit seen, "a\nb\u{1b}[2J", "k1", now)
+  expect printed(seen)[1]
+    == "  ! a?b?[2J isn't in the inventory, and used k1 at 2027-03-01T00:00:00Z"
+}
+
+test "any snapshot can be reported" (seen: Snapshot) {
+  expect printed(seen)[0].starts_with("billing: ")
+}
