@@ -35,6 +35,10 @@ pub fn ConfigServer.assign(self, account: Str, consumer: Str, key_id: Str) {
   @put_key_id("/accounts/{account}/consumers/{consumer}", key_id)
 }
 
+pub fn ConfigServer.request_replacement(self, account: Str, key_id: Str) {
+  @put_key_id("/accounts/{account}/replace", key_id)
+}
+
 fn ConfigServer.put_key_id(self, path: Url, key_id: Str) {
   body = json.object().put("key_id", key_id).finish()
   _ = @api.request(path, web.Request { method: "PUT", body: :json(body) })

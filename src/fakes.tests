@@ -105,6 +105,10 @@ fn FakeAccount.answer_as_config(edit self, request: PeerRequest) -> FakeResponse
     ["GET", "accounts", _] => FakeResponse { body: json.encode(@configured) }
     ["PUT", "accounts", _, "keys", id] => @record_key(id, request)
     ["PUT", "accounts", _, "consumers", name] => @assign_key(name, request)
+    ["PUT", "accounts", _, "replace"] => {
+      @configured.replace = request.text_at("key_id")
+      FakeResponse { status: 204 }
+    }
     else => panic("the configuration server has no such call")
   }
 }

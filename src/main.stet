@@ -43,6 +43,9 @@ data Options {
 type Command =
   | status(accounts: List<Text>)   // report on these accounts, or all, and change nothing
   | advance(accounts: List<Text>)  // take every step that's safe now, and then report
+  | start(accounts: Names)         // rotate these accounts without waiting until they're due
+
+type Names = List<Text> where it.size > 0
 
 Options is cli.Cli { inventory as "-i --inventory FILE", command as "COMMAND" }
 
@@ -54,7 +57,8 @@ fn load_inventory(path: Path) -> Inventory {
 // Returns each account that the command is about, once.
 fn chosen_accounts(command: Command, known: Inventory) -> List<Text> {
   named = match command {
-    :status(names) | :advance(names) => names
+    :status(names) | :advance(names) => names[..]
+    :start(names) => names[..]
   }
 
   if named.first_where(name => not known.accounts.has(name)) is some(name) {
@@ -68,6 +72,7 @@ fn handle(command: Command, servers: Servers, name: Str, account: Account) -> Re
   seen = match command {
     :status(_) => rotation.observe(servers, name, account)
     :advance(_) => rotation.advance(servers, name, account)
+    :start(_) => rotation.start(servers, name, account)
   }
 
   report.of_snapshot(name, seen)

@@ -252,6 +252,37 @@ test "three runs at once, against flaky servers, keep the rules" {
   })
 }
 
+// ## Starting early
+
+fn search_key_ids() -> List<Text> { Peers.accounts["search"].keys.map(key => key.id) }
+
+test "start rotates a key that isn't due, once" {
+  scene(main, () => {
+    expect run_command("start").exit_code == 2
+    expect run_command("start search").exit_code == 0 and search_key_ids() == ["k1", "k2"]
+    expect run_command("start search").stderr == "search: a rotation is under way already\n"
+    wait(8 * day)
+    expect run_command("advance search").exit_code == 0 and search_key_ids() == ["k2"]
+  })
+}
+
+test "advance carries on from a start that lost its key" {
+  scene(main, () => {
+    Peers.next_create_reply = FakeResponse { status: 0 }
+    expect run_command("start search").exit_code == 3
+    wait(10m)
+    expect run_command("advance search").exit_code == 0 and search_key_ids() == ["k1", "k3"]
+  })
+}
+
+test "two people who start at once make one key" {
+  scene(main, () => {
+    _ = simulate(only: [], () => tasks.map_index(2, _ => run_command("start search")))
+    expect search_key_ids() == ["k1", "k2"]
+    expect Peers.accounts["search"].configured.keys.get("k2") == :stored
+  })
+}
+
 // ## Secrecy
 
 test "a key's value goes to the configuration server and nowhere else" {

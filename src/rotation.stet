@@ -21,6 +21,19 @@ pub fn observe(servers: Servers, name: Str, account: Account) -> Snapshot {
   Snapshot { account, issued, configured, now: Clock.now() }
 }
 
+// The request is recorded first, so that a later `advance` carries on if this run loses its key.
+pub fn start(servers: Servers, name: Str, account: Account) -> Snapshot {
+  match stage.of(observe(servers, name, account)) {
+    :single(key) => servers.config.request_replacement(name, key.id) catch e {
+      fail error.other("can't record that {key.id} is to be replaced: {e}")
+    }
+    :unstored(_) | :rotating(_) => log(name, "a rotation is under way already")
+    :unmanaged => log(name, "a rotation can't start")
+  }
+
+  advance(servers, name, account)
+}
+
 // Takes every step that's safe now, and returns how that leaves the account.
 pub fn advance(servers: Servers, name: Str, account: Account) -> Snapshot {
   claim if succeeds { plan.next_step(result) is none }
