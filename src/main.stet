@@ -37,6 +37,7 @@ const accounts_at_once = 8
 // Rotates shared service keys. Set ISSUER_URL, ISSUER_TOKEN, CONFIG_URL and CONFIG_TOKEN.
 data Options {
   inventory: cli.File?,  // the accounts and their consumers (default: inventory.json)
+  json: Bool,            // print the report as JSON
   command: Command,
 }
 
@@ -93,9 +94,8 @@ fn run(options: Options) -> List<Report> {
 fn main() -> u8 {
   options = cli.read<Options>("keyturn") catch e { return cli.report(e) }
   reports = run(options) catch e { return io.report(2, "keyturn: {e}") }
-  io.write_stdout(report.as_text(reports)) catch e {
-    return io.report(3, "keyturn: the report was lost: {e}")
-  }
+  output = if options.json { report.as_json(reports) } else { report.as_text(reports) }
+  io.write_stdout(output) catch e { return io.report(3, "keyturn: the report was lost: {e}") }
 
   report.exit_code(reports)
 }

@@ -1,4 +1,5 @@
 // These tests run the real main against the servers in fakes.tests.
+import json
 import tasks
 import server/scenarios {
   Behavior, CommandResult, FakeResponse, count_writes_containing, Peers, checkpoint, day,
@@ -130,6 +131,23 @@ test "status names who is holding up a rotation, worst first, and changes nothin
       "  advance will give k2 to checkout",
     ]
     expect ["POST", "PUT", "DELETE"].all(method => since.outgoing_calls(method).is_empty())
+  })
+}
+
+test "--json gives scripts each holdup's owner and reason" {
+  scene(main, () => {
+    for _ in 0..2 {
+      run_everyone()
+      _ = run_command("advance billing")
+    }
+
+    wait(8 * day)
+    ran = run_command("status billing --json")
+    billing = json.parse(ran.stdout)
+    first = billing.root().item(0).at("holdups").item(0)
+    expect ran.exit_code == 1 and first.at("needs_attention").bool()
+    expect ["name", "risk", "owner", "reason"].map(field => "{first.at(field).text()}")
+      == ["invoices", "medium", "finance", "overdue"]
   })
 }
 

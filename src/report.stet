@@ -1,4 +1,5 @@
 // What a run tells the operator about each account.
+import json { Json }
 import ./holdups { Holdup, Reason }
 import ./inventory { Risk }
 import ./plan
@@ -16,8 +17,17 @@ pub data Report {
   notes: List<Text> = [],
 }
 
+Report is Json
+
 // A holdup, in words. Only a consumer in the inventory has a risk or an owner.
-pub data Entry { name: Text, risk: Risk?, owner: Text?, needs_attention: Bool, detail: Text }
+pub data Entry {
+  name: Text,
+  risk: Risk?,
+  owner: Text?,
+  needs_attention: Bool,
+  reason: Text,
+  detail: Text,
+}
 
 pub fn of_snapshot(account: Str, seen: Snapshot) -> Report {
   var report = match stage.of(seen) {
@@ -112,8 +122,21 @@ fn entry(seen: Snapshot, holdup: Holdup) -> Entry {
     risk: consumer?.risk,
     owner: consumer?.owner,
     needs_attention: holdups.needs_attention(holdup.reason),
+    reason: code(holdup.reason),
     detail: explain(holdup.reason),
   }
+}
+
+// Scripts match on these.
+table code(reason: Reason) -> Str {
+  :queued               => "queued"
+  :switching(_)         => "switching"
+  :overdue(_)           => "overdue"
+  :still_on_old_key(_)  => "still_on_old_key"
+  :recently_switched(_) => "recently_switched"
+  :no_live_key          => "no_live_key"
+  :unknown_caller(_, _) => "unknown_caller"
+  :unlisted(_)          => "unlisted"
 }
 
 fn explain(reason: Reason) -> Text {
@@ -133,6 +156,8 @@ fn explain(reason: Reason) -> Text {
 fn shown(moment: Moment) -> Text { "{moment.round_down(1s)}".replace(".000Z", "Z") }
 
 // ## Output
+
+pub fn as_json(reports: [Report]) -> Text { json.pretty(json.encode(reports)) + "\n" }
 
 pub fn as_text(reports: [Report]) -> Text {
   var text = ""
