@@ -1,0 +1,62 @@
+#!/usr/bin/env python3
+# Has the built program, $PROGRAM, rotate a large fleet over real sockets: 200 accounts with five
+# consumers each, and one with 2,000.
+import json
+import os
+import subprocess
+import sys
+import time
+from pathlib import Path
+
+sys.dont_write_bytecode = True
+sys.path.insert(0, str(Path(__file__).resolve().parent.parent / "demo"))
+import servers
+
+RISKS = ["critical", "low", "high", "medium"]
+CADENCES = ["always", "weekly", "daily"]
+
+
+def account(size):
+    return {"consumers": {f"app {i} é": {"risk": RISKS[i % 4], "runs": CADENCES[i % 3]} for i in range(size)}}
+
+
+inventory = {"accounts": {"shared": account(2000), **{f"team-{i}": account(5) for i in range(200)}}}
+Path("inventory.json").write_text(json.dumps(inventory))
+accounts = servers.Servers(inventory, int(os.environ["PORT"])).accounts
+url = f"http://127.0.0.1:{os.environ['PORT']}"
+os.environ.update(ISSUER_URL=f"{url}/issuer", ISSUER_TOKEN="a", CONFIG_URL=f"{url}/config", CONFIG_TOKEN="b")
+
+
+def keyturn(*arguments, exit_code):
+    began = time.monotonic()
+    ran = subprocess.run([os.environ["PROGRAM"], *arguments], capture_output=True, text=True, timeout=120)
+    print(f"{' '.join(arguments)}: {time.monotonic() - began:.2f} s")
+    assert ran.returncode == exit_code, (ran.returncode, ran.stdout[:2000], ran.stderr[-2000:])
+    assert servers.VALUE_PREFIX not in ran.stdout + ran.stderr
+    return ran.stdout
+
+
+def pass_days(count):
+    for each in accounts.values():
+        for _ in range(count):
+            each.pass_day()
+        assert not each.cut_off, each.cut_off
+
+
+# A weekly caller that nobody listed holds up its own account, and no other.
+for week in range(6):
+    accounts["team-7"].keys["k1"]["last_used"]["10.0.0.9"] = servers.now()
+    keyturn("advance", exit_code=1)
+    pass_days(7)
+
+[held] = [each for each in json.loads(keyturn("status", "--json", exit_code=1)) if each["phase"] != "settled"]
+assert held["account"] == "team-7"
+assert [(each["name"], each["reason"]) for each in held["holdups"]] == [("10.0.0.9", "unknown_caller")]
+
+pass_days(2)
+keyturn("advance", exit_code=0)
+assert all(list(each.keys) == ["k2"] for each in accounts.values())
+
+keyturn("start", "shared", exit_code=0)
+assert sum(each["key_id"] == "k3" for each in accounts["shared"].assigned.values()) == 500
+pass_days(7)
