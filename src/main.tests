@@ -212,6 +212,15 @@ test "a store that arrives after its key was cleared does nothing" {
   })
 }
 
+test "an assignment that's refused names its consumer" {
+  scene(main, () => {
+    refusal = Behavior { path: "/accounts/billing/consumers", response: :status(403) }
+    set_peer_behavior("config", refusal)
+    ran = run_command("advance billing")
+    expect ran.exit_code == 3 and ran.stdout.contains("stopped at preview, because")
+  })
+}
+
 // Runs the rotation to its end, wherever it had got to. The fakes check the rules at each call.
 fn expect_rotation_to_finish() {
   for days in [1, 1, 1, 9] {

@@ -59,7 +59,10 @@ fn take_step(servers: Servers, name: Str, step: Step) {
       if servers.config.store(name, key.id, key.value) { log(name, "stored {key.id}") }
     }
     :assign(key_id, consumers) => for consumer in consumers {
-      servers.config.assign(name, consumer, key_id)
+      servers.config.assign(name, consumer, key_id) catch e {
+        fail error.other("stopped at {consumer}, because {e}")
+      }
+
       log(name, "gave {key_id} to {consumer}")
     }
     :write_off(key_id) => if servers.config.write_off(name, key_id) {
