@@ -32,6 +32,12 @@ claim before issuer.Issuer.revoke(_, account, key_id) inside rotation.advance {
     and (rules.may_retire(seen, key_id) or rules.may_clear(seen, key_id))
 }
 
+// One free place isn't used twice, even after a call that may or may not have filled it.
+claim before issuer.Issuer.create inside rotation.advance {
+  issuer.Issuer.create never failed
+    and after issuer.Issuer.create returned _ { rotation.observe called }
+}
+
 const accounts_at_once = 8
 
 // Rotates shared service keys. Set ISSUER_URL, ISSUER_TOKEN, CONFIG_URL and CONFIG_TOKEN.
