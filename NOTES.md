@@ -21,3 +21,23 @@
 5. While the old key works, my program gets the new one only after every less risky one has used it.
 6. A key that was lost in an unanswered call is cleared, but never one that a consumer has or uses.
 7. When a rotation waits, the report says who or what it's waiting for.
+
+## Other rules
+- A consumer is overdue if it hasn't used the new key within its allowance: 1 hour if it runs always,
+  2 if hourly, 26 if daily, 8 days if weekly, 32 if monthly, 93 if quarterly and 367 if yearly. The
+  quiet period is at least the longest allowance in the account.
+- A consumer whose latest use is of the old key hasn't switched, and holds up the riskier ones.
+- The quiet period starts no sooner than the new key's creation, and has to have passed by both the
+  local clock and the issuer's usage.
+- Nothing is revoked while the issuer's usage is more than 6 hours behind.
+- No option forces a revocation. To stop waiting for a retired consumer, remove it from the inventory
+  and from the configuration server, where an assignment to any key but the new one is a holdup too.
+- A key counts as lost if it isn't stored within 10 minutes, and the issuer's usage covers that time.
+  The next run then clears it and makes another.
+- If the only live key is stored, any consumer that lacks it gets it at once, whatever its risk. That
+  serves a new consumer, and mends things after a person has revoked a key by hand.
+- If a person revokes the new key, the next run starts the rotation again.
+- An account with no live key is reported. Its first key has to be made by hand.
+- A failed call ends that account's work for the run, and the other accounts carry on.
+- The name of an account or a consumer can't be empty, `.` or `..`, or have `/`, `\`, `%`, `;` or a
+  control character, since it goes in a URL's path.
