@@ -33,6 +33,11 @@ pub fn next_step(seen: Snapshot) -> Step? {
   claim if result is some(:retire(key_id)) { rules.may_retire(seen, key_id) }
   claim if result is some(:clear(key_id)) { rules.may_clear(seen, key_id) }
 
+  // A finished rotation doesn't leave its old key live.
+  claim if stage.of(seen) is :rotating(pair) and is_finished(seen, pair) {
+    result is some(:retire(key_id)) and key_id == pair.old_key.id
+  }
+
   match stage.of(seen) {
     :single(key) => step_for_single(seen, key)
     :rotating(pair) if is_finished(seen, pair) => :retire(pair.old_key.id)
