@@ -41,3 +41,4 @@
 - A failed call ends that account's work for the run, and the other accounts carry on.
 - The name of an account or a consumer can't be empty, `.` or `..`, or have `/`, `\`, `%`, `;` or a
   control character, since it goes in a URL's path.
+- A reading of one account fails if the reply is over 128 MiB.

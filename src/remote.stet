@@ -1,8 +1,11 @@
 // What the clients of the two servers have in common.
 import error
 import json { Json }
-import system
 import web
+
+// Room for about a million consumers. Without a limit, one reply's wrong length could use up the
+// memory that every account's work needs.
+const max_reply_bytes = 128 << 20
 
 // Reads are tried again, and so are writes that are safe to repeat. A POST isn't one of those.
 pub fn with_retries(take api: web.Client) -> web.Client {
@@ -13,7 +16,7 @@ pub fn with_retries(take api: web.Client) -> web.Client {
 // Unlike `get_json`, this refuses a repeated name, and a null in place of a collection. Either
 // could make a key that's in use look silent.
 pub fn get_strictly<T: Json + Owned>(api: web.Client, path: Url) -> T {
-  response = api.request(path, web.Request { max_body: system.no_limit })
+  response = api.request(path, web.Request { max_body: max_reply_bytes })
   json.decode_strict<T>(response.full_body(), ignores_unknown_names: true) catch json.Error(e) {
     fail error.other("its reply isn't valid: {e}")
   }

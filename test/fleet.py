@@ -60,3 +60,14 @@ assert all(list(each.keys) == ["k2"] for each in accounts.values())
 keyturn("start", "shared", exit_code=0)
 assert sum(each["key_id"] == "k3" for each in accounts["shared"].assigned.values()) == 500
 pass_days(7)
+
+
+# A reply that claims to be huge is refused for its size, before any memory is set aside for it.
+def claim_huge_reply(handler):
+    handler.wfile.write(b"HTTP/1.1 200 OK\r\ncontent-length: 9999999999\r\n\r\n{")
+    handler.close_connection = True
+
+
+servers.Handler.do_GET = claim_huge_reply
+report = keyturn("status", "team-0", exit_code=3)
+assert "too large" in report, report
