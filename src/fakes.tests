@@ -34,6 +34,7 @@ pub shared type Servers {
   pub accounts: Map<Text, FakeAccount>,
   pub usage_lag: Duration = 0s,
   pub next_create_reply: FakeResponse? = none,  // sent in place of the real one, once
+  pub after_next_read: FakeAccount? = none,     // what that account then becomes, once
 }
 
 pub fn Servers.new() -> Servers {
@@ -47,9 +48,13 @@ pub Servers is Peers {
     expect request.header("authorization") == "Bearer {request.peer}-token"
     usage_through = request.at - @usage_lag
     edit account = @accounts.get(request.route[2]) else return FakeResponse { status: 404 }
-    if request.peer == "config" { return account.answer_as_config(request) }
+    response = if request.peer == "config" {
+      account.answer_as_config(request)
+    } else {
+      account.answer_as_issuer(request, usage_through)
+    }
 
-    response = account.answer_as_issuer(request, usage_through)
+    if request.route[0] == "GET" and @after_next_read.take() is some(changed) { account = changed }
     if request.route[0] == "POST" { @next_create_reply.take() else response } else { response }
   }
 }
@@ -146,6 +151,15 @@ pub fn Servers.live_ids(self) -> List<Text> { @accounts["billing"].keys.map(key 
 // The key that each consumer has, in order of risk.
 pub fn Servers.assigned_ids(self) -> List<Text> {
   @accounts["billing"].configured.consumers.map((_, assigned) => assigned.key_id)
+}
+
+pub fn Servers.set_fate(edit self, key_id: Str, fate: Fate) {
+  @accounts["billing"].configured.keys[key_id] = fate
+}
+
+// The next read of either server sees `earlier`, and the ones after it see what's there now.
+pub fn Servers.rewind_until_read(edit self, take earlier: FakeAccount) {
+  @after_next_read = replace(edit @accounts["billing"], earlier)
 }
 
 pub fn Servers.use_key(edit self, caller: Str, key_id: Str, now: Moment) {

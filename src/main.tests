@@ -66,6 +66,19 @@ test "usage that's missing or ambiguous is an error, and isn't taken for silence
   })
 }
 
+test "a key that another run hands out between the two reads isn't taken for a dead one" {
+  scene(main, () => {
+    Peers.set_fate("k1", :stored)
+    earlier = copy Peers.accounts["billing"]
+    _ = run_command("advance billing")
+    Peers.rewind_until_read(earlier)
+
+    ran = run_command(each("status billing", "advance billing"))
+    expect ran.exit_code == 0 and ran.stderr == ""
+    expect Peers.assigned_ids() == ["k2", "k1", "k1"]
+  })
+}
+
 // ## Rotating
 
 fn run_everyone() { Peers.run_consumers(in_order_of_risk, Clock.now()) }

@@ -13,12 +13,41 @@ pub data Servers { issuer: Issuer, config: ConfigServer }
 // The issuer is asked last. So usage is as recent as it can be, and a key that's assigned but isn't
 // listed is really dead, and not one that another run has just created.
 pub fn observe(servers: Servers, name: Str, account: Account) -> Snapshot {
+  claim before ConfigServer.configuration { Issuer.live_keys never called }
+
+  // The snapshot is just what the two servers said of this account, during this call.
+  claim if succeeds { identical(result.account, account) }
+  claim if succeeds {
+    last ConfigServer.configuration(_, asked) returned reply
+      and asked == name
+      and identical(result.configured, reply)
+  }
+
+  claim if succeeds {
+    last Issuer.live_keys(_, asked) returned reply
+      and asked == name
+      and identical(result.issued, reply)
+  }
+
+  // The clock is read after both, so a slow reply can't make stale usage look recent.
+  claim if succeeds { last read_clock returned now and result.now == now }
+  claim if succeeds {
+    after Issuer.live_keys returned _ { read_clock called }
+  }
+
   configured = servers.config.configuration(name) catch e {
     fail error.other("can't read the configuration server: {e}")
   }
 
   issued = servers.issuer.live_keys(name) catch e { fail error.other("can't read the issuer: {e}") }
-  Snapshot { account, issued, configured, now: Clock.now() }
+  Snapshot { account, issued, configured, now: read_clock() }
+}
+
+// The HTTP client reads the clock too, so claims need a name for this reading of it.
+fn read_clock() -> Moment {
+  claim last Clock.now returned now and result == now
+
+  Clock.now()
 }
 
 // The request is recorded first, so that a later `advance` carries on if this run loses its key.
@@ -36,6 +65,8 @@ pub fn start(servers: Servers, name: Str, account: Account) -> Snapshot {
 
 // Takes every step that's safe now, and returns how that leaves the account.
 pub fn advance(servers: Servers, name: Str, account: Account) -> Snapshot {
+  claim before observe(_, asked, listed) { asked == name and identical(listed, account) }
+  claim if succeeds { last observe returned seen and identical(result, seen) }
   claim if succeeds { plan.next_step(result) is none }
 
   var taken = List<Step>()
