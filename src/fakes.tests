@@ -124,6 +124,10 @@ fn FakeAccount.record_key(edit self, id: Str, request: PeerRequest) -> FakeRespo
 
   fate = Fate.from_name(request.text_at("state")) else panic("there's no such state")
   if fate is :stored { expect request.text_at("value") == value_of(id) }
+  if fate is :lost and @keys.first_where(key => key.id == id) is some(key) {
+    expect key.label is not none and request.at - key.created_at >= 10m
+  }
+
   @configured.keys[id] = fate
   FakeResponse { status: 201 }
 }
@@ -151,6 +155,10 @@ pub fn Servers.live_ids(self) -> List<Text> { @accounts["billing"].keys.map(key 
 // The key that each consumer has, in order of risk.
 pub fn Servers.assigned_ids(self) -> List<Text> {
   @accounts["billing"].configured.consumers.map((_, assigned) => assigned.key_id)
+}
+
+pub fn Servers.make_key_by_hand(edit self, id: Str, now: Moment) {
+  @accounts["billing"].keys.push(Key { id, created_at: now, last_used: Map() })
 }
 
 pub fn Servers.set_fate(edit self, key_id: Str, fate: Fate) {

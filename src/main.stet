@@ -26,6 +26,12 @@ claim before config_server.ConfigServer.assign(
     and rules.may_assign(seen, consumer, key_id)
 }
 
+claim before config_server.ConfigServer.write_off(_, account, key_id) inside rotation.advance {
+  last rotation.observe(_, observed) returned seen
+    and observed == account
+    and rules.may_write_off(seen, key_id)
+}
+
 claim before issuer.Issuer.revoke(_, account, key_id) inside rotation.advance {
   last rotation.observe(_, observed) returned seen
     and observed == account

@@ -225,6 +225,16 @@ test "a store that arrives after its key was cleared does nothing" {
   })
 }
 
+test "a second key that a person made is never taken for a lost one" {
+  scene(main, () => {
+    Peers.make_key_by_hand("spare", Clock.now())
+    wait(30 * day)
+    since = checkpoint()
+    expect run_command(each("advance billing", "start billing")).exit_code == 1
+    expect ["POST", "PUT", "DELETE"].all(method => since.outgoing_calls(method).is_empty())
+  })
+}
+
 test "an assignment that's refused names its consumer" {
   scene(main, () => {
     refusal = Behavior { path: "/accounts/billing/consumers", response: :status(403) }

@@ -31,7 +31,21 @@ pub fn next_step(seen: Snapshot) -> Step? {
   }
 
   claim if result is some(:retire(key_id)) { rules.may_retire(seen, key_id) }
+  claim if result is some(:write_off(key_id)) { rules.may_write_off(seen, key_id) }
   claim if result is some(:clear(key_id)) { rules.may_clear(seen, key_id) }
+
+  // A lost key is written off and cleared as soon as the rules allow.
+  claim every key in seen.issued.keys {
+    (if rules.may_write_off(seen, key.id) { result == :write_off(key.id) })
+      and if rules.may_clear(seen, key.id) { result == :clear(key.id) }
+  }
+
+  // If I make a second key by hand, nothing in my account is touched.
+  claim if seen.issued.keys is [first, second]
+      and not rules.was_made_to_replace(first, second)
+      and not rules.was_made_to_replace(second, first) {
+    result is none
+  }
 
   // A finished rotation doesn't leave its old key live.
   claim if stage.of(seen) is :rotating(pair) and is_finished(seen, pair) {
@@ -80,7 +94,7 @@ const time_to_store = 10m
 fn step_for_unstored(seen: Snapshot, key: Key) -> Step? {
   if is_in_use(seen, key) or seen.is_usage_stale() { return none }
   if seen.configured.keys.get(key.id) == :lost { return :clear(key.id) }
-  if seen.watched_until() >= lost_at(key) { :write_off(key.id) } else { none }
+  if seen.watched_until() - key.created_at >= time_to_store { :write_off(key.id) } else { none }
 }
 
 pub fn lost_at(key: Key) -> Moment { key.created_at + time_to_store }

@@ -107,6 +107,18 @@ test "a key that isn't stored within ten minutes is written off, and only then r
   expect next_step(seen) == :clear("k2")
 }
 
+test "a key isn't written off until both clocks have passed its ten minutes" {
+  var seen = with_unstored_key()
+  seen.issued.keys[1].created_at = now - 10m
+  match each(0..3) {
+    0 => seen.now -= 1s
+    1 => seen.issued.usage_through -= 1s
+    else => seen.issued.keys[1].created_at = days_ago(-9000)
+  }
+
+  expect next_step(seen) is none
+}
+
 test "a key isn't cleared if somebody has it, has used it or made it by hand" {
   var seen = with_unstored_key()
   if each(false, true) { seen.configured.keys["k2"] = :lost }

@@ -3,6 +3,21 @@
 import ./inventory { Cadence, Risk }
 import ./snapshot { Key, Snapshot }
 
+// These are the account's two live keys, and their labels leave no doubt about which is the new
+// one.
+pub spec fn is_rotation(seen: Snapshot, old_key: Key, new_key: Key) -> Bool {
+  [first, second] = seen.issued.keys else return false
+  ((identical(first, old_key) and identical(second, new_key))
+      or (identical(first, new_key) and identical(second, old_key)))
+    and old_key.id != new_key.id
+    and was_made_to_replace(new_key, old_key)
+    and not was_made_to_replace(old_key, new_key)
+}
+
+pub spec fn was_made_to_replace(key: Key, other: Key) -> Bool {
+  key.label is some(label) and label == "keyturn replaces {other.id}"
+}
+
 // There's room for one more key.
 pub spec fn may_create(seen: Snapshot) -> Bool { seen.issued.keys.size < 2 }
 
@@ -30,12 +45,28 @@ spec fn is_less_risky(risk: Risk, than: Risk) -> Bool {
   }
 }
 
-// The key has been written off, nobody has it or has ever used it, and it isn't the only one.
+// Nothing is recorded of the key, and both our clock and the issuer's usage are 10 minutes past its
+// creation.
+pub spec fn may_write_off(seen: Snapshot, key_id: Str) -> Bool {
+  not seen.configured.keys.has(key_id) and any key in seen.issued.keys {
+    key.id == key_id
+      and is_unused_new_key(seen, key)
+      and seen.now - key.created_at >= 10m
+      and seen.issued.usage_through - key.created_at >= 10m
+  }
+}
+
+// The key has been written off, and is still unused.
 pub spec fn may_clear(seen: Snapshot, key_id: Str) -> Bool {
   seen.configured.keys.get(key_id) == :lost
-    and (every _, assignment in seen.configured.consumers { assignment.key_id != key_id })
-    and (every key in seen.issued.keys { key.id != key_id or key.last_used.is_empty() })
-    and (any key in seen.issued.keys { key.id != key_id })
+    and any key in seen.issued.keys { key.id == key_id and is_unused_new_key(seen, key) }
+}
+
+// We made the key to replace one that's still live, and nobody has it or has ever used it.
+spec fn is_unused_new_key(seen: Snapshot, key: Key) -> Bool {
+  (any old_key in seen.issued.keys { is_rotation(seen, old_key, key) })
+    and (every _, assignment in seen.configured.consumers { assignment.key_id != key.id })
+    and key.last_used.is_empty()
     and usage_is_recent(seen)
 }
 
