@@ -10,6 +10,9 @@
 - **How long is "silent"?** At least 8 days, so that even a weekly job that nobody listed shows up.
 - **What about a second key that a person made?** It's never revoked. The account is reported, and
   isn't rotated until a person frees a place.
+- **Has a consumer switched if its latest uses of the two keys have the same time?** It counts as
+  switched. That matters if the issuer's times are coarse: a consumer that went straight back could
+  let riskier ones get the new key. Its use of the old key still holds up the revocation.
 
 ## Rules that must always hold
 1. My old key is revoked only after every known consumer has used the new one, and no unknown caller

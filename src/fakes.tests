@@ -99,10 +99,17 @@ fn FakeAccount.revoke_key(edit self, id: Str, now: Moment) -> FakeResponse {
   expect @configured.consumers.all((_, assigned) => assigned.key_id == @keys[0].id)
   expect revoked.last_used.all((_, used) => now - used >= 24h * 8)
   if revoked.created_at < @keys[0].created_at {
-    expect @configured.consumers.all((name, _) => @keys[0].last_used.has(name))
+    expect @configured.consumers.all((name, _) => has_moved(name, revoked, @keys[0]))
+    expect @configured.keys.get(@keys[0].id) == :stored and now - @keys[0].created_at >= 24h * 8
+  } else {
+    expect @configured.keys.get(id) == :lost
   }
 
   FakeResponse { status: 204 }
+}
+
+fn has_moved(name: Str, from: Key, to: Key) -> Bool {
+  to.last_used.get(name) is some(used) and used >= (from.last_used.get(name) else used)
 }
 
 fn FakeAccount.answer_as_config(edit self, request: PeerRequest) -> FakeResponse {

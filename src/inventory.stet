@@ -63,6 +63,8 @@ pub fn parse(source: [u8]) -> Inventory {
 pub fn Account.quiet_period(self) -> Duration {
   claim result >= 24h * 8 and result >= 24h * @quiet_days
   claim every _, consumer in @consumers { result >= consumer.runs.allowance }
+  claim result == 24h * @quiet_days
+    or any _, consumer in @consumers { result == consumer.runs.allowance }
 
   var period = 24h * @quiet_days
   for _, consumer in @consumers { period = max(period, consumer.runs.allowance) }

@@ -36,6 +36,7 @@ claim before issuer.Issuer.revoke(_, account, key_id) inside rotation.advance {
   last rotation.observe(_, observed) returned seen
     and observed == account
     and (rules.may_retire(seen, key_id) or rules.may_clear(seen, key_id))
+    and rules.cuts_nobody_off(seen, key_id)
 }
 
 // One free place isn't used twice, even after a call that may or may not have filled it.

@@ -33,6 +33,7 @@ pub fn next_step(seen: Snapshot) -> Step? {
   claim if result is some(:retire(key_id)) { rules.may_retire(seen, key_id) }
   claim if result is some(:write_off(key_id)) { rules.may_write_off(seen, key_id) }
   claim if result is some(:clear(key_id)) { rules.may_clear(seen, key_id) }
+  claim if result is some(:retire(key_id) | :clear(key_id)) { rules.cuts_nobody_off(seen, key_id) }
 
   // A lost key is written off and cleared as soon as the rules allow.
   claim every key in seen.issued.keys {
@@ -48,6 +49,10 @@ pub fn next_step(seen: Snapshot) -> Step? {
   }
 
   // A finished rotation doesn't leave its old key live.
+  claim every key in seen.issued.keys {
+    if rules.may_retire(seen, key.id) { result == :retire(key.id) }
+  }
+
   claim if stage.of(seen) is :rotating(pair) and is_finished(seen, pair) {
     result is some(:retire(key_id)) and key_id == pair.old_key.id
   }
@@ -127,7 +132,7 @@ fn next_wave(seen: Snapshot, pair: Pair) -> List<Text> {
 }
 
 pub fn is_finished(seen: Snapshot, pair: Pair) -> Bool {
-  claim if result { rules.is_replaced(seen, pair.old_key, pair.new_key) }
+  claim result == rules.is_replaced(seen, pair.old_key, pair.new_key)
 
   known = seen.account.consumers
   quiet_period = seen.account.quiet_period()

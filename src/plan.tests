@@ -55,6 +55,42 @@ test "a consumer that has never used the new key keeps the old one, however sile
   expect next_step(seen) is none
 }
 
+test "a consumer that went back keeps the old key, however long ago that was" {
+  var seen = all_switched()
+  use_key(edit seen, "invoices", "k1", days_ago(20))
+  use_key(edit seen, "invoices", "k2", days_ago(20) - 1s)
+  expect next_step(seen) is none
+  use_key(edit seen, "invoices", "k2", days_ago(20))  // A tie counts as switched.
+  expect next_step(seen) == :retire("k1")
+}
+
+test "silence from before the new key was created doesn't count" {
+  var seen = all_switched()
+  seen.issued.keys[1].created_at = days_ago(8)
+  expect next_step(seen) == :retire("k1")
+  seen.issued.keys[1].created_at += each(1s, 24h * 9000)
+  expect next_step(seen) is none
+}
+
+test "the old key stays if the new one isn't stored, or if each key's label names the other" {
+  var seen = all_switched()
+  match each(0..3) {
+    0 => seen.configured.keys.clear()
+    1 => seen.configured.keys["k2"] = :lost
+    else => seen.issued.keys[0].label = "keyturn replaces k2"
+  }
+
+  expect next_step(seen) is none
+}
+
+test "a new key that nobody took up isn't retired as if it were the old one" {
+  var seen = with_new_key()
+  seen.configured.keys["k1"] = :stored
+  if each(false, true) { seen.issued.keys.reverse() }
+  for name in seen.account.consumers.keys() { use_key(edit seen, name, "k1", now) }
+  expect next_step(seen) == :assign("k2", ["preview", "docs"])
+}
+
 test "a consumer that only the configuration server knows keeps the old key" {
   var seen = all_switched()
   assign(edit seen, "year-end", "k1", days_ago(100))

@@ -14,6 +14,11 @@ pub spec fn is_rotation(seen: Snapshot, old_key: Key, new_key: Key) -> Bool {
     and not was_made_to_replace(old_key, new_key)
 }
 
+// The new key's value is stored too, so it can be handed out.
+pub spec fn is_rolling_out(seen: Snapshot, old_key: Key, new_key: Key) -> Bool {
+  is_rotation(seen, old_key, new_key) and seen.configured.keys.get(new_key.id) == :stored
+}
+
 pub spec fn was_made_to_replace(key: Key, other: Key) -> Bool {
   key.label is some(label) and label == "keyturn replaces {other.id}"
 }
@@ -70,24 +75,34 @@ spec fn is_unused_new_key(seen: Snapshot, key: Key) -> Bool {
     and usage_is_recent(seen)
 }
 
-// The key is one of two, and the other has taken its place.
+// The key is the old one of a rotation, and the new one has taken its place.
 pub spec fn may_retire(seen: Snapshot, key_id: Str) -> Bool {
   [first, second] = seen.issued.keys else return false
-  first.id != second.id
-    and ((first.id == key_id and is_replaced(seen, first, second))
-      or (second.id == key_id and is_replaced(seen, second, first)))
+  (first.id == key_id and is_rolling_out(seen, first, second) and is_replaced(seen, first, second))
+    or (second.id == key_id
+      and is_rolling_out(seen, second, first)
+      and is_replaced(seen, second, first))
 }
 
 pub spec fn is_replaced(seen: Snapshot, old_key: Key, new_key: Key) -> Bool {
-  everyone_has_moved(seen, new_key)
+  everyone_has_moved(seen, old_key, new_key)
+    and is_long_past(seen, new_key.created_at)
     and is_silent(seen, old_key)
     and has_no_unknown_caller(seen, new_key)
     and usage_is_recent(seen)
 }
 
-spec fn everyone_has_moved(seen: Snapshot, new_key: Key) -> Bool {
-  (every name, _ in seen.account.consumers { new_key.last_used.has(name) })
+spec fn everyone_has_moved(seen: Snapshot, old_key: Key, new_key: Key) -> Bool {
+  (every name, _ in seen.account.consumers { has_moved(seen, old_key, new_key, name) })
     and every _, assignment in seen.configured.consumers { assignment.key_id == new_key.id }
+}
+
+// The consumer has the new key, has used it, and hasn't used the old one since.
+pub spec fn has_moved(seen: Snapshot, old_key: Key, new_key: Key, name: Str) -> Bool {
+  assignment = seen.configured.consumers.get(name) else return false
+  used_new = new_key.last_used.get(name) else return false
+  assignment.key_id == new_key.id
+    and if old_key.last_used.get(name) is some(used_old) { used_old <= used_new }
 }
 
 // This covers known and unknown callers alike.
@@ -106,7 +121,13 @@ spec fn is_long_past(seen: Snapshot, used: Moment) -> Bool {
   silence = min(seen.now, seen.issued.usage_through) - used
   silence >= 24h * 8
     and silence >= 24h * seen.account.quiet_days
-    and every _, consumer in seen.account.consumers { silence > longest_gap(consumer.runs) }
+    and every _, consumer in seen.account.consumers {
+      silence > longest_gap(consumer.runs) and silence >= allowance(consumer.runs)
+    }
+}
+
+spec fn allowance(runs: Cadence) -> Duration {
+  longest_gap(runs) + if runs is :always | :hourly | :daily { 1h } else { 24h }
 }
 
 spec fn longest_gap(runs: Cadence) -> Duration {
@@ -122,3 +143,24 @@ spec fn longest_gap(runs: Cadence) -> Duration {
 }
 
 spec fn usage_is_recent(seen: Snapshot) -> Bool { seen.now - seen.issued.usage_through <= 6h }
+
+// ## Harm
+// These are worded from a user's side, and use none of the rules above.
+
+// Without this key, my account still has one, and my program hasn't lost one that it depends on.
+pub spec fn cuts_nobody_off(seen: Snapshot, key_id: Str) -> Bool {
+  (any key in seen.issued.keys { key.id != key_id })
+    and (every _, assignment in seen.configured.consumers { assignment.key_id != key_id })
+    and every key in seen.issued.keys {
+      key.id != key_id or every caller, used in key.last_used {
+        seen.now - used >= 24h * 8
+          and if seen.account.consumers.has(caller) { has_used_another(seen, caller, key_id, used) }
+      }
+    }
+}
+
+spec fn has_used_another(seen: Snapshot, caller: Str, key_id: Str, since: Moment) -> Bool {
+  any key in seen.issued.keys {
+    key.id != key_id and key.last_used.get(caller) is some(used) and used >= since
+  }
+}
