@@ -146,7 +146,10 @@ fn FakeAccount.assign_key(edit self, name: Str, request: PeerRequest) -> FakeRes
   key = @keys.first_where(key => key.id == key_id) else panic("a dead key was assigned")
   expect @configured.keys.get(key_id) == :stored
   turn = in_order_of_risk.find(name) else panic("there's no such consumer")
-  expect @keys.size == 1 or in_order_of_risk[..turn].all(earlier => key.last_used.has(earlier))
+  if @keys is [old_key, new_key] {
+    expect key.id == new_key.id
+    expect in_order_of_risk[..turn].all(earlier => has_moved(earlier, old_key, new_key))
+  }
 
   if @configured.consumers.get(name)?.key_id != key_id {
     @configured.consumers[name] = Assignment { key_id, since: request.at }

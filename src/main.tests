@@ -108,6 +108,21 @@ test "a rotation goes in order of risk, waits for a weekly job, and ends after 8
   })
 }
 
+test "a consumer that goes back to the old key holds up the riskier ones until it returns" {
+  scene(main, () => {
+    _ = run_command("advance billing")
+    run_everyone()
+    wait(2h)
+    Peers.use_key("preview", "k1", Clock.now())
+    ran = run_command("advance billing")
+    expect ran.exit_code == 1 and ran.stdout.contains("! preview (low) has used the new key, but")
+    expect Peers.assigned_ids() == ["k2", "k1", "k1"]
+
+    run_everyone()
+    expect run_command("advance billing").stderr == "billing: gave k2 to invoices\n"
+  })
+}
+
 test "a weekly job that nobody listed keeps the old key until it stops" {
   scene(main, () => {
     for today in 0..30 {

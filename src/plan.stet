@@ -35,6 +35,15 @@ pub fn next_step(seen: Snapshot) -> Step? {
   claim if result is some(:clear(key_id)) { rules.may_clear(seen, key_id) }
   claim if result is some(:retire(key_id) | :clear(key_id)) { rules.cuts_nobody_off(seen, key_id) }
 
+  // Nobody is left out whose turn has come.
+  claim every key in seen.issued.keys {
+    every name, _ in seen.account.consumers {
+      if rules.may_assign(seen, name, key.id) {
+        result is some(:assign(key_id, names)) and key_id == key.id and names.has(name)
+      }
+    }
+  }
+
   // A lost key is written off and cleared as soon as the rules allow.
   claim every key in seen.issued.keys {
     (if rules.may_write_off(seen, key.id) { result == :write_off(key.id) })
@@ -115,13 +124,23 @@ pub fn is_in_use(seen: Snapshot, key: Key) -> Bool {
 fn next_wave(seen: Snapshot, pair: Pair) -> List<Text> {
   claim every name in result {
     seen.account.consumers.get(name) is some(consumer)
-      and rules.was_tried_below(seen, consumer.risk, pair.new_key)
+      and rules.all_below_have_moved(seen, pair.old_key, pair.new_key, consumer.risk)
+  }
+
+  claim every name, consumer in seen.account.consumers {
+    result.has(name)
+      == (not seen.is_assigned(name, pair.new_key)
+        and rules.all_below_have_moved(seen, pair.old_key, pair.new_key, consumer.risk))
   }
 
   var open_rank = Int.max_value()
   for name, consumer in seen.account.consumers {
     invariant every done, other in seen.account.consumers {
-      _rest.has(done) or pair.new_key.last_used.has(done) or open_rank <= other.risk.rank
+      _rest.has(done) or has_switched(seen, pair, done) or open_rank <= other.risk.rank
+    }
+
+    invariant open_rank == Int.max_value() or any waiting, other in seen.account.consumers {
+      not has_switched(seen, pair, waiting) and open_rank == other.risk.rank
     }
 
     if not has_switched(seen, pair, name) { open_rank = min(open_rank, consumer.risk.rank) }

@@ -31,6 +31,18 @@ test "each level of risk waits until all below it have switched" {
   expect next_step(seen) is none
 }
 
+test "the old key isn't handed out during a rotation, even to a consumer that has no key" {
+  var seen = with_new_key()
+  seen.configured.keys["k1"] = :stored
+  if each(false, true) { seen.issued.keys.reverse() }
+  for name in seen.account.consumers.keys() { use_key(edit seen, name, "k1", now) }
+  _ = seen.configured.consumers.swap_remove(each("preview", "checkout"))
+  expect next_step(seen) == :assign("k2", ["preview", "docs"])
+
+  for name in ["preview", "docs"] { assign(edit seen, name, "k2", now) }
+  expect next_step(seen) is none
+}
+
 test "the old key is retired after 8 silent days, however the keys are listed or dated" {
   var seen = all_switched()
   if each(false, true) { seen.issued.keys.reverse() }

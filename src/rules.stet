@@ -26,18 +26,28 @@ pub spec fn was_made_to_replace(key: Key, other: Key) -> Bool {
 // There's room for one more key.
 pub spec fn may_create(seen: Snapshot) -> Bool { seen.issued.keys.size < 2 }
 
-// The key is live and its value is stored. While another is live too, every less risky consumer has
-// used this one.
+// The consumer is known and lacks the key, whose value is stored. It's the only live key, or else
+// it's a rotation's new one and the consumer's turn has come.
 pub spec fn may_assign(seen: Snapshot, name: Str, key_id: Str) -> Bool {
   consumer = seen.account.consumers.get(name) else return false
-  seen.configured.keys.get(key_id) == :stored and any key in seen.issued.keys {
-    key.id == key_id and (seen.issued.keys.size == 1 or was_tried_below(seen, consumer.risk, key))
+  if seen.configured.consumers.get(name) is some(had) and had.key_id == key_id { return false }
+  if seen.configured.keys.get(key_id) != :stored { return false }
+
+  match seen.issued.keys {
+    [key] => key.id == key_id
+    [first, second] => (second.id == key_id and is_turn_of(seen, first, second, consumer.risk))
+      or (first.id == key_id and is_turn_of(seen, second, first, consumer.risk))
+    else => false
   }
 }
 
-pub spec fn was_tried_below(seen: Snapshot, risk: Risk, key: Key) -> Bool {
+spec fn is_turn_of(seen: Snapshot, old_key: Key, new_key: Key, risk: Risk) -> Bool {
+  is_rotation(seen, old_key, new_key) and all_below_have_moved(seen, old_key, new_key, risk)
+}
+
+pub spec fn all_below_have_moved(seen: Snapshot, old_key: Key, new_key: Key, risk: Risk) -> Bool {
   every name, other in seen.account.consumers {
-    if is_less_risky(other.risk, risk) { key.last_used.has(name) }
+    if is_less_risky(other.risk, risk) { has_moved(seen, old_key, new_key, name) }
   }
 }
 
