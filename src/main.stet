@@ -7,15 +7,18 @@ import tasks
 import ./config_server
 import ./inventory { Account, Inventory }
 import ./issuer
+import ./key_value
 import ./report { Report }
 import ./rotation { Servers }
 import ./rules
 
 // Each change is allowed by the latest snapshot of that same account.
-claim before issuer.Issuer.create(_, account, _) inside rotation.advance {
+claim before issuer.Issuer.create(_, account, label) inside rotation.advance {
   last rotation.observe(_, observed) returned seen
     and observed == account
-    and rules.may_create(seen)
+    and seen.issued.keys is [key]
+    and rules.may_create(seen, key.id)
+    and rules.is_label_for(label, key)
 }
 
 claim before config_server.ConfigServer.assign(
@@ -44,6 +47,38 @@ claim before issuer.Issuer.create inside rotation.advance {
   issuer.Issuer.create never failed
     and after issuer.Issuer.create returned _ { rotation.observe called }
 }
+
+// A value is stored only under the account and the id that it was issued for.
+claim before config_server.ConfigServer.store(_, account, key_id, value) inside rotation.advance {
+  any issuer.Issuer.create(_, issued_for, _) returned key {
+    issued_for == account and key.id == key_id and identical(key.value, value)
+  }
+}
+
+// A replacement is asked for only by `start`, and only of an account's one live key.
+claim before config_server.ConfigServer.request_replacement(
+  _, account, key_id,
+) inside rotation.start {
+  last rotation.observe(_, observed) returned seen
+    and observed == account
+    and seen.issued.keys is [key]
+    and key.id == key_id
+}
+
+// Apart from the two reads, the calls above are the only ones that reach a server.
+claim never uses network except [
+  config_server.ConfigServer.configuration,
+  config_server.ConfigServer.assign,
+  config_server.ConfigServer.request_replacement,
+  config_server.ConfigServer.store,
+  config_server.ConfigServer.write_off,
+  issuer.Issuer.live_keys,
+  issuer.Issuer.create,
+  issuer.Issuer.revoke,
+]
+
+// A key's value is opened only to store it.
+claim never uses key_value.KeyValue.expose except [config_server.ConfigServer.store]
 
 const accounts_at_once = 8
 
@@ -83,6 +118,13 @@ fn chosen_accounts(command: Command, known: Inventory) -> List<Text> {
 }
 
 fn handle(command: Command, servers: Servers, name: Str, account: Account) -> Report {
+  // `status` changes nothing, since every change is made inside one of these two.
+  claim before rotation.advance(_, asked, listed) {
+    command is not :status(_) and asked == name and identical(listed, account)
+  }
+
+  claim before rotation.start(_, asked, _) { command is :start(_) and asked == name }
+
   seen = match command {
     :status(_) => rotation.observe(servers, name, account)
     :advance(_) => rotation.advance(servers, name, account)

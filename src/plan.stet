@@ -25,7 +25,7 @@ pub Step is Shown {
 
 // Returns none if there's nothing to do but wait.
 pub fn next_step(seen: Snapshot) -> Step? {
-  claim if result is some(:create(_)) { rules.may_create(seen) }
+  claim if result is some(:create(key_id)) { rules.may_create(seen, key_id) }
   claim if result is some(:assign(key_id, names)) {
     every name in names { rules.may_assign(seen, name, key_id) }
   }
@@ -34,6 +34,11 @@ pub fn next_step(seen: Snapshot) -> Step? {
   claim if result is some(:write_off(key_id)) { rules.may_write_off(seen, key_id) }
   claim if result is some(:clear(key_id)) { rules.may_clear(seen, key_id) }
   claim if result is some(:retire(key_id) | :clear(key_id)) { rules.cuts_nobody_off(seen, key_id) }
+
+  // A key that's due is replaced, once any consumer that lacks it has been given it.
+  claim if seen.issued.keys is [key] and rules.may_create(seen, key.id) {
+    result == :create(key.id) or (result is some(:assign(_, names)) and not names.is_empty())
+  }
 
   // Nobody is left out whose turn has come.
   claim every key in seen.issued.keys {
@@ -86,8 +91,8 @@ fn step_for_single(seen: Snapshot, key: Key) -> Step? {
   is_stored = seen.configured.keys.get(key.id) == :stored
   if is_stored and assignment(key, consumers_without(seen, key)) is some(step) { return step }
 
-  is_wanted = seen.now >= due_at(seen, key) or seen.configured.replace == key.id
-  if is_wanted { :create(key.id) } else { none }
+  is_due = seen.now - key.created_at >= 24h * seen.account.rotate_after_days
+  if is_due or seen.configured.replace == key.id { :create(key.id) } else { none }
 }
 
 pub fn due_at(seen: Snapshot, key: Key) -> Moment {

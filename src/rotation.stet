@@ -83,6 +83,9 @@ pub fn advance(servers: Servers, name: Str, account: Account) -> Snapshot {
 }
 
 fn take_step(servers: Servers, name: Str, step: Step) {
+  // A value is shown only once, so it's never dropped without a try at storing it.
+  claim after Issuer.create returned _ { ConfigServer.store called }
+
   match step {
     :create(replaces) => {
       key = servers.issuer.create(name, stage.label_replacing(replaces))

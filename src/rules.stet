@@ -20,11 +20,20 @@ pub spec fn is_rolling_out(seen: Snapshot, old_key: Key, new_key: Key) -> Bool {
 }
 
 pub spec fn was_made_to_replace(key: Key, other: Key) -> Bool {
-  key.label is some(label) and label == "keyturn replaces {other.id}"
+  key.label is some(label) and is_label_for(label, other)
 }
 
-// There's room for one more key.
-pub spec fn may_create(seen: Snapshot) -> Bool { seen.issued.keys.size < 2 }
+pub spec fn is_label_for(label: Str, replaced: Key) -> Bool {
+  label == "keyturn replaces {replaced.id}"
+}
+
+// The key to replace is the only live one, and it's due or a person has asked to replace it.
+pub spec fn may_create(seen: Snapshot, replaced_id: Str) -> Bool {
+  [key] = seen.issued.keys else return false
+  key.id == replaced_id
+    and (seen.now - key.created_at >= 24h * seen.account.rotate_after_days
+      or seen.configured.replace == key.id)
+}
 
 // The consumer is known and lacks the key, whose value is stored. It's the only live key, or else
 // it's a rotation's new one and the consumer's turn has come.
