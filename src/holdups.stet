@@ -1,6 +1,7 @@
 // Finds who a rotation is waiting for, and why.
 import ./inventory { Consumer }
 import ./plan
+import ./rules
 import ./snapshot { Key, Snapshot }
 import ./stage { Pair }
 
@@ -27,6 +28,30 @@ pub fn of(seen: Snapshot, pair: Pair) -> List<Holdup> {
   // Everyone who hasn't used the new key is named.
   claim every name, _ in seen.account.consumers {
     pair.new_key.last_used.has(name) or result.any(holdup => holdup.name == name)
+  }
+
+  // So is every unknown caller, with each key that it used and when.
+  claim every key in [pair.old_key, pair.new_key] {
+    every name, used in key.last_used {
+      if rules.is_unknown_caller(seen, key, name) {
+        any holdup in result {
+          holdup.name == name and holdup.reason == :unknown_caller(key.id, used)
+        }
+      }
+    }
+  }
+
+  // Whoever holds up the rotation is named, and nobody else. Just those who are stuck are marked.
+  claim every name: Text {
+    if rules.holds_up(seen, pair.old_key, pair.new_key, name) {
+      any holdup in result { holdup.name == name }
+    }
+  }
+
+  claim every holdup in result {
+    rules.holds_up(seen, pair.old_key, pair.new_key, holdup.name)
+      and needs_attention(holdup.reason)
+        == rules.is_stuck(seen, pair.old_key, pair.new_key, holdup.name)
   }
 
   // Apart from stale usage and a new key's age, a rotation waits exactly when somebody is named.

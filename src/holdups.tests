@@ -43,3 +43,19 @@ test "consumers without the new key, and callers that aren't listed, are all nam
     ("year-end", :unlisted("k1")),
   ]
 }
+
+test "an unknown caller is named for each key that it used, even if that's dated in the future" {
+  var seen = all_switched()
+  used = each(days_ago(8) + 1s, days_ago(-9000))
+  for key_id in ["k1", "k2"] { use_key(edit seen, "10.0.0.9", key_id, used) }
+  expect found_in(seen)
+    == [("10.0.0.9", :unknown_caller("k1", used)), ("10.0.0.9", :unknown_caller("k2", used))]
+}
+
+test "having the new key on the configuration server doesn't make a caller known" {
+  var seen = all_switched()
+  assign(edit seen, "year-end", "k2", days_ago(20))
+  expect found_in(seen).is_empty()
+  use_key(edit seen, "year-end", "k2", now)
+  expect found_in(seen) == [("year-end", :unknown_caller("k2", now))]
+}

@@ -163,6 +163,42 @@ spec fn longest_gap(runs: Cadence) -> Duration {
 
 spec fn usage_is_recent(seen: Snapshot) -> Bool { seen.now - seen.issued.usage_through <= 6h }
 
+// ## Who a rotation waits for
+
+// The caller isn't in the inventory, and has used this key within the quiet period.
+pub spec fn is_unknown_caller(seen: Snapshot, key: Key, name: Str) -> Bool {
+  not seen.account.consumers.has(name) and has_used_lately(seen, key, name)
+}
+
+spec fn has_used_lately(seen: Snapshot, key: Key, name: Str) -> Bool {
+  key.last_used.get(name) is some(used) and not is_long_past(seen, used)
+}
+
+pub spec fn holds_up(seen: Snapshot, old_key: Key, new_key: Key, name: Str) -> Bool {
+  if seen.account.consumers.has(name) {
+    return not has_moved(seen, old_key, new_key, name) or has_used_lately(seen, old_key, name)
+  }
+
+  is_unknown_caller(seen, old_key, name)
+    or is_unknown_caller(seen, new_key, name)
+    or (seen.configured.consumers.get(name) is some(had) and had.key_id != new_key.id)
+}
+
+// Of somebody who holds up a rotation: time alone won't mend it. They aren't in the inventory, have
+// no live key, or are past their allowance and either haven't moved or still use the old key too.
+pub spec fn is_stuck(seen: Snapshot, old_key: Key, new_key: Key, name: Str) -> Bool {
+  consumer = seen.account.consumers.get(name) else return true
+  had = seen.configured.consumers.get(name) else return true
+  if had.key_id != new_key.id { return had.key_id != old_key.id }
+
+  watched = min(seen.now, seen.issued.usage_through)
+  due = had.since + allowance(consumer.runs)
+  if not has_moved(seen, old_key, new_key, name) { return watched >= due }
+  old_key.last_used.get(name) is some(used)
+    and used > due
+    and watched - used < allowance(consumer.runs)
+}
+
 // ## Harm
 // These are worded from a user's side, and use none of the rules above.
 
