@@ -162,6 +162,21 @@ test "status names who is holding up a rotation, worst first, and changes nothin
   })
 }
 
+test "an unknown caller of either key reaches each command's output and exit code" {
+  scene(main, () => {
+    _ = run_command("advance billing")
+    Peers.use_key("10.0.0.9", each("k1", "k2"), Clock.now())
+    command = each("status", "advance", "start search billing") + each("", " --json")
+    ran = run_command(command)
+    expect ran.exit_code == 1 and ran.stdout.contains("10.0.0.9")
+
+    // Another account's failure changes the code, and doesn't hide the caller.
+    set_peer_behavior("config", Behavior { path: "/accounts/search", response: :status(404) })
+    again = run_command(command)
+    expect again.exit_code == 3 and again.stdout.contains("10.0.0.9")
+  })
+}
+
 test "--json gives scripts each holdup's owner and reason" {
   scene(main, () => {
     for _ in 0..2 {

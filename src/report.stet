@@ -3,6 +3,7 @@ import json { Json }
 import ./holdups { Holdup, Reason }
 import ./inventory { Risk }
 import ./plan
+import ./rules
 import ./snapshot { Key, Snapshot }
 import ./stage { Pair }
 
@@ -29,7 +30,36 @@ pub data Entry {
   detail: Text,
 }
 
+// The report asks for attention just when the account needs it, and lists any rotation's holdups.
+pub spec fn describes(report: Report, seen: Snapshot) -> Bool {
+  report.phase is not :failed
+    and report.needs_attention == rules.needs_a_person(seen)
+    and if seen.issued.keys is [first, second] {
+      (if rules.is_rolling_out(seen, first, second) {
+        lists_holdups(report.holdups, seen, first, second)
+      })
+        and if rules.is_rolling_out(seen, second, first) {
+          lists_holdups(report.holdups, seen, second, first)
+        }
+    }
+}
+
+// Whoever holds up the rotation has an entry, and nobody else. Just those who are stuck are marked.
+spec fn lists_holdups(entries: [Entry], seen: Snapshot, old_key: Key, new_key: Key) -> Bool {
+  (every name: Text {
+    if rules.holds_up(seen, old_key, new_key, name) {
+      any held in entries { held.name == name }
+    }
+  })
+    and every held in entries {
+      rules.holds_up(seen, old_key, new_key, held.name)
+        and held.needs_attention == rules.is_stuck(seen, old_key, new_key, held.name)
+    }
+}
+
 pub fn of_snapshot(account: Str, seen: Snapshot) -> Report {
+  claim result.account == account and describes(result, seen)
+
   var report = match stage.of(seen) {
     :single(key) => of_single(account, seen, key)
     :unstored(key) => of_unstored(account, seen, key)
@@ -81,6 +111,9 @@ fn of_unstored(account: Str, seen: Snapshot, key: Key) -> Report {
 }
 
 fn of_rotating(account: Str, seen: Snapshot, pair: Pair) -> Report {
+  claim lists_holdups(result.holdups, seen, pair.old_key, pair.new_key)
+  claim result.needs_attention == rules.is_anyone_stuck(seen, pair.old_key, pair.new_key)
+
   known = seen.account.consumers
   switched = known.count((name, _) => stage.has_switched(seen, pair, name))
   entries = holdups.of(seen, pair).map(holdup => entry(seen, holdup))
@@ -191,6 +224,11 @@ fn line(text: Str) -> Text {
 }
 
 pub fn exit_code(reports: [Report]) -> u8 {
+  claim result is 0 | 1 | 3
+  claim (result == 3) == any report in reports { report.phase is :failed }
+  claim (result == 0)
+    == every report in reports { report.phase is not :failed and not report.needs_attention }
+
   if reports.any(report => report.phase is :failed) { return 3 }
   if reports.any(report => report.needs_attention) { 1 } else { 0 }
 }

@@ -48,6 +48,15 @@ test "stale usage is given as the reason for waiting" {
   ]
 }
 
+test "a rotation that only waits for its new key to age says until when" {
+  var seen = all_switched()
+  seen.issued.keys[1].created_at = now - 24h
+  expect printed(seen) == [
+    "billing: replacing k1 with k2, 4 of 4 switched",
+    "  k1 stays live until at least 2027-03-08T00:00:00Z",
+  ]
+}
+
 test "a caller's name can't add a line or control the terminal" {
   var seen = all_switched()
   use_key(edit seen, "a\nb\u{1b}[2J", "k1", now)

@@ -39,8 +39,7 @@ pub spec fn may_create(seen: Snapshot, replaced_id: Str) -> Bool {
 // it's a rotation's new one and the consumer's turn has come.
 pub spec fn may_assign(seen: Snapshot, name: Str, key_id: Str) -> Bool {
   consumer = seen.account.consumers.get(name) else return false
-  if seen.configured.consumers.get(name) is some(had) and had.key_id == key_id { return false }
-  if seen.configured.keys.get(key_id) != :stored { return false }
+  if has_key(seen, name, key_id) or seen.configured.keys.get(key_id) != :stored { return false }
 
   match seen.issued.keys {
     [key] => key.id == key_id
@@ -48,6 +47,10 @@ pub spec fn may_assign(seen: Snapshot, name: Str, key_id: Str) -> Bool {
       or (first.id == key_id and is_turn_of(seen, second, first, consumer.risk))
     else => false
   }
+}
+
+spec fn has_key(seen: Snapshot, name: Str, key_id: Str) -> Bool {
+  seen.configured.consumers.get(name) is some(assignment) and assignment.key_id == key_id
 }
 
 spec fn is_turn_of(seen: Snapshot, old_key: Key, new_key: Key, risk: Risk) -> Bool {
@@ -89,9 +92,13 @@ pub spec fn may_clear(seen: Snapshot, key_id: Str) -> Bool {
 // We made the key to replace one that's still live, and nobody has it or has ever used it.
 spec fn is_unused_new_key(seen: Snapshot, key: Key) -> Bool {
   (any old_key in seen.issued.keys { is_rotation(seen, old_key, key) })
-    and (every _, assignment in seen.configured.consumers { assignment.key_id != key.id })
-    and key.last_used.is_empty()
+    and is_unused(seen, key)
     and usage_is_recent(seen)
+}
+
+spec fn is_unused(seen: Snapshot, key: Key) -> Bool {
+  key.last_used.is_empty()
+    and every _, assignment in seen.configured.consumers { assignment.key_id != key.id }
 }
 
 // The key is the old one of a rotation, and the new one has taken its place.
@@ -197,6 +204,27 @@ pub spec fn is_stuck(seen: Snapshot, old_key: Key, new_key: Key, name: Str) -> B
   old_key.last_used.get(name) is some(used)
     and used > due
     and watched - used < allowance(consumer.runs)
+}
+
+// Usage is stale, the live keys aren't one key or one rotation, or time alone won't mend something.
+pub spec fn needs_a_person(seen: Snapshot) -> Bool {
+  not usage_is_recent(seen) or match seen.issued.keys {
+    [key] => any name, _ in seen.account.consumers { not has_key(seen, name, key.id) }
+    [first, second] if is_rotation(seen, first, second) => is_stalled(seen, first, second)
+    [first, second] if is_rotation(seen, second, first) => is_stalled(seen, second, first)
+    else => true
+  }
+}
+
+spec fn is_stalled(seen: Snapshot, old_key: Key, new_key: Key) -> Bool {
+  if seen.configured.keys.get(new_key.id) != :stored { return not is_unused(seen, new_key) }
+  is_anyone_stuck(seen, old_key, new_key)
+}
+
+pub spec fn is_anyone_stuck(seen: Snapshot, old_key: Key, new_key: Key) -> Bool {
+  any name: Text {
+    holds_up(seen, old_key, new_key, name) and is_stuck(seen, old_key, new_key, name)
+  }
 }
 
 // ## Harm
