@@ -105,6 +105,16 @@ fn load_inventory(path: Path) -> Inventory {
 
 // Returns each account that the command is about, once.
 fn chosen_accounts(command: Command, known: Inventory) -> List<Text> {
+  claim if succeeds {
+    every name: Text {
+      result.has(name) == match command {
+        :status([]) | :advance([]) => known.accounts.has(name)
+        :status(names) | :advance(names) => names.has(name)
+        :start(names) => names.has(name)
+      }
+    }
+  }
+
   named = match command {
     :status(names) | :advance(names) => names[..]
     :start(names) => names[..]
@@ -125,6 +135,15 @@ fn handle(command: Command, servers: Servers, name: Str, account: Account) -> Re
 
   claim before rotation.start(_, asked, _) { command is :start(_) and asked == name }
 
+  // The report is of the latest snapshot, which has the consumers that the inventory lists.
+  claim if succeeds {
+    last rotation.observe(_, observed) returned seen
+      and observed == name
+      and identical(seen.account, account)
+      and result.account == name
+      and report.describes(result, seen)
+  }
+
   seen = match command {
     :status(_) => rotation.observe(servers, name, account)
     :advance(_) => rotation.advance(servers, name, account)
@@ -134,19 +153,64 @@ fn handle(command: Command, servers: Servers, name: Str, account: Account) -> Re
   report.of_snapshot(name, seen)
 }
 
+fn report_on(command: Command, servers: Servers, name: Str, account: Account) -> Report {
+  claim before handle(given, _, asked, listed) {
+    identical(given, command) and asked == name and identical(listed, account)
+  }
+
+  claim every handle returned made { identical(result, made) }
+  claim result.account == name
+  claim (result.phase is :failed) == (handle failed _)
+
+  handle(command, servers, name, account) catch e { report.of_failure(name, e.operator_message()) }
+}
+
 // Fails only before it has called a server. After that, one account's failure doesn't stop another.
 fn run(options: Options) -> List<Report> {
+  // Each account gets the command that was given, and its own entry in the inventory.
+  claim before report_on(command, _, name, account) {
+    identical(command, options.command) and any load_inventory returned known {
+      known.accounts.get(name) is some(listed) and identical(listed, account)
+    }
+  }
+
+  // Each account that was chosen has its report in the result, which has nothing else.
+  claim if succeeds {
+    last chosen_accounts returned names
+      and result.size == names.size
+      and every i, name in names { result[i].account == name }
+  }
+
+  claim if succeeds {
+    every listed in result {
+      any report_on returned made { identical(listed, made) }
+    }
+  }
+
   known = load_inventory(options.inventory?.path() else "inventory.json")
   names = chosen_accounts(options.command, known)
   servers = Servers { issuer: issuer.connect(), config: config_server.connect() }
   tasks.map(names, max_tasks: accounts_at_once, name => {
-    handle(options.command, servers, name, known.accounts[name]) catch e {
-      report.of_failure(name, e.operator_message())
-    }
+    report_on(options.command, servers, name, known.accounts[name])
   })
 }
 
 fn main() -> u8 {
+  // The reports are printed and decide the exit code, unless they can't be written.
+  claim every run(options) returned reports {
+    if io.write_stdout failed _ {
+      result == 3
+    } else {
+      result == report.exit_code(reports)
+        and io.printed()
+          == if options.json {
+            report.as_json(reports).bytes
+          } else {
+            report.as_text(reports).bytes
+          }
+    }
+  }
+
   options = cli.read<Options>("keyturn") catch e { return cli.report(e) }
   reports = run(options) catch e { return io.report(2, "keyturn: {e}") }
   output = if options.json { report.as_json(reports) } else { report.as_text(reports) }

@@ -69,6 +69,15 @@ pub fn advance(servers: Servers, name: Str, account: Account) -> Snapshot {
   claim if succeeds { last observe returned seen and identical(result, seen) }
   claim if succeeds { plan.next_step(result) is none }
 
+  // A change that fails isn't passed over.
+  claim if succeeds {
+    Issuer.create never failed
+      and Issuer.revoke never failed
+      and ConfigServer.store never failed
+      and ConfigServer.assign never failed
+      and ConfigServer.write_off never failed
+  }
+
   var taken = List<Step>()
   loop {
     seen = observe(servers, name, account)
