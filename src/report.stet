@@ -190,22 +190,34 @@ fn shown(moment: Moment) -> Text { "{moment.round_down(1s)}".replace(".000Z", "Z
 
 // ## Output
 
-pub fn as_json(reports: [Report]) -> Text { json.pretty(json.encode(reports)) + "\n" }
+pub fn as_json(reports: List<Report>) -> Text {
+  claim json.means(result, reports)
+
+  json.pretty(json.encode(reports)) + "\n"
+}
 
 pub fn as_text(reports: [Report]) -> Text {
+  // No holdup's line is left out.
+  claim every report in reports {
+    every held in report.holdups {
+      if held.as_line() returns printed { result.contains(printed) }
+    }
+  }
+
   var text = ""
   for report in reports {
     mark = if report.needs_attention { " (needs attention)" } else { "" }
     text.add(line("{report.account}: {report.summary}{mark}"))
-    for held in report.holdups {
-      bullet = if held.needs_attention { "!" } else { "-" }
-      text.add(line("  {bullet} {held.title()} {held.detail}"))
-    }
-
+    for held in report.holdups { text.add(held.as_line()) }
     for note in report.notes { text.add(line("  {note}")) }
   }
 
   text
+}
+
+fn Entry.as_line(self) -> Text {
+  bullet = if @needs_attention { "!" } else { "-" }
+  line("  {bullet} {@title()} {@detail}")
 }
 
 fn Entry.title(self) -> Text {
