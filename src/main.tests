@@ -394,3 +394,45 @@ test "a value isn't printed even if a server repeats it in a bad reply" {
     expect ran.exit_code == 3 and not (ran.stdout + ran.stderr).contains(fakes.value_prefix)
   })
 }
+
+test "a value isn't printed even if a server gives it back in a reading" {
+  scene(main, () => {
+    listed = `{"usage_through": "2027-03-01T09:00:00Z", "keys": [`
+    key = listed + `{"id": "k1", "last_used": {}, `
+    (peer, body, exit_code) = each(
+      ("config", `{"keys": {}, "consumers": {}, "values": {"k1": "s3cr3t-k1"}}`, 0),
+      ("config", `{"keys": {"k1": "s3cr3t-k1"}, "consumers": {}}`, 3),
+      ("config", `{"keys": {"k1": {"state": "stored", "value": "s3cr3t-k1"}}, "consumers": {}}`, 3),
+      ("config", `{"keys": {"k1": {"s3cr3t-k1": []}}, "consumers": {}}`, 3),
+      ("config", `{"keys": {"s3cr3t-k1": true}, "consumers": {}}`, 3),
+      ("config", `{"keys": {}, "consumers": {"preview": "s3cr3t-k1"}}`, 3),
+      ("config", "s3cr3t-k1", 3),
+      ("issuer", key + `"created_at": "2026-01-01T00:00:00Z", "value": "s3cr3t-k1"}]}`, 0),
+      ("issuer", key + `"created_at": "2026-01-01T00:00:00Z", "label": "s3cr3t-k1"}]}`, 0),
+      ("issuer", key + `"created_at": "s3cr3t-k1"}]}`, 3),
+      ("issuer", listed + `"s3cr3t-k1"]}`, 3),
+    )
+    set_peer_behavior(peer, Behavior { body })
+    ran = run_command(each("status search", "status search --json"))
+    expect ran.exit_code == exit_code
+    expect not (ran.stdout + ran.stderr).contains(fakes.value_prefix)
+  })
+}
+
+test "a value isn't printed even if a refusal has it as its code, its message or a header" {
+  scene(main, () => {
+    body = each(
+      `{"error": {"code": "s3cr3t", "message": "s3cr3t-k2"}}`,
+      `{"error": "s3cr3t-k2", "code": "s3cr3t", "title": "s3cr3t-k2", "detail": "s3cr3t-k2"}`,
+    )
+    set_peer_behavior("config", Behavior {
+      path: "/accounts/billing/keys",
+      response: :status(each(307, 422, 503)),
+      headers: [("location", "/keys?value=s3cr3t-k2")],
+      body,
+    })
+
+    ran = run_command("advance billing")
+    expect ran.exit_code == 3 and not (ran.stdout + ran.stderr).contains(fakes.value_prefix)
+  })
+}
