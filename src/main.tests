@@ -255,6 +255,48 @@ test "a store that arrives after its key was cleared does nothing" {
   })
 }
 
+test "a key that's stored just before its write-off arrives is handed out, and not revoked" {
+  scene(main, () => {
+    Peers.next_create_reply = FakeResponse { status: 0 }
+    _ = run_command("advance billing")
+    wait(10m)
+    earlier = copy Peers.accounts["billing"]
+    Peers.set_fate("k2", :stored)
+    Peers.rewind_until_read(earlier)
+
+    since = checkpoint()
+    ran = run_command("advance billing")
+    expect ran.exit_code == 0 and ran.stderr == "billing: gave k2 to preview\n"
+    expect since.outgoing_calls("PUT").size == 2  // The write-off was tried.
+  })
+}
+
+test "two runs that clear a lost key at once make one key in its place" {
+  scene(main, () => {
+    Peers.set_fate("k1", :stored)
+    Peers.next_create_reply = FakeResponse { status: 0 }
+    _ = run_command("advance billing")
+    wait(10m)
+    _ = simulate(only: [], () => tasks.map_index(2, _ => run_command("advance billing")))
+    expect Peers.live_ids() == ["k1", "k3"] and Peers.assigned_ids() == ["k3", "k1", "k1"]
+  })
+}
+
+test "a write-off or a revocation that's refused is a failure, and isn't logged as done" {
+  scene(main, () => {
+    Peers.next_create_reply = FakeResponse { status: 0 }
+    _ = run_command("advance billing")
+    wait(10m)
+    (peer, message, log) = each(
+      ("config", "can't write off k2", ""),
+      ("issuer", "can't revoke the lost key k2", "billing: wrote off k2 as lost\n"),
+    )
+    set_peer_behavior(peer, Behavior { path: "/accounts/billing/keys/k2", response: :status(403) })
+    ran = run_command("advance billing")
+    expect ran.exit_code == 3 and ran.stdout.contains(message) and ran.stderr == log
+  })
+}
+
 test "a second key that a person made is never taken for a lost one" {
   scene(main, () => {
     Peers.make_key_by_hand("spare", Clock.now())
