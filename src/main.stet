@@ -1,4 +1,8 @@
 // keyturn replaces the keys that many programs share. README.md says how to use it.
+
+// A panic in one account's work would lose every account's report.
+must only panic explicitly
+
 import cli
 import error
 import io
@@ -106,6 +110,10 @@ fn load_inventory(path: Path) -> Inventory {
 // Returns each account that the command is about, once.
 fn chosen_accounts(command: Command, known: Inventory) -> List<Text> {
   claim if succeeds {
+    every name in result { known.accounts.has(name) }
+  }
+
+  claim if succeeds {
     every name: Text {
       result.has(name) == match command {
         :status([]) | :advance([]) => known.accounts.has(name)
@@ -134,6 +142,7 @@ fn handle(command: Command, servers: Servers, name: Str, account: Account) -> Re
   }
 
   claim before rotation.start(_, asked, _) { command is :start(_) and asked == name }
+  claim command is :status(_) or if succeeds { rotation.advance returned _ }
 
   // The report is of the latest snapshot, which has the consumers that the inventory lists.
   claim if succeeds {
@@ -167,6 +176,8 @@ fn report_on(command: Command, servers: Servers, name: Str, account: Account) ->
 
 // Fails only before it has called a server. After that, one account's failure doesn't stop another.
 fn run(options: Options) -> List<Report> {
+  claim if fails { report_on never called }
+
   // Each account gets the command that was given, and its own entry in the inventory.
   claim before report_on(command, _, name, account) {
     identical(command, options.command) and any load_inventory returned known {
@@ -191,11 +202,20 @@ fn run(options: Options) -> List<Report> {
   names = chosen_accounts(options.command, known)
   servers = Servers { issuer: issuer.connect(), config: config_server.connect() }
   tasks.map(names, max_tasks: accounts_at_once, name => {
-    report_on(options.command, servers, name, known.accounts[name])
+    account = known.accounts.get(name) else panic("only accounts in the inventory are chosen")
+    report_on(options.command, servers, name, account)
   })
 }
 
 fn main() -> u8 {
+  // A valid command line is always run, and a run that can't start exits with 2.
+  claim run called or cli.read<Options> failed _
+  claim before run(options) {
+    any cli.read<Options> returned asked { identical(options, asked) }
+  }
+
+  claim if run failed _ { result == 2 }
+
   // The reports are printed and decide the exit code, unless they can't be written.
   claim every run(options) returned reports {
     if io.write_stdout failed _ {

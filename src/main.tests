@@ -397,6 +397,19 @@ test "advance carries on from a start that lost its key" {
   })
 }
 
+test "a start that can't be recorded fails, and makes no key" {
+  scene(main, () => {
+    set_peer_behavior("config", Behavior {
+      path: "/accounts/search/replace",
+      response: :status(403),
+    })
+
+    ran = run_command("start search")
+    expect ran.exit_code == 3 and ran.stdout.contains("can't record that k1 is to be replaced")
+    expect search_key_ids() == ["k1"]
+  })
+}
+
 test "two people who start at once make one key" {
   scene(main, () => {
     _ = simulate(only: [], () => tasks.map_index(2, _ => run_command("start search")))

@@ -57,6 +57,19 @@ test "a rotation that only waits for its new key to age says until when" {
   ]
 }
 
+test "a consumer that only one of the inventory and the configuration server has needs attention" {
+  var seen = all_switched()
+  _ = seen.configured.consumers.swap_remove("docs")
+  assign(edit seen, "year-end", "k1", now)
+  expect printed(seen)[1..3] == [
+    "  ! year-end isn't in the inventory, and has k1 on the configuration server",
+    "  ! docs (low) has no live key on the configuration server",
+  ]
+  report = of_snapshot("billing", seen)
+  expect report.holdups.map(held => held.reason) == ["unlisted", "no_live_key"]
+  expect exit_code([report]) == 1
+}
+
 test "a caller's name can't add a line or control the terminal" {
   var seen = all_switched()
   use_key(edit seen, "a\nb\u{1b}[2J", "k1", now)
