@@ -21,9 +21,11 @@
    revoked.
 3. An account never has more than two live keys.
 4. Key values never appear in reports or logs.
-5. While the old key works, my program gets the new one only after every less risky one has used it.
+5. While the old key works, my program gets the new one only after every less risky one has used it,
+   and none of them has gone back.
 6. A key that was lost in an unanswered call is cleared, but never one that a consumer has or uses.
 7. When a rotation waits, the report says who or what it's waiting for.
+8. A second key that I made by hand is never written off or revoked while the first is live.
 
 ## Other rules
 - A consumer is overdue if it hasn't used the new key within its allowance: 1 hour if it runs always,
@@ -39,6 +41,8 @@
   The next run then clears it and makes another.
 - If the only live key is stored, any consumer that lacks it gets it at once, whatever its risk. That
   serves a new consumer, and mends things after a person has revoked a key by hand.
+- A key counts as keyturn's if its label is `keyturn replaces ID`, where ID is the other live key's,
+  whoever made it. If each label names the other key, the account is reported and left alone.
 - If a person revokes the new key, the next run starts the rotation again.
 - An account with no live key is reported. Its first key has to be made by hand.
 - A failed call ends that account's work for the run, and the other accounts carry on.
