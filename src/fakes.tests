@@ -171,6 +171,10 @@ pub fn Servers.make_key_by_hand(edit self, id: Str, now: Moment) {
   @accounts["billing"].keys.push(Key { id, created_at: now, last_used: Map() })
 }
 
+pub fn Servers.assign_by_hand(edit self, name: Str, key_id: Str, now: Moment) {
+  @accounts["billing"].configured.consumers[name] = Assignment { key_id, since: now }
+}
+
 pub fn Servers.set_fate(edit self, key_id: Str, fate: Fate) {
   @accounts["billing"].configured.keys[key_id] = fate
 }

@@ -123,6 +123,30 @@ test "a consumer that goes back to the old key holds up the riskier ones until i
   })
 }
 
+test "a consumer that goes back within one tick of the issuer's clock holds up the riskier ones" {
+  scene(main, () => {
+    _ = run_command("advance billing")
+    tick = Clock.now()
+    for key_id in ["k2", "k1"] { Peers.use_key("preview", key_id, tick) }
+    _ = run_command("advance billing")
+    expect Peers.assigned_ids() == ["k2", "k1", "k1"]
+  })
+}
+
+test "a consumer that a person moved back holds up the riskier ones until it runs again" {
+  scene(main, () => {
+    _ = run_command("advance billing")
+    run_everyone()
+    wait(1m)
+    Peers.assign_by_hand("preview", "k1", Clock.now())
+    wait(1m)
+    expect run_command("advance billing").stderr == "billing: gave k2 to preview\n"
+
+    run_everyone()
+    expect run_command("advance billing").stderr == "billing: gave k2 to invoices\n"
+  })
+}
+
 test "a weekly job that nobody listed keeps the old key until it stops" {
   scene(main, () => {
     for today in 0..30 {
