@@ -109,7 +109,7 @@ fn FakeAccount.revoke_key(edit self, id: Str, now: Moment) -> FakeResponse {
 }
 
 fn has_moved(name: Str, from: Key, to: Key) -> Bool {
-  to.last_used.get(name) is some(used) and used >= (from.last_used.get(name) else used)
+  to.last_used.get(name) is some(used) and used > (from.last_used.get(name) else long_ago)
 }
 
 fn FakeAccount.answer_as_config(edit self, request: PeerRequest) -> FakeResponse {

@@ -31,6 +31,38 @@ test "each level of risk waits until all below it have switched" {
   expect next_step(seen) is none
 }
 
+type KeyId = k1 | k2
+type Event = given(KeyId) | used(KeyId) | minute_passes
+
+// The test knows the true order of events, and the issuer only gives the minute of each use.
+test "whatever a consumer did, the next level waits unless the last thing was to use the new key" (
+  events: List<Event>,
+) {
+  var seen = with_new_key(), at = days_ago(1), is_on_new_key = false
+  switch(edit seen, "docs")
+  for event in [Event.given(:k2)] + events {
+    at += 1s
+    match event {
+      :given(key) => if seen.configured.consumers["preview"].key_id != key.name {
+        assign(edit seen, "preview", key.name, at)
+        is_on_new_key = false
+      }
+      :used(key) => {
+        use_key(edit seen, "preview", key.name, at.round_down(1m))
+        is_on_new_key = key is :k2
+      }
+      :minute_passes => at += 1m
+    }
+
+    expect is_on_new_key or next_step(seen) != :assign("k2", ["invoices"])
+  }
+
+  // No history holds things up for good.
+  assign(edit seen, "preview", "k2", at)
+  use_key(edit seen, "preview", "k2", (at + 1m).round_down(1m))
+  expect next_step(seen) == :assign("k2", ["invoices"])
+}
+
 test "the old key isn't handed out during a rotation, even to a consumer that has no key" {
   var seen = with_new_key()
   seen.configured.keys["k1"] = :stored

@@ -123,12 +123,14 @@ spec fn everyone_has_moved(seen: Snapshot, old_key: Key, new_key: Key) -> Bool {
     and every _, assignment in seen.configured.consumers { assignment.key_id == new_key.id }
 }
 
-// The consumer has the new key, has used it, and hasn't used the old one since.
+// The consumer has the new key, and has used it since it was last given it. That was later than any
+// use of the old one, since equal times don't show which came first.
 pub spec fn has_moved(seen: Snapshot, old_key: Key, new_key: Key, name: Str) -> Bool {
   assignment = seen.configured.consumers.get(name) else return false
   used_new = new_key.last_used.get(name) else return false
   assignment.key_id == new_key.id
-    and if old_key.last_used.get(name) is some(used_old) { used_old <= used_new }
+    and assignment.since <= used_new
+    and if old_key.last_used.get(name) is some(used_old) { used_old < used_new }
 }
 
 // This covers known and unknown callers alike.
@@ -244,6 +246,6 @@ pub spec fn cuts_nobody_off(seen: Snapshot, key_id: Str) -> Bool {
 
 spec fn has_used_another(seen: Snapshot, caller: Str, key_id: Str, since: Moment) -> Bool {
   any key in seen.issued.keys {
-    key.id != key_id and key.last_used.get(caller) is some(used) and used >= since
+    key.id != key_id and key.last_used.get(caller) is some(used) and used > since
   }
 }
