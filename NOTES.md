@@ -10,9 +10,6 @@
 - **How long is "silent"?** At least 8 days, so that even a weekly job that nobody listed shows up.
 - **What about a second key that a person made?** It's never revoked. The account is reported, and
   isn't rotated until a person frees a place.
-- **Has a consumer switched if its latest uses of the two keys have the same time?** It counts as
-  switched. That matters if the issuer's times are coarse: a consumer that went straight back could
-  let riskier ones get the new key. Its use of the old key still holds up the revocation.
 
 ## Rules that must always hold
 1. My old key is revoked only after every known consumer has used the new one, and no unknown caller
@@ -31,7 +28,8 @@
 - A consumer is overdue if it hasn't used the new key within its allowance: 1 hour if it runs always,
   2 if hourly, 26 if daily, 8 days if weekly, 32 if monthly, 93 if quarterly and 367 if yearly. The
   quiet period is at least the longest allowance in the account.
-- A consumer whose latest use is of the old key hasn't switched, and holds up the riskier ones.
+- A consumer hasn't switched if its latest uses of the two keys have the same time, or if its use of
+  the new key is dated before its assignment. Coarse or skewed clocks can so cost it one more run.
 - The quiet period starts no sooner than the new key's creation, and has to have passed by both the
   local clock and the issuer's usage.
 - Nothing is revoked while the issuer's usage is more than 6 hours behind.

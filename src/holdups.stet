@@ -89,7 +89,7 @@ fn reason_for(
   due = assigned.since + consumer.runs.allowance
   has_switched = stage.has_switched(seen, pair, name)
   if not has_switched and watched < due { return :switching(due) }
-  if not pair.new_key.last_used.has(name) { return :overdue(due) }
+  if not stage.has_taken_up(seen, pair.new_key, name) { return :overdue(due) }
 
   used = try pair.old_key.last_used.get(name)
   uses_both = used > due and watched - used < consumer.runs.allowance

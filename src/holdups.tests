@@ -17,6 +17,14 @@ test "a weekly job isn't overdue until it has had the new key for 8 days" {
   expect found_in(seen) == [("invoices", :switching(now + 1s))]
 }
 
+test "a use from before a consumer was last given the new key isn't a switch" {
+  var seen = all_switched()
+  assign(edit seen, "checkout", "k2", now - 1h + 1s)
+  expect found_in(seen) == [("checkout", :switching(now + 1s))]
+  assign(edit seen, "checkout", "k2", now - 1h)
+  expect found_in(seen) == [("checkout", :overdue(now))]
+}
+
 test "a consumer that went back, or that runs on both keys, is told from one that switched late" {
   var seen = all_switched()
   use_key(edit seen, "checkout", "k1", now - 1m)

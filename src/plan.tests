@@ -101,10 +101,11 @@ test "a consumer that has never used the new key keeps the old one, however sile
 
 test "a consumer that went back keeps the old key, however long ago that was" {
   var seen = all_switched()
+  assign(edit seen, "invoices", "k2", days_ago(21))
   use_key(edit seen, "invoices", "k1", days_ago(20))
-  use_key(edit seen, "invoices", "k2", days_ago(20) - 1s)
+  use_key(edit seen, "invoices", "k2", days_ago(20) - each(1s, 0s))
   expect next_step(seen) is none
-  use_key(edit seen, "invoices", "k2", days_ago(20))  // A tie counts as switched.
+  use_key(edit seen, "invoices", "k2", days_ago(20) + 1s)
   expect next_step(seen) == :retire("k1")
 }
 

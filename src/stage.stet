@@ -34,9 +34,17 @@ pub fn of(seen: Snapshot) -> Stage {
   if is_stored { :rotating(pair) } else { :unstored(pair.new_key) }
 }
 
-// A consumer that tried the new key and then went back to the old one hasn't switched.
+// The consumer has this key, and has used it since it was last given it. An earlier use doesn't
+// count, since that may be why the key was taken away.
+pub fn has_taken_up(seen: Snapshot, key: Key, consumer: Str) -> Bool {
+  assigned = seen.configured.consumers.get(consumer) else return false
+  assigned.key_id == key.id and key.last_used.get(consumer) is some(used) and used >= assigned.since
+}
+
+// A consumer that tried the new key and then went back to the old one hasn't switched. Where the
+// issuer's times are coarse, that can look like a tie.
 pub fn has_switched(seen: Snapshot, pair: Pair, consumer: Str) -> Bool {
   used_new = pair.new_key.last_used.get(consumer) else return false
-  went_back = pair.old_key.last_used.get(consumer) is some(used_old) and used_old > used_new
-  seen.is_assigned(consumer, pair.new_key) and not went_back
+  went_back = pair.old_key.last_used.get(consumer) is some(used_old) and used_old >= used_new
+  has_taken_up(seen, pair.new_key, consumer) and not went_back
 }
