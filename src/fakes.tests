@@ -34,7 +34,8 @@ pub shared type Servers {
   pub accounts: Map<Text, FakeAccount>,
   pub usage_lag: Duration = 0s,
   pub next_create_reply: FakeResponse? = none,  // sent in place of the real one, once
-  pub after_next_read: FakeAccount? = none,     // what that account then becomes, once
+  pub loses_reply_to: Text? = none,  // the next call with this method is carried out, unanswered
+  pub after_next_read: FakeAccount? = none,  // what that account then becomes, once
 }
 
 pub fn Servers.new() -> Servers {
@@ -55,6 +56,11 @@ pub Servers is Peers {
     }
 
     if request.route[0] == "GET" and @after_next_read.take() is some(changed) { account = changed }
+    if @loses_reply_to == request.route[0] {
+      @loses_reply_to = none
+      return FakeResponse { status: 0 }
+    }
+
     if request.route[0] == "POST" { @next_create_reply.take() else response } else { response }
   }
 }

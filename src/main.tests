@@ -321,6 +321,19 @@ test "a write-off or a revocation that's refused is a failure, and isn't logged 
   })
 }
 
+test "a write-off or a revocation is logged even if its first reply was lost" {
+  scene(main, () => {
+    Peers.loses_reply_to = "POST"
+    _ = run_command("advance billing")
+    wait(10m)
+    (method, change) = each(("DELETE", "revoked k2"), ("PUT", "wrote off k2 as lost"))
+    Peers.loses_reply_to = method
+    ran = run_command("advance billing")
+    expect ran.exit_code == 0
+    expect ran.stderr.contains("billing: {change}, unless another run got there first\n")
+  })
+}
+
 test "a second key that a person made is never taken for a lost one" {
   scene(main, () => {
     Peers.make_key_by_hand("spare", Clock.now())
