@@ -203,6 +203,28 @@ pub fn Servers.run_consumers(edit self, names: [Text], now: Moment) {
   }
 }
 
+// What has been done to this account since it was `earlier`, in the words of the log.
+pub fn FakeAccount.changes_since(self, earlier: FakeAccount) -> List<Text> {
+  var changes = List<Text>()
+  for key in earlier.keys {
+    if not @keys.any(live => live.id == key.id) { changes.push("revoked {key.id}") }
+  }
+
+  for made in earlier.keys_made..@keys_made { changes.push("created k{made + 1}") }
+  for id, fate in @configured.keys {
+    if earlier.configured.keys.has(id) { continue }
+    changes.push(if fate is :stored { "stored {id}" } else { "wrote off {id}" })
+  }
+
+  for name, assigned in @configured.consumers {
+    if earlier.configured.consumers.get(name) != assigned {
+      changes.push("gave {assigned.key_id} to {name}")
+    }
+  }
+
+  changes
+}
+
 // ## The scene
 
 pub fn scene(main: concurrent fn() -> u8, story: fn()) {

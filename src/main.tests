@@ -364,9 +364,18 @@ fn expect_rotation_to_finish() {
   expect Peers.live_ids() is [id] and id != "k1" and Peers.assigned_ids() == [id, id, id]
 }
 
+// A run that gets past its faults has logged every change that the servers show.
+fn advance_with_faults() {
+  earlier = copy Peers.accounts["billing"]
+  ran = simulate(() => run_command("advance billing"))
+  for change in Peers.accounts["billing"].changes_since(earlier) {
+    expect ran.exit_code != 0 or ran.stderr.contains("billing: {change}")
+  }
+}
+
 test "whatever fails as a key is created, the rotation finishes" {
   scene(main, () => {
-    _ = simulate(() => run_command("advance billing"))
+    advance_with_faults()
     expect_rotation_to_finish()
   })
 }
@@ -376,7 +385,7 @@ test "whatever fails as a lost key is cleared, the rotation finishes" {
     Peers.next_create_reply = FakeResponse { status: 0 }
     _ = run_command("advance billing")
     wait(10m)
-    _ = simulate(() => run_command("advance billing"))
+    advance_with_faults()
     expect_rotation_to_finish()
   })
 }
@@ -389,7 +398,7 @@ test "whatever fails as the old key is revoked, the rotation finishes" {
     }
 
     wait(9 * day)
-    _ = simulate(() => run_command("advance billing"))
+    advance_with_faults()
     expect_rotation_to_finish()
   })
 }
