@@ -2,7 +2,7 @@
 import json
 import web
 import ./key_value { KeyValue }
-import ./remote
+import ./remote { Outcome }
 import ./snapshot { Configured }
 
 pub type ConfigServer { api: web.Client }
@@ -15,18 +15,18 @@ pub fn ConfigServer.configuration(self, account: Str) -> Configured {
   remote.get_strictly<Configured>(@api, "/accounts/{account}")
 }
 
-// Returns false if the key's fate was settled already.
-pub fn ConfigServer.store(self, account: Str, key_id: Str, value: KeyValue) -> Bool {
+// It's too late if the key's fate was settled already.
+pub fn ConfigServer.store(self, account: Str, key_id: Str, value: KeyValue) -> Outcome {
   record = json.object().put("state", "stored").put("value", value.expose()).finish()
   @settle_fate(account, key_id, record)
 }
 
-// Returns false if the key's fate was settled already.
-pub fn ConfigServer.write_off(self, account: Str, key_id: Str) -> Bool {
+// It's too late if the key's fate was settled already.
+pub fn ConfigServer.write_off(self, account: Str, key_id: Str) -> Outcome {
   @settle_fate(account, key_id, `{"state":"lost"}`)
 }
 
-fn ConfigServer.settle_fate(self, account: Str, key_id: Str, record: Str) -> Bool {
+fn ConfigServer.settle_fate(self, account: Str, key_id: Str, record: Str) -> Outcome {
   call = web.Request { method: "PUT", headers: [("if-none-match", "*")], body: :json(record) }
   remote.write_once(@api, "/accounts/{account}/keys/{key_id}", call, already_status: "412")
 }

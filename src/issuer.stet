@@ -3,7 +3,7 @@ import error
 import json { Json }
 import web
 import ./key_value { KeyValue }
-import ./remote
+import ./remote { Outcome }
 import ./snapshot { Issued }
 
 pub type Issuer { api: web.Client }
@@ -31,8 +31,8 @@ pub fn Issuer.create(self, account: Str, label: Str) -> NewKey {
   NewKey { id: created.id, value: KeyValue(created.value) }
 }
 
-// Returns false if the key wasn't live.
-pub fn Issuer.revoke(self, account: Str, key_id: Str) -> Bool {
+// It's too late if the key wasn't live.
+pub fn Issuer.revoke(self, account: Str, key_id: Str) -> Outcome {
   call = web.Request { method: "DELETE" }
   remote.write_once(@api, "/accounts/{account}/keys/{key_id}", call, already_status: "404")
 }

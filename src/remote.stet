@@ -22,13 +22,18 @@ pub fn get_strictly<T: Json + Owned>(api: web.Client, path: Url) -> T {
   }
 }
 
-// Returns false if the server answers with `already_status`, which says that another run got there
-// first, or that an earlier try of this call did.
-pub fn write_once(api: web.Client, path: Url, call: web.Request, already_status: Str) -> Bool {
+// How a write ended that can succeed only once.
+pub type Outcome =
+  | done
+  | too_late      // Another run got there first.
+  | perhaps_done  // Either another run did, or an unanswered try of this call.
+
+// The server answers with `already_status` if the write has been made before.
+pub fn write_once(api: web.Client, path: Url, call: web.Request, already_status: Str) -> Outcome {
   _ = api.request(path, call) catch e {
-    if e.code == already_status { return false }
-    fail e
+    if e.code != already_status { fail e }
+    return if e.had_no_effect() { :too_late } else { :perhaps_done }
   }
 
-  true
+  :done
 }

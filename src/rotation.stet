@@ -5,6 +5,7 @@ import ./config_server { ConfigServer }
 import ./inventory { Account }
 import ./issuer { Issuer }
 import ./plan { Step }
+import ./remote { Outcome }
 import ./snapshot { Snapshot }
 import ./stage
 
@@ -99,7 +100,8 @@ fn take_step(servers: Servers, name: Str, step: Step) {
     :create(replaces) => {
       key = servers.issuer.create(name, stage.label_replacing(replaces))
       log(name, "created {key.id} to replace {replaces}")
-      if servers.config.store(name, key.id, key.value) { log(name, "stored {key.id}") }
+      outcome = servers.config.store(name, key.id, key.value)
+      log_outcome(name, "stored {key.id}", outcome)
     }
     :assign(key_id, consumers) => for consumer in consumers {
       servers.config.assign(name, consumer, key_id) catch e {
@@ -108,12 +110,22 @@ fn take_step(servers: Servers, name: Str, step: Step) {
 
       log(name, "gave {key_id} to {consumer}")
     }
-    :write_off(key_id) => if servers.config.write_off(name, key_id) {
-      log(name, "wrote off {key_id} as lost")
+    :write_off(key_id) => {
+      outcome = servers.config.write_off(name, key_id)
+      log_outcome(name, "wrote off {key_id} as lost", outcome)
     }
-    :retire(key_id) | :clear(key_id) => if servers.issuer.revoke(name, key_id) {
-      log(name, "revoked {key_id}")
+    :retire(key_id) | :clear(key_id) => {
+      outcome = servers.issuer.revoke(name, key_id)
+      log_outcome(name, "revoked {key_id}", outcome)
     }
+  }
+}
+
+fn log_outcome(account: Str, change: LogLine, outcome: Outcome) {
+  match outcome {
+    :done => log(account, change)
+    :perhaps_done => log(account, "{change}, unless another run got there first")
+    :too_late => {}
   }
 }
 
