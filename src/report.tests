@@ -31,6 +31,20 @@ test "a key that wasn't stored needs attention only if it's in use" {
   ]
 }
 
+test "everyone who keeps a key that wasn't stored from being cleared is named" {
+  var seen = with_new_key()
+  seen.configured.keys.clear()
+  assign(edit seen, "invoices", "k2", now)
+  for caller in ["docs", "10.0.0.9"] { use_key(edit seen, caller, "k2", now) }
+  expect of_snapshot("billing", seen).holdups.map(held => held.reason)
+    == ["has_unstored_key", "used_unstored_key", "used_unstored_key"]
+  expect printed(seen)[1..4] == [
+    "  ! invoices (medium) has k2 on the configuration server, so it can't be cleared",
+    "  ! docs (low) used k2 at 2027-03-01T00:00:00Z, so it can't be cleared",
+    "  ! 10.0.0.9 used k2 at 2027-03-01T00:00:00Z, so it can't be cleared",
+  ]
+}
+
 test "a second key that a person made is reported with the use of both" {
   var seen = all_switched()
   seen.issued.keys[1].label = none
