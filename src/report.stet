@@ -35,12 +35,28 @@ pub spec fn describes(report: Report, seen: Snapshot) -> Bool {
   report.phase is not :failed
     and report.needs_attention == rules.needs_a_person(seen)
     and if seen.issued.keys is [first, second] {
-      (if rules.is_rolling_out(seen, first, second) {
-        lists_holdups(report.holdups, seen, first, second)
-      })
-        and if rules.is_rolling_out(seen, second, first) {
-          lists_holdups(report.holdups, seen, second, first)
-        }
+      covers_rotation(report.holdups, seen, first, second)
+        and covers_rotation(report.holdups, seen, second, first)
+    }
+}
+
+spec fn covers_rotation(entries: [Entry], seen: Snapshot, old_key: Key, new_key: Key) -> Bool {
+  if rules.is_rolling_out(seen, old_key, new_key) {
+    return lists_holdups(entries, seen, old_key, new_key)
+  }
+
+  if rules.is_rotation(seen, old_key, new_key) { lists_dependents(entries, seen, new_key) }
+}
+
+// Whoever may depend on the key has a marked entry, and nobody else has one.
+spec fn lists_dependents(entries: [Entry], seen: Snapshot, key: Key) -> Bool {
+  (every name: Text {
+    if rules.may_depend_on(seen, key, name) {
+      any held in entries { held.name == name }
+    }
+  })
+    and every held in entries {
+      rules.may_depend_on(seen, key, held.name) and held.needs_attention
     }
 }
 

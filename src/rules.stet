@@ -193,6 +193,11 @@ pub spec fn holds_up(seen: Snapshot, old_key: Key, new_key: Key, name: Str) -> B
     or (seen.configured.consumers.get(name) is some(had) and had.key_id != new_key.id)
 }
 
+// Such a consumer or caller keeps a key that wasn't stored from being cleared.
+pub spec fn may_depend_on(seen: Snapshot, key: Key, name: Str) -> Bool {
+  has_key(seen, name, key.id) or key.last_used.has(name)
+}
+
 // Of somebody who holds up a rotation: time alone won't mend it. They aren't in the inventory, have
 // no live key, or are past their allowance and either haven't moved or still use the old key too.
 pub spec fn is_stuck(seen: Snapshot, old_key: Key, new_key: Key, name: Str) -> Bool {
