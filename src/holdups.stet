@@ -14,12 +14,15 @@ pub type Reason =
   | no_live_key
   | unknown_caller(key_id: Text, used: Moment)
   | unlisted(key_id: Text)  // Only the configuration server knows it.
+  | has_unstored_key(key_id: Text)
+  | used_unstored_key(key_id: Text, used: Moment)
 
 // Time alone mends the others.
 pub table needs_attention(reason: Reason) -> Bool {
   :queued or :switching(_) or :recently_switched(_)   => false
   :overdue(_) or :still_on_old_key(_) or :no_live_key => true
   :unknown_caller(_, _) or :unlisted(_)               => true
+  :has_unstored_key(_) or :used_unstored_key(_, _)    => true
 }
 
 pub data Holdup { name: Text, reason: Reason }
@@ -112,4 +115,15 @@ fn unlisted_consumers(seen: Snapshot, new_key: Key) -> List<Holdup> {
     if seen.account.consumers.has(name) or assigned.key_id == new_key.id { return none }
     Holdup { name, reason: :unlisted(assigned.key_id) }
   })
+}
+
+// Those who keep a new key that wasn't stored from being cleared.
+pub fn of_unstored(seen: Snapshot, key: Key) -> List<Holdup> {
+  holders = seen.configured.consumers.filter_map((name, assigned) => {
+    if assigned.key_id != key.id { return none }
+    Holdup { name, reason: :has_unstored_key(key.id) }
+  })
+
+  holders
+    + key.last_used.map((name, used) => Holdup { name, reason: :used_unstored_key(key.id, used) })
 }

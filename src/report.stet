@@ -110,6 +110,8 @@ fn of_single(account: Str, seen: Snapshot, key: Key) -> Report {
 }
 
 fn of_unstored(account: Str, seen: Snapshot, key: Key) -> Report {
+  claim lists_dependents(result.holdups, seen, key)
+
   is_in_use = plan.is_in_use(seen, key)
   summary = if is_in_use {
     "{key.id} is in use, but the configuration server lacks its value"
@@ -122,6 +124,7 @@ fn of_unstored(account: Str, seen: Snapshot, key: Key) -> Report {
     phase: :unstored,
     needs_attention: is_in_use,
     summary,
+    holdups: holdups.of_unstored(seen, key).map(holdup => entry(seen, holdup)),
     notes: [usage_note(key)],
   }
 }
@@ -178,14 +181,16 @@ fn entry(seen: Snapshot, holdup: Holdup) -> Entry {
 
 // Scripts match on these.
 table code(reason: Reason) -> Str {
-  :queued               => "queued"
-  :switching(_)         => "switching"
-  :overdue(_)           => "overdue"
-  :still_on_old_key(_)  => "still_on_old_key"
-  :recently_switched(_) => "recently_switched"
-  :no_live_key          => "no_live_key"
-  :unknown_caller(_, _) => "unknown_caller"
-  :unlisted(_)          => "unlisted"
+  :queued                  => "queued"
+  :switching(_)            => "switching"
+  :overdue(_)              => "overdue"
+  :still_on_old_key(_)     => "still_on_old_key"
+  :recently_switched(_)    => "recently_switched"
+  :no_live_key             => "no_live_key"
+  :unknown_caller(_, _)    => "unknown_caller"
+  :unlisted(_)             => "unlisted"
+  :has_unstored_key(_)     => "has_unstored_key"
+  :used_unstored_key(_, _) => "used_unstored_key"
 }
 
 fn explain(reason: Reason) -> Text {
@@ -199,6 +204,8 @@ fn explain(reason: Reason) -> Text {
     :no_live_key => "has no live key on the configuration server"
     :unknown_caller(key_id, used) => "isn't in the inventory, and used {key_id} at {shown(used)}"
     :unlisted(key_id) => "isn't in the inventory, and has {key_id} on the configuration server"
+    :has_unstored_key(key_id) => "has {key_id} on the configuration server, so it can't be cleared"
+    :used_unstored_key(key_id, used) => "used {key_id} at {shown(used)}, so it can't be cleared"
   }
 }
 

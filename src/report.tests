@@ -27,6 +27,7 @@ test "a key that wasn't stored needs attention only if it's in use" {
   use_key(edit seen, "docs", "k2", now)
   expect printed(seen) == [
     "billing: k2 is in use, but the configuration server lacks its value (needs attention)",
+    "  ! docs (low) used k2 at 2027-03-01T00:00:00Z, so it can't be cleared",
     "  k2 was last used by docs at 2027-03-01T00:00:00Z",
   ]
 }
