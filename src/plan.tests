@@ -1,5 +1,6 @@
 import ./samples {
   all_switched, assign, before_rotation, days_ago, now, switch, use_key, with_new_key,
+  with_unstored_key,
 }
 
 test "a key is replaced when it's due, or sooner if a person asks" {
@@ -170,12 +171,6 @@ test "if a person revokes the old key early, everyone gets the new one at once" 
   switch(edit seen, "preview")
   _ = seen.issued.keys.remove(0)
   expect next_step(seen) == :assign("k2", ["checkout", "invoices", "docs"])
-}
-
-fn with_unstored_key() -> Snapshot {
-  var seen = with_new_key()
-  seen.configured.keys.clear()
-  seen
 }
 
 test "a key that isn't stored within ten minutes is written off, and only then revoked" {

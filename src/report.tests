@@ -1,4 +1,6 @@
-import ./samples { all_switched, assign, before_rotation, now, use_key, with_new_key }
+import ./samples {
+  all_switched, assign, before_rotation, days_ago, now, use_key, with_new_key, with_unstored_key,
+}
 
 fn printed(seen: Snapshot) -> List<Text> {
   text = as_text([of_snapshot("billing", seen)])
@@ -16,8 +18,7 @@ test "a consumer whose key is dead needs attention" {
 }
 
 test "a key that wasn't stored needs attention only if it's in use" {
-  var seen = with_new_key()
-  seen.configured.keys.clear()
+  var seen = with_unstored_key()
   expect printed(seen) == [
     "billing: k2 was created but not stored, and counts as lost from 2027-01-30T00:10:00Z",
     "  k2 has no recorded use",
@@ -33,8 +34,7 @@ test "a key that wasn't stored needs attention only if it's in use" {
 }
 
 test "everyone who keeps a key that wasn't stored from being cleared is named" {
-  var seen = with_new_key()
-  seen.configured.keys.clear()
+  var seen = with_unstored_key()
   assign(edit seen, "invoices", "k2", now)
   for caller in ["docs", "10.0.0.9"] { use_key(edit seen, caller, "k2", now) }
   expect of_snapshot("billing", seen).holdups.map(held => held.reason)
@@ -70,6 +70,19 @@ test "a rotation that only waits for its new key to age says until when" {
     "billing: replacing k1 with k2, 4 of 4 switched",
     "  k1 stays live until at least 2027-03-08T00:00:00Z",
   ]
+}
+
+test "a wait that's over by our clock, but not by the issuer's usage, says so" {
+  var seen = each(all_switched(), with_unstored_key())
+  seen.issued.keys[1].created_at = if stage.of(seen) is :rotating(_) {
+    days_ago(8)
+  } else {
+    now - 1h
+  }
+
+  seen.issued.usage_through = now - 5h
+  expect printed(seen)
+    .has("  it waits for the issuer's usage, which has only reached 2027-02-28T19:00:00Z")
 }
 
 test "a consumer that only one of the inventory and the configuration server has needs attention" {

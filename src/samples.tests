@@ -39,6 +39,12 @@ pub fn with_new_key() -> Snapshot {
   seen
 }
 
+pub fn with_unstored_key() -> Snapshot {
+  var seen = with_new_key()
+  seen.configured.keys.clear()
+  seen
+}
+
 pub fn assign(edit seen: Snapshot, consumer: Str, key_id: Str, since: Moment) {
   seen.configured.consumers[consumer] = Assignment { key_id, since }
 }
