@@ -85,6 +85,35 @@ test "a wait that's over by our clock, but not by the issuer's usage, says so" {
     .has("  it waits for the issuer's usage, which has only reached 2027-02-28T19:00:00Z")
 }
 
+type Hours = Int where 0 <= it <= 12
+
+// Each wait ends within 6 hours of now, on either side, and usage is up to 12 hours behind.
+test "a report gives a next step, a time that's still to come, or late usage" (
+  is_stored: Bool,
+  created: Hours,
+  used: Hours,
+  lag: Hours,
+) {
+  var seen = if is_stored { all_switched() } else { with_unstored_key() }
+  wait = if is_stored { 24h * 8 } else { 10m }
+  var ends_at = now + 1h * (created - 6)
+  seen.issued.keys[1].created_at = ends_at - wait
+  seen.issued.usage_through = now - 1h * lag
+  if is_stored {
+    silent_at = now + 1h * (used - 6)
+    (caller, key_id) = each(("docs", "k1"), ("10.0.0.9", "k1"), ("10.0.0.9", "k2"))
+    seen.issued.keys[0].last_used.clear()
+    use_key(edit seen, caller, key_id, silent_at - wait)
+    ends_at = max(ends_at, silent_at)
+  }
+
+  text = printed(seen).join("\n")
+  expect text.contains(shown(ends_at))
+  if ends_at <= now {
+    expect text.contains("advance will") != text.contains("the issuer's usage")
+  }
+}
+
 test "a consumer that only one of the inventory and the configuration server has needs attention" {
   var seen = all_switched()
   _ = seen.configured.consumers.swap_remove("docs")
