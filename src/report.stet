@@ -125,7 +125,7 @@ fn of_unstored(account: Str, seen: Snapshot, key: Key) -> Report {
     needs_attention: is_in_use,
     summary,
     holdups: holdups.of_unstored(seen, key).map(holdup => entry(seen, holdup)),
-    notes: [usage_note(key)],
+    notes: [usage_note(key)] + lag_notes(seen, plan.lost_at(key)),
   }
 }
 
@@ -139,6 +139,10 @@ fn of_rotating(account: Str, seen: Snapshot, pair: Pair) -> Report {
 
   var silent_from = pair.new_key.created_at
   for _, used in pair.old_key.last_used { silent_from = max(silent_from, used) }
+  for caller, used in pair.new_key.last_used {
+    if not known.has(caller) { silent_from = max(silent_from, used) }
+  }
+
   earliest = silent_from + seen.account.quiet_period()
 
   Report {
@@ -147,7 +151,8 @@ fn of_rotating(account: Str, seen: Snapshot, pair: Pair) -> Report {
     needs_attention: entries.any(held => held.needs_attention),
     summary: "replacing {pair.old_key.id} with {pair.new_key.id}, {switched} of {known.size} switched",
     holdups: entries.sorted_by(held => (not held.needs_attention, held.risk?.rank else -1)),
-    notes: ["{pair.old_key.id} stays live until at least {shown(earliest)}"],
+    notes: ["{pair.old_key.id} stays live until at least {shown(earliest)}"]
+      + lag_notes(seen, earliest),
   }
 }
 
@@ -159,6 +164,13 @@ fn of_unmanaged(account: Str, keys: [Key]) -> Report {
   }
 
   Report { account, phase: :unmanaged, needs_attention: true, summary, notes: keys.map(usage_note) }
+}
+
+// Says why a wait goes on after its end has come by our clock. Stale usage has a note of its own.
+fn lag_notes(seen: Snapshot, wait_end: Moment) -> List<Text> {
+  reached = seen.issued.usage_through
+  if seen.is_usage_stale() or not (reached < wait_end <= seen.now) { return [] }
+  ["it waits for the issuer's usage, which has only reached {shown(reached)}"]
 }
 
 fn usage_note(key: Key) -> Text {
