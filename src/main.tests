@@ -443,6 +443,16 @@ test "advance carries on from a start that lost its key" {
   })
 }
 
+test "a start that finds a lost key clears it, and still rotates" {
+  scene(main, () => {
+    write_file("eager.json", `{"accounts": {"search": {"consumers": {}}}}`)
+    Peers.loses_reply_to = "POST"
+    expect run_command("-i eager.json advance").exit_code == 3
+    wait(10m)
+    expect run_command("start search").exit_code == 0 and search_key_ids() == ["k1", "k3"]
+  })
+}
+
 test "a start that can't be recorded fails, and makes no key" {
   scene(main, () => {
     set_peer_behavior("config", Behavior {
