@@ -143,6 +143,7 @@ fn handle(command: Command, servers: Servers, name: Str, account: Account) -> Re
 
   claim before rotation.start(_, asked, _) { command is :start(_) and asked == name }
   claim command is :status(_) or if succeeds { rotation.advance returned _ }
+  claim command is not :start(_) or if succeeds { rotation.start returned _ }
 
   // The report is of the latest snapshot, which has the consumers that the inventory lists.
   claim if succeeds {

@@ -8,6 +8,7 @@ import ./plan { Step }
 import ./remote { Outcome }
 import ./snapshot { Snapshot }
 import ./stage
+import ./rules
 
 pub data Servers { issuer: Issuer, config: ConfigServer }
 
@@ -53,6 +54,16 @@ fn read_clock() -> Moment {
 
 // The request is recorded first, so that a later `advance` carries on if this run loses its key.
 pub fn start(servers: Servers, name: Str, account: Account) -> Snapshot {
+  claim before advance {
+    last observe(_, observed) returned seen and observed == name and every key in seen.issued.keys {
+      if rules.is_outgoing(seen, key) {
+        any ConfigServer.request_replacement(_, asked, key_id) returned _ {
+          asked == name and key_id == key.id
+        }
+      }
+    }
+  }
+
   match stage.of(observe(servers, name, account)) {
     :single(key) => servers.config.request_replacement(name, key.id) catch e {
       fail error.other("can't record that {key.id} is to be replaced: {e}")

@@ -27,6 +27,12 @@ pub spec fn is_label_for(label: Str, replaced: Key) -> Bool {
   label == "keyturn replaces {replaced.id}"
 }
 
+// The key that `start` is about: the only live one, or a rotation's old one.
+pub spec fn is_outgoing(seen: Snapshot, key: Key) -> Bool {
+  if seen.issued.keys is [only] { return identical(only, key) }
+  any new_key in seen.issued.keys { is_rotation(seen, key, new_key) }
+}
+
 // The key to replace is the only live one, and it's due or a person has asked to replace it.
 pub spec fn may_create(seen: Snapshot, replaced_id: Str) -> Bool {
   [key] = seen.issued.keys else return false
