@@ -59,14 +59,13 @@ claim before config_server.ConfigServer.store(_, account, key_id, value) inside 
   }
 }
 
-// A replacement is asked for only by `start`, and only of an account's one live key.
+// A replacement is asked for only by `start`, and never of a rotation's new key.
 claim before config_server.ConfigServer.request_replacement(
   _, account, key_id,
 ) inside rotation.start {
   last rotation.observe(_, observed) returned seen
     and observed == account
-    and seen.issued.keys is [key]
-    and key.id == key_id
+    and any key in seen.issued.keys { key.id == key_id and rules.is_outgoing(seen, key) }
 }
 
 // Apart from the two reads, the calls above are the only ones that reach a server.

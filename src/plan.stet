@@ -75,7 +75,7 @@ pub fn next_step(seen: Snapshot) -> Step? {
     :single(key) => step_for_single(seen, key)
     :rotating(pair) if is_finished(seen, pair) => :retire(pair.old_key.id)
     :rotating(pair) => assignment(pair.new_key, next_wave(seen, pair))
-    :unstored(key) => step_for_unstored(seen, key)
+    :unstored(pair) => step_for_unstored(seen, pair.new_key)
     :unmanaged => none
   }
 }

@@ -78,7 +78,7 @@ pub fn of_snapshot(account: Str, seen: Snapshot) -> Report {
 
   var report = match stage.of(seen) {
     :single(key) => of_single(account, seen, key)
-    :unstored(key) => of_unstored(account, seen, key)
+    :unstored(pair) => of_unstored(account, seen, pair.new_key)
     :rotating(pair) => of_rotating(account, seen, pair)
     :unmanaged => of_unmanaged(account, seen.issued.keys)
   }

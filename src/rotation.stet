@@ -65,14 +65,21 @@ pub fn start(servers: Servers, name: Str, account: Account) -> Snapshot {
   }
 
   match stage.of(observe(servers, name, account)) {
-    :single(key) => servers.config.request_replacement(name, key.id) catch e {
-      fail error.other("can't record that {key.id} is to be replaced: {e}")
+    :single(key) => record_request(servers, name, key.id)
+    :unstored(pair) | :rotating(pair) => {
+      record_request(servers, name, pair.old_key.id)
+      log(name, "a rotation is under way already")
     }
-    :unstored(_) | :rotating(_) => log(name, "a rotation is under way already")
     :unmanaged => log(name, "a rotation can't start")
   }
 
   advance(servers, name, account)
+}
+
+fn record_request(servers: Servers, name: Str, key_id: Str) {
+  servers.config.request_replacement(name, key_id) catch e {
+    fail error.other("can't record that {key_id} is to be replaced: {e}")
+  }
 }
 
 // Takes every step that's safe now, and returns how that leaves the account.

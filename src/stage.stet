@@ -5,7 +5,7 @@ pub data Pair { old_key: Key, new_key: Key }
 
 pub type Stage =
   | single(Key)
-  | unstored(Key)  // A new key of ours is live, but the configuration server lacks its value.
+  | unstored(Pair)  // A new key of ours is live, but the configuration server lacks its value.
   | rotating(Pair)
   | unmanaged  // There's no live key, or there's an extra one that we didn't make.
 
@@ -31,7 +31,7 @@ pub fn of(seen: Snapshot) -> Stage {
 
   pair = find_pair(seen.issued.keys) else return :unmanaged
   is_stored = seen.configured.keys.get(pair.new_key.id) == :stored
-  if is_stored { :rotating(pair) } else { :unstored(pair.new_key) }
+  if is_stored { :rotating(pair) } else { :unstored(pair) }
 }
 
 // The consumer has this key, and has used it since it was last given it. An earlier use doesn't
