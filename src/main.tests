@@ -344,6 +344,15 @@ test "a second key that a person made is never taken for a lost one" {
   })
 }
 
+test "a store that's refused isn't blamed on the key's creation" {
+  scene(main, () => {
+    set_peer_behavior("config", Behavior { path: "/accounts/billing/keys", response: :status(403) })
+    ran = run_command("advance billing")
+    expect ran.exit_code == 3
+    expect ran.stdout.starts_with("billing: failed: can't store k2 on the configuration server: ")
+  })
+}
+
 test "an assignment that's refused names its consumer" {
   scene(main, () => {
     refusal = Behavior { path: "/accounts/billing/consumers", response: :status(403) }
