@@ -35,6 +35,7 @@ pub shared type Servers {
   pub usage_lag: Duration = 0s,
   pub next_create_reply: FakeResponse? = none,  // sent in place of the real one, once
   pub loses_reply_to: Text? = none,  // the next call with this method is carried out, unanswered
+  pub writes_left: Size? = none,  // any after these are refused
   pub after_next_read: FakeAccount? = none,  // what that account then becomes, once
 }
 
@@ -47,6 +48,11 @@ pub fn Servers.new() -> Servers {
 pub Servers is Peers {
   fn respond(edit self, request: PeerRequest) -> FakeResponse {
     expect request.header("authorization") == "Bearer {request.peer}-token"
+    if request.route[0] != "GET" and @writes_left is some(left) {
+      if left == 0 { return FakeResponse { status: 403 } }
+      @writes_left = left - 1
+    }
+
     usage_through = request.at - @usage_lag
     edit account = @accounts.get(request.route[2]) else return FakeResponse { status: 404 }
     response = if request.peer == "config" {

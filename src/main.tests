@@ -353,6 +353,20 @@ test "a store that's refused isn't blamed on the key's creation" {
   })
 }
 
+test "whichever change is refused, the report names that one, and the log has those before it" {
+  scene(main, () => {
+    Peers.loses_reply_to = "POST"
+    _ = run_command("advance billing")
+    wait(10m)
+    changes = ["write off k2", "revoke the lost key k2", "create a key", "store k3", "give k3"]
+    allowed = each(0..changes.size)
+    Peers.writes_left = allowed
+    ran = run_command("advance billing")
+    expect ran.stdout.starts_with("billing: failed: can't {changes[allowed]}")
+    expect ran.exit_code == 3 and ran.stderr.lines().size == allowed
+  })
+}
+
 test "an assignment that's refused names its consumer" {
   scene(main, () => {
     refusal = Behavior { path: "/accounts/billing/consumers", response: :status(403) }
