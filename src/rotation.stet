@@ -105,7 +105,7 @@ pub fn advance(servers: Servers, name: Str, account: Account) -> Snapshot {
       fail error.other("the servers agreed to {step}, but don't show that they did")
     }
 
-    take_step(servers, name, step) catch e { fail error.other("can't {step}: {e}") }
+    take_step(servers, name, step)
     taken.push(step)
   }
 }
@@ -116,27 +116,37 @@ fn take_step(servers: Servers, name: Str, step: Step) {
 
   match step {
     :create(replaces) => {
-      key = servers.issuer.create(name, stage.label_replacing(replaces))
+      key = servers.issuer.create(name, stage.label_replacing(replaces)) catch e {
+        fail step_error(step, e)
+      }
+
       log(name, "created {key.id} to replace {replaces}")
-      outcome = servers.config.store(name, key.id, key.value)
+      outcome = servers.config.store(name, key.id, key.value) catch e {
+        fail error.other("can't store {key.id} on the configuration server: {e}")
+      }
+
       log_outcome(name, "stored {key.id}", outcome)
     }
     :assign(key_id, consumers) => for consumer in consumers {
       servers.config.assign(name, consumer, key_id) catch e {
-        fail error.other("stopped at {consumer}, because {e}")
+        fail error.other("can't {step}: stopped at {consumer}, because {e}")
       }
 
       log(name, "gave {key_id} to {consumer}")
     }
     :write_off(key_id) => {
-      outcome = servers.config.write_off(name, key_id)
+      outcome = servers.config.write_off(name, key_id) catch e { fail step_error(step, e) }
       log_outcome(name, "wrote off {key_id} as lost", outcome)
     }
     :retire(key_id) | :clear(key_id) => {
-      outcome = servers.issuer.revoke(name, key_id)
+      outcome = servers.issuer.revoke(name, key_id) catch e { fail step_error(step, e) }
       log_outcome(name, "revoked {key_id}", outcome)
     }
   }
+}
+
+fn step_error(step: Step, cause: error.Error) -> error.Error {
+  error.other("can't {step}: {cause}")
 }
 
 fn log_outcome(account: Str, change: LogLine, outcome: Outcome) {
