@@ -178,6 +178,12 @@ fn report_on(command: Command, servers: Servers, name: Str, account: Account) ->
 fn run(options: Options) -> List<Report> {
   claim if fails { report_on never called }
 
+  // The accounts are chosen by the command that was given, from the whole inventory.
+  claim before chosen_accounts(command, known) {
+    identical(command, options.command)
+      and any load_inventory returned loaded { identical(known, loaded) }
+  }
+
   // Each account gets the command that was given, and its own entry in the inventory.
   claim before report_on(command, _, name, account) {
     identical(command, options.command) and any load_inventory returned known {
