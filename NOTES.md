@@ -1,6 +1,20 @@
 # Notes
 
 ## Open questions
+- **Should moving a consumer back to the old key pause the rotation?** It doesn't. The next run gives
+  it the new key again, and the riskier ones follow once it has used that. To pause, take the account
+  out of the inventory. The alternative is to leave such a consumer alone until a person moves it on.
+- **Should a consumer with no live key wait its turn?** During a rotation it does, and is marked for
+  attention. So if a person revokes the new key, and the old one's value was never stored, a critical
+  consumer can be down until a weekly job has run. The alternative is to give it the next key at once.
+- **Should a lost key be replaced at once if it's the only live one?** That happens if a person revokes
+  the old key. Its consumers are marked for attention, and it's replaced when it's due, or by `start`.
+- **Should a consumer that keeps returning to the old key need attention?** It's always listed, but
+  marked only for one allowance after each use. So a nightly task of an `always` consumer can hold up
+  a rotation for good, while a daily run exits with 0. The alternative is to mark it for the whole
+  quiet period, even after it's mended.
+- **Should `start` during a rotation replace the new key too?** It only moves that rotation on, says
+  so in the log, and can exit with 0. If the new key has leaked, it needs another `start` afterward.
 - **What do the two servers' APIs look like?** SPEC.md gives none, so API.md sets out the ones that
   the command speaks. It relies on the issuer refusing a third key, and on the configuration server
   having a write that succeeds only once.
@@ -8,8 +22,11 @@
   revocation can't be undone, so an unknown caller of either key holds it up, until it's added to
   the inventory or falls silent.
 - **How long is "silent"?** At least 8 days, so that even a weekly job that nobody listed shows up.
+  An unlisted monthly job can be cut off, even one that an earlier report named, unless `quiet_days`
+  is raised.
 - **What about a second key that a person made?** It's never revoked. The account is reported, and
-  isn't rotated until a person frees a place.
+  isn't rotated until a person frees a place. But one that copies keyturn's label is taken for a lost
+  key, and is revoked after 10 minutes if nobody has it or has used it.
 
 ## Rules that must always hold
 1. My old key is revoked only after every known consumer has used the new one, and no unknown caller
@@ -22,7 +39,8 @@
    and none of them has gone back.
 6. A key that was lost in an unanswered call is cleared, but never one that a consumer has or uses.
 7. When a rotation waits, the report says who or what it's waiting for.
-8. A second key that I made by hand is never written off or revoked while the first is live.
+8. A second key that I made by hand, without keyturn's label, is never written off or revoked while
+   the first is live.
 
 ## Other rules
 - A consumer is overdue if it hasn't used the new key within its allowance: 1 hour if it runs always,
@@ -41,9 +59,14 @@
   serves a new consumer, and mends things after a person has revoked a key by hand.
 - A key counts as keyturn's if its label is `keyturn replaces ID`, where ID is the other live key's,
   whoever made it. If each label names the other key, the account is reported and left alone.
-- If a person revokes the new key, the next run starts the rotation again.
+- If a person revokes the new key, the next run starts the rotation again, as long as the old key is
+  still due or `start` has asked for it.
 - An account with no live key is reported. Its first key has to be made by hand.
-- A failed call ends that account's work for the run, and the other accounts carry on.
+- A failed call ends that account's work for the run, and the other accounts carry on. The
+  account's report then has just the failure, so use `status` for its holdups.
+- If two runs both ask for a key, the one that the issuer refuses reports a failure.
+- If a store, write-off or revocation is unanswered, and its retry finds it settled, the log's line
+  ends with "unless another run got there first".
 - The name of an account or a consumer can't be empty, `.` or `..`, or have `/`, `\`, `%`, `;` or a
   control character, since it goes in a URL's path.
 - A reading of one account fails if the reply is over 128 MiB.
