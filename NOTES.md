@@ -24,6 +24,8 @@
 - **How long is "silent"?** At least 8 days, so that even a weekly job that nobody listed shows up.
   An unlisted monthly job can be cut off, even one that an earlier report named, unless `quiet_days`
   is raised.
+- **Is usage that's 6 hours behind recent enough to revoke on?** It's taken to be, so a caller that
+  returns to the old key in those hours, after 8 silent days, is cut off.
 - **What about a second key that a person made?** It's never revoked. The account is reported, and
   isn't rotated until a person frees a place. But one that copies keyturn's label is taken for a lost
   key, and is revoked after 10 minutes if nobody has it or has used it.

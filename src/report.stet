@@ -209,7 +209,8 @@ fn explain(reason: Reason) -> Text {
   match reason {
     :queued => "waits its turn for the new key"
     :switching(due) => "has the new key, and should switch by {shown(due)}"
-    :overdue(due) => "hasn't used the new key, and should have by {shown(due)}"
+    :overdue(due) =>
+      "hasn't used the new key since it was assigned, and should have by {shown(due)}"
     :still_on_old_key(used) =>
       "has used the new key, but was still using the old one at {shown(used)}"
     :recently_switched(used) => "has switched, and last used the old key at {shown(used)}"
