@@ -2,6 +2,7 @@
 // on 2027-03-01 at 09:00 UTC.
 import json
 import server/scenarios { FakeResponse, PeerRequest, Peers, peer_address }
+import ./inventory { Consumer }
 import ./snapshot { Assignment, Configured, Fate, Issued, Key }
 
 // Billing's key is due for rotation, and search's isn't. Billing's consumers are listed out of
@@ -23,11 +24,14 @@ pub data FakeAccount {
   keys: List<Key> = [Key { id: "k1", created_at: long_ago, last_used: Map() }],
   keys_made: Int = 1,
   configured: Configured,
+  listed: Map<Text, Consumer>,  // as in the inventory, to check the order of risk
 }
 
-fn account_of(consumers: [Text]) -> FakeAccount {
-  assigned = Map.of(consumers, name => (name, Assignment { key_id: "k1", since: long_ago }))
-  FakeAccount { configured: Configured { keys: Map(), consumers: assigned } }
+// Everyone has k1, whose value isn't stored.
+fn account_of(take listed: Map<Text, Consumer>) -> FakeAccount {
+  names = listed.keys().sorted_by(name => listed[name].risk.rank)
+  assigned = Map.of(names, name => (name, Assignment { key_id: "k1", since: long_ago }))
+  FakeAccount { configured: Configured { keys: Map(), consumers: assigned }, listed }
 }
 
 pub shared type Servers {
@@ -40,9 +44,9 @@ pub shared type Servers {
 }
 
 pub fn Servers.new() -> Servers {
-  Servers {
-    accounts: Map.of_pairs([("billing", account_of(in_order_of_risk)), ("search", account_of([]))]),
-  }
+  known = inventory.parse(inventory_json) catch _ { panic("the inventory is valid") }
+  accounts = known.accounts.map((name, account) => (copy name, account_of(account.consumers)))
+  Servers { accounts: Map.of_pairs(accounts) }
 }
 
 pub Servers is Peers {
@@ -154,13 +158,19 @@ fn FakeAccount.record_key(edit self, id: Str, request: PeerRequest) -> FakeRespo
 fn FakeAccount.assign_key(edit self, name: Str, request: PeerRequest) -> FakeResponse {
   key_id = request.text_at("key_id")
 
-  // A consumer only gets a key that works, and only in its turn.
+  // A consumer only gets a key that works, and only in its turn unless it has no live key.
   key = @keys.first_where(key => key.id == key_id) else panic("a dead key was assigned")
   expect @configured.keys.get(key_id) == :stored
-  turn = in_order_of_risk.find(name) else panic("there's no such consumer")
+  rank = @listed.get(name)?.risk.rank else panic("there's no such consumer")
+  had = @configured.consumers.get(name)?.key_id
   if @keys is [old_key, new_key] {
-    expect key.id == new_key.id
-    expect in_order_of_risk[..turn].all(earlier => has_moved(earlier, old_key, new_key))
+    if key.id == old_key.id {
+      expect had != new_key.id
+    } else if had is none or had == old_key.id or @configured.keys.get(old_key.id) == :stored {
+      expect @listed.all(
+        (other, listed) => listed.risk.rank >= rank or has_moved(other, old_key, new_key)
+      )
+    }
   }
 
   if @configured.consumers.get(name)?.key_id != key_id {
@@ -171,6 +181,10 @@ fn FakeAccount.assign_key(edit self, name: Str, request: PeerRequest) -> FakeRes
 }
 
 // ## What a test can do to the billing account
+
+pub fn Servers.start_over_with(edit self, listed: Map<Text, Consumer>) {
+  @accounts["billing"] = account_of(listed)
+}
 
 pub fn Servers.live_ids(self) -> List<Text> { @accounts["billing"].keys.map(key => key.id) }
 
@@ -185,6 +199,14 @@ pub fn Servers.make_key_by_hand(edit self, id: Str, now: Moment) {
 
 pub fn Servers.assign_by_hand(edit self, name: Str, key_id: Str, now: Moment) {
   @accounts["billing"].configured.consumers[name] = Assignment { key_id, since: now }
+}
+
+pub fn Servers.unassign_by_hand(edit self, name: Str) {
+  @accounts["billing"].configured.consumers.retain((other, _) => other != name)
+}
+
+pub fn Servers.revoke_by_hand(edit self, id: Str) {
+  @accounts["billing"].keys.retain(key => key.id != id)
 }
 
 pub fn Servers.set_fate(edit self, key_id: Str, fate: Fate) {

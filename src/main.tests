@@ -6,6 +6,7 @@ import server/scenarios {
   run_command, set_peer, set_peer_behavior, wait, write_file,
 }
 import ./fakes { in_order_of_risk, scene }
+import ./inventory { Cadence, Consumer, Risk }
 
 with scenarios
 with Peers = fakes.Servers.new()
@@ -243,6 +244,64 @@ test "a server that agrees to a change and doesn't make it is reported, and not 
     ran = run_command("advance billing")
     expect ran.exit_code == 3
       and ran.stdout.contains("agreed to give k2 to preview, but don't show")
+  })
+}
+
+// ## Consumers with no live key
+
+// Billing becomes the only account, and has these consumers, all on k1.
+fn list_consumers(rows: [(Str, Risk, Cadence)]) {
+  var consumers = Map<Text, Consumer>()
+  for row in rows { consumers[row.0] = Consumer { risk: row.1, runs: row.2 } }
+  Peers.start_over_with(consumers)
+  known = Inventory { accounts: Map.of_pairs([("billing", Account { consumers })]) }
+  write_file("inventory.json", json.encode(known))
+}
+
+// The first account's phase, and then each of its holdups, from the output of --json.
+fn outline(ran: CommandResult) -> List<Text> {
+  reports = json.parse(ran.stdout)
+  first = reports.root().item(0)
+  var lines: List<Text> = [first.at("phase").text()]
+  for held in first.at("holdups").items() {
+    mark = if held.at("needs_attention").bool() { "!" } else { "-" }
+    lines.push("{mark} {held.at("name").text()} {held.at("reason").text()}")
+  }
+
+  lines
+}
+
+fn list_batch_and_pay() {
+  list_consumers([("batch", :low, :weekly), ("pay", :critical, :always)])
+}
+
+test "a consumer on a dead key gets the new one out of turn, if the old one isn't stored" {
+  scene(main, () => {
+    list_batch_and_pay()
+    _ = run_command("advance")
+    Peers.assign_by_hand("pay", "k2", Clock.now())
+    Peers.revoke_by_hand("k2")
+
+    ran = run_command("advance")
+    expect Peers.assigned_ids() == ["k3", "k3"] and ran.exit_code == 0
+  })
+}
+
+test "a consumer with no assignment gets the old key if that's stored, and otherwise waits" {
+  scene(main, () => {
+    list_batch_and_pay()
+    _ = run_command("advance")
+    Peers.unassign_by_hand("pay")
+    wait(day)
+
+    waiting = run_command("advance --json")
+    expect Peers.assigned_ids() == ["k2"] and waiting.exit_code == 1
+    expect outline(waiting) == ["rotating", "! pay no_live_key", "- batch switching"]
+
+    Peers.set_fate("k1", :stored)
+    served = run_command("advance --json")
+    expect Peers.assigned_ids() == ["k2", "k1"] and served.exit_code == 0
+    expect outline(served) == ["rotating", "- batch switching", "- pay queued"]
   })
 }
 
