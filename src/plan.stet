@@ -49,6 +49,14 @@ pub fn next_step(seen: Snapshot) -> Step? {
     }
   }
 
+  // My program isn't left on a dead key while either key of its rotation could be given to it.
+  claim if result is none
+      and seen.issued.keys is [first, second]
+      and (rules.is_rotation(seen, first, second) or rules.is_rotation(seen, second, first))
+      and any key in seen.issued.keys { seen.configured.keys.get(key.id) == :stored } {
+    every name, _ in seen.account.consumers { not rules.is_on_dead_key(seen, name) }
+  }
+
   // A lost key is written off and cleared as soon as the rules allow.
   claim every key in seen.issued.keys {
     (if rules.may_write_off(seen, key.id) { result == :write_off(key.id) })

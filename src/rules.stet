@@ -260,3 +260,12 @@ spec fn has_used_another(seen: Snapshot, caller: Str, key_id: Str, since: Moment
     key.id != key_id and key.last_used.get(caller) is some(used) and used > since
   }
 }
+
+// My program is assigned a key that the issuer doesn't list.
+pub spec fn is_on_dead_key(seen: Snapshot, name: Str) -> Bool {
+  seen.configured.consumers.get(name) is some(assignment) and not is_live(seen, assignment.key_id)
+}
+
+pub spec fn is_live(seen: Snapshot, key_id: Str) -> Bool {
+  any key in seen.issued.keys { key.id == key_id }
+}
