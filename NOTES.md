@@ -4,9 +4,6 @@
 - **Should moving a consumer back to the old key pause the rotation?** It doesn't. The next run gives
   it the new key again, and the riskier ones follow once it has used that. To pause, take the account
   out of the inventory. The alternative is to leave such a consumer alone until a person moves it on.
-- **Should a consumer with no live key wait its turn?** During a rotation it does, and is marked for
-  attention. So if a person revokes the new key, and the old one's value was never stored, a critical
-  consumer can be down until a weekly job has run. The alternative is to give it the next key at once.
 - **Should a lost key be replaced at once if it's the only live one?** That happens if a person revokes
   the old key. Its consumers are marked for attention, and it's replaced when it's due, or by `start`.
 - **Should a consumer that keeps returning to the old key need attention?** It's always listed, but
@@ -37,12 +34,13 @@
    revoked.
 3. An account never has more than two live keys.
 4. Key values never appear in reports or logs.
-5. While the old key works, my program gets the new one only after every less risky one has used it,
-   and none of them has gone back.
+5. While my program may be working on the old key, it gets the new one only after every less risky
+   one has used it, and none of them has gone back.
 6. A key that was lost in an unanswered call is cleared, but never one that a consumer has or uses.
 7. When a rotation waits, the report says who or what it's waiting for.
 8. A second key that I made by hand, without keyturn's label, is never written off or revoked while
    the first is live.
+9. My program isn't left on a dead key while a stored, live key of its rotation could be given to it.
 
 ## Other rules
 - A consumer is overdue if it hasn't used the new key within its allowance: 1 hour if it runs always,
@@ -59,6 +57,13 @@
   The next run then clears it and makes another.
 - If the only live key is stored, any consumer that lacks it gets it at once, whatever its risk. That
   serves a new consumer, and mends things after a person has revoked a key by hand.
+- While a rotation's new key is stored, a consumer that has no live key, and whose turn hasn't come,
+  gets the old key at once if that's stored. If it isn't, one that's assigned a dead key gets the new
+  key at once, even if it has used the old one. That's the one exception to the order of risk, and it
+  hastens nobody else's turn. One with no assignment waits and is marked, since it may have the old
+  key from elsewhere.
+- While the new key isn't stored, a consumer that's assigned a dead key gets the old one, if that's
+  stored. One with no assignment waits until the new key is stored or cleared.
 - A key counts as keyturn's if its label is `keyturn replaces ID`, where ID is the other live key's,
   whoever made it. If each label names the other key, the account is reported and left alone.
 - If a person revokes the new key, the next run starts the rotation again, as long as the old key is

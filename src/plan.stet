@@ -40,11 +40,13 @@ pub fn next_step(seen: Snapshot) -> Step? {
     result == :create(key.id) or (result is some(:assign(_, names)) and not names.is_empty())
   }
 
-  // Nobody is left out whose turn has come.
+  // Assignments come before anything else, and one leaves out nobody who may be given its key.
   claim every key in seen.issued.keys {
     every name, _ in seen.account.consumers {
       if rules.may_assign(seen, name, key.id) {
-        result is some(:assign(key_id, names)) and key_id == key.id and names.has(name)
+        result is some(:assign(key_id, names))
+          and not names.is_empty()
+          and if key_id == key.id { names.has(name) }
       }
     }
   }
@@ -57,11 +59,27 @@ pub fn next_step(seen: Snapshot) -> Step? {
     every name, _ in seen.account.consumers { not rules.is_on_dead_key(seen, name) }
   }
 
-  // A lost key is written off and cleared as soon as the rules allow.
-  claim every key in seen.issued.keys {
-    (if rules.may_write_off(seen, key.id) { result == :write_off(key.id) })
-      and if rules.may_clear(seen, key.id) { result == :clear(key.id) }
+  // While my program may be working on the old key, it doesn't get the new one out of turn.
+  claim if result is some(:assign(key_id, names)) {
+    every old_key in seen.issued.keys {
+      every new_key in seen.issued.keys {
+        if rules.is_rotation(seen, old_key, new_key) and key_id == new_key.id {
+          every name in names {
+            rules.is_on_dead_key(seen, name)
+              or (seen.account.consumers.get(name) is some(consumer)
+                and rules.all_below_have_moved(seen, old_key, new_key, consumer.risk))
+          }
+        }
+      }
+    }
   }
+
+  // A lost key is written off and cleared as soon as the rules allow, after any assignment.
+  claim (result is some(:assign(_, names)) and not names.is_empty())
+    or every key in seen.issued.keys {
+      (if rules.may_write_off(seen, key.id) { result == :write_off(key.id) })
+        and if rules.may_clear(seen, key.id) { result == :clear(key.id) }
+    }
 
   // If I make a second key by hand, nothing in my account is touched.
   claim if seen.issued.keys is [first, second]
@@ -82,8 +100,8 @@ pub fn next_step(seen: Snapshot) -> Step? {
   match stage.of(seen) {
     :single(key) => step_for_single(seen, key)
     :rotating(pair) if is_finished(seen, pair) => :retire(pair.old_key.id)
-    :rotating(pair) => assignment(pair.new_key, next_wave(seen, pair))
-    :unstored(pair) => step_for_unstored(seen, pair.new_key)
+    :rotating(pair) => step_for_rotating(seen, pair)
+    :unstored(pair) => step_for_unstored(seen, pair)
     :unmanaged => none
   }
 }
@@ -96,8 +114,9 @@ fn assignment(key: Key, take consumers: List<Text>) -> Step? {
 
 // A consumer with no working key has nothing to lose, so it doesn't wait for its turn.
 fn step_for_single(seen: Snapshot, key: Key) -> Step? {
-  is_stored = seen.configured.keys.get(key.id) == :stored
-  if is_stored and assignment(key, consumers_without(seen, key)) is some(step) { return step }
+  if seen.is_stored(key) and assignment(key, consumers_without(seen, key)) is some(step) {
+    return step
+  }
 
   is_due = seen.now - key.created_at >= 24h * seen.account.rotate_after_days
   if is_due or seen.configured.replace == key.id { :create(key.id) } else { none }
@@ -116,9 +135,15 @@ pub fn consumers_without(seen: Snapshot, key: Key) -> List<Text> {
 // A run that has just created a key gets this long to store it.
 const time_to_store = 10m
 
-// The write-off comes first, because only one of it and a late store can succeed. After it, nobody
-// can be given the key.
-fn step_for_unstored(seen: Snapshot, key: Key) -> Step? {
+// The write-off comes before the revocation, because only one of it and a late store can succeed.
+// After it, nobody can be given the key.
+fn step_for_unstored(seen: Snapshot, pair: Pair) -> Step? {
+  if seen.is_stored(pair.old_key) {
+    stranded = seen.account.consumers.keys().filter(name => seen.is_on_dead_key(name))
+    if assignment(pair.old_key, stranded) is some(step) { return step }
+  }
+
+  key = pair.new_key
   if is_in_use(seen, key) or seen.is_usage_stale() { return none }
   if seen.configured.keys.get(key.id) == :lost { return :clear(key.id) }
   if seen.watched_until() - key.created_at >= time_to_store { :write_off(key.id) } else { none }
@@ -132,6 +157,23 @@ pub fn is_in_use(seen: Snapshot, key: Key) -> Bool {
 }
 
 // ## An old key and a new one
+
+// A consumer with no live key doesn't wait for its turn, unless it has no assignment and only the
+// new key is stored. It may then be working on an old key that it got elsewhere.
+fn step_for_rotating(seen: Snapshot, pair: Pair) -> Step? {
+  in_turn = Set.of(next_wave(seen, pair))
+  lacking = consumers_without(seen, pair.new_key)
+  if seen.is_stored(pair.old_key) {
+    stranded =
+      lacking.filter(name => not in_turn.has(name) and not seen.is_assigned(name, pair.old_key))
+    if assignment(pair.old_key, stranded) is some(step) { return step }
+  }
+
+  // Those who are down go first, so that a failed call for another can't keep them down.
+  down = lacking.filter(name => seen.is_on_dead_key(name))
+  others = lacking.filter(name => in_turn.has(name) and not seen.is_on_dead_key(name))
+  assignment(pair.new_key, down + others)
+}
 
 // The consumers that lack the new key, and have no less risky one left to wait for.
 fn next_wave(seen: Snapshot, pair: Pair) -> List<Text> {

@@ -64,16 +64,41 @@ test "whatever a consumer did, the next level waits unless the last thing was to
   expect next_step(seen) == :assign("k2", ["invoices"])
 }
 
-test "the old key isn't handed out during a rotation, even to a consumer that has no key" {
+test "a consumer with no live key gets the new one in its turn, and the old one before that" {
   var seen = with_new_key()
   seen.configured.keys["k1"] = :stored
   if each(false, true) { seen.issued.keys.reverse() }
   for name in seen.account.consumers.keys() { use_key(edit seen, name, "k1", now) }
-  _ = seen.configured.consumers.swap_remove(each("preview", "checkout"))
+  for name in ["preview", "checkout"] {
+    _ = seen.configured.consumers.swap_remove(name)
+    if each(false, true) { assign(edit seen, name, "k0", now) }
+  }
+
+  expect next_step(seen) == :assign("k1", ["checkout"])
+  assign(edit seen, "checkout", "k1", now)
   expect next_step(seen) == :assign("k2", ["preview", "docs"])
 
   for name in ["preview", "docs"] { assign(edit seen, name, "k2", now) }
   expect next_step(seen) is none
+}
+
+test "a consumer that gets the new key out of turn goes first, and hastens nobody else" {
+  var seen = with_new_key()
+  if each(false, true) { seen.configured.keys["k1"] = :lost }
+  assign(edit seen, "invoices", "k0", now)
+  expect next_step(seen) == :assign("k2", ["invoices", "preview", "docs"])
+
+  for name in ["invoices", "preview"] { switch(edit seen, name) }
+  assign(edit seen, "docs", "k2", now)
+  expect next_step(seen) is none
+}
+
+test "a consumer on a dead key gets the old one without waiting for a lost key to be cleared" {
+  var seen = with_unstored_key()
+  assign(edit seen, "checkout", "k0", now)
+  expect next_step(seen) == :write_off("k2")
+  seen.configured.keys["k1"] = :stored
+  expect next_step(seen) == :assign("k1", ["checkout"])
 }
 
 test "the old key is retired after 8 silent days, however the keys are listed or dated" {

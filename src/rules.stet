@@ -42,25 +42,46 @@ pub spec fn may_create(seen: Snapshot, replaced_id: Str) -> Bool {
 }
 
 // The consumer is known and lacks the key, whose value is stored. It's the only live key, or else
-// it's a rotation's new one and the consumer's turn has come.
+// it's the one of a rotation's two that the consumer should have.
 pub spec fn may_assign(seen: Snapshot, name: Str, key_id: Str) -> Bool {
   consumer = seen.account.consumers.get(name) else return false
   if has_key(seen, name, key_id) or seen.configured.keys.get(key_id) != :stored { return false }
 
   match seen.issued.keys {
     [key] => key.id == key_id
-    [first, second] => (second.id == key_id and is_turn_of(seen, first, second, consumer.risk))
-      or (first.id == key_id and is_turn_of(seen, second, first, consumer.risk))
+    [first, second] => should_get(seen, first, second, name, consumer.risk, key_id)
+      or should_get(seen, second, first, name, consumer.risk, key_id)
     else => false
   }
 }
 
-spec fn has_key(seen: Snapshot, name: Str, key_id: Str) -> Bool {
+pub spec fn has_key(seen: Snapshot, name: Str, key_id: Str) -> Bool {
   seen.configured.consumers.get(name) is some(assignment) and assignment.key_id == key_id
 }
 
-spec fn is_turn_of(seen: Snapshot, old_key: Key, new_key: Key, risk: Risk) -> Bool {
-  is_rotation(seen, old_key, new_key) and all_below_have_moved(seen, old_key, new_key, risk)
+// A consumer gets the new key in its turn. Before that, it only gets a key if it has no live one.
+spec fn should_get(
+  seen: Snapshot,
+  old_key: Key,
+  new_key: Key,
+  name: Str,
+  risk: Risk,
+  key_id: Str,
+) -> Bool {
+  if not is_rotation(seen, old_key, new_key) { return false }
+
+  is_new_stored = seen.configured.keys.get(new_key.id) == :stored
+  if is_new_stored and all_below_have_moved(seen, old_key, new_key, risk) {
+    return key_id == new_key.id
+  }
+
+  if has_key(seen, name, old_key.id) or has_key(seen, name, new_key.id) { return false }
+  if not seen.configured.consumers.has(name) { return is_new_stored and key_id == old_key.id }
+  if seen.configured.keys.get(old_key.id) == :stored {
+    key_id == old_key.id
+  } else {
+    key_id == new_key.id
+  }
 }
 
 pub spec fn all_below_have_moved(seen: Snapshot, old_key: Key, new_key: Key, risk: Risk) -> Bool {

@@ -30,6 +30,14 @@ pub fn Snapshot.is_assigned(self, consumer: Str, key: Key) -> Bool {
   @configured.consumers.get(consumer) is some(assignment) and assignment.key_id == key.id
 }
 
+pub fn Snapshot.is_stored(self, key: Key) -> Bool { @configured.keys.get(key.id) == :stored }
+
+pub fn Snapshot.is_live(self, key_id: Str) -> Bool { @issued.keys.any(key => key.id == key_id) }
+
+pub fn Snapshot.is_on_dead_key(self, consumer: Str) -> Bool {
+  @configured.consumers.get(consumer) is some(assignment) and not @is_live(assignment.key_id)
+}
+
 // Silence is measured up to here. It's the earlier of two clocks, so that one which runs ahead
 // can't make a key look silent.
 pub fn Snapshot.watched_until(self) -> Moment { min(@now, @issued.usage_through) }

@@ -30,8 +30,7 @@ pub fn of(seen: Snapshot) -> Stage {
   if seen.issued.keys is [key] { return :single(key) }
 
   pair = find_pair(seen.issued.keys) else return :unmanaged
-  is_stored = seen.configured.keys.get(pair.new_key.id) == :stored
-  if is_stored { :rotating(pair) } else { :unstored(pair) }
+  if seen.is_stored(pair.new_key) { :rotating(pair) } else { :unstored(pair) }
 }
 
 // The consumer has this key, and has used it since it was last given it. An earlier use doesn't
