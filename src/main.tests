@@ -305,6 +305,43 @@ test "a consumer with no assignment gets the old key if that's stored, and other
   })
 }
 
+// ## Refused assignments
+
+// k1 is stored and due.
+fn list_three_and_pay() {
+  list_consumers([
+    ("a", :low, :always),
+    ("b", :low, :always),
+    ("c", :low, :always),
+    ("pay", :critical, :always),
+  ])
+  Peers.set_fate("k1", :stored)
+}
+
+test "a refused consumer doesn't block its level, and is still waited for" {
+  scene(main, () => {
+    list_three_and_pay()
+    refusal = Behavior { path: "/accounts/billing/consumers/a", response: :status(403) }
+    set_peer_behavior("config", refusal)
+    ran = run_command("advance --json")
+    expect Peers.assigned_ids() == ["k1", "k2", "k2", "k1"] and ran.exit_code == 3
+    expect outline(ran)
+      == ["rotating", "! a refused", "- b switching", "- c switching", "- pay queued"]
+
+    Peers.run_consumers(["b", "c"], Clock.now())
+    since = checkpoint()
+    again = run_command("advance")
+    expect Peers.assigned_ids() == ["k1", "k2", "k2", "k1"] and again.exit_code == 3
+    expect since.outgoing_calls("PUT").size == 1
+    expect again.stdout.lines() == [
+      "billing: replacing k1 with k2, 2 of 4 switched (needs attention)",
+      "  ! a (low) was refused a key by the configuration server, with status 403",
+      "  - pay (critical) waits its turn for the new key",
+      "  k1 stays live until at least 2027-03-09T09:00:00Z",
+    ]
+  })
+}
+
 // ## Lost keys and other failures
 
 test "a key whose creation wasn't answered is cleared, and another is made" {
