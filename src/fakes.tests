@@ -24,7 +24,9 @@ pub data FakeAccount {
   keys: List<Key> = [Key { id: "k1", created_at: long_ago, last_used: Map() }],
   keys_made: Int = 1,
   configured: Configured,
-  listed: Map<Text, Consumer>,  // as in the inventory, to check the order of risk
+  listed: Map<Text, Consumer>,       // as in the inventory, to check the order of risk
+  refusals: Map<Text, u16> = Map(),  // the status for any assignment to one of these consumers
+  refused: List<Text> = [],          // the consumer of each call that got such a status
 }
 
 // Everyone has k1, whose value isn't stored.
@@ -156,6 +158,11 @@ fn FakeAccount.record_key(edit self, id: Str, request: PeerRequest) -> FakeRespo
 }
 
 fn FakeAccount.assign_key(edit self, name: Str, request: PeerRequest) -> FakeResponse {
+  if @refusals.get(name) is some(status) {
+    @refused.push(name)
+    return FakeResponse { status, body: `{"error": "s3cr3t-k2", "code": "s3cr3t"}` }
+  }
+
   key_id = request.text_at("key_id")
 
   // A consumer only gets a key that works, and only in its turn unless it has no live key.
@@ -207,6 +214,10 @@ pub fn Servers.unassign_by_hand(edit self, name: Str) {
 
 pub fn Servers.revoke_by_hand(edit self, id: Str) {
   @accounts["billing"].keys.retain(key => key.id != id)
+}
+
+pub fn Servers.refuse(edit self, name: Str, status: u16) {
+  @accounts["billing"].refusals[name] = status
 }
 
 pub fn Servers.set_fate(edit self, key_id: Str, fate: Fate) {

@@ -342,6 +342,51 @@ test "a refused consumer doesn't block its level, and is still waited for" {
   })
 }
 
+test "whoever is refused is tried once and marked, and the others get what they would have" {
+  scene(main, () => {
+    list_three_and_pay()
+    names: [Str] = ["a", "b", "c", "pay"]
+    refused = names.filter(name => name != "b" and each(false, true))
+    for name in refused { Peers.refuse(name, 403) }
+
+    // Those on a dead key are tried before the new key is even created.
+    had = each("k1", "k0")
+    for name in names { Peers.assign_by_hand(name, had, Clock.now()) }
+
+    ran = run_command(each("advance", "start") + " billing --json")
+    for i, name in names {
+      expected = if refused.has(name) { had } else if name == "pay" { "k1" } else { "k2" }
+      expect Peers.assigned_ids()[i] == expected
+      expect ran.stderr.contains("to {name}\n") == (expected != had)
+    }
+
+    tried = refused.filter(name => name != "pay" or had == "k0")
+    expect Peers.accounts["billing"].refused.join(" ") == tried.join(" ")
+    expect outline(ran).filter(line => line.starts_with("!"))
+      == tried.map(name => "! {name} refused")
+    expect ran.exit_code == if tried.is_empty() { 0 } else { 3 }
+  })
+}
+
+test "any 4xx but 401, 408 and 429 is a refusal, and another failure ends the account's work" {
+  scene(main, () => {
+    list_three_and_pay()
+    status: u16 =
+      each(307, 400, 401, 402, 403, 404, 407, 408, 409, 412, 421, 425, 429, 499, 500, 503)
+    Peers.refuse("a", status)
+    ran = run_command("advance")
+    expect ran.exit_code == 3 and ran.stdout.contains("{status}")
+    expect not (ran.stdout + ran.stderr).contains(fakes.value_prefix)
+    if status is 307 | 401 | 408 | 429 | 500 | 503 {
+      expect ran.stdout.starts_with("billing: failed: can't give k2 to 3 consumers: stopped at a,")
+      expect Peers.assigned_ids() == ["k1", "k1", "k1", "k1"]
+    } else {
+      expect Peers.accounts["billing"].refused == ["a"]
+      expect Peers.assigned_ids() == ["k1", "k2", "k2", "k1"]
+    }
+  })
+}
+
 // ## Lost keys and other failures
 
 test "a key whose creation wasn't answered is cleared, and another is made" {
