@@ -69,7 +69,11 @@
 - If a person revokes the new key, the next run starts the rotation again, as long as the old key is
   still due or `start` has asked for it.
 - An account with no live key is reported. Its first key has to be made by hand.
-- A failed call ends that account's work for the run, and the other accounts carry on. The
+- A *refusal* is a 4xx answer to an assignment, other than 401, 408 or 429. That consumer isn't tried
+  again in the run, with either key, but it's still waited for, and every other safe step is taken.
+  In the account's usual report it's a marked holdup, with the reason `refused` in place of any other,
+  and the status but nothing else of the reply. The exit code is 3. A later `status` doesn't show it.
+- Any other failed call ends that account's work for the run, and the other accounts carry on. The
   account's report then has just the failure, so use `status` for its holdups.
 - If two runs both ask for a key, the one that the issuer refuses reports a failure.
 - If a store, write-off or revocation is unanswered, and its retry finds it settled, the log's line

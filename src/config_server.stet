@@ -3,7 +3,7 @@ import json
 import web
 import ./key_value { KeyValue }
 import ./remote { Outcome }
-import ./snapshot { Configured }
+import ./snapshot { Configured, Refusal }
 
 pub type ConfigServer { api: web.Client }
 
@@ -31,8 +31,15 @@ fn ConfigServer.settle_fate(self, account: Str, key_id: Str, record: Str) -> Out
   remote.write_once(@api, "/accounts/{account}/keys/{key_id}", call, already_status: "412")
 }
 
-pub fn ConfigServer.assign(self, account: Str, consumer: Str, key_id: Str) {
-  @put_key_id("/accounts/{account}/consumers/{consumer}", key_id)
+// Returns none if the consumer was given the key.
+pub fn ConfigServer.assign(self, account: Str, consumer: Str, key_id: Str) -> Refusal? {
+  @put_key_id("/accounts/{account}/consumers/{consumer}", key_id) catch e {
+    status = e.code.to_int() else fail e
+    refusal = Refusal.of(status) else fail e
+    return refusal
+  }
+
+  none
 }
 
 pub fn ConfigServer.request_replacement(self, account: Str, key_id: Str) {

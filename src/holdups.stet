@@ -2,7 +2,7 @@
 import ./inventory { Consumer }
 import ./plan
 import ./rules
-import ./snapshot { Key, Snapshot }
+import ./snapshot { Key, Refusal, Snapshot }
 import ./stage { Pair }
 
 pub type Reason =
@@ -12,6 +12,7 @@ pub type Reason =
   | still_on_old_key(used: Moment)  // It has used the new key, but hasn't let go of the old one.
   | recently_switched(used: Moment)
   | no_live_key
+  | refused(status: Refusal)
   | unknown_caller(key_id: Text, used: Moment)
   | unlisted(key_id: Text)  // Only the configuration server knows it.
   | has_unstored_key(key_id: Text)
@@ -19,10 +20,10 @@ pub type Reason =
 
 // Time alone mends the others.
 pub table needs_attention(reason: Reason) -> Bool {
-  :queued or :switching(_) or :recently_switched(_)   => false
-  :overdue(_) or :still_on_old_key(_) or :no_live_key => true
-  :unknown_caller(_, _) or :unlisted(_)               => true
-  :has_unstored_key(_) or :used_unstored_key(_, _)    => true
+  :queued or :switching(_) or :recently_switched(_)    => false
+  :overdue(_) or :still_on_old_key(_) or :no_live_key  => true
+  :unknown_caller(_, _) or :unlisted(_) or :refused(_) => true
+  :has_unstored_key(_) or :used_unstored_key(_, _)     => true
 }
 
 pub data Holdup { name: Text, reason: Reason }
@@ -53,6 +54,7 @@ pub fn of(seen: Snapshot, pair: Pair) -> List<Holdup> {
 
   claim every holdup in result {
     rules.holds_up(seen, pair.old_key, pair.new_key, holdup.name)
+      and holdup.reason is not :refused(_)
       and needs_attention(holdup.reason)
         == rules.is_stuck(seen, pair.old_key, pair.new_key, holdup.name)
   }

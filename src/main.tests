@@ -499,18 +499,23 @@ test "whichever change is refused, the report names that one, and the log has th
     Peers.loses_reply_to = "POST"
     _ = run_command("advance billing")
     wait(10m)
-    changes = ["write off k2", "revoke the lost key k2", "create a key", "store k3", "give k3"]
-    allowed = each(0..changes.size)
+    changes = ["write off k2", "revoke the lost key k2", "create a key", "store k3"]
+    allowed = each(0..=changes.size)
     Peers.writes_left = allowed
     ran = run_command("advance billing")
-    expect ran.stdout.starts_with("billing: failed: can't {changes[allowed]}")
+    if changes.get(allowed) is some(change) {
+      expect ran.stdout.starts_with("billing: failed: can't {change}")
+    } else {
+      expect ran.stdout.contains("! preview (low) was refused a key")
+    }
+
     expect ran.exit_code == 3 and ran.stderr.lines().size == allowed
   })
 }
 
-test "an assignment that's refused names its consumer" {
+test "an assignment that fails names its consumer" {
   scene(main, () => {
-    refusal = Behavior { path: "/accounts/billing/consumers", response: :status(403) }
+    refusal = Behavior { path: "/accounts/billing/consumers", response: :status(401) }
     set_peer_behavior("config", refusal)
     ran = run_command("advance billing")
     expect ran.exit_code == 3 and ran.stdout.contains("stopped at preview, because")

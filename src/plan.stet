@@ -56,7 +56,9 @@ pub fn next_step(seen: Snapshot) -> Step? {
       and seen.issued.keys is [first, second]
       and (rules.is_rotation(seen, first, second) or rules.is_rotation(seen, second, first))
       and any key in seen.issued.keys { seen.configured.keys.get(key.id) == :stored } {
-    every name, _ in seen.account.consumers { not rules.is_on_dead_key(seen, name) }
+    every name, _ in seen.account.consumers {
+      seen.refused.has(name) or not rules.is_on_dead_key(seen, name)
+    }
   }
 
   // While my program may be working on the old key, it doesn't get the new one out of turn.
@@ -106,7 +108,13 @@ pub fn next_step(seen: Snapshot) -> Step? {
   }
 }
 
-fn assignment(key: Key, take consumers: List<Text>) -> Step? {
+// A consumer that has been refused isn't tried again in the same run, with either key.
+fn assignment(seen: Snapshot, key: Key, candidates: [Text]) -> Step? {
+  claim every name in candidates {
+    seen.refused.has(name) or (result is some(:assign(_, names)) and names.has(name))
+  }
+
+  consumers = candidates.filter(name => not seen.refused.has(name))
   if consumers.is_empty() { none } else { :assign(key.id, consumers) }
 }
 
@@ -114,7 +122,7 @@ fn assignment(key: Key, take consumers: List<Text>) -> Step? {
 
 // A consumer with no working key has nothing to lose, so it doesn't wait for its turn.
 fn step_for_single(seen: Snapshot, key: Key) -> Step? {
-  if seen.is_stored(key) and assignment(key, consumers_without(seen, key)) is some(step) {
+  if seen.is_stored(key) and assignment(seen, key, consumers_without(seen, key)) is some(step) {
     return step
   }
 
@@ -140,7 +148,7 @@ const time_to_store = 10m
 fn step_for_unstored(seen: Snapshot, pair: Pair) -> Step? {
   if seen.is_stored(pair.old_key) {
     stranded = seen.account.consumers.keys().filter(name => seen.is_on_dead_key(name))
-    if assignment(pair.old_key, stranded) is some(step) { return step }
+    if assignment(seen, pair.old_key, stranded) is some(step) { return step }
   }
 
   key = pair.new_key
@@ -161,18 +169,68 @@ pub fn is_in_use(seen: Snapshot, key: Key) -> Bool {
 // A consumer with no live key doesn't wait for its turn, unless it has no assignment and only the
 // new key is stored. It may then be working on an old key that it got elsewhere.
 fn step_for_rotating(seen: Snapshot, pair: Pair) -> Step? {
+  proved require rules.is_rolling_out(seen, pair.old_key, pair.new_key)
+  claim result is none
+    or (result is some(:assign(key_id, names))
+      and not names.is_empty()
+      and every name in names { rules.may_assign(seen, name, key_id) })
+  claim every key in [pair.old_key, pair.new_key] {
+    every name, _ in seen.account.consumers {
+      if rules.may_assign(seen, name, key.id) {
+        result is some(:assign(key_id, names)) and if key_id == key.id { names.has(name) }
+      }
+    }
+  }
+
   in_turn = Set.of(next_wave(seen, pair))
   lacking = consumers_without(seen, pair.new_key)
+  prove every name: Text {
+    lacking.has(name)
+      == (seen.account.consumers.has(name) and not seen.is_assigned(name, pair.new_key))
+  }
+
+  prove every name, _ in seen.account.consumers {
+    rules.may_assign(seen, name, pair.old_key.id)
+      == (seen.is_stored(pair.old_key)
+        and not seen.refused.has(name)
+        and lacking.has(name)
+        and not in_turn.has(name)
+        and not seen.is_assigned(name, pair.old_key))
+  }
+
+  prove every name, _ in seen.account.consumers {
+    rules.may_assign(seen, name, pair.new_key.id)
+      == (not seen.refused.has(name)
+        and lacking.has(name)
+        and (in_turn.has(name) or (seen.is_on_dead_key(name) and not seen.is_stored(pair.old_key))))
+  }
+
   if seen.is_stored(pair.old_key) {
     stranded =
       lacking.filter(name => not in_turn.has(name) and not seen.is_assigned(name, pair.old_key))
-    if assignment(pair.old_key, stranded) is some(step) { return step }
+    prove every name, _ in seen.account.consumers {
+      if rules.may_assign(seen, name, pair.old_key.id) { stranded.has(name) }
+    }
+
+    if assignment(seen, pair.old_key, stranded) is some(step) { return step }
+  }
+
+  prove every name, _ in seen.account.consumers {
+    not rules.may_assign(seen, name, pair.old_key.id)
   }
 
   // Those who are down go first, so that a failed call for another can't keep them down.
   down = lacking.filter(name => seen.is_on_dead_key(name))
   others = lacking.filter(name => in_turn.has(name) and not seen.is_on_dead_key(name))
-  assignment(pair.new_key, down + others)
+  prove every name in lacking {
+    if in_turn.has(name) or seen.is_on_dead_key(name) { (down + others).has(name) }
+  }
+
+  prove every name in down + others {
+    seen.refused.has(name) or rules.may_assign(seen, name, pair.new_key.id)
+  }
+
+  assignment(seen, pair.new_key, down + others)
 }
 
 // The consumers that lack the new key, and have no less risky one left to wait for.

@@ -30,14 +30,33 @@ pub data Entry {
   detail: Text,
 }
 
-// The report asks for attention just when the account needs it, and lists any rotation's holdups.
+// The report asks for attention just when the account needs it, and lists any refusals and any
+// rotation's holdups.
 pub spec fn describes(report: Report, seen: Snapshot) -> Bool {
   report.phase is not :failed
     and report.needs_attention == rules.needs_a_person(seen)
-    and if seen.issued.keys is [first, second] {
-      covers_rotation(report.holdups, seen, first, second)
-        and covers_rotation(report.holdups, seen, second, first)
+    and lists_refusals(report.holdups, seen)
+    and covers_any_rotation(report.holdups, seen)
+}
+
+// Whoever was refused has a marked entry that says so, and nobody else has one.
+spec fn lists_refusals(entries: [Entry], seen: Snapshot) -> Bool {
+  (every name, _ in seen.refused {
+    any held in entries { held.name == name }
+  })
+    and every held in entries {
+      if seen.refused.has(held.name) {
+        held.reason == "refused" and held.needs_attention
+      } else {
+        held.reason != "refused"
+      }
     }
+}
+
+spec fn covers_any_rotation(entries: [Entry], seen: Snapshot) -> Bool {
+  if seen.issued.keys is [first, second] {
+    covers_rotation(entries, seen, first, second) and covers_rotation(entries, seen, second, first)
+  }
 }
 
 spec fn covers_rotation(entries: [Entry], seen: Snapshot, old_key: Key, new_key: Key) -> Bool {
@@ -48,7 +67,7 @@ spec fn covers_rotation(entries: [Entry], seen: Snapshot, old_key: Key, new_key:
   if rules.is_rotation(seen, old_key, new_key) { lists_dependents(entries, seen, new_key) }
 }
 
-// Whoever may depend on the key has a marked entry, and nobody else has one.
+// Refusals aside, whoever may depend on the key has a marked entry, and nobody else has one.
 spec fn lists_dependents(entries: [Entry], seen: Snapshot, key: Key) -> Bool {
   (every name: Text {
     if rules.may_depend_on(seen, key, name) {
@@ -56,11 +75,13 @@ spec fn lists_dependents(entries: [Entry], seen: Snapshot, key: Key) -> Bool {
     }
   })
     and every held in entries {
-      rules.may_depend_on(seen, key, held.name) and held.needs_attention
+      seen.refused.has(held.name)
+        or (rules.may_depend_on(seen, key, held.name) and held.needs_attention)
     }
 }
 
-// Whoever holds up the rotation has an entry, and nobody else. Just those who are stuck are marked.
+// Refusals aside, whoever holds up the rotation has an entry, and nobody else. Just those who are
+// stuck are marked.
 spec fn lists_holdups(entries: [Entry], seen: Snapshot, old_key: Key, new_key: Key) -> Bool {
   (every name: Text {
     if rules.holds_up(seen, old_key, new_key, name) {
@@ -68,8 +89,9 @@ spec fn lists_holdups(entries: [Entry], seen: Snapshot, old_key: Key, new_key: K
     }
   })
     and every held in entries {
-      rules.holds_up(seen, old_key, new_key, held.name)
-        and held.needs_attention == rules.is_stuck(seen, old_key, new_key, held.name)
+      seen.refused.has(held.name)
+        or (rules.holds_up(seen, old_key, new_key, held.name)
+          and held.needs_attention == rules.is_stuck(seen, old_key, new_key, held.name))
     }
 }
 
@@ -83,6 +105,12 @@ pub fn of_snapshot(account: Str, seen: Snapshot) -> Report {
     :unmanaged => of_unmanaged(account, seen.issued.keys)
   }
 
+  prove report.account == account and report.phase is not :failed
+  prove (report.needs_attention or seen.is_usage_stale() or not seen.refused.is_empty())
+    == rules.needs_a_person(seen)
+  prove covers_any_rotation(report.holdups, seen)
+  report.holdups = with_refusals(seen, report.holdups)
+  if not seen.refused.is_empty() { report.needs_attention = true }
   if seen.is_usage_stale() {
     report.needs_attention = true
     report.notes.push(
@@ -92,6 +120,17 @@ pub fn of_snapshot(account: Str, seen: Snapshot) -> Report {
 
   if plan.next_step(seen) is some(step) { report.notes.push("advance will {step}") }
   report
+}
+
+// A refusal takes the place of whatever else would be said of that consumer.
+fn with_refusals(seen: Snapshot, entries: [Entry]) -> List<Entry> {
+  proved require every held in entries { held.reason != "refused" }
+  claim lists_refusals(result, seen)
+  claim if covers_any_rotation(entries, seen) { covers_any_rotation(result, seen) }
+
+  refusals =
+    seen.refused.map((name, status) => entry(seen, Holdup { name, reason: :refused(status) }))
+  refusals + entries.filter(held => not seen.refused.has(held.name))
 }
 
 pub fn of_failure(account: Str, message: Str) -> Report {
@@ -111,6 +150,7 @@ fn of_single(account: Str, seen: Snapshot, key: Key) -> Report {
 
 fn of_unstored(account: Str, seen: Snapshot, key: Key) -> Report {
   claim lists_dependents(result.holdups, seen, key)
+  claim every held in result.holdups { held.reason != "refused" }
 
   is_in_use = plan.is_in_use(seen, key)
   summary = if is_in_use {
@@ -131,6 +171,7 @@ fn of_unstored(account: Str, seen: Snapshot, key: Key) -> Report {
 
 fn of_rotating(account: Str, seen: Snapshot, pair: Pair) -> Report {
   claim lists_holdups(result.holdups, seen, pair.old_key, pair.new_key)
+  claim every held in result.holdups { held.reason != "refused" }
   claim result.needs_attention == rules.is_anyone_stuck(seen, pair.old_key, pair.new_key)
 
   known = seen.account.consumers
@@ -199,6 +240,7 @@ table code(reason: Reason) -> Str {
   :still_on_old_key(_)     => "still_on_old_key"
   :recently_switched(_)    => "recently_switched"
   :no_live_key             => "no_live_key"
+  :refused(_)              => "refused"
   :unknown_caller(_, _)    => "unknown_caller"
   :unlisted(_)             => "unlisted"
   :has_unstored_key(_)     => "has_unstored_key"
@@ -215,6 +257,7 @@ fn explain(reason: Reason) -> Text {
       "has used the new key, but was still using the old one at {shown(used)}"
     :recently_switched(used) => "has switched, and last used the old key at {shown(used)}"
     :no_live_key => "has no live key on the configuration server"
+    :refused(status) => "was refused a key by the configuration server, with status {status}"
     :unknown_caller(key_id, used) => "isn't in the inventory, and used {key_id} at {shown(used)}"
     :unlisted(key_id) => "isn't in the inventory, and has {key_id} on the configuration server"
     :has_unstored_key(key_id) => "has {key_id} on the configuration server, so it can't be cleared"
@@ -273,10 +316,14 @@ fn line(text: Str) -> Text {
 
 pub fn exit_code(reports: [Report]) -> u8 {
   claim result is 0 | 1 | 3
-  claim (result == 3) == any report in reports { report.phase is :failed }
-  claim (result == 0)
-    == every report in reports { report.phase is not :failed and not report.needs_attention }
+  claim (result == 3) == any report in reports {
+    report.phase is :failed or any held in report.holdups { held.reason == "refused" }
+  }
 
-  if reports.any(report => report.phase is :failed) { return 3 }
+  claim (result == 0) == (result != 3 and every report in reports { not report.needs_attention })
+
+  if reports.any(report => report.phase is :failed or report.has_refusal()) { return 3 }
   if reports.any(report => report.needs_attention) { 1 } else { 0 }
 }
+
+fn Report.has_refusal(self) -> Bool { @holdups.any(held => held.reason == "refused") }

@@ -6,7 +6,7 @@ import ./inventory { Account }
 import ./issuer { Issuer }
 import ./plan { Step }
 import ./remote { Outcome }
-import ./snapshot { Snapshot }
+import ./snapshot { Refusal, Snapshot }
 import ./stage
 import ./rules
 
@@ -14,11 +14,19 @@ pub data Servers { issuer: Issuer, config: ConfigServer }
 
 // The issuer is asked last. So usage is as recent as it can be, and a key that's assigned but isn't
 // listed is really dead, and not one that another run has just created.
-pub fn observe(servers: Servers, name: Str, account: Account) -> Snapshot {
+pub fn observe(
+  servers: Servers,
+  name: Str,
+  account: Account,
+  refused: Map<Text, Refusal> = Map(),
+) -> Snapshot {
   claim before ConfigServer.configuration { Issuer.live_keys never called }
 
   // The snapshot is just what the two servers said of this account, during this call.
-  claim if succeeds { identical(result.account, account) }
+  claim if succeeds {
+    identical(result.account, account) and identical(result.refused, refused)
+  }
+
   claim if succeeds {
     last ConfigServer.configuration(_, asked) returned reply
       and asked == name
@@ -42,7 +50,7 @@ pub fn observe(servers: Servers, name: Str, account: Account) -> Snapshot {
   }
 
   issued = servers.issuer.live_keys(name) catch e { fail error.other("can't read the issuer: {e}") }
-  Snapshot { account, issued, configured, now: read_clock() }
+  Snapshot { account, issued, configured, now: read_clock(), refused }
 }
 
 // The HTTP client reads the clock too, so claims need a name for this reading of it.
@@ -97,20 +105,35 @@ pub fn advance(servers: Servers, name: Str, account: Account) -> Snapshot {
       and ConfigServer.write_off never failed
   }
 
-  var taken = List<Step>()
+  // Nor is a refusal, and none is made up.
+  claim if succeeds {
+    every ConfigServer.assign(_, _, consumer, _) returned answer {
+      answer is none or result.refused.has(consumer)
+    }
+  }
+
+  claim if succeeds {
+    every consumer, status in result.refused {
+      any ConfigServer.assign(_, _, asked, _) returned answer {
+        asked == consumer and answer == status
+      }
+    }
+  }
+
+  var taken = List<Step>(), refused = Map<Text, Refusal>()
   loop {
-    seen = observe(servers, name, account)
+    seen = observe(servers, name, account, refused)
     step = plan.next_step(seen) else return seen
     if taken.has(step) {
       fail error.other("the servers agreed to {step}, but don't show that they did")
     }
 
-    take_step(servers, name, step)
+    take_step(servers, name, step, edit refused)
     taken.push(step)
   }
 }
 
-fn take_step(servers: Servers, name: Str, step: Step) {
+fn take_step(servers: Servers, name: Str, step: Step, edit refused: Map<Text, Refusal>) {
   // A value is shown only once, so it's never dropped without a try at storing it.
   claim after Issuer.create returned _ { ConfigServer.store called }
 
@@ -128,11 +151,15 @@ fn take_step(servers: Servers, name: Str, step: Step) {
       log_outcome(name, "stored {key.id}", outcome)
     }
     :assign(key_id, consumers) => for consumer in consumers {
-      servers.config.assign(name, consumer, key_id) catch e {
+      refusal = servers.config.assign(name, consumer, key_id) catch e {
         fail error.other("can't {step}: stopped at {consumer}, because {e}")
       }
 
-      log(name, "gave {key_id} to {consumer}")
+      if refusal is some(status) {
+        refused[consumer] = status
+      } else {
+        log(name, "gave {key_id} to {consumer}")
+      }
     }
     :write_off(key_id) => {
       outcome = servers.config.write_off(name, key_id) catch e { fail step_error(step, e) }

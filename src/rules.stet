@@ -41,10 +41,11 @@ pub spec fn may_create(seen: Snapshot, replaced_id: Str) -> Bool {
       or seen.configured.replace == key.id)
 }
 
-// The consumer is known and lacks the key, whose value is stored. It's the only live key, or else
-// it's the one of a rotation's two that the consumer should have.
+// The consumer is known, hasn't been refused, and lacks the key, whose value is stored. It's the
+// only live key, or else it's the one of a rotation's two that the consumer should have.
 pub spec fn may_assign(seen: Snapshot, name: Str, key_id: Str) -> Bool {
   consumer = seen.account.consumers.get(name) else return false
+  if seen.refused.has(name) { return false }
   if has_key(seen, name, key_id) or seen.configured.keys.get(key_id) != :stored { return false }
 
   match seen.issued.keys {
@@ -55,7 +56,7 @@ pub spec fn may_assign(seen: Snapshot, name: Str, key_id: Str) -> Bool {
   }
 }
 
-pub spec fn has_key(seen: Snapshot, name: Str, key_id: Str) -> Bool {
+spec fn has_key(seen: Snapshot, name: Str, key_id: Str) -> Bool {
   seen.configured.consumers.get(name) is some(assignment) and assignment.key_id == key_id
 }
 
@@ -240,9 +241,10 @@ pub spec fn is_stuck(seen: Snapshot, old_key: Key, new_key: Key, name: Str) -> B
     and watched - used < allowance(consumer.runs)
 }
 
-// Usage is stale, the live keys aren't one key or one rotation, or time alone won't mend something.
+// Usage is stale, a consumer was refused, the live keys aren't one key or one rotation, or time
+// alone won't mend something.
 pub spec fn needs_a_person(seen: Snapshot) -> Bool {
-  not usage_is_recent(seen) or match seen.issued.keys {
+  not usage_is_recent(seen) or not seen.refused.is_empty() or match seen.issued.keys {
     [key] => any name, _ in seen.account.consumers { not has_key(seen, name, key.id) }
     [first, second] if is_rotation(seen, first, second) => is_stalled(seen, first, second)
     [first, second] if is_rotation(seen, second, first) => is_stalled(seen, second, first)

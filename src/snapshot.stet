@@ -24,7 +24,16 @@ pub data Configured {
 
 pub Configured is Json
 
-pub data Snapshot { account: Account, issued: Issued, configured: Configured, now: Moment }
+// The status of an assignment that was refused. The other statuses aren't about one consumer.
+pub type Refusal = Int where 400 <= it <= 499 and it is not 401 | 408 | 429
+
+pub data Snapshot {
+  account: Account,
+  issued: Issued,
+  configured: Configured,
+  now: Moment,
+  refused: Map<Text, Refusal> = Map(),  // the consumers that have been refused a key in this run
+}
 
 pub fn Snapshot.is_assigned(self, consumer: Str, key: Key) -> Bool {
   @configured.consumers.get(consumer) is some(assignment) and assignment.key_id == key.id
