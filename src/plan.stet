@@ -166,8 +166,20 @@ pub fn is_in_use(seen: Snapshot, key: Key) -> Bool {
 
 // ## An old key and a new one
 
+type Grant = old_key | new_key | nothing
+
 // A consumer with no live key doesn't wait for its turn, unless it has no assignment and only the
 // new key is stored. It may then be working on an old key that it got elsewhere.
+fn grant_for(seen: Snapshot, pair: Pair, in_turn: Set<Text>, name: Str) -> Grant {
+  if in_turn.has(name) { return :new_key }
+  if seen.is_assigned(name, pair.old_key) or seen.is_assigned(name, pair.new_key) {
+    return :nothing
+  }
+
+  if seen.is_stored(pair.old_key) { return :old_key }
+  if seen.configured.consumers.has(name) { :new_key } else { :nothing }
+}
+
 fn step_for_rotating(seen: Snapshot, pair: Pair) -> Step? {
   proved require rules.is_rolling_out(seen, pair.old_key, pair.new_key)
   claim result is none
@@ -183,54 +195,13 @@ fn step_for_rotating(seen: Snapshot, pair: Pair) -> Step? {
   }
 
   in_turn = Set.of(next_wave(seen, pair))
-  lacking = consumers_without(seen, pair.new_key)
-  prove every name: Text {
-    lacking.has(name)
-      == (seen.account.consumers.has(name) and not seen.is_assigned(name, pair.new_key))
-  }
-
-  prove every name, _ in seen.account.consumers {
-    rules.may_assign(seen, name, pair.old_key.id)
-      == (seen.is_stored(pair.old_key)
-        and not seen.refused.has(name)
-        and lacking.has(name)
-        and not in_turn.has(name)
-        and not seen.is_assigned(name, pair.old_key))
-  }
-
-  prove every name, _ in seen.account.consumers {
-    rules.may_assign(seen, name, pair.new_key.id)
-      == (not seen.refused.has(name)
-        and lacking.has(name)
-        and (in_turn.has(name) or (seen.is_on_dead_key(name) and not seen.is_stored(pair.old_key))))
-  }
-
-  if seen.is_stored(pair.old_key) {
-    stranded =
-      lacking.filter(name => not in_turn.has(name) and not seen.is_assigned(name, pair.old_key))
-    prove every name, _ in seen.account.consumers {
-      if rules.may_assign(seen, name, pair.old_key.id) { stranded.has(name) }
-    }
-
-    if assignment(seen, pair.old_key, stranded) is some(step) { return step }
-  }
-
-  prove every name, _ in seen.account.consumers {
-    not rules.may_assign(seen, name, pair.old_key.id)
-  }
+  known = seen.account.consumers.keys()
+  for_old = known.filter(name => grant_for(seen, pair, in_turn, name) is :old_key)
+  for_new = known.filter(name => grant_for(seen, pair, in_turn, name) is :new_key)
 
   // Those who are down go first, so that a failed call for another can't keep them down.
-  down = lacking.filter(name => seen.is_on_dead_key(name))
-  others = lacking.filter(name => in_turn.has(name) and not seen.is_on_dead_key(name))
-  prove every name in lacking {
-    if in_turn.has(name) or seen.is_on_dead_key(name) { (down + others).has(name) }
-  }
-
-  prove every name in down + others {
-    seen.refused.has(name) or rules.may_assign(seen, name, pair.new_key.id)
-  }
-
-  assignment(seen, pair.new_key, down + others)
+  assignment(seen, pair.old_key, for_old)
+    else assignment(seen, pair.new_key, for_new.sorted_by(name => not seen.is_on_dead_key(name)))
 }
 
 // The consumers that lack the new key, and have no less risky one left to wait for.
