@@ -387,6 +387,27 @@ test "any 4xx but 401, 408 and 429 is a refusal, and another failure ends the ac
   })
 }
 
+// ## Late uses of the old key
+
+test "a consumer that has switched is marked while a late use of the old key holds things up" {
+  scene(main, () => {
+    (age, used_after, expected, exit_code) = each(
+      (20 * day, 20 * day - 12h, "rotating, ! web still_on_old_key", 1),
+      (2 * day, 30m, "rotating, - web recently_switched", 0),
+      (20 * day, 11 * day, "settled", 0),
+    )
+    list_consumers([("web", :low, :always)])
+    _ = run_command("advance")
+    Peers.use_key("web", "k1", Clock.now() + used_after)
+    wait(age)
+    Peers.use_key("web", "k2", Clock.now() - 1m)
+
+    ran = run_command("advance --json")
+    expect outline(ran).join(", ") == expected and ran.exit_code == exit_code
+    expect Peers.live_ids().has("k1") == (expected != "settled")
+  })
+}
+
 // ## Lost keys and other failures
 
 test "a key whose creation wasn't answered is cleared, and another is made" {
