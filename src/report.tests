@@ -1,3 +1,4 @@
+import ./inventory { Cadence }
 import ./samples {
   all_switched, assign, before_rotation, days_ago, now, use_key, with_new_key, with_unstored_key,
 }
@@ -112,6 +113,28 @@ test "a report gives a next step, a time that's still to come, or late usage" (
   if ends_at <= now {
     expect text.contains("advance will") != text.contains("the issuer's usage")
   }
+}
+
+type Minutes = Int where 0 <= it <= 60 * 24 * 800
+
+// Unless it asks for a person, a rotation has an end that no later use of the old key can put off.
+test "once an allowance and a quiet period have passed, a rotation ends or needs attention" (
+  runs: Cadence,
+  extra: Minutes,
+  old_key_silence: Minutes,
+  new_key_silence: Minutes,
+) {
+  var seen = all_switched()
+  seen.account.consumers.retain((name, _) => name == "docs")
+  seen.account.consumers["docs"].runs = runs
+  for edit key in seen.issued.keys { key.last_used.clear() }
+
+  given = now - seen.account.quiet_period() - runs.allowance - 1m * extra
+  seen.issued.keys[1].created_at = given
+  assign(edit seen, "docs", "k2", given)
+  use_key(edit seen, "docs", "k1", now - 1m * old_key_silence)
+  use_key(edit seen, "docs", "k2", now - 1m * new_key_silence)
+  expect of_snapshot("billing", seen).needs_attention != (plan.next_step(seen) == :retire("k1"))
 }
 
 test "a consumer that only one of the inventory and the configuration server has needs attention" {
