@@ -6,10 +6,6 @@
   out of the inventory. The alternative is to leave such a consumer alone until a person moves it on.
 - **Should a lost key be replaced at once if it's the only live one?** That happens if a person revokes
   the old key. Its consumers are marked for attention, and it's replaced when it's due, or by `start`.
-- **Should a consumer that keeps returning to the old key need attention?** It's always listed, but
-  marked only for one allowance after each use. So a nightly task of an `always` consumer can hold up
-  a rotation for good, while a daily run exits with 0. The alternative is to mark it for the whole
-  quiet period, even after it's mended.
 - **Should `start` during a rotation replace the new key too?** It only moves that rotation on, says
   so in the log, and can exit with 0. If the new key has leaked, it needs another `start` afterward.
 - **What do the two servers' APIs look like?** SPEC.md gives none, so API.md sets out the ones that
@@ -46,6 +42,9 @@
 - A consumer is overdue if it hasn't used the new key within its allowance: 1 hour if it runs always,
   2 if hourly, 26 if daily, 8 days if weekly, 32 if monthly, 93 if quarterly and 367 if yearly. The
   quiet period is at least the longest allowance in the account.
+- A consumer that used the old key later than its allowance after being given the new one is marked
+  as `still_on_old_key` for as long as that use holds up the rotation, even once it's mended. Until it
+  has used the new key, it's marked as `overdue`.
 - A consumer hasn't switched if its latest uses of the two keys have the same time, or if its use of
   the new key is dated before its assignment. Coarse or skewed clocks can so cost it one more run.
 - The quiet period starts no sooner than the new key's creation, and has to have passed by both the

@@ -92,13 +92,14 @@ fn reason_for(
 
   watched = seen.watched_until()
   due = assigned.since + consumer.runs.allowance
+  used_old = pair.old_key.last_used.get(name)
+  has_late_use = used_old is some(at) and at > due and watched - at < quiet_period
   has_switched = stage.has_switched(seen, pair, name)
-  if not has_switched and watched < due { return :switching(due) }
+  if not has_switched and not has_late_use and watched < due { return :switching(due) }
   if not stage.has_taken_up(seen, pair.new_key, name) { return :overdue(due) }
 
-  used = try pair.old_key.last_used.get(name)
-  uses_both = used > due and watched - used < consumer.runs.allowance
-  if not has_switched or uses_both { return :still_on_old_key(used) }
+  used = try used_old
+  if not has_switched or has_late_use { return :still_on_old_key(used) }
   if watched - used < quiet_period { :recently_switched(used) } else { none }
 }
 

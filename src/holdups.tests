@@ -25,14 +25,30 @@ test "a use from before a consumer was last given the new key isn't a switch" {
   expect found_in(seen) == [("checkout", :overdue(now))]
 }
 
-test "a consumer that went back, or that runs on both keys, is told from one that switched late" {
+test "a consumer that went back, or that runs on both keys, is told from one that has let go" {
   var seen = all_switched()
   use_key(edit seen, "checkout", "k1", now - 1m)
   expect found_in(seen) == [("checkout", :still_on_old_key(now - 1m))]
   use_key(edit seen, "checkout", "k2", now)
   expect found_in(seen) == [("checkout", :still_on_old_key(now - 1m))]
   use_key(edit seen, "checkout", "k1", now - 1h)
-  expect found_in(seen) == [("checkout", :recently_switched(now - 1h))]
+  expect found_in(seen) == [("checkout", :still_on_old_key(now - 1h))]
+
+  due = days_ago(8) + 1h
+  use_key(edit seen, "checkout", "k1", due + 1s)
+  expect found_in(seen) == [("checkout", :still_on_old_key(due + 1s))]
+  use_key(edit seen, "checkout", "k1", due)
+  expect found_in(seen) == [("checkout", :recently_switched(due))]
+}
+
+test "a late use of the old key is marked even if it's dated after the issuer's usage" {
+  var seen = all_switched()
+  seen.now += 5h
+  assign(edit seen, "checkout", "k2", now + 1h)
+  use_key(edit seen, "checkout", "k1", now + 3h)
+  expect found_in(seen) == [("checkout", :overdue(now + 2h))]
+  use_key(edit seen, "checkout", "k2", now + each(2h, 4h))
+  expect found_in(seen) == [("checkout", :still_on_old_key(now + 3h))]
 }
 
 test "consumers without the new key, and callers that aren't listed, are all named" {

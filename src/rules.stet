@@ -227,7 +227,7 @@ pub spec fn may_depend_on(seen: Snapshot, key: Key, name: Str) -> Bool {
 }
 
 // Of somebody who holds up a rotation: time alone won't mend it. They aren't in the inventory, have
-// no live key, or are past their allowance and either haven't moved or still use the old key too.
+// no live key, used the old key after their allowance, or are past it and haven't moved.
 pub spec fn is_stuck(seen: Snapshot, old_key: Key, new_key: Key, name: Str) -> Bool {
   consumer = seen.account.consumers.get(name) else return true
   had = seen.configured.consumers.get(name) else return true
@@ -235,10 +235,8 @@ pub spec fn is_stuck(seen: Snapshot, old_key: Key, new_key: Key, name: Str) -> B
 
   watched = min(seen.now, seen.issued.usage_through)
   due = had.since + allowance(consumer.runs)
-  if not has_moved(seen, old_key, new_key, name) { return watched >= due }
-  old_key.last_used.get(name) is some(used)
-    and used > due
-    and watched - used < allowance(consumer.runs)
+  (old_key.last_used.get(name) is some(used) and used > due)
+    or (watched >= due and not has_moved(seen, old_key, new_key, name))
 }
 
 // Usage is stale, a consumer was refused, the live keys aren't one key or one rotation, or time
