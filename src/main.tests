@@ -737,3 +737,19 @@ test "a value isn't printed even if a refusal has it as its code, its message or
     expect ran.exit_code == 3 and not (ran.stdout + ran.stderr).contains(fakes.value_prefix)
   })
 }
+
+test "a value that was pasted as an unlisted consumer's key_id isn't printed" {
+  scene(main, () => {
+    _ = run_command("advance billing")
+    (key_id, shown) = each(("s3cr3t-value", "a key that isn't live"), ("k1", "k1"))
+    Peers.assign_by_hand("ghost", key_id, Clock.now())
+    for flag in ["", " --json"] {
+      ran = run_command("advance billing{flag}")
+      expect ran.exit_code == 1 and not (ran.stdout + ran.stderr).contains("s3cr3t-value")
+      expect ran.stdout.contains(
+        "isn't in the inventory, and has {shown} on the configuration server"
+      )
+      if flag != "" { expect outline(ran).has("! ghost unlisted") }
+    }
+  })
+}
