@@ -708,6 +708,8 @@ test "a value isn't printed even if a server gives it back in a reading" {
       ("config", `{"keys": {"s3cr3t-k1": true}, "consumers": {}}`, 3),
       ("config", `{"keys": {}, "consumers": {"preview": "s3cr3t-k1"}}`, 3),
       ("config", "s3cr3t-k1", 3),
+      ("config", `{"keys": {"s3cr3t-k1": "lost", "s3cr3t-k1": "lost"}, "consumers": {}}`, 3),
+      ("config", `{"keys": {}, "consumers": {"ghost": {"key_id": "s3cr3t-k1"}}}`, 3),
       ("issuer", key + `"created_at": "2026-01-01T00:00:00Z", "value": "s3cr3t-k1"}]}`, 0),
       ("issuer", key + `"created_at": "2026-01-01T00:00:00Z", "label": "s3cr3t-k1"}]}`, 0),
       ("issuer", key + `"created_at": "s3cr3t-k1"}]}`, 3),

@@ -2,6 +2,7 @@ import ./inventory { Cadence }
 import ./samples {
   all_switched, assign, before_rotation, days_ago, now, use_key, with_new_key, with_unstored_key,
 }
+import ./snapshot { Fate }
 
 fn printed(seen: Snapshot) -> List<Text> {
   text = as_text([of_snapshot("billing", seen)])
@@ -155,6 +156,29 @@ test "a caller's name can't add a line or control the terminal" {
   use_key(edit seen, "a\nb\u{1b}[2J", "k1", now)
   expect printed(seen)[1]
     == "  ! a?b?[2J isn't in the inventory, and used k1 at 2027-03-01T00:00:00Z"
+}
+
+type Holder = checkout | docs | ghost
+type Place = assignment(Holder) | record(Fate) | request
+
+test "an id that only the configuration server has is never printed, in any stage" (
+  places: List<Place>,
+) {
+  var seen = each(before_rotation(), with_unstored_key(), with_new_key(), all_switched())
+  if each(false, true) {
+    for edit key in seen.issued.keys { key.label = none }
+  }
+
+  for place in places {
+    match place {
+      :assignment(holder) => assign(edit seen, holder.name, "s3cr3t", now)
+      :record(fate) => seen.configured.keys["s3cr3t"] = fate
+      :request => seen.configured.replace = "s3cr3t"
+    }
+  }
+
+  report = of_snapshot("billing", seen)
+  expect not (as_text([report]) + as_json([report])).contains("s3cr3t")
 }
 
 test "any snapshot can be reported" (seen: Snapshot) {
