@@ -77,6 +77,8 @@
 - If two runs both ask for a key, the one that the issuer refuses reports a failure.
 - If a store, write-off or revocation is unanswered, and its retry finds it settled, the log's line
   ends with "unless another run got there first".
+- A key's id from the configuration server is printed only if the issuer lists it as live. Otherwise
+  the report says "a key that isn't live".
 - The name of an account or a consumer can't be empty, `.` or `..`, or have `/`, `\`, `%`, `;` or a
   control character, since it goes in a URL's path.
 - A reading of one account fails if the reply is over 128 MiB.

@@ -14,7 +14,7 @@ pub type Reason =
   | no_live_key
   | refused(status: Refusal)
   | unknown_caller(key_id: Text, used: Moment)
-  | unlisted(key_id: Text)  // Only the configuration server knows it.
+  | unlisted(live_key_id: Text?)  // Only the configuration server knows it.
   | has_unstored_key(key_id: Text)
   | used_unstored_key(key_id: Text, used: Moment)
 
@@ -116,7 +116,10 @@ fn unknown_callers(seen: Snapshot, key: Key, quiet_period: Duration) -> List<Hol
 fn unlisted_consumers(seen: Snapshot, new_key: Key) -> List<Holdup> {
   seen.configured.consumers.filter_map((name, assigned) => {
     if seen.account.consumers.has(name) or assigned.key_id == new_key.id { return none }
-    Holdup { name, reason: :unlisted(assigned.key_id) }
+
+    // An id that the issuer doesn't list could be a key's value, pasted in the wrong place.
+    live_key_id: Text? = if seen.is_live(assigned.key_id) { assigned.key_id } else { none }
+    Holdup { name, reason: :unlisted(live_key_id) }
   })
 }
 
