@@ -42,6 +42,30 @@ test "a mistake in the command, the settings or the inventory stops it before an
   })
 }
 
+test "a mistake in the inventory is reported with its account and its consumer" {
+  scene(main, () => {
+    checkout = `{"consumers": {"checkout": {"risk": "critical", "runs": "always"}`
+    (command, rest, place) = each(
+      ("status", `, "invoices": {"risk": "lo", "runs": "weekly"}}}`, "billing, consumer invoices"),
+      (
+        "advance",
+        `}}, "search": {"consumers": {"checkout": {"risk": "low"}}}`,
+        "search, consumer checkout",
+      ),
+      ("status", `}}, "ledger": ` + checkout + `}, "quiet_days": 7}`, "ledger"),
+      (
+        "status",
+        `, "exports": {"risk": "low", "runs": "daily", "onwer": "data"}}}`,
+        "billing, consumer exports",
+      ),
+    )
+    write_file("inventory.json", `{"accounts": {"billing": ` + checkout + rest + "}}")
+    ran = run_command(command)
+    expect ran.exit_code == 2 and ran.stdout == ""
+    expect ran.stderr.starts_with("keyturn: the inventory isn't valid: account {place}: ")
+  })
+}
+
 test "one account's failure doesn't stop the others" {
   scene(main, () => {
     set_peer_behavior("config", Behavior { path: "/accounts/billing", response: :status(404) })
