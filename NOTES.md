@@ -79,6 +79,9 @@
   ends with "unless another run got there first".
 - A key's id from the configuration server is printed only if the issuer lists it as live. Otherwise
   the report says "a key that isn't live".
+- A field of the inventory that's missing, unknown or has a bad value is reported with its account, and
+  its consumer if it has one. The bad value is never printed. An unknown field is given by its line,
+  and is named only if it looks like a misspelling.
 - The name of an account or a consumer can't be empty, `.` or `..`, or have `/`, `\`, `%`, `;` or a
   control character, since it goes in a URL's path.
 - A reading of one account fails if the reply is over 128 MiB.

@@ -48,9 +48,47 @@ fn check_name(name: Str) {
   if name is "" | "." | ".." or has_bad_char { fail BadName { name } }
 }
 
+pub type Mistake { account: Text, consumer: Text?, error: json.Error }
+
+pub Mistake is Shown {
+  fn text(self) -> LogLine {
+    consumer = @consumer else return "account {@account}: {@error}"
+    "account {@account}, consumer {consumer}: {@error}"
+  }
+}
+
+// Returns none if the error isn't inside an account. Its own path won't do for a message, since
+// that shortens long names, and has any unknown field's name, which could be a pasted key.
+fn locate(source: [u8], error: json.Error) -> Mistake? {
+  if error.cause is :not_json { return none }
+
+  // Cut off at the rejected value, with a list in its place, the inventory ends with the mistake.
+  earlier = try source.slice(0, try error.offset)?.utf8()
+  cut_off = earlier.trim_prefix("\u{feff}") + "["
+  closed = try json.complete_partial(cut_off)
+  if not closed.starts_with(cut_off) { return none }  // The error is inside a name.
+
+  document = json.parse_with(closed, json.Options { allow_duplicates: true }) catch _ {
+    return none
+  }
+
+  account = try last_entry(document.root(), "accounts")
+  Mistake { account: account.name, consumer: last_entry(account.value, "consumers")?.name, error }
+}
+
+// Returns none unless the record ends with this field.
+fn last_entry(record: json.Node, field: Str) -> json.Member? {
+  member = try record.as_object()?.last()
+  if member.name == field { member.value.as_object()?.last() } else { none }
+}
+
 // This is strict, because a misspelled field or a repeated name could hide a consumer.
 pub fn parse(source: [u8]) -> Inventory {
-  inventory = json.decode_strict<Inventory>(source)
+  inventory = json.decode_strict<Inventory>(source) catch e {
+    mistake = locate(source, e) else fail e
+    fail mistake
+  }
+
   for name, account in inventory.accounts {
     check_name(name)
     for consumer, _ in account.consumers { check_name(consumer) }

@@ -23,7 +23,7 @@ test "a mistake that could hide a consumer or shorten the wait is refused" {
     `{"consumers": {"a": {"runs": "daily"}}}`,
     `{"consumers": {"a": {"risk": "low", "runs": "daily"}, "a": {"risk": "low", "runs": "daily"}}}`,
   )
-  expect parse_account(body) fails json.Error { .. }
+  expect parse_account(body) fails Mistake { account: "billing", .. }
 }
 
 test "a name that could change a URL's path is refused" {
@@ -31,6 +31,11 @@ test "a name that could change a URL's path is refused" {
   consumers = `{"consumers": {` + name + `: {"risk": "low", "runs": "daily"}}}`
   expect parse_account(consumers) fails BadName { .. }
   expect parse(`{"accounts": {` + name + `: {"consumers": {}}}}`) fails BadName { .. }
+}
+
+test "an account isn't blamed for a mistake that only comes after it" {
+  rest = each(`}, "extra": 1}`, `, "\ud83d": {"consumers": {}}}}`, `}} and more`)
+  expect parse(`{"accounts": {"billing": {"consumers": {}}` + rest) fails json.Error { .. }
 }
 
 type Position = Int where 0 <= it < 5
@@ -78,7 +83,8 @@ test "wherever a mistake is, its message has that place and nothing that was wri
     )
   }
 
-  _ = parse(`{"accounts": ` + object_of(good_account, bad_account, account_at) + "}") catch e {
+  source = `{"accounts": ` + object_of(good_account, bad_account, account_at) + "}"
+  _ = parse(each("", "\u{feff}") + source) catch e {
     message: Text = "{e}"
     expect message.starts_with("{place}: ") and not message.contains("s3cr3t")
     return
