@@ -31,6 +31,7 @@ class Account:
         self.assigned = {name: {"key_id": "k1", "since": created} for name in consumers}
         self.fates = {}
         self.replace = None
+        self.refused = set()
         self.day = 0
         self.cut_off = set()
 
@@ -53,6 +54,8 @@ class Account:
                 if key_id in self.fates:
                     return 412, {}
                 self.fates[key_id] = body["state"]
+            case ["config", "PUT", "consumers", name] if name in self.refused:
+                return 403, {}
             case ["config", "PUT", "consumers", name]:
                 if self.assigned.get(name, {}).get("key_id") != body["key_id"]:
                     self.assigned[name] = {"key_id": body["key_id"], "since": now()}

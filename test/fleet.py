@@ -61,6 +61,18 @@ keyturn("start", "shared", exit_code=0)
 assert sum(each["key_id"] == "k3" for each in accounts["shared"].assigned.values()) == 500
 pass_days(7)
 
+# Everyone is put on a key that a person then revokes, and 400 of them are refused another.
+shared = accounts["shared"]
+for each in shared.assigned.values():
+    each["key_id"] = "k3"
+del shared.keys["k3"]
+shared.refused = set(list(shared.consumers)[::5])
+[held] = json.loads(keyturn("advance", "shared", "--json", exit_code=3))
+assert {each["name"] for each in held["holdups"] if each["reason"] == "refused"} == shared.refused
+for name, listed in shared.consumers.items():
+    expected = "k3" if name in shared.refused else "k4" if listed["risk"] == "low" else "k2"
+    assert shared.assigned[name]["key_id"] == expected, name
+
 
 # A reply that claims to be huge is refused for its size, before any memory is set aside for it.
 def claim_huge_reply(handler):
