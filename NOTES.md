@@ -1,28 +1,5 @@
 # Notes
 
-## Open questions
-- **Should moving a consumer back to the old key pause the rotation?** It doesn't. The next run gives
-  it the new key again, and the riskier ones follow once it has used that. To pause, take the account
-  out of the inventory. The alternative is to leave such a consumer alone until a person moves it on.
-- **Should a lost key be replaced at once if it's the only live one?** That happens if a person revokes
-  the old key. Its consumers are marked for attention, and it's replaced when it's due, or by `start`.
-- **Should `start` during a rotation replace the new key too?** It only moves that rotation on, says
-  so in the log, and can exit with 0. If the new key has leaked, it needs another `start` afterward.
-- **What do the two servers' APIs look like?** SPEC.md gives none, so API.md sets out the ones that
-  the command speaks. It relies on the issuer refusing a third key, and on the configuration server
-  having a write that succeeds only once.
-- **Does an unknown caller of the *new* key "remain"?** Revoking the old key wouldn't hurt it. But a
-  revocation can't be undone, so an unknown caller of either key holds it up, until it's added to
-  the inventory or falls silent.
-- **How long is "silent"?** At least 8 days, so that even a weekly job that nobody listed shows up.
-  An unlisted monthly job can be cut off, even one that an earlier report named, unless `quiet_days`
-  is raised.
-- **Is usage that's 6 hours behind recent enough to revoke on?** It's taken to be, so a caller that
-  returns to the old key in those hours, after 8 silent days, is cut off.
-- **What about a second key that a person made?** It's never revoked. The account is reported, and
-  isn't rotated until a person frees a place. But one that copies keyturn's label is taken for a lost
-  key, and is revoked after 10 minutes if nobody has it or has used it.
-
 ## Rules that must always hold
 1. My old key is revoked only after every known consumer has used the new one, and no unknown caller
    remains.
@@ -67,6 +44,17 @@
   whoever made it. If each label names the other key, the account is reported and left alone.
 - If a person revokes the new key, the next run starts the rotation again, as long as the old key is
   still due or `start` has asked for it.
+- Moving a consumer back to the old key doesn't pause a rotation. The next run gives it the new key
+  again, and the riskier ones follow once it has used that. To pause, take the account out of the
+  inventory.
+- `start` during a rotation only moves that one on, says so in the log, and can exit with 0. If the
+  new key has leaked, it needs another `start` afterward.
+- If a lost key is the only live one, as when a person revokes the old key, its account's consumers
+  are marked unless they have it. It's replaced when it's due, or by `start`.
+- An unknown caller of either key holds up a revocation, until it's added to the inventory or falls
+  silent.
+- If a person has made a second key, the account is reported, and isn't rotated until a person frees
+  a place.
 - An account with no live key is reported. Its first key has to be made by hand.
 - A *refusal* is a 4xx answer to an assignment, other than 401, 408 or 429. That consumer isn't tried
   again in the run, with either key, but it's still waited for, and every other safe step is taken.
@@ -82,6 +70,17 @@
 - A field of the inventory that's missing, unknown or has a bad value is reported with its account, and
   its consumer if it has one. The bad value is never printed. An unknown field is given by its line,
   and is named only if it looks like a misspelling.
+
+## Limits
+- The servers have to speak API.md. It relies on the issuer refusing a third key, and on the
+  configuration server having a write that succeeds only once.
+- A key is silent after the quiet period, which is long enough for a weekly job that nobody listed to
+  show up. An unlisted monthly job can be cut off, even one that an earlier report named, unless
+  `quiet_days` is raised.
+- Usage that's up to 6 hours behind is recent enough to revoke on. So a caller that returns to the old
+  key in those hours, after a whole quiet period, is cut off.
+- A hand-made key that copies keyturn's label is taken for a lost one, and is revoked after 10 minutes
+  if nobody has it or has used it.
 - The name of an account or a consumer can't be empty, `.` or `..`, or have `/`, `\`, `%`, `;` or a
   control character, since it goes in a URL's path.
 - A reading of one account fails if the reply is over 128 MiB.
