@@ -144,6 +144,11 @@ fn handle(command: Command, servers: Servers, name: Str, account: Account) -> Re
   claim command is :status(_) or if succeeds { rotation.advance returned _ }
   claim command is not :start(_) or if succeeds { rotation.start returned _ }
 
+  // `status` tries no assignment, so it has no refusal to report.
+  claim before rotation.observe(_, _, _, refused) {
+    command is not :status(_) or refused.is_empty()
+  }
+
   // The report is of the latest snapshot, which has the consumers that the inventory lists.
   claim if succeeds {
     last rotation.observe(_, observed) returned seen

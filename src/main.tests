@@ -329,6 +329,17 @@ test "a consumer with no assignment gets the old key if that's stored, and other
   })
 }
 
+test "two runs at once give a consumer on a dead key the same one, and hasten nobody else" {
+  scene(main, () => {
+    _ = run_command("advance billing")
+    expected = each("k1", "k2")
+    Peers.set_fate(expected, :stored)
+    Peers.assign_by_hand("invoices", "k0", Clock.now())
+    runs = simulate(only: [], () => tasks.map_index(2, _ => run_command("advance billing")))
+    expect Peers.assigned_ids() == ["k2", expected, "k1"] and runs.all(ran => ran.exit_code == 0)
+  })
+}
+
 // ## Refused assignments
 
 // k1 is stored and due.
