@@ -40,7 +40,8 @@ records a key. It's sent with `If-None-Match: *`, and the server has to answer 4
 record already. So a key that's been written off as lost can never be stored and handed out later.
 
 `PUT /accounts/ACCOUNT/consumers/NAME` with `{"key_id": "k2"}` assigns a stored key to a consumer.
-The server sets `since` when the assignment changes.
+The server sets `since` when the assignment changes. Any 4xx answer but 401, 408 or 429 is taken to
+refuse just that consumer.
 
 `PUT /accounts/ACCOUNT/replace` with `{"key_id": "k1"}` records that a person wants that key replaced
 ahead of its time.

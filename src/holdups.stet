@@ -9,7 +9,7 @@ pub type Reason =
   | queued                  // It hasn't been given the new key.
   | switching(due: Moment)  // It has the new key, but may not have run since.
   | overdue(due: Moment)
-  | still_on_old_key(used: Moment)  // It has used the new key, but hasn't let go of the old one.
+  | still_on_old_key(used: Moment)  // It has used the new key, but went back or let go too late.
   | recently_switched(used: Moment)
   | no_live_key
   | refused(status: Refusal)

@@ -259,7 +259,10 @@ fn explain(reason: Reason) -> Text {
     :no_live_key => "has no live key on the configuration server"
     :refused(status) => "was refused a key by the configuration server, with status {status}"
     :unknown_caller(key_id, used) => "isn't in the inventory, and used {key_id} at {shown(used)}"
-    :unlisted(key_id) => "isn't in the inventory, and has {key_id else "a key that isn't live"} on the configuration server"
+    :unlisted(some(key_id)) =>
+      "isn't in the inventory, and has {key_id} on the configuration server"
+    :unlisted(none) =>
+      "isn't in the inventory, and has a key that isn't live on the configuration server"
     :has_unstored_key(key_id) => "has {key_id} on the configuration server, so it can't be cleared"
     :used_unstored_key(key_id, used) => "used {key_id} at {shown(used)}, so it can't be cleared"
   }
