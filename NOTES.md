@@ -14,6 +14,11 @@
 8. A second key that I made by hand, without keyturn's label, is never written off or revoked while
    the first is live.
 9. My program isn't left on a dead key while a stored, live key of its rotation could be given to it.
+10. Once I've rolled back, and while both keys are live, no later run gives anyone the withdrawn key
+    or revokes the old one.
+11. The withdrawn key isn't revoked by a rollback while anyone has it, or has used it in the quiet
+    period.
+12. While I've paused, only a rollback moves a program that has a live key.
 
 ## Other rules
 - A consumer is overdue if it hasn't used the new key within its allowance: 1 hour if it runs always,
@@ -30,7 +35,7 @@
 - No option forces a revocation. To stop waiting for a retired consumer, remove it from the inventory
   and from the configuration server, where an assignment to any key but the new one is a holdup too.
 - A key counts as lost if it isn't stored within 10 minutes, and the issuer's usage covers that time.
-  The next run then clears it and makes another.
+  The next run then clears it, and makes another unless the account is paused.
 - If the only live key is stored, any consumer that lacks it gets it at once, whatever its risk. That
   serves a new consumer, and mends things after a person has revoked a key by hand.
 - While a rotation's new key is stored, a consumer that has no live key, and whose turn hasn't come,
@@ -43,16 +48,15 @@
 - A key counts as keyturn's if its label is `keyturn replaces ID`, where ID is the other live key's,
   whoever made it. If each label names the other key, the account is reported and left alone.
 - If a person revokes the new key, the next run starts the rotation again, as long as the old key is
-  still due or `start` has asked for it.
+  still due or `start` has asked for it, and the account isn't paused.
 - Moving a consumer back to the old key doesn't pause a rotation. The next run gives it the new key
-  again, and the riskier ones follow once it has used that. To pause, take the account out of the
-  inventory.
+  again, and the riskier ones follow once it has used that. Use `pause` or `rollback` to stop that.
 - `start` during a rotation only moves that one on, says so in the log, and can exit with 0. If the
   new key has leaked, it needs another `start` afterward.
 - If a lost key is the only live one, as when a person revokes the old key, its account's consumers
   are marked unless they have it. It's replaced when it's due, or by `start`.
-- An unknown caller of either key holds up a revocation, until it's added to the inventory or falls
-  silent.
+- An unknown caller of either key holds up the old key's revocation, until it's added to the inventory
+  or falls silent.
 - If a person has made a second key, the account is reported, and isn't rotated until a person frees
   a place.
 - An account with no live key is reported. Its first key has to be made by hand.
@@ -63,15 +67,51 @@
 - Any other failed call ends that account's work for the run, and the other accounts carry on. The
   account's report then has just the failure, so use `status` for its holdups.
 - If two runs both ask for a key, the one that the issuer refuses reports a failure.
-- If a store, write-off or revocation is unanswered, and its retry finds it settled, the log's line
-  ends with "unless another run got there first".
+- If a store, write-off, revocation, pause, resumption or withdrawal is unanswered, and its retry finds
+  it settled, the log's line ends with "unless another run got there first".
 - A key's id from the configuration server is printed only if the issuer lists it as live. Otherwise
   the report says "a key that isn't live".
 - A field of the inventory that's missing, unknown or has a bad value is reported with its account, and
   its consumer if it has one. The bad value is never printed. An unknown field is given by its line,
   and is named only if it looks like a misspelling.
 
+## Pausing
+- `pause`, `resume` and `rollback` record their request on the configuration server, and then work
+  like `advance`. Repeating a request doesn't change its time. A request that can't be recorded is a
+  failure, and nothing else is done to that account.
+- While an account is paused, no key is created and the old key isn't revoked. A consumer with no live
+  key is served as if its turn hadn't come, and lost keys are still cleared. `start` records its
+  request, but doesn't lift the pause.
+- A paused account needs attention once the pause is over 14 days old by the local clock, or while a
+  key that `start` asked to replace is live. That holds during a rollback too.
+- The time paused counts toward a rotation's waits, so `resume` may revoke the old key at once.
+- When a call fails, the report's `paused_since` is null even if the account is paused.
+
+## Rolling back
+- `rollback` pauses the account before it reads anything. If there's no rotation, or either key isn't
+  stored, it does no more, and the account fails with the reason and the time of its pause.
+- Every command but `status` carries a rollback on, paused or not. Every consumer in the inventory that
+  lacks the old key gets it at once, riskiest first, and in the inventory's order within a level.
+- A consumer is *back* once it has the old key, and has used it both since it was last given it and
+  after any use of the new one. One that has had the old key since before the new one was made, and
+  never used the new one, is back already. Equal times count as neither before nor after.
+- The withdrawn key is revoked once every consumer in the inventory is back, nobody is assigned it,
+  usage is recent, and a quiet period has passed by both clocks since the request and since any use of
+  that key. Somebody who isn't in the inventory holds that up only by having or using that key.
+- A rollback's holdups have a rotation's reasons and marks, with the keys' roles swapped.
+  `still_on_new_key` replaces `still_on_old_key`, and also marks a consumer in the inventory that's
+  still assigned the withdrawn key.
+- `resume` doesn't undo a rollback, and `start` during one asks for the old key to be replaced. Once
+  the withdrawn key is gone and the pause is lifted, a fresh key replaces the old one, if that's due or
+  `start` has asked.
+- If the old key is revoked meanwhile, the withdrawn one is handed out like any only live key, and is
+  due at once. It's the old key of the next rotation, and if that's rolled back too, everyone returns
+  to it and it's due again.
+- If a person removes the old key's record from the configuration server during a rollback, neither key
+  can be handed out, and whoever lacks the old one is marked.
+
 ## Limits
+- A run that's already under way when a request is recorded may finish the step that it's on.
 - The servers have to speak API.md. It relies on the issuer refusing a third key, and on the
   configuration server having a write that succeeds only once.
 - A key is silent after the quiet period, which is long enough for a weekly job that nobody listed to
