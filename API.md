@@ -29,11 +29,12 @@ live keys already, it answers 409.
 It holds key values, and hands each consumer the value of the key that's assigned to it. keyturn
 never reads a value back.
 
-`GET /accounts/ACCOUNT` says what it has. `replace` is optional.
+`GET /accounts/ACCOUNT` says what it has. `replace` and `paused_since` are optional.
 
     {"keys": {"k1": "stored", "k2": "lost"},
      "consumers": {"checkout": {"key_id": "k1", "since": "2026-11-01T00:00:00Z"}},
-     "replace": "k1"}
+     "replace": "k1",
+     "paused_since": "2027-03-01T08:00:00Z"}
 
 `PUT /accounts/ACCOUNT/keys/ID` with `{"state": "stored", "value": "…"}` or `{"state": "lost"}`
 records a key. It's sent with `If-None-Match: *`, and the server has to answer 412 if that id has a
@@ -45,3 +46,9 @@ refuse just that consumer.
 
 `PUT /accounts/ACCOUNT/replace` with `{"key_id": "k1"}` records that a person wants that key replaced
 ahead of its time.
+
+`PUT /accounts/ACCOUNT/pause`, with no body, pauses the account, and the server sets `paused_since` to
+its own time. It's sent with `If-None-Match: *`, and the server has to answer 412, and keep the time
+that it has, if the account is paused already.
+
+`DELETE /accounts/ACCOUNT/pause` removes `paused_since`, or answers 404 if the account isn't paused.

@@ -31,6 +31,7 @@ class Account:
         self.assigned = {name: {"key_id": "k1", "since": created} for name in consumers}
         self.fates = {}
         self.replace = None
+        self.paused_since = None
         self.refused = set()
         self.day = 0
         self.cut_off = set()
@@ -49,7 +50,8 @@ class Account:
             case ["issuer", "DELETE", "keys", key_id] if key_id in self.keys:
                 del self.keys[key_id]
             case ["config", "GET"]:
-                return 200, {"keys": self.fates, "consumers": self.assigned, "replace": self.replace}
+                requests = {"replace": self.replace, "paused_since": self.paused_since}
+                return 200, {"keys": self.fates, "consumers": self.assigned, **requests}
             case ["config", "PUT", "keys", key_id]:
                 if key_id in self.fates:
                     return 412, {}
@@ -61,6 +63,12 @@ class Account:
                     self.assigned[name] = {"key_id": body["key_id"], "since": now()}
             case ["config", "PUT", "replace"]:
                 self.replace = body["key_id"]
+            case ["config", "PUT", "pause"]:
+                if self.paused_since:
+                    return 412, {}
+                self.paused_since = now()
+            case ["config", "DELETE", "pause"] if self.paused_since:
+                self.paused_since = None
             case _:
                 return 404, {}
         return 200, {}
@@ -74,6 +82,8 @@ class Account:
             key["last_used"] = {caller: used - day for caller, used in key["last_used"].items()}
         for assignment in self.assigned.values():
             assignment["since"] -= day
+        if self.paused_since:
+            self.paused_since -= day
 
         for name, consumer in self.consumers.items():
             if self.day % DAYS_BETWEEN_RUNS[consumer["runs"]] == 0:

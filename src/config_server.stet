@@ -46,6 +46,22 @@ pub fn ConfigServer.request_replacement(self, account: Str, key_id: Str) {
   @put_key_id("/accounts/{account}/replace", key_id)
 }
 
+// It's too late if the account was paused already. The first request's time then stands.
+pub fn ConfigServer.pause(self, account: Str) -> Outcome {
+  @record_once("/accounts/{account}/pause")
+}
+
+// It's too late if the account wasn't paused.
+pub fn ConfigServer.resume(self, account: Str) -> Outcome {
+  call = web.Request { method: "DELETE" }
+  remote.write_once(@api, "/accounts/{account}/pause", call, already_status: "404")
+}
+
+fn ConfigServer.record_once(self, path: Url) -> Outcome {
+  call = web.Request { method: "PUT", headers: [("if-none-match", "*")] }
+  remote.write_once(@api, path, call, already_status: "412")
+}
+
 fn ConfigServer.put_key_id(self, path: Url, key_id: Str) {
   body = json.object().put("key_id", key_id).finish()
   _ = @api.request(path, web.Request { method: "PUT", body: :json(body) })

@@ -92,11 +92,14 @@ fn FakeAccount.answer_as_issuer(
   }
 }
 
+fn FakeAccount.is_held(self) -> Bool { @configured.paused_since is not none }
+
 pub const value_prefix = "s3cr3t"
 
 fn value_of(id: Str) -> Text { "{value_prefix}-{id}" }
 
 fn FakeAccount.create_key(edit self, request: PeerRequest) -> FakeResponse {
+  expect not @is_held()
   if @keys.size == 2 { return FakeResponse { status: 409 } }
 
   @keys_made += 1
@@ -117,6 +120,7 @@ fn FakeAccount.revoke_key(edit self, id: Str, now: Moment) -> FakeResponse {
   expect @configured.consumers.all((_, assigned) => assigned.key_id == @keys[0].id)
   expect revoked.last_used.all((_, used) => now - used >= 24h * 8)
   if revoked.created_at < @keys[0].created_at {
+    expect not @is_held()
     expect @configured.consumers.all((name, _) => has_moved(name, revoked, @keys[0]))
     expect @configured.keys.get(@keys[0].id) == :stored and now - @keys[0].created_at >= 24h * 8
   } else {
@@ -139,8 +143,20 @@ fn FakeAccount.answer_as_config(edit self, request: PeerRequest) -> FakeResponse
       @configured.replace = request.text_at("key_id")
       FakeResponse { status: 204 }
     }
+    ["PUT", "accounts", _, "pause"] => @record_pause(request)
+    ["DELETE", "accounts", _, "pause"] => FakeResponse {
+      status: if @configured.paused_since.take() is none { 404 } else { 204 },
+    }
     else => panic("the configuration server has no such call")
   }
+}
+
+fn FakeAccount.record_pause(edit self, request: PeerRequest) -> FakeResponse {
+  expect request.header("if-none-match") == "*"
+  if @configured.paused_since is not none { return FakeResponse { status: 412 } }
+
+  @configured.paused_since = request.at
+  FakeResponse { status: 201 }
 }
 
 fn FakeAccount.record_key(edit self, id: Str, request: PeerRequest) -> FakeResponse {
@@ -170,6 +186,10 @@ fn FakeAccount.assign_key(edit self, name: Str, request: PeerRequest) -> FakeRes
   expect @configured.keys.get(key_id) == :stored
   rank = @listed.get(name)?.risk.rank else panic("there's no such consumer")
   had = @configured.consumers.get(name)?.key_id
+  if @is_held() {
+    expect had == key_id or not @keys.any(live => had == live.id)
+  }
+
   if @keys is [old_key, new_key] {
     if key.id == old_key.id {
       expect had != new_key.id
@@ -199,6 +219,8 @@ pub fn Servers.live_ids(self) -> List<Text> { @accounts["billing"].keys.map(key 
 pub fn Servers.assigned_ids(self) -> List<Text> {
   @accounts["billing"].configured.consumers.map((_, assigned) => assigned.key_id)
 }
+
+pub fn Servers.paused_since(self) -> Moment? { @accounts["billing"].configured.paused_since }
 
 pub fn Servers.make_key_by_hand(edit self, id: Str, now: Moment) {
   @accounts["billing"].keys.push(Key { id, created_at: now, last_used: Map() })

@@ -72,7 +72,9 @@ claim before config_server.ConfigServer.request_replacement(
 claim never uses network except [
   config_server.ConfigServer.configuration,
   config_server.ConfigServer.assign,
+  config_server.ConfigServer.pause,
   config_server.ConfigServer.request_replacement,
+  config_server.ConfigServer.resume,
   config_server.ConfigServer.store,
   config_server.ConfigServer.write_off,
   issuer.Issuer.live_keys,
@@ -96,6 +98,8 @@ type Command =
   | status(accounts: List<Text>)   // report on these accounts, or all, and change nothing
   | advance(accounts: List<Text>)  // take every step that's safe now, and then report
   | start(accounts: Names)         // rotate these accounts without waiting until they're due
+  | pause(accounts: Names)         // hold these accounts' rotations where they are
+  | resume(accounts: Names)        // let these accounts' rotations go on
 
 type Names = List<Text> where it.size > 0
 
@@ -117,14 +121,14 @@ fn chosen_accounts(command: Command, known: Inventory) -> List<Text> {
       result.has(name) == match command {
         :status([]) | :advance([]) => known.accounts.has(name)
         :status(names) | :advance(names) => names.has(name)
-        :start(names) => names.has(name)
+        :start(names) | :pause(names) | :resume(names) => names.has(name)
       }
     }
   }
 
   named = match command {
     :status(names) | :advance(names) => names[..]
-    :start(names) => names[..]
+    :start(names) | :pause(names) | :resume(names) => names[..]
   }
 
   if named.first_where(name => not known.accounts.has(name)) is some(name) {
@@ -162,6 +166,8 @@ fn handle(command: Command, servers: Servers, name: Str, account: Account) -> Re
     :status(_) => rotation.observe(servers, name, account)
     :advance(_) => rotation.advance(servers, name, account)
     :start(_) => rotation.start(servers, name, account)
+    :pause(_) => rotation.pause(servers, name, account)
+    :resume(_) => rotation.resume(servers, name, account)
   }
 
   report.of_snapshot(name, seen)

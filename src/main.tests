@@ -699,6 +699,122 @@ test "two people who start at once make one key" {
   })
 }
 
+// ## Pausing
+
+const trio: List<Text> = ["web", "batch", "pay"]
+
+// k1 is stored and due.
+fn list_trio() {
+  list_consumers([("web", :low, :always), ("batch", :medium, :weekly), ("pay", :critical, :always)])
+  Peers.set_fate("k1", :stored)
+}
+
+// k2 is made, and all three get it and use it.
+fn switch_trio() {
+  list_trio()
+  for name in trio {
+    _ = run_command("advance")
+    Peers.run_consumers([name], Clock.now())
+  }
+}
+
+test "a request needs accounts that are in a valid inventory, or no call is made" {
+  scene(main, () => {
+    listed = `{"accounts": {"billing": {"consumers": {"web": {"risk": "low", "runs": "always"}, `
+    (accounts, risk, message) = each(
+      ("", "critical", "ACCOUNTS"),
+      (" billing ledger", "critical", "ledger"),
+      (" billing", "urgent", "pay"),
+    )
+    write_file("inventory.json", listed + `"pay": {"risk": "` + risk + `", "runs": "always"}}}}}`)
+    since = checkpoint()
+    ran = run_command(each("pause", "resume") + accounts)
+    expect ran.exit_code == 2 and ran.stdout == "" and ran.stderr.contains(message)
+    expect ["GET", "PUT", "DELETE"].all(method => since.outgoing_calls(method).is_empty())
+  })
+}
+
+test "a consumer that was put back by hand stays there from a pause until it's resumed" {
+  scene(main, () => {
+    switch_trio()
+    wait(2 * day)
+    Peers.assign_by_hand("pay", "k1", Clock.now())
+    expect run_command("pause billing").stderr == "billing: paused\n"
+    paused_at = Peers.paused_since() else panic("the pause wasn't recorded")
+    held = run_command("advance --json")
+    expect outline(held) == ["rotating", "- pay queued"] and held.exit_code == 0
+
+    wait(15 * day)
+    again = run_command("pause billing --json")
+    expect again.stderr == "" and Peers.paused_since() == paused_at
+    expect Peers.assigned_ids() == ["k2", "k2", "k1"]
+
+    resumed = run_command("resume billing --json")
+    expect resumed.stderr == "billing: resumed\nbilling: gave k2 to pay\n"
+      and resumed.exit_code == 0
+  })
+}
+
+test "a pause before a rotation serves a new consumer, and outlasts a start" {
+  scene(main, () => {
+    list_trio()
+    _ = run_command("pause billing")
+    wait(1h)
+    Peers.unassign_by_hand("pay")
+    served = run_command("advance")
+    expect served.stderr == "billing: gave k1 to pay\n" and served.exit_code == 0
+
+    _ = run_command("start billing")
+    expect Peers.live_ids() == ["k1"] and Peers.accounts["billing"].configured.replace == "k1"
+
+    expect run_command("resume billing").exit_code == 0
+    expect Peers.live_ids() == ["k1", "k2"] and Peers.assigned_ids() == ["k2", "k1", "k1"]
+  })
+}
+
+test "the time paused counts toward the quiet period" {
+  scene(main, () => {
+    switch_trio()
+    _ = run_command("pause billing")
+    wait(9 * day)
+    expect run_command("advance").stderr == ""
+    expect run_command("resume billing").stderr == "billing: resumed\nbilling: revoked k1\n"
+  })
+}
+
+test "a lost key is cleared during a pause, and no other is made" {
+  scene(main, () => {
+    Peers.loses_reply_to = "POST"
+    _ = run_command("advance billing")
+    wait(10m)
+    expect run_command("pause billing").stderr.lines()
+      == ["billing: paused", "billing: wrote off k2 as lost", "billing: revoked k2"]
+  })
+}
+
+test "resuming an account that isn't paused just advances it, and leaves the others paused" {
+  scene(main, () => {
+    _ = run_command("pause search")
+    ran = run_command("resume billing")
+    expect ran.exit_code == 0 and ran.stderr.starts_with("billing: created k2")
+    expect Peers.accounts["search"].configured.paused_since is not none
+  })
+}
+
+test "a request that can't be recorded fails, and nothing else is done" {
+  scene(main, () => {
+    (command, message) = each(("pause", "record the pause"), ("resume", "lift the pause"))
+    set_peer_behavior("config", Behavior {
+      path: "/accounts/billing/pause",
+      response: :status(403),
+    })
+
+    ran = run_command("{command} billing")
+    expect ran.exit_code == 3 and ran.stdout.starts_with("billing: failed: can't {message}: ")
+    expect ran.stderr == "" and Peers.live_ids() == ["k1"]
+  })
+}
+
 // ## Secrecy
 
 test "a key's value goes to the configuration server and nowhere else" {

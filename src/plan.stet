@@ -101,7 +101,7 @@ pub fn next_step(seen: Snapshot) -> Step? {
 
   match stage.of(seen) {
     :single(key) => step_for_single(seen, key)
-    :rotating(pair) if is_finished(seen, pair) => :retire(pair.old_key.id)
+    :rotating(pair) if not seen.is_paused() and is_finished(seen, pair) => :retire(pair.old_key.id)
     :rotating(pair) => step_for_rotating(seen, pair)
     :unstored(pair) => step_for_unstored(seen, pair)
     :unmanaged => none
@@ -125,6 +125,8 @@ fn step_for_single(seen: Snapshot, key: Key) -> Step? {
   if seen.is_stored(key) and assignment(seen, key, consumers_without(seen, key)) is some(step) {
     return step
   }
+
+  if seen.is_paused() { return none }
 
   is_due = seen.now - key.created_at >= 24h * seen.account.rotate_after_days
   if is_due or seen.configured.replace == key.id { :create(key.id) } else { none }
@@ -194,7 +196,8 @@ fn step_for_rotating(seen: Snapshot, pair: Pair) -> Step? {
     }
   }
 
-  in_turn = Set.of(next_wave(seen, pair))
+  // During a pause, nobody's turn has come.
+  in_turn = if seen.is_paused() { Set<Text>() } else { Set.of(next_wave(seen, pair)) }
   known = seen.account.consumers.keys()
   for_old = known.filter(name => grant_for(seen, pair, in_turn, name) is :old_key)
   for_new = known.filter(name => grant_for(seen, pair, in_turn, name) is :new_key)

@@ -231,3 +231,21 @@ test "a key isn't cleared if somebody has it, has used it or made it by hand" {
 
   expect next_step(seen) is none
 }
+
+test "a pause keeps a key from being created, handed on or retired" {
+  var seen = each(before_rotation(), with_new_key(), all_switched())
+  seen.configured.replace = "k1"
+  expect next_step(seen) is not none
+  seen.configured.paused_since = each(now, days_ago(9000), days_ago(-9000))
+  expect next_step(seen) is none
+}
+
+test "during a pause, a consumer with no live key is served as if its turn hadn't come" {
+  var seen = with_new_key()
+  seen.configured.paused_since = now
+  assign(edit seen, "preview", "k0", now)
+  _ = seen.configured.consumers.swap_remove("docs")
+  expect next_step(seen) == :assign("k2", ["preview"])
+  seen.configured.keys["k1"] = :stored
+  expect next_step(seen) == :assign("k1", ["preview", "docs"])
+}

@@ -90,6 +90,22 @@ fn record_request(servers: Servers, name: Str, key_id: Str) {
   }
 }
 
+pub fn pause(servers: Servers, name: Str, account: Account) -> Snapshot {
+  record_pause(servers, name)
+  advance(servers, name, account)
+}
+
+fn record_pause(servers: Servers, name: Str) {
+  outcome = servers.config.pause(name) catch e { fail error.other("can't record the pause: {e}") }
+  log_outcome(name, "paused", outcome)
+}
+
+pub fn resume(servers: Servers, name: Str, account: Account) -> Snapshot {
+  outcome = servers.config.resume(name) catch e { fail error.other("can't lift the pause: {e}") }
+  log_outcome(name, "resumed", outcome)
+  advance(servers, name, account)
+}
+
 // Takes every step that's safe now, and returns how that leaves the account.
 pub fn advance(servers: Servers, name: Str, account: Account) -> Snapshot {
   claim before observe(_, asked, listed) { asked == name and identical(listed, account) }

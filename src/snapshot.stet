@@ -20,6 +20,7 @@ pub data Configured {
   keys: Map<Text, Fate>,
   consumers: Map<Text, Assignment>,
   replace: Text? = none,
+  paused_since: Moment? = none,
 }
 
 pub Configured is Json
@@ -40,6 +41,8 @@ pub fn Snapshot.is_assigned(self, consumer: Str, key: Key) -> Bool {
 }
 
 pub fn Snapshot.is_stored(self, key: Key) -> Bool { @configured.keys.get(key.id) == :stored }
+
+pub fn Snapshot.is_paused(self) -> Bool { @configured.paused_since is not none }
 
 pub fn Snapshot.is_live(self, key_id: Str) -> Bool { @issued.keys.any(key => key.id == key_id) }
 
