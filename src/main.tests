@@ -743,15 +743,18 @@ test "a consumer that was put back by hand stays there from a pause until it's r
     paused_at = Peers.paused_since() else panic("the pause wasn't recorded")
     held = run_command("advance --json")
     expect outline(held) == ["rotating", "- pay queued"] and held.exit_code == 0
+    expect held.stdout.contains(`"paused_since": "2027-03-03T09:00:00`)
 
     wait(15 * day)
     again = run_command("pause billing --json")
     expect again.stderr == "" and Peers.paused_since() == paused_at
+    expect again.stdout.contains(`"paused_since": "2027-03-03T09:00:00`) and again.exit_code == 1
     expect Peers.assigned_ids() == ["k2", "k2", "k1"]
 
     resumed = run_command("resume billing --json")
     expect resumed.stderr == "billing: resumed\nbilling: gave k2 to pay\n"
       and resumed.exit_code == 0
+    expect resumed.stdout.contains(`"paused_since": null`) and not resumed.stdout.contains("owner")
   })
 }
 
@@ -764,7 +767,7 @@ test "a pause before a rotation serves a new consumer, and outlasts a start" {
     served = run_command("advance")
     expect served.stderr == "billing: gave k1 to pay\n" and served.exit_code == 0
 
-    _ = run_command("start billing")
+    expect run_command("start billing").exit_code == 1
     expect Peers.live_ids() == ["k1"] and Peers.accounts["billing"].configured.replace == "k1"
 
     expect run_command("resume billing").exit_code == 0

@@ -13,12 +13,13 @@ pub data Report {
   account: Text,
   phase: Phase,
   needs_attention: Bool,
+  paused_since: Moment? = none,
   summary: Text,
   holdups: List<Entry> = [],
   notes: List<Text> = [],
 }
 
-Report is Json
+Report is Json { writes_null = true }
 
 // A holdup, in words. Only a consumer in the inventory has a risk or an owner.
 pub data Entry {
@@ -29,6 +30,8 @@ pub data Entry {
   reason: Text,
   detail: Text,
 }
+
+Entry is Json  // A missing risk or owner is left out, and isn't null.
 
 // The report asks for attention just when the account needs it, and lists any refusals and any
 // rotation's holdups.
@@ -118,8 +121,30 @@ pub fn of_snapshot(account: Str, seen: Snapshot) -> Report {
     )
   }
 
+  report.paused_since = seen.configured.paused_since
+  warnings = pause_warnings(seen)
+  if not warnings.is_empty() { report.needs_attention = true }
+  report.notes += warnings
+
   if plan.next_step(seen) is some(step) { report.notes.push("advance will {step}") }
   report
+}
+
+const max_pause_days = 14
+
+// A pause may have been forgotten, or be keeping a leaked key live.
+fn pause_warnings(seen: Snapshot) -> List<Text> {
+  since = seen.configured.paused_since else return []
+  var warnings = List<Text>()
+  if seen.now - since > 24h * max_pause_days {
+    warnings.push("the pause is over {max_pause_days} days old")
+  }
+
+  if seen.configured.replace is some(key_id) and seen.is_live(key_id) {
+    warnings.push("start asked for {key_id} to be replaced, which the pause holds up")
+  }
+
+  warnings
 }
 
 // A refusal takes the place of whatever else would be said of that consumer.
@@ -289,12 +314,16 @@ pub fn as_text(reports: [Report]) -> Text {
   var text = ""
   for report in reports {
     mark = if report.needs_attention { " (needs attention)" } else { "" }
-    text.add(line("{report.account}: {report.summary}{mark}"))
+    text.add(line("{report.account}: {report.summary}{report.pause_mark()}{mark}"))
     for held in report.holdups { text.add(held.as_line()) }
     for note in report.notes { text.add(line("  {note}")) }
   }
 
   text
+}
+
+fn Report.pause_mark(self) -> Text {
+  if @paused_since is some(since) { " (paused since {shown(since)})" } else { "" }
 }
 
 fn Entry.as_line(self) -> Text {

@@ -87,6 +87,29 @@ test "a wait that's over by our clock, but not by the issuer's usage, says so" {
     .has("  it waits for the issuer's usage, which has only reached 2027-02-28T19:00:00Z")
 }
 
+test "a pause is reported in any stage, and needs attention once it's over 14 days old" {
+  var seen = each(before_rotation(), with_unstored_key(), with_new_key(), all_switched())
+  seen.configured.paused_since = days_ago(14)
+  expect printed(seen)[0].ends_with(" (paused since 2027-02-15T00:00:00Z)")
+
+  seen.now += 1s
+  expect printed(seen)[0].ends_with(" (paused since 2027-02-15T00:00:00Z) (needs attention)")
+  expect printed(seen).has("  the pause is over 14 days old")
+}
+
+test "a pause needs attention while a key that start asked to replace is live" {
+  var seen = before_rotation()
+  seen.configured.replace = "k1"
+  expect not of_snapshot("billing", seen).needs_attention
+
+  seen.configured.paused_since = now
+  expect of_snapshot("billing", seen).needs_attention
+  expect printed(seen)[1..] == ["  start asked for k1 to be replaced, which the pause holds up"]
+
+  seen.configured.replace = "k0"
+  expect not of_snapshot("billing", seen).needs_attention
+}
+
 type Hours = Int where 0 <= it <= 12
 
 // Each wait ends within 6 hours of now, on either side, and usage is up to 12 hours behind.
@@ -159,7 +182,7 @@ test "a caller's name can't add a line or control the terminal" {
 }
 
 type Holder = checkout | docs | ghost
-type Place = assignment(Holder) | record(Fate) | request
+type Place = assignment(Holder) | record(Fate) | request | pause
 
 test "an id that only the configuration server has is never printed, in any stage" (
   places: List<Place>,
@@ -174,6 +197,7 @@ test "an id that only the configuration server has is never printed, in any stag
       :assignment(holder) => assign(edit seen, holder.name, "s3cr3t", now)
       :record(fate) => seen.configured.keys["s3cr3t"] = fate
       :request => seen.configured.replace = "s3cr3t"
+      :pause => seen.configured.paused_since = now
     }
   }
 
