@@ -29,12 +29,13 @@ live keys already, it answers 409.
 It holds key values, and hands each consumer the value of the key that's assigned to it. keyturn
 never reads a value back.
 
-`GET /accounts/ACCOUNT` says what it has. `replace` and `paused_since` are optional.
+`GET /accounts/ACCOUNT` says what it has. `replace`, `paused_since` and `withdrawn` are optional.
 
-    {"keys": {"k1": "stored", "k2": "lost"},
+    {"keys": {"k1": "stored", "k2": "lost", "k3": "stored"},
      "consumers": {"checkout": {"key_id": "k1", "since": "2026-11-01T00:00:00Z"}},
      "replace": "k1",
-     "paused_since": "2027-03-01T08:00:00Z"}
+     "paused_since": "2027-03-01T08:00:00Z",
+     "withdrawn": {"k3": "2027-03-01T08:00:00Z"}}
 
 `PUT /accounts/ACCOUNT/keys/ID` with `{"state": "stored", "value": "…"}` or `{"state": "lost"}`
 records a key. It's sent with `If-None-Match: *`, and the server has to answer 412 if that id has a

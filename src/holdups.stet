@@ -5,11 +5,14 @@ import ./rules
 import ./snapshot { Key, Refusal, Snapshot }
 import ./stage { Pair }
 
+// In a rollback, the two keys swap roles in these.
 pub type Reason =
   | queued                  // It hasn't been given the new key.
   | switching(due: Moment)  // It has the new key, but may not have run since.
   | overdue(due: Moment)
   | still_on_old_key(used: Moment)  // It has used the new key, but went back or let go too late.
+  | still_on_new_key(used: Moment)  // A rollback has this in place of the one above.
+  | has_withdrawn_key               // And this in place of `queued`.
   | recently_switched(used: Moment)
   | no_live_key
   | refused(status: Refusal)
@@ -22,6 +25,7 @@ pub type Reason =
 pub table needs_attention(reason: Reason) -> Bool {
   :queued or :switching(_) or :recently_switched(_)    => false
   :overdue(_) or :still_on_old_key(_) or :no_live_key  => true
+  :still_on_new_key(_) or :has_withdrawn_key           => true
   :unknown_caller(_, _) or :unlisted(_) or :refused(_) => true
   :has_unstored_key(_) or :used_unstored_key(_, _)     => true
 }
@@ -74,29 +78,32 @@ pub fn of(seen: Snapshot, pair: Pair) -> List<Holdup> {
 
 fn known_consumers(seen: Snapshot, pair: Pair, quiet_period: Duration) -> List<Holdup> {
   seen.account.consumers.filter_map((name, consumer) => {
-    Holdup { name, reason: try reason_for(seen, pair, quiet_period, name, consumer) }
+    reason = try reason_for(seen, pair.old_key, pair.new_key, quiet_period, name, consumer)
+    Holdup { name, reason }
   })
 }
 
+// The consumer is to move from one key to the other.
 fn reason_for(
   seen: Snapshot,
-  pair: Pair,
+  from: Key,
+  to: Key,
   quiet_period: Duration,
   name: Str,
   consumer: Consumer,
 ) -> Reason? {
   assigned = seen.configured.consumers.get(name) else return :no_live_key
-  if assigned.key_id != pair.new_key.id {
-    return if assigned.key_id == pair.old_key.id { :queued } else { :no_live_key }
+  if assigned.key_id != to.id {
+    return if assigned.key_id == from.id { :queued } else { :no_live_key }
   }
 
   watched = seen.watched_until()
   due = assigned.since + consumer.runs.allowance
-  used_old = pair.old_key.last_used.get(name)
+  used_old = from.last_used.get(name)
   has_late_use = used_old is some(at) and at > due and watched - at < quiet_period
-  has_switched = stage.has_switched(seen, pair, name)
+  has_switched = stage.has_moved(seen, from, to, name)
   if not has_switched and not has_late_use and watched < due { return :switching(due) }
-  if not stage.has_taken_up(seen, pair.new_key, name) { return :overdue(due) }
+  if not stage.has_taken_up(seen, to, name) { return :overdue(due) }
 
   used = try used_old
   if not has_switched or has_late_use { return :still_on_old_key(used) }
@@ -121,6 +128,37 @@ fn unlisted_consumers(seen: Snapshot, new_key: Key) -> List<Holdup> {
     live_key_id: Text? = if seen.is_live(assigned.key_id) { assigned.key_id } else { none }
     Holdup { name, reason: :unlisted(live_key_id) }
   })
+}
+
+// Those who keep a withdrawn key from being revoked.
+pub fn of_rollback(seen: Snapshot, pair: Pair) -> List<Holdup> {
+  quiet_period = seen.account.quiet_period()
+  known = seen.account.consumers.filter_map((name, consumer) => {
+    Holdup { name, reason: try reason_in_rollback(seen, pair, quiet_period, name, consumer) }
+  })
+
+  unlisted = seen.configured.consumers.filter_map((name, assigned) => {
+    if seen.account.consumers.has(name) or assigned.key_id != pair.new_key.id { return none }
+    Holdup { name, reason: :unlisted(pair.new_key.id) }
+  })
+
+  known + unknown_callers(seen, pair.new_key, quiet_period) + unlisted
+}
+
+fn reason_in_rollback(
+  seen: Snapshot,
+  pair: Pair,
+  quiet_period: Duration,
+  name: Str,
+  consumer: Consumer,
+) -> Reason? {
+  if stage.is_back(seen, pair, name) and not pair.new_key.last_used.has(name) { return none }
+
+  match try reason_for(seen, pair.new_key, pair.old_key, quiet_period, name, consumer) {
+    :queued => :has_withdrawn_key
+    :still_on_old_key(used) => :still_on_new_key(used)
+    other => other
+  }
 }
 
 // Those who keep a new key that wasn't stored from being cleared.

@@ -1,8 +1,13 @@
-import ./samples { all_switched, assign, days_ago, now, use_key }
+import ./samples { all_back, all_switched, assign, days_ago, now, use_key }
 
 fn found_in(seen: Snapshot) -> List<(Text, Reason)> {
-  :rotating(pair) = stage.of(seen) else panic("it isn't rotating")
-  of(seen, pair).map(holdup => (holdup.name, holdup.reason))
+  found = match stage.of(seen) {
+    :rotating(pair) => of(seen, pair)
+    :rolling_back(pair, _) => of_rollback(seen, pair)
+    else => panic("it has no two keys to move between")
+  }
+
+  found.map(holdup => (holdup.name, holdup.reason))
 }
 
 expect found_in(all_switched()).is_empty()
@@ -82,4 +87,40 @@ test "having the new key on the configuration server doesn't make a caller known
   expect found_in(seen).is_empty()
   use_key(edit seen, "year-end", "k2", now)
   expect found_in(seen) == [("year-end", :unknown_caller("k2", now))]
+}
+
+expect found_in(all_back()).is_empty()
+
+test "a consumer that the rotation never reached is back without running" {
+  var seen = all_back()
+  for edit key in seen.issued.keys { key.last_used.retain((name, _) => name != "checkout") }
+  made = seen.issued.keys[1].created_at
+  assign(edit seen, "checkout", "k1", made - 1s)
+  expect found_in(seen).is_empty()
+
+  if each(false, true) {
+    assign(edit seen, "checkout", "k1", made)
+    expect found_in(seen) == [("checkout", :overdue(made + 1h))]
+  } else {
+    use_key(edit seen, "checkout", "k2", days_ago(20))
+    expect found_in(seen) == [("checkout", :overdue(made - 1s + 1h))]
+  }
+}
+
+test "a consumer isn't back until it has used the old key after the new one" {
+  var seen = all_back()
+  assign(edit seen, "checkout", "k1", days_ago(21))
+  use_key(edit seen, "checkout", "k2", days_ago(20))
+  use_key(edit seen, "checkout", "k1", days_ago(20) - each(1s, 0s))
+  expect found_in(seen) == [("checkout", :still_on_new_key(days_ago(20)))]
+  use_key(edit seen, "checkout", "k1", days_ago(20) + 1s)
+  expect found_in(seen).is_empty()
+}
+
+test "somebody who isn't in the inventory holds up a rollback only by the withdrawn key" {
+  var seen = all_back()
+  for key_id in ["k0", "k1", "k2"] { assign(edit seen, "has {key_id}", key_id, now) }
+  for key_id in ["k1", "k2"] { use_key(edit seen, "used {key_id}", key_id, now) }
+  use_key(edit seen, "fell silent", "k2", days_ago(8))
+  expect found_in(seen) == [("used k2", :unknown_caller("k2", now)), ("has k2", :unlisted("k2"))]
 }

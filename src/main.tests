@@ -861,6 +861,8 @@ test "a value isn't printed even if a server gives it back in a reading" {
       ("config", `{"keys": {"k1": {"s3cr3t-k1": []}}, "consumers": {}}`, 3),
       ("config", `{"keys": {"s3cr3t-k1": true}, "consumers": {}}`, 3),
       ("config", `{"keys": {}, "consumers": {"preview": "s3cr3t-k1"}}`, 3),
+      ("config", `{"keys": {}, "consumers": {}, "withdrawn": {"s3cr3t-k1": "s3cr3t-k1"}}`, 3),
+      ("config", `{"keys": {}, "consumers": {}, "paused_since": "s3cr3t-k1"}`, 3),
       ("config", "s3cr3t-k1", 3),
       ("config", `{"keys": {"s3cr3t-k1": "lost", "s3cr3t-k1": "lost"}, "consumers": {}}`, 3),
       ("config", `{"keys": {}, "consumers": {"ghost": {"key_id": "s3cr3t-k1"}}}`, 3),

@@ -103,6 +103,7 @@ pub fn next_step(seen: Snapshot) -> Step? {
     :single(key) => step_for_single(seen, key)
     :rotating(pair) if not seen.is_paused() and is_finished(seen, pair) => :retire(pair.old_key.id)
     :rotating(pair) => step_for_rotating(seen, pair)
+    :rolling_back(pair, _) => step_for_rolling_back(seen, pair)
     :unstored(pair) => step_for_unstored(seen, pair)
     :unmanaged => none
   }
@@ -252,4 +253,14 @@ pub fn is_finished(seen: Snapshot, pair: Pair) -> Bool {
     and pair.new_key.last_used.all(
       (caller, used) => known.has(caller) or watched - used >= quiet_period
     )
+}
+
+// ## A new key that has been withdrawn
+
+fn step_for_rolling_back(seen: Snapshot, pair: Pair) -> Step? {
+  if not seen.is_stored(pair.old_key) { return none }
+
+  riskiest_first =
+    consumers_without(seen, pair.old_key).sorted_by(name => -seen.account.consumers[name].risk.rank)
+  assignment(seen, pair.old_key, riskiest_first)
 }

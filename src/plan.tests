@@ -1,6 +1,6 @@
 import ./samples {
   all_switched, assign, before_rotation, days_ago, now, switch, use_key, with_new_key,
-  with_unstored_key,
+  with_unstored_key, with_withdrawn_key,
 }
 
 test "a key is replaced when it's due, or sooner if a person asks" {
@@ -248,4 +248,25 @@ test "during a pause, a consumer with no live key is served as if its turn hadn'
   expect next_step(seen) == :assign("k2", ["preview"])
   seen.configured.keys["k1"] = :stored
   expect next_step(seen) == :assign("k1", ["preview", "docs"])
+}
+
+test "a rollback gives the old key to all who lack it, riskiest first, paused or not" {
+  var seen = with_withdrawn_key()
+  if each(false, true) { seen.configured.paused_since = now }
+  if each(false, true) { seen.issued.keys.reverse() }
+  assign(edit seen, "docs", "k0", now)
+  assign(edit seen, "ghost", "k2", now)
+  _ = seen.configured.consumers.swap_remove("preview")
+  expect next_step(seen) == :assign("k1", ["checkout", "invoices", "preview", "docs"])
+
+  seen.refused["checkout"] = 403
+  assign(edit seen, "preview", "k1", now)
+  expect next_step(seen) == :assign("k1", ["invoices", "docs"])
+}
+
+test "a withdrawn key isn't handed out, nor the old one retired, even if that's no longer stored" {
+  var seen = all_switched()
+  seen.configured.withdrawn["k2"] = now
+  if each(false, true) { assign(edit seen, "docs", each("k0", "k1"), now) }
+  expect next_step(seen) is none
 }

@@ -7,7 +7,7 @@ import ./rules
 import ./snapshot { Key, Snapshot }
 import ./stage { Pair }
 
-pub type Phase = settled | unstored | rotating | unmanaged | failed
+pub type Phase = settled | unstored | rotating | rolling_back | unmanaged | failed
 
 pub data Report {
   account: Text,
@@ -105,6 +105,7 @@ pub fn of_snapshot(account: Str, seen: Snapshot) -> Report {
     :single(key) => of_single(account, seen, key)
     :unstored(pair) => of_unstored(account, seen, pair.new_key)
     :rotating(pair) => of_rotating(account, seen, pair)
+    :rolling_back(pair, requested) => of_rolling_back(account, seen, pair, requested)
     :unmanaged => of_unmanaged(account, seen.issued.keys)
   }
 
@@ -209,17 +210,41 @@ fn of_rotating(account: Str, seen: Snapshot, pair: Pair) -> Report {
     if not known.has(caller) { silent_from = max(silent_from, used) }
   }
 
-  earliest = silent_from + seen.account.quiet_period()
-
   Report {
     account,
     phase: :rotating,
     needs_attention: entries.any(held => held.needs_attention),
     summary: "replacing {pair.old_key.id} with {pair.new_key.id}, {switched} of {known.size} switched",
-    holdups: entries.sorted_by(held => (not held.needs_attention, held.risk?.rank else -1)),
-    notes: ["{pair.old_key.id} stays live until at least {shown(earliest)}"]
-      + lag_notes(seen, earliest),
+    holdups: marked_first(entries),
+    notes: revocation_notes(seen, pair.old_key, silent_from),
   }
+}
+
+fn of_rolling_back(account: Str, seen: Snapshot, pair: Pair, requested: Moment) -> Report {
+  known = seen.account.consumers
+  back = known.count((name, _) => stage.is_back(seen, pair, name))
+  entries = holdups.of_rollback(seen, pair).map(holdup => entry(seen, holdup, :back))
+
+  var silent_from = requested
+  for _, used in pair.new_key.last_used { silent_from = max(silent_from, used) }
+
+  Report {
+    account,
+    phase: :rolling_back,
+    needs_attention: entries.any(held => held.needs_attention),
+    summary: "rolling back from {pair.new_key.id} to {pair.old_key.id}, {back} of {known.size} back",
+    holdups: marked_first(entries),
+    notes: revocation_notes(seen, pair.new_key, silent_from),
+  }
+}
+
+fn marked_first(entries: [Entry]) -> List<Entry> {
+  entries.sorted_by(held => (not held.needs_attention, held.risk?.rank else -1))
+}
+
+fn revocation_notes(seen: Snapshot, key: Key, silent_from: Moment) -> List<Text> {
+  earliest = silent_from + seen.account.quiet_period()
+  ["{key.id} stays live until at least {shown(earliest)}"] + lag_notes(seen, earliest)
 }
 
 fn of_unmanaged(account: Str, keys: [Key]) -> Report {
@@ -245,7 +270,13 @@ fn usage_note(key: Key) -> Text {
   "{key.id} was last used by {latest.key} at {shown(latest.value)}"
 }
 
-fn entry(seen: Snapshot, holdup: Holdup) -> Entry {
+// Which key the consumers are leaving, and which they're moving to.
+table Direction | from: Str | to: Str {
+  forward       | "old"     | "new"
+  back          | "new"     | "old"
+}
+
+fn entry(seen: Snapshot, holdup: Holdup, direction: Direction = :forward) -> Entry {
   consumer = seen.account.consumers.get(holdup.name)
   Entry {
     name: holdup.name,
@@ -253,7 +284,7 @@ fn entry(seen: Snapshot, holdup: Holdup) -> Entry {
     owner: consumer?.owner,
     needs_attention: holdups.needs_attention(holdup.reason),
     reason: code(holdup.reason),
-    detail: explain(holdup.reason),
+    detail: explain(holdup.reason, direction),
   }
 }
 
@@ -263,6 +294,8 @@ table code(reason: Reason) -> Str {
   :switching(_)            => "switching"
   :overdue(_)              => "overdue"
   :still_on_old_key(_)     => "still_on_old_key"
+  :still_on_new_key(_)     => "still_on_new_key"
+  :has_withdrawn_key       => "still_on_new_key"
   :recently_switched(_)    => "recently_switched"
   :no_live_key             => "no_live_key"
   :refused(_)              => "refused"
@@ -272,15 +305,18 @@ table code(reason: Reason) -> Str {
   :used_unstored_key(_, _) => "used_unstored_key"
 }
 
-fn explain(reason: Reason) -> Text {
+fn explain(reason: Reason, direction: Direction) -> Text {
+  from = direction.from
+  to = direction.to
   match reason {
     :queued => "waits its turn for the new key"
-    :switching(due) => "has the new key, and should switch by {shown(due)}"
+    :switching(due) => "has the {to} key, and should switch by {shown(due)}"
     :overdue(due) =>
-      "hasn't used the new key since it was assigned, and should have by {shown(due)}"
-    :still_on_old_key(used) =>
-      "has used the new key, but was still using the old one at {shown(used)}"
-    :recently_switched(used) => "has switched, and last used the old key at {shown(used)}"
+      "hasn't used the {to} key since it was assigned, and should have by {shown(due)}"
+    :still_on_old_key(used) | :still_on_new_key(used) =>
+      "has used the {to} key, but was still using the {from} one at {shown(used)}"
+    :has_withdrawn_key => "still has the withdrawn key on the configuration server"
+    :recently_switched(used) => "has switched, and last used the {from} key at {shown(used)}"
     :no_live_key => "has no live key on the configuration server"
     :refused(status) => "was refused a key by the configuration server, with status {status}"
     :unknown_caller(key_id, used) => "isn't in the inventory, and used {key_id} at {shown(used)}"

@@ -1,6 +1,7 @@
 import ./inventory { Cadence }
 import ./samples {
-  all_switched, assign, before_rotation, days_ago, now, use_key, with_new_key, with_unstored_key,
+  all_back, all_switched, assign, before_rotation, days_ago, now, use_key, with_new_key,
+  with_unstored_key,
 }
 import ./snapshot { Fate }
 
@@ -88,7 +89,8 @@ test "a wait that's over by our clock, but not by the issuer's usage, says so" {
 }
 
 test "a pause is reported in any stage, and needs attention once it's over 14 days old" {
-  var seen = each(before_rotation(), with_unstored_key(), with_new_key(), all_switched())
+  var seen =
+    each(before_rotation(), with_unstored_key(), with_new_key(), all_switched(), all_back())
   seen.configured.paused_since = days_ago(14)
   expect printed(seen)[0].ends_with(" (paused since 2027-02-15T00:00:00Z)")
 
@@ -108,6 +110,34 @@ test "a pause needs attention while a key that start asked to replace is live" {
 
   seen.configured.replace = "k0"
   expect not of_snapshot("billing", seen).needs_attention
+}
+
+test "a rollback's report swaps the keys' roles, and says how many are back and when it can end" {
+  var seen = all_back()
+  assign(edit seen, "checkout", "k2", now)
+  assign(edit seen, "docs", "k1", now)
+  use_key(edit seen, "invoices", "k2", days_ago(7))
+  use_key(edit seen, "preview", "k2", days_ago(2))
+  expect printed(seen) == [
+    "billing: rolling back from k2 to k1, 2 of 4 back (needs attention)",
+    "  ! preview (low) has used the old key, but was still using the new one at 2027-02-27T00:00:00Z",
+    "  ! checkout (critical, payments) still has the withdrawn key on the configuration server",
+    "  - docs (low) has the old key, and should switch by 2027-03-02T02:00:00Z",
+    "  - invoices (medium) has switched, and last used the new key at 2027-02-22T00:00:00Z",
+    "  k2 stays live until at least 2027-03-07T00:00:00Z",
+    "  advance will give k1 to checkout",
+  ]
+  expect of_snapshot("billing", seen).holdups.map(held => held.reason)
+    == ["still_on_new_key", "still_on_new_key", "switching", "recently_switched"]
+}
+
+test "a rollback that only waits for its request to age says until when" {
+  var seen = all_back()
+  seen.configured.withdrawn["k2"] = days_ago(1)
+  expect printed(seen) == [
+    "billing: rolling back from k2 to k1, 4 of 4 back",
+    "  k2 stays live until at least 2027-03-08T00:00:00Z",
+  ]
 }
 
 type Hours = Int where 0 <= it <= 12
@@ -182,12 +212,13 @@ test "a caller's name can't add a line or control the terminal" {
 }
 
 type Holder = checkout | docs | ghost
-type Place = assignment(Holder) | record(Fate) | request | pause
+type Place = assignment(Holder) | record(Fate) | request | pause | withdrawal
 
 test "an id that only the configuration server has is never printed, in any stage" (
   places: List<Place>,
 ) {
-  var seen = each(before_rotation(), with_unstored_key(), with_new_key(), all_switched())
+  var seen =
+    each(before_rotation(), with_unstored_key(), with_new_key(), all_switched(), all_back())
   if each(false, true) {
     for edit key in seen.issued.keys { key.label = none }
   }
@@ -197,6 +228,7 @@ test "an id that only the configuration server has is never printed, in any stag
       :assignment(holder) => assign(edit seen, holder.name, "s3cr3t", now)
       :record(fate) => seen.configured.keys["s3cr3t"] = fate
       :request => seen.configured.replace = "s3cr3t"
+      :withdrawal => seen.configured.withdrawn["s3cr3t"] = now
       :pause => seen.configured.paused_since = now
     }
   }

@@ -78,6 +78,10 @@ pub fn start(servers: Servers, name: Str, account: Account) -> Snapshot {
       record_request(servers, name, pair.old_key.id)
       log(name, "a rotation is under way already")
     }
+    :rolling_back(pair, _) => {
+      record_request(servers, name, pair.old_key.id)
+      log(name, "a rollback has to finish first")
+    }
     :unmanaged => log(name, "a rotation can't start")
   }
 

@@ -67,3 +67,27 @@ pub fn all_switched() -> Snapshot {
   for name in seen.account.consumers.keys() { switch(edit seen, name) }
   seen
 }
+
+// k2 was withdrawn just as everyone had switched, 8 days ago, and nobody has been moved back.
+pub fn with_withdrawn_key() -> Snapshot {
+  var seen = with_new_key()
+  seen.configured.keys["k1"] = :stored
+  seen.configured.withdrawn["k2"] = days_ago(8)
+  for name in seen.account.consumers.keys() {
+    assign(edit seen, name, "k2", days_ago(20))
+    use_key(edit seen, name, "k2", days_ago(8))
+  }
+
+  seen
+}
+
+// All that's left is to revoke k2.
+pub fn all_back() -> Snapshot {
+  var seen = with_withdrawn_key()
+  for name in seen.account.consumers.keys() {
+    assign(edit seen, name, "k1", days_ago(8))
+    use_key(edit seen, name, "k1", days_ago(1))
+  }
+
+  seen
+}

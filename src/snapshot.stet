@@ -16,11 +16,13 @@ pub type Fate = stored | lost
 pub data Assignment { key_id: Text, since: Moment }
 
 // What the configuration server says. `replace` is a key that a person has asked to have replaced.
+// `withdrawn` has each key that has been rolled back, and when that was asked for.
 pub data Configured {
   keys: Map<Text, Fate>,
   consumers: Map<Text, Assignment>,
   replace: Text? = none,
   paused_since: Moment? = none,
+  withdrawn: Map<Text, Moment> = Map(),
 }
 
 pub Configured is Json

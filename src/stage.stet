@@ -7,6 +7,7 @@ pub type Stage =
   | single(Key)
   | unstored(Pair)  // A new key of ours is live, but the configuration server lacks its value.
   | rotating(Pair)
+  | rolling_back(Pair, requested: Moment)  // The new key has been withdrawn.
   | unmanaged  // There's no live key, or there's an extra one that we didn't make.
 
 // A new key's label names the key that it replaces. That tells it from a key that a person made,
@@ -30,7 +31,10 @@ pub fn of(seen: Snapshot) -> Stage {
   if seen.issued.keys is [key] { return :single(key) }
 
   pair = find_pair(seen.issued.keys) else return :unmanaged
-  if seen.is_stored(pair.new_key) { :rotating(pair) } else { :unstored(pair) }
+  if not seen.is_stored(pair.new_key) { return :unstored(pair) }
+
+  requested = seen.configured.withdrawn.get(pair.new_key.id) else return :rotating(pair)
+  :rolling_back(pair, requested)
 }
 
 // The consumer has this key, and has used it since it was last given it. An earlier use doesn't
@@ -40,10 +44,23 @@ pub fn has_taken_up(seen: Snapshot, key: Key, consumer: Str) -> Bool {
   assigned.key_id == key.id and key.last_used.get(consumer) is some(used) and used >= assigned.since
 }
 
-// A consumer that tried the new key and then went back to the old one hasn't switched. Where the
-// issuer's times are coarse, that can look like a tie.
+// A consumer that tried one key and then returned to the other hasn't moved. Where the issuer's
+// times are coarse, that can look like a tie.
+pub fn has_moved(seen: Snapshot, from: Key, to: Key, consumer: Str) -> Bool {
+  arrived = to.last_used.get(consumer) else return false
+  has_returned = from.last_used.get(consumer) is some(used) and used >= arrived
+  has_taken_up(seen, to, consumer) and not has_returned
+}
+
 pub fn has_switched(seen: Snapshot, pair: Pair, consumer: Str) -> Bool {
-  used_new = pair.new_key.last_used.get(consumer) else return false
-  went_back = pair.old_key.last_used.get(consumer) is some(used_old) and used_old >= used_new
-  has_taken_up(seen, pair.new_key, consumer) and not went_back
+  has_moved(seen, pair.old_key, pair.new_key, consumer)
+}
+
+// A consumer that the rotation never reached has nothing to show by using the old key.
+pub fn is_back(seen: Snapshot, pair: Pair, consumer: Str) -> Bool {
+  assigned = seen.configured.consumers.get(consumer) else return false
+  never_left = assigned.key_id == pair.old_key.id
+    and assigned.since < pair.new_key.created_at
+    and not pair.new_key.last_used.has(consumer)
+  never_left or has_moved(seen, pair.new_key, pair.old_key, consumer)
 }
