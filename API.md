@@ -53,3 +53,7 @@ its own time. It's sent with `If-None-Match: *`, and the server has to answer 41
 that it has, if the account is paused already.
 
 `DELETE /accounts/ACCOUNT/pause` removes `paused_since`, or answers 404 if the account isn't paused.
+
+`PUT /accounts/ACCOUNT/withdrawn/ID`, with no body, records that a person has rolled that key back. The
+server adds it to `withdrawn` with its own time, and keeps it there for good. This too is sent with
+`If-None-Match: *`, and the server has to answer 412 if the key is there already.

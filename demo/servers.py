@@ -32,6 +32,7 @@ class Account:
         self.fates = {}
         self.replace = None
         self.paused_since = None
+        self.withdrawn = {}
         self.refused = set()
         self.day = 0
         self.cut_off = set()
@@ -50,7 +51,7 @@ class Account:
             case ["issuer", "DELETE", "keys", key_id] if key_id in self.keys:
                 del self.keys[key_id]
             case ["config", "GET"]:
-                requests = {"replace": self.replace, "paused_since": self.paused_since}
+                requests = {"replace": self.replace, "paused_since": self.paused_since, "withdrawn": self.withdrawn}
                 return 200, {"keys": self.fates, "consumers": self.assigned, **requests}
             case ["config", "PUT", "keys", key_id]:
                 if key_id in self.fates:
@@ -69,6 +70,10 @@ class Account:
                 self.paused_since = now()
             case ["config", "DELETE", "pause"] if self.paused_since:
                 self.paused_since = None
+            case ["config", "PUT", "withdrawn", key_id]:
+                if key_id in self.withdrawn:
+                    return 412, {}
+                self.withdrawn[key_id] = now()
             case _:
                 return 404, {}
         return 200, {}
@@ -84,6 +89,7 @@ class Account:
             assignment["since"] -= day
         if self.paused_since:
             self.paused_since -= day
+        self.withdrawn = {key_id: since - day for key_id, since in self.withdrawn.items()}
 
         for name, consumer in self.consumers.items():
             if self.day % DAYS_BETWEEN_RUNS[consumer["runs"]] == 0:

@@ -57,6 +57,11 @@ pub fn ConfigServer.resume(self, account: Str) -> Outcome {
   remote.write_once(@api, "/accounts/{account}/pause", call, already_status: "404")
 }
 
+// It's too late if the key was withdrawn already. The first request's time then stands.
+pub fn ConfigServer.withdraw(self, account: Str, key_id: Str) -> Outcome {
+  @record_once("/accounts/{account}/withdrawn/{key_id}")
+}
+
 fn ConfigServer.record_once(self, path: Url) -> Outcome {
   call = web.Request { method: "PUT", headers: [("if-none-match", "*")] }
   remote.write_once(@api, path, call, already_status: "412")

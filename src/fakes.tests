@@ -92,14 +92,18 @@ fn FakeAccount.answer_as_issuer(
   }
 }
 
-fn FakeAccount.is_held(self) -> Bool { @configured.paused_since is not none }
+fn FakeAccount.is_paused(self) -> Bool { @configured.paused_since is not none }
+
+fn FakeAccount.is_rolling_back(self) -> Bool {
+  @keys is [_, new_key] and @configured.withdrawn.has(new_key.id)
+}
 
 pub const value_prefix = "s3cr3t"
 
 fn value_of(id: Str) -> Text { "{value_prefix}-{id}" }
 
 fn FakeAccount.create_key(edit self, request: PeerRequest) -> FakeResponse {
-  expect not @is_held()
+  expect not @is_paused()
   if @keys.size == 2 { return FakeResponse { status: 409 } }
 
   @keys_made += 1
@@ -120,7 +124,7 @@ fn FakeAccount.revoke_key(edit self, id: Str, now: Moment) -> FakeResponse {
   expect @configured.consumers.all((_, assigned) => assigned.key_id == @keys[0].id)
   expect revoked.last_used.all((_, used) => now - used >= 24h * 8)
   if revoked.created_at < @keys[0].created_at {
-    expect not @is_held()
+    expect not @is_paused() and not @configured.withdrawn.has(@keys[0].id)
     expect @configured.consumers.all((name, _) => has_moved(name, revoked, @keys[0]))
     expect @configured.keys.get(@keys[0].id) == :stored and now - @keys[0].created_at >= 24h * 8
   } else {
@@ -144,6 +148,7 @@ fn FakeAccount.answer_as_config(edit self, request: PeerRequest) -> FakeResponse
       FakeResponse { status: 204 }
     }
     ["PUT", "accounts", _, "pause"] => @record_pause(request)
+    ["PUT", "accounts", _, "withdrawn", id] => @withdraw_key(id, request)
     ["DELETE", "accounts", _, "pause"] => FakeResponse {
       status: if @configured.paused_since.take() is none { 404 } else { 204 },
     }
@@ -156,6 +161,14 @@ fn FakeAccount.record_pause(edit self, request: PeerRequest) -> FakeResponse {
   if @configured.paused_since is not none { return FakeResponse { status: 412 } }
 
   @configured.paused_since = request.at
+  FakeResponse { status: 201 }
+}
+
+fn FakeAccount.withdraw_key(edit self, id: Str, request: PeerRequest) -> FakeResponse {
+  expect request.header("if-none-match") == "*"
+  if @configured.withdrawn.has(id) { return FakeResponse { status: 412 } }
+
+  @configured.withdrawn[id] = request.at
   FakeResponse { status: 201 }
 }
 
@@ -186,11 +199,13 @@ fn FakeAccount.assign_key(edit self, name: Str, request: PeerRequest) -> FakeRes
   expect @configured.keys.get(key_id) == :stored
   rank = @listed.get(name)?.risk.rank else panic("there's no such consumer")
   had = @configured.consumers.get(name)?.key_id
-  if @is_held() {
+  if @is_paused() and not @is_rolling_back() {
     expect had == key_id or not @keys.any(live => had == live.id)
   }
 
-  if @keys is [old_key, new_key] {
+  if @is_rolling_back() {
+    expect key_id == @keys[0].id
+  } else if @keys is [old_key, new_key] {
     if key.id == old_key.id {
       expect had != new_key.id
     } else if had is none or had == old_key.id or @configured.keys.get(old_key.id) == :stored {
@@ -221,6 +236,8 @@ pub fn Servers.assigned_ids(self) -> List<Text> {
 }
 
 pub fn Servers.paused_since(self) -> Moment? { @accounts["billing"].configured.paused_since }
+
+pub fn Servers.withdrawn(self) -> Map<Text, Moment> { @accounts["billing"].configured.withdrawn }
 
 pub fn Servers.make_key_by_hand(edit self, id: Str, now: Moment) {
   @accounts["billing"].keys.push(Key { id, created_at: now, last_used: Map() })

@@ -76,6 +76,7 @@ claim never uses network except [
   config_server.ConfigServer.request_replacement,
   config_server.ConfigServer.resume,
   config_server.ConfigServer.store,
+  config_server.ConfigServer.withdraw,
   config_server.ConfigServer.write_off,
   issuer.Issuer.live_keys,
   issuer.Issuer.create,
@@ -100,6 +101,7 @@ type Command =
   | start(accounts: Names)         // rotate these accounts without waiting until they're due
   | pause(accounts: Names)         // hold these accounts' rotations where they are
   | resume(accounts: Names)        // let these accounts' rotations go on
+  | rollback(accounts: Names)      // pause these accounts, and move everyone back to the old key
 
 type Names = List<Text> where it.size > 0
 
@@ -121,14 +123,14 @@ fn chosen_accounts(command: Command, known: Inventory) -> List<Text> {
       result.has(name) == match command {
         :status([]) | :advance([]) => known.accounts.has(name)
         :status(names) | :advance(names) => names.has(name)
-        :start(names) | :pause(names) | :resume(names) => names.has(name)
+        :start(names) | :pause(names) | :resume(names) | :rollback(names) => names.has(name)
       }
     }
   }
 
   named = match command {
     :status(names) | :advance(names) => names[..]
-    :start(names) | :pause(names) | :resume(names) => names[..]
+    :start(names) | :pause(names) | :resume(names) | :rollback(names) => names[..]
   }
 
   if named.first_where(name => not known.accounts.has(name)) is some(name) {
@@ -168,6 +170,7 @@ fn handle(command: Command, servers: Servers, name: Str, account: Account) -> Re
     :start(_) => rotation.start(servers, name, account)
     :pause(_) => rotation.pause(servers, name, account)
     :resume(_) => rotation.resume(servers, name, account)
+    :rollback(_) => rotation.roll_back(servers, name, account)
   }
 
   report.of_snapshot(name, seen)
@@ -182,7 +185,13 @@ fn report_on(command: Command, servers: Servers, name: Str, account: Account) ->
   claim result.account == name
   claim (result.phase is :failed) == (handle failed _)
 
-  handle(command, servers, name, account) catch e { report.of_failure(name, e.operator_message()) }
+  handle(command, servers, name, account) catch e {
+    match e {
+      error.Error(cause) => report.of_failure(name, cause.operator_message())
+      rotation.OnlyPaused(only) =>
+        report.of_failure(name, "can't roll back, because {only.reason}", only.paused_since)
+    }
+  }
 }
 
 // Fails only before it has called a server. After that, one account's failure doesn't stop another.

@@ -728,7 +728,7 @@ test "a request needs accounts that are in a valid inventory, or no call is made
     )
     write_file("inventory.json", listed + `"pay": {"risk": "` + risk + `", "runs": "always"}}}}}`)
     since = checkpoint()
-    ran = run_command(each("pause", "resume") + accounts)
+    ran = run_command(each("pause", "resume", "rollback") + accounts)
     expect ran.exit_code == 2 and ran.stdout == "" and ran.stderr.contains(message)
     expect ["GET", "PUT", "DELETE"].all(method => since.outgoing_calls(method).is_empty())
   })
@@ -806,7 +806,11 @@ test "resuming an account that isn't paused just advances it, and leaves the oth
 
 test "a request that can't be recorded fails, and nothing else is done" {
   scene(main, () => {
-    (command, message) = each(("pause", "record the pause"), ("resume", "lift the pause"))
+    (command, message) = each(
+      ("pause", "record the pause"),
+      ("resume", "lift the pause"),
+      ("rollback", "record the pause"),
+    )
     set_peer_behavior("config", Behavior {
       path: "/accounts/billing/pause",
       response: :status(403),
@@ -815,6 +819,95 @@ test "a request that can't be recorded fails, and nothing else is done" {
     ran = run_command("{command} billing")
     expect ran.exit_code == 3 and ran.stdout.starts_with("billing: failed: can't {message}: ")
     expect ran.stderr == "" and Peers.live_ids() == ["k1"]
+  })
+}
+
+// ## Rolling back
+
+// Everyone has been on k2 for 20 days, so `advance` would revoke k1.
+fn settle_trio_on_new_key() {
+  switch_trio()
+  wait(20 * day)
+  Peers.run_consumers(trio, Clock.now() - 1m)
+  expect run_command("status").stdout.contains("advance will revoke the old key k1")
+}
+
+test "a rollback moves everyone back, riskiest first, and resume doesn't undo it" {
+  scene(main, () => {
+    settle_trio_on_new_key()
+    ran = run_command("rollback billing --json")
+    expect ran.stderr.lines() == [
+      "billing: paused",
+      "billing: withdrew k2",
+      "billing: gave k1 to pay",
+      "billing: gave k1 to batch",
+      "billing: gave k1 to web",
+    ]
+    expect outline(ran)
+      == ["rolling_back", "- web switching", "- batch switching", "- pay switching"]
+    expect ran.exit_code == 0
+
+    requested = (Peers.paused_since(), Peers.withdrawn())
+    wait(7 * day)
+    Peers.run_consumers(trio, Clock.now())
+    later = run_command(each("advance", "rollback") + " billing --json")
+    expect outline(later) == ["rolling_back"] + trio.map(name => "- {name} recently_switched")
+    expect later.stderr == "" and later.exit_code == 0
+    expect (Peers.paused_since(), Peers.withdrawn()) == requested
+
+    expect run_command("resume billing").stderr == "billing: resumed\n"
+    expect Peers.live_ids() == ["k1", "k2"] and Peers.assigned_ids() == ["k1", "k1", "k1"]
+  })
+}
+
+test "a rollback only pauses if there's no rotation, or either key isn't stored" {
+  scene(main, () => {
+    (phase, reason) = each(
+      ("settled", "there's no rotation"),
+      ("unmanaged", "there's no rotation"),
+      ("unstored", "the new key k2 isn't stored"),
+      ("rotating", "the old key k1 isn't stored"),
+    )
+    if phase == "unmanaged" { Peers.make_key_by_hand("spare", Clock.now()) }
+    if phase == "unstored" { Peers.loses_reply_to = "POST" }
+    if phase is "unstored" | "rotating" { _ = run_command("advance billing") }
+    Peers.assign_by_hand("checkout", "k0", Clock.now())  // `advance` might mend this.
+
+    ran = run_command("rollback billing")
+    paused = "(paused since 2027-03-01T09:00:00Z)"
+    expect ran.stdout
+      == "billing: failed: can't roll back, because {reason} {paused} (needs attention)\n"
+    expect ran.exit_code == 3 and ran.stderr == "billing: paused\n" and Peers.withdrawn().is_empty()
+    expect outline(run_command("status billing --json"))[0] == phase
+    expect run_command("status billing").stdout.contains(paused)
+  })
+}
+
+test "a rollback that can't read the issuer, or withdraw the key, fails and leaves the pause" {
+  scene(main, () => {
+    settle_trio_on_new_key()
+    (peer, path, message) = each(
+      ("issuer", "keys", "can't read the issuer"),
+      ("config", "withdrawn", "can't record that k2 is withdrawn"),
+    )
+    set_peer_behavior(peer, Behavior { path: "/accounts/billing/{path}", response: :status(403) })
+    ran = run_command("rollback billing")
+    expect ran.exit_code == 3 and ran.stdout.contains(message) and ran.stderr == "billing: paused\n"
+  })
+}
+
+test "a refused consumer doesn't block a rollback, and every command but status carries it on" {
+  scene(main, () => {
+    settle_trio_on_new_key()
+    Peers.refuse("pay", 403)
+    ran = run_command("rollback billing --json")
+    expect outline(ran) == ["rolling_back", "! pay refused", "- web switching", "- batch switching"]
+    expect ran.exit_code == 3 and Peers.accounts["billing"].refused == ["pay"]
+
+    Peers.accounts["billing"].refusals.clear()
+    expect outline(run_command("status --json"))[1] == "! pay still_on_new_key"
+    _ = run_command(each("advance", "start", "pause", "resume", "rollback") + " billing")
+    expect Peers.assigned_ids() == ["k1", "k1", "k1"]
   })
 }
 

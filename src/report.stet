@@ -159,8 +159,14 @@ fn with_refusals(seen: Snapshot, entries: [Entry]) -> List<Entry> {
   refusals + entries.filter(held => not seen.refused.has(held.name))
 }
 
-pub fn of_failure(account: Str, message: Str) -> Report {
-  Report { account, phase: :failed, needs_attention: true, summary: "failed: {message}" }
+pub fn of_failure(account: Str, message: Str, paused_since: Moment? = none) -> Report {
+  Report {
+    account,
+    phase: :failed,
+    needs_attention: true,
+    paused_since,
+    summary: "failed: {message}",
+  }
 }
 
 fn of_single(account: Str, seen: Snapshot, key: Key) -> Report {

@@ -110,6 +110,34 @@ pub fn resume(servers: Servers, name: Str, account: Account) -> Snapshot {
   advance(servers, name, account)
 }
 
+pub data OnlyPaused { reason: Text, paused_since: Moment? }
+
+// The pause comes first, so that it holds whatever else fails, and so that no later run can finish
+// the rotation between the reading and the withdrawal.
+pub fn roll_back(servers: Servers, name: Str, account: Account) -> Snapshot {
+  record_pause(servers, name)
+  key_id = key_to_withdraw(observe(servers, name, account))
+  outcome = servers.config.withdraw(name, key_id) catch e {
+    fail error.other("can't record that {key_id} is withdrawn: {e}")
+  }
+
+  log_outcome(name, "withdrew {key_id}", outcome)
+  advance(servers, name, account)
+}
+
+fn key_to_withdraw(seen: Snapshot) -> Text {
+  reason: Text = match stage.of(seen) {
+    :rotating(pair) | :rolling_back(pair, _) => {
+      if seen.is_stored(pair.old_key) { return pair.new_key.id }
+      "the old key {pair.old_key.id} isn't stored"
+    }
+    :unstored(pair) => "the new key {pair.new_key.id} isn't stored"
+    :single(_) | :unmanaged => "there's no rotation"
+  }
+
+  fail OnlyPaused { reason, paused_since: seen.configured.paused_since }
+}
+
 // Takes every step that's safe now, and returns how that leaves the account.
 pub fn advance(servers: Servers, name: Str, account: Account) -> Snapshot {
   claim before observe(_, asked, listed) { asked == name and identical(listed, account) }
