@@ -127,6 +127,11 @@ fn FakeAccount.revoke_key(edit self, id: Str, now: Moment) -> FakeResponse {
     expect not @is_paused() and not @configured.withdrawn.has(@keys[0].id)
     expect @configured.consumers.all((name, _) => has_moved(name, revoked, @keys[0]))
     expect @configured.keys.get(@keys[0].id) == :stored and now - @keys[0].created_at >= 24h * 8
+  } else if @configured.withdrawn.get(id) is some(requested) {
+    expect now - requested >= 24h * 8
+    expect @listed.all(
+      (name, _) => not revoked.last_used.has(name) or has_moved(name, revoked, @keys[0])
+    )
   } else {
     expect @configured.keys.get(id) == :lost
   }
@@ -272,6 +277,10 @@ pub fn Servers.use_key(edit self, caller: Str, key_id: Str, now: Moment) {
   edit key = @accounts["billing"].keys.first_where(key => key.id == key_id)
     else panic("a caller was cut off")
   key.last_used[caller] = now
+}
+
+pub fn Servers.forget_uses(edit self, caller: Str) {
+  for edit key in @accounts["billing"].keys { key.last_used.retain((other, _) => other != caller) }
 }
 
 pub fn Servers.run_consumers(edit self, names: [Text], now: Moment) {

@@ -911,6 +911,79 @@ test "a refused consumer doesn't block a rollback, and every command but status 
   })
 }
 
+// The rollback was 9 days ago, and all three used k1 a minute ago.
+fn roll_trio_back() {
+  settle_trio_on_new_key()
+  _ = run_command("rollback billing")
+  wait(9 * day)
+  Peers.run_consumers(trio, Clock.now() - 1m)
+}
+
+test "a finished rollback leaves the account paused, and resume starts afresh if the key is due" {
+  scene(main, () => {
+    roll_trio_back()
+    ran = run_command("advance --json")
+    expect ran.stderr == "billing: revoked k2\n" and ran.exit_code == 0
+    expect outline(ran) == ["settled"] and Peers.paused_since() is not none
+
+    expect run_command("resume billing").exit_code == 0
+    expect Peers.live_ids() == ["k1", "k3"] and Peers.assigned_ids() == ["k3", "k1", "k1"]
+  })
+}
+
+test "a key that isn't due is replaced after a rollback only if start has asked" {
+  scene(main, () => {
+    roll_trio_back()
+    patient = Account { consumers: Peers.accounts["billing"].listed, rotate_after_days: 3650 }
+    write_file("inventory.json", json.encode(Inventory {
+      accounts: Map.of_pairs([("billing", patient)]),
+    }))
+
+    has_asked = each(false, true)
+    if has_asked {
+      expect run_command("start billing").stderr
+        == "billing: a rollback has to finish first\nbilling: revoked k2\n"
+    }
+
+    expect run_command("resume billing").exit_code == 0
+    expect Peers.live_ids().join(" ") == if has_asked { "k1 k3" } else { "k1" }
+  })
+}
+
+test "only those who have or use the withdrawn key hold up a rollback's end" {
+  scene(main, () => {
+    roll_trio_back()
+    now = Clock.now()
+    var holdup: Str? = none
+    match each(0..5) {
+      0 => Peers.use_key("10.0.0.9", "k1", now - 1h)
+      1 => {
+        Peers.assign_by_hand("batch", "k1", now - 100 * day)
+        Peers.forget_uses("batch")
+      }
+      2 => {
+        Peers.use_key("10.0.0.9", "k2", now - 3 * day)
+        holdup = "! 10.0.0.9 unknown_caller"
+      }
+      3 => {
+        Peers.use_key("web", "k2", now - 12h)
+        holdup = "! web still_on_new_key"
+      }
+      else => {
+        Peers.assign_by_hand("ghost", "k2", now)
+        holdup = "! ghost unlisted"
+      }
+    }
+
+    ran = run_command("advance --json")
+    if holdup is some(expected) {
+      expect outline(ran) == ["rolling_back", expected] and ran.stderr == "" and ran.exit_code == 1
+    } else {
+      expect ran.stderr == "billing: revoked k2\n" and ran.exit_code == 0
+    }
+  })
+}
+
 // ## Secrecy
 
 test "a key's value goes to the configuration server and nowhere else" {

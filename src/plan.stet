@@ -9,6 +9,7 @@ pub type Step =
   | retire(key_id: Text)
   | write_off(key_id: Text)
   | clear(key_id: Text)
+  | discard(key_id: Text)
 
 pub Step is Shown {
   fn text(self) -> LogLine {
@@ -19,6 +20,7 @@ pub Step is Shown {
       :retire(key_id) => "revoke the old key {key_id}"
       :write_off(key_id) => "write off {key_id} as lost"
       :clear(key_id) => "revoke the lost key {key_id}"
+      :discard(key_id) => "revoke the withdrawn key {key_id}"
     }
   }
 }
@@ -103,6 +105,8 @@ pub fn next_step(seen: Snapshot) -> Step? {
     :single(key) => step_for_single(seen, key)
     :rotating(pair) if not seen.is_paused() and is_finished(seen, pair) => :retire(pair.old_key.id)
     :rotating(pair) => step_for_rotating(seen, pair)
+    :rolling_back(pair, requested) if is_rolled_back(seen, pair, requested) =>
+      :discard(pair.new_key.id)
     :rolling_back(pair, _) => step_for_rolling_back(seen, pair)
     :unstored(pair) => step_for_unstored(seen, pair)
     :unmanaged => none
@@ -263,4 +267,15 @@ fn step_for_rolling_back(seen: Snapshot, pair: Pair) -> Step? {
   riskiest_first =
     consumers_without(seen, pair.old_key).sorted_by(name => -seen.account.consumers[name].risk.rank)
   assignment(seen, pair.old_key, riskiest_first)
+}
+
+pub fn is_rolled_back(seen: Snapshot, pair: Pair, requested: Moment) -> Bool {
+  quiet_period = seen.account.quiet_period()
+  watched = seen.watched_until()
+
+  not seen.is_usage_stale()
+    and seen.account.consumers.all((name, _) => stage.is_back(seen, pair, name))
+    and seen.configured.consumers.all((_, assigned) => assigned.key_id != pair.new_key.id)
+    and watched - requested >= quiet_period
+    and pair.new_key.last_used.all((_, used) => watched - used >= quiet_period)
 }

@@ -1,5 +1,5 @@
 import ./samples {
-  all_switched, assign, before_rotation, days_ago, now, switch, use_key, with_new_key,
+  all_back, all_switched, assign, before_rotation, days_ago, now, switch, use_key, with_new_key,
   with_unstored_key, with_withdrawn_key,
 }
 
@@ -268,5 +268,33 @@ test "a withdrawn key isn't handed out, nor the old one retired, even if that's 
   var seen = all_switched()
   seen.configured.withdrawn["k2"] = now
   if each(false, true) { assign(edit seen, "docs", each("k0", "k1"), now) }
+  expect next_step(seen) is none
+}
+
+test "a withdrawn key is revoked after 8 silent days, whoever else has or uses the old one" {
+  var seen = all_back()
+  if each(false, true) { seen.configured.paused_since = now }
+  if each(false, true) { seen.issued.keys.reverse() }
+  use_key(edit seen, "10.0.0.9", "k1", now)
+  use_key(edit seen, "10.0.0.9", "k2", days_ago(8))
+  assign(edit seen, "ghost", each("k0", "k1"), now)
+  expect next_step(seen) == :discard("k2")
+}
+
+test "any one thing that's missing keeps a withdrawn key live" {
+  var seen = all_back()
+  too_recent = each(days_ago(8) + 1s, days_ago(-9000))
+  match each(0..9) {
+    0 => seen.configured.withdrawn["k2"] = too_recent
+    1 => use_key(edit seen, each("docs", "10.0.0.9"), "k2", too_recent)
+    2 => assign(edit seen, "ghost", "k2", days_ago(100))
+    3 => assign(edit seen, "docs", "k1", now)
+    4 => seen.account.quiet_days = 9
+    5 => seen.account.consumers["docs"].runs = :monthly
+    6 => seen.now -= 1s
+    7 => seen.issued.usage_through -= 1s
+    else => seen.now += 6h + 1s
+  }
+
   expect next_step(seen) is none
 }

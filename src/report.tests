@@ -191,6 +191,26 @@ test "once an allowance and a quiet period have passed, a rotation ends or needs
   expect of_snapshot("billing", seen).needs_attention != (plan.next_step(seen) == :retire("k1"))
 }
 
+test "once an allowance and a quiet period have passed, a rollback ends or needs attention" (
+  runs: Cadence,
+  extra: Minutes,
+  old_key_silence: Minutes,
+  new_key_silence: Minutes,
+) {
+  var seen = all_back()
+  seen.account.consumers.retain((name, _) => name == "docs")
+  seen.account.consumers["docs"].runs = runs
+  for edit key in seen.issued.keys { key.last_used.clear() }
+
+  given = now - seen.account.quiet_period() - runs.allowance - 1m * extra
+  seen.issued.keys[1].created_at = given - 24h
+  seen.configured.withdrawn["k2"] = given
+  assign(edit seen, "docs", "k1", given)
+  use_key(edit seen, "docs", "k1", now - 1m * old_key_silence)
+  use_key(edit seen, "docs", "k2", now - 1m * new_key_silence)
+  expect of_snapshot("billing", seen).needs_attention != (plan.next_step(seen) == :discard("k2"))
+}
+
 test "a consumer that only one of the inventory and the configuration server has needs attention" {
   var seen = all_switched()
   _ = seen.configured.consumers.swap_remove("docs")

@@ -213,7 +213,7 @@ fn take_step(servers: Servers, name: Str, step: Step, edit refused: Map<Text, Re
       outcome = servers.config.write_off(name, key_id) catch e { fail step_error(step, e) }
       log_outcome(name, "wrote off {key_id} as lost", outcome)
     }
-    :retire(key_id) | :clear(key_id) => {
+    :retire(key_id) | :clear(key_id) | :discard(key_id) => {
       outcome = servers.issuer.revoke(name, key_id) catch e { fail step_error(step, e) }
       log_outcome(name, "revoked {key_id}", outcome)
     }
