@@ -984,6 +984,26 @@ test "only those who have or use the withdrawn key hold up a rollback's end" {
   })
 }
 
+test "if the old key is revoked during a rollback, the withdrawn one is handed out and is due" {
+  scene(main, () => {
+    roll_trio_back()
+    Peers.revoke_by_hand("k1")
+    ran = run_command("advance")
+    expect Peers.live_ids() == ["k2"] and Peers.assigned_ids() == ["k2", "k2", "k2"]
+    expect ran.exit_code == 0
+      and ran.stdout.contains("due for rotation now, because it was withdrawn")
+
+    expect run_command("resume billing").exit_code == 0
+    expect Peers.live_ids() == ["k2", "k3"] and Peers.assigned_ids() == ["k3", "k2", "k2"]
+
+    // A second rollback doesn't make the first one forgotten.
+    expect run_command("rollback billing").exit_code == 0
+    wait(9 * day)
+    Peers.run_consumers(trio, Clock.now())
+    expect run_command("resume billing").exit_code == 0 and Peers.live_ids() == ["k2", "k4"]
+  })
+}
+
 // ## Secrecy
 
 test "a key's value goes to the configuration server and nowhere else" {

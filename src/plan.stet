@@ -133,7 +133,8 @@ fn step_for_single(seen: Snapshot, key: Key) -> Step? {
 
   if seen.is_paused() { return none }
 
-  is_due = seen.now - key.created_at >= 24h * seen.account.rotate_after_days
+  is_due =
+    seen.is_withdrawn(key) or seen.now - key.created_at >= 24h * seen.account.rotate_after_days
   if is_due or seen.configured.replace == key.id { :create(key.id) } else { none }
 }
 

@@ -171,11 +171,17 @@ pub fn of_failure(account: Str, message: Str, paused_since: Moment? = none) -> R
 
 fn of_single(account: Str, seen: Snapshot, key: Key) -> Report {
   stranded = plan.consumers_without(seen, key)
+  due: Text = if seen.is_withdrawn(key) {
+    "now, because it was withdrawn"
+  } else {
+    "at {shown(plan.due_at(seen, key))}"
+  }
+
   Report {
     account,
     phase: :settled,
     needs_attention: not stranded.is_empty(),
-    summary: "{key.id} is the only live key, and is due for rotation at {shown(plan.due_at(seen, key))}",
+    summary: "{key.id} is the only live key, and is due for rotation {due}",
     holdups: stranded.map(name => entry(seen, Holdup { name, reason: :no_live_key })),
   }
 }

@@ -44,6 +44,8 @@ pub fn Snapshot.is_assigned(self, consumer: Str, key: Key) -> Bool {
 
 pub fn Snapshot.is_stored(self, key: Key) -> Bool { @configured.keys.get(key.id) == :stored }
 
+pub fn Snapshot.is_withdrawn(self, key: Key) -> Bool { @configured.withdrawn.has(key.id) }
+
 pub fn Snapshot.is_paused(self) -> Bool { @configured.paused_since is not none }
 
 pub fn Snapshot.is_live(self, key_id: Str) -> Bool { @issued.keys.any(key => key.id == key_id) }
