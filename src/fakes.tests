@@ -27,6 +27,10 @@ pub data FakeAccount {
   listed: Map<Text, Consumer>,       // as in the inventory, to check the order of risk
   refusals: Map<Text, u16> = Map(),  // the status for any assignment to one of these consumers
   refused: List<Text> = [],          // the consumer of each call that got such a status
+
+  // A run that began before a pause or a rollback may finish its step. While this is set, the calls
+  // aren't checked, so the test has to check how things end.
+  has_earlier_run: Bool = false,
 }
 
 // Everyone has k1, whose value isn't stored.
@@ -103,7 +107,7 @@ pub const value_prefix = "s3cr3t"
 fn value_of(id: Str) -> Text { "{value_prefix}-{id}" }
 
 fn FakeAccount.create_key(edit self, request: PeerRequest) -> FakeResponse {
-  expect not @is_paused()
+  expect @has_earlier_run or not @is_paused()
   if @keys.size == 2 { return FakeResponse { status: 409 } }
 
   @keys_made += 1
@@ -118,6 +122,8 @@ fn FakeAccount.create_key(edit self, request: PeerRequest) -> FakeResponse {
 fn FakeAccount.revoke_key(edit self, id: Str, now: Moment) -> FakeResponse {
   revoked =
     @keys.remove(@keys.find_where(key => key.id == id) else return FakeResponse { status: 404 })
+
+  if @has_earlier_run { return FakeResponse { status: 204 } }
 
   // Nobody is cut off: every consumer has the key that's left, and nobody has used this one lately.
   expect @keys.size == 1
@@ -198,8 +204,16 @@ fn FakeAccount.assign_key(edit self, name: Str, request: PeerRequest) -> FakeRes
   }
 
   key_id = request.text_at("key_id")
+  if not @has_earlier_run { @check_assignment(name, key_id) }
+  if @configured.consumers.get(name)?.key_id != key_id {
+    @configured.consumers[name] = Assignment { key_id, since: request.at }
+  }
 
-  // A consumer only gets a key that works, and only in its turn unless it has no live key.
+  FakeResponse { status: 204 }
+}
+
+// A consumer only gets a key that works, and only in its turn unless it has no live key.
+fn FakeAccount.check_assignment(self, name: Str, key_id: Str) {
   key = @keys.first_where(key => key.id == key_id) else panic("a dead key was assigned")
   expect @configured.keys.get(key_id) == :stored
   rank = @listed.get(name)?.risk.rank else panic("there's no such consumer")
@@ -219,12 +233,6 @@ fn FakeAccount.assign_key(edit self, name: Str, request: PeerRequest) -> FakeRes
       )
     }
   }
-
-  if @configured.consumers.get(name)?.key_id != key_id {
-    @configured.consumers[name] = Assignment { key_id, since: request.at }
-  }
-
-  FakeResponse { status: 204 }
 }
 
 // ## What a test can do to the billing account

@@ -1004,6 +1004,92 @@ test "if the old key is revoked during a rollback, the withdrawn one is handed o
   })
 }
 
+// ## Requests among other runs and faults
+
+test "a run that read the account just before a pause finishes that step, and takes no other" {
+  scene(main, () => {
+    list_trio()
+    earlier = copy Peers.accounts["billing"]
+    _ = run_command("pause billing")
+    Peers.accounts["billing"].has_earlier_run = true
+    Peers.rewind_until_read(earlier)
+    expect run_command("advance").stderr.lines()
+      == ["billing: created k2 to replace k1", "billing: stored k2"]
+  })
+}
+
+test "a rollback that races an advance, or another rollback, leaves everyone on the old key" {
+  scene(main, () => {
+    switch_trio()
+    Peers.assign_by_hand("pay", "k1", Clock.now())
+    commands: [Str] = ["rollback billing", each("advance", "rollback billing")]
+    Peers.accounts["billing"].has_earlier_run = commands[1] == "advance"
+    runs = simulate(only: [], () => tasks.map_index(2, i => run_command(commands[i])))
+    expect Peers.assigned_ids() == ["k1", "k1", "k1"] and runs[0].exit_code == 0
+    expect Peers.live_ids() == ["k1", "k2"] and Peers.withdrawn().keys() == ["k2"]
+  })
+}
+
+test "a rollback that races the old key's revocation leaves everyone on a live key" {
+  scene(main, () => {
+    settle_trio_on_new_key()
+    Peers.accounts["billing"].has_earlier_run = true
+    commands: [Str] = ["rollback billing", "advance"]
+    _ = simulate(only: [], () => tasks.map_index(2, i => run_command(commands[i])))
+    oldest = Peers.live_ids()[0]
+    expect Peers.assigned_ids() == [oldest, oldest, oldest] and Peers.paused_since() is not none
+  })
+}
+
+test "whatever fails during a rollback, it's recorded or reported, and a second try finishes it" {
+  scene(main, () => {
+    settle_trio_on_new_key()
+    ran = simulate(() => run_command("rollback billing"))
+    if ran.exit_code != 0 { expect run_command("rollback billing").exit_code == 0 }
+    expect Peers.assigned_ids() == ["k1", "k1", "k1"]
+
+    wait(9 * day)
+    Peers.run_consumers(trio, Clock.now())
+    expect run_command("advance").exit_code == 0 and Peers.live_ids() == ["k1"]
+  })
+}
+
+type Request = advance | start | pause | resume | rollback
+type Action = run(Request) | consumers_run | day_passes | nine_days_pass
+type Actions = List<Action> where it.size <= 16
+
+// The fakes check the rules at each call.
+test "after any series of commands, a resumed account settles on a key that wasn't withdrawn" (
+  actions: Actions,
+) {
+  scene(main, () => {
+    if each(false, true) { switch_trio() } else { list_trio() }
+    var is_paused = false
+    for action in actions {
+      match action {
+        :run(request) => {
+          _ = run_command("{request.name} billing")
+          is_paused = request is :pause | :rollback or (is_paused and request is not :resume)
+        }
+        :consumers_run => Peers.run_consumers(trio, Clock.now())
+        :day_passes => wait(day)
+        :nine_days_pass => wait(9 * day)
+      }
+
+      expect (Peers.paused_since() is not none) == is_paused
+    }
+
+    for _ in 0..7 {
+      wait(9 * day)
+      Peers.run_consumers(trio, Clock.now())
+      expect run_command("resume billing").exit_code == 0
+      if Peers.live_ids().size == 1 { break }
+    }
+
+    expect Peers.live_ids() is [id] and not Peers.withdrawn().has(id)
+  })
+}
+
 // ## Secrecy
 
 test "a key's value goes to the configuration server and nowhere else" {

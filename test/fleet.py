@@ -73,6 +73,21 @@ for name, listed in shared.consumers.items():
     expected = "k3" if name in shared.refused else "k4" if listed["risk"] == "low" else "k2"
     assert shared.assigned[name]["key_id"] == expected, name
 
+# That rotation is paused and rolled back. Its key is revoked, and another is made on resuming.
+shared.refused = set()
+assert "start asked for k2 to be replaced" in keyturn("pause", "shared", exit_code=1)
+pass_days(7)
+paused_since = shared.paused_since
+[held] = json.loads(keyturn("rollback", "shared", "--json", exit_code=1))
+assert held["phase"] == "rolling_back" and held["paused_since"] and shared.paused_since == paused_since
+assert not any(each["needs_attention"] for each in held["holdups"])
+assert all(each["key_id"] == "k2" for each in shared.assigned.values())
+pass_days(9)
+assert "the pause is over 14 days old" in keyturn("advance", "shared", exit_code=1)
+assert list(shared.keys) == ["k2"]
+keyturn("resume", "shared", "team-0", exit_code=0)
+assert list(shared.keys) == ["k2", "k5"]
+
 
 # A reply that claims to be huge is refused for its size, before any memory is set aside for it.
 def claim_huge_reply(handler):
