@@ -132,6 +132,30 @@ fn unlisted_consumers(seen: Snapshot, new_key: Key) -> List<Holdup> {
 
 // Those who keep a withdrawn key from being revoked.
 pub fn of_rollback(seen: Snapshot, pair: Pair) -> List<Holdup> {
+  proved require pair.old_key.id != pair.new_key.id
+
+  // Whoever holds up the rollback is named, and nobody else. Just those who are stuck are marked.
+  claim every name: Text {
+    if rules.holds_up_rollback(seen, pair.old_key, pair.new_key, name) {
+      any holdup in result { holdup.name == name }
+    }
+  }
+
+  claim every holdup in result {
+    rules.holds_up_rollback(seen, pair.old_key, pair.new_key, holdup.name)
+      and holdup.reason is not :refused(_)
+      and needs_attention(holdup.reason)
+        == rules.is_stuck_in_rollback(seen, pair.old_key, pair.new_key, holdup.name)
+  }
+
+  // Apart from stale usage and the request's age, a rollback waits exactly when somebody is named.
+  claim if seen.configured.withdrawn.get(pair.new_key.id) is some(requested) {
+    plan.is_rolled_back(seen, pair, requested)
+      == (result.is_empty()
+        and not seen.is_usage_stale()
+        and seen.watched_until() - requested >= seen.account.quiet_period())
+  }
+
   quiet_period = seen.account.quiet_period()
   known = seen.account.consumers.filter_map((name, consumer) => {
     Holdup { name, reason: try reason_in_rollback(seen, pair, quiet_period, name, consumer) }
@@ -142,7 +166,13 @@ pub fn of_rollback(seen: Snapshot, pair: Pair) -> List<Holdup> {
     Holdup { name, reason: :unlisted(pair.new_key.id) }
   })
 
-  known + unknown_callers(seen, pair.new_key, quiet_period) + unlisted
+  found = known + unknown_callers(seen, pair.new_key, quiet_period) + unlisted
+  prove if found.first() is some(holdup) {
+    rules.holds_up_rollback(seen, pair.old_key, pair.new_key, holdup.name)
+      and not rules.is_undone(seen, pair.old_key, pair.new_key)
+  }
+
+  found
 }
 
 fn reason_in_rollback(
@@ -152,6 +182,15 @@ fn reason_in_rollback(
   name: Str,
   consumer: Consumer,
 ) -> Reason? {
+  proved require pair.old_key.id != pair.new_key.id and quiet_period == seen.account.quiet_period()
+  proved require seen.account.consumers.get(name) is some(listed) and identical(listed, consumer)
+  claim (result is not none) == rules.holds_up_rollback(seen, pair.old_key, pair.new_key, name)
+  claim if result is some(reason) {
+    reason is not :refused(_)
+      and needs_attention(reason)
+        == rules.is_stuck_in_rollback(seen, pair.old_key, pair.new_key, name)
+  }
+
   if stage.is_back(seen, pair, name) and not pair.new_key.last_used.has(name) { return none }
 
   match try reason_for(seen, pair.new_key, pair.old_key, quiet_period, name, consumer) {

@@ -31,6 +31,7 @@ claim before config_server.ConfigServer.assign(
   last rotation.observe(_, observed) returned seen
     and observed == account
     and rules.may_assign(seen, consumer, key_id)
+    and rules.respects_my_requests(seen, consumer, key_id)
 }
 
 claim before config_server.ConfigServer.write_off(_, account, key_id) inside rotation.advance {
@@ -42,8 +43,11 @@ claim before config_server.ConfigServer.write_off(_, account, key_id) inside rot
 claim before issuer.Issuer.revoke(_, account, key_id) inside rotation.advance {
   last rotation.observe(_, observed) returned seen
     and observed == account
-    and (rules.may_retire(seen, key_id) or rules.may_clear(seen, key_id))
+    and (rules.may_retire(seen, key_id)
+      or rules.may_clear(seen, key_id)
+      or rules.may_discard(seen, key_id))
     and rules.cuts_nobody_off(seen, key_id)
+    and not rules.is_fallback(seen, key_id)
 }
 
 // One free place isn't used twice, even after a call that may or may not have filled it.
@@ -66,6 +70,13 @@ claim before config_server.ConfigServer.request_replacement(
   last rotation.observe(_, observed) returned seen
     and observed == account
     and any key in seen.issued.keys { key.id == key_id and rules.is_outgoing(seen, key) }
+}
+
+// A key is withdrawn only by `rollback`, and only if there's a stored old key to go back to.
+claim before config_server.ConfigServer.withdraw(_, account, key_id) inside rotation.roll_back {
+  last rotation.observe(_, observed) returned seen
+    and observed == account
+    and any key in seen.issued.keys { key.id == key_id and rules.may_withdraw(seen, key) }
 }
 
 // Apart from the two reads, the calls above are the only ones that reach a server.
@@ -141,12 +152,31 @@ fn chosen_accounts(command: Command, known: Inventory) -> List<Text> {
 }
 
 fn handle(command: Command, servers: Servers, name: Str, account: Account) -> Report {
-  // `status` changes nothing, since every change is made inside one of these two.
+  // `status` changes nothing, since every change is made inside one of these.
   claim before rotation.advance(_, asked, listed) {
     command is not :status(_) and asked == name and identical(listed, account)
   }
 
   claim before rotation.start(_, asked, _) { command is :start(_) and asked == name }
+  claim before rotation.roll_back(_, asked, _) { command is :rollback(_) and asked == name }
+  claim before config_server.ConfigServer.pause(_, asked) {
+    command is :pause(_) | :rollback(_) and asked == name
+  }
+
+  claim before config_server.ConfigServer.resume(_, asked) {
+    command is :resume(_) and asked == name
+  }
+
+  // A request is recorded before any step is taken, and a pause before anything is read.
+  claim before rotation.observe {
+    command is not :pause(_) | :rollback(_) or config_server.ConfigServer.pause returned _
+  }
+
+  claim before rotation.advance {
+    (command is not :resume(_) or config_server.ConfigServer.resume returned _)
+      and (command is not :rollback(_) or config_server.ConfigServer.withdraw returned _)
+  }
+
   claim command is :status(_) or if succeeds { rotation.advance returned _ }
   claim command is not :start(_) or if succeeds { rotation.start returned _ }
 

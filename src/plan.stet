@@ -32,10 +32,17 @@ pub fn next_step(seen: Snapshot) -> Step? {
     every name in names { rules.may_assign(seen, name, key_id) }
   }
 
+  claim if result is some(:assign(key_id, names)) {
+    every name in names { rules.respects_my_requests(seen, name, key_id) }
+  }
+
   claim if result is some(:retire(key_id)) { rules.may_retire(seen, key_id) }
   claim if result is some(:write_off(key_id)) { rules.may_write_off(seen, key_id) }
   claim if result is some(:clear(key_id)) { rules.may_clear(seen, key_id) }
-  claim if result is some(:retire(key_id) | :clear(key_id)) { rules.cuts_nobody_off(seen, key_id) }
+  claim if result is some(:discard(key_id)) { rules.may_discard(seen, key_id) }
+  claim if result is some(:retire(key_id) | :clear(key_id) | :discard(key_id)) {
+    rules.cuts_nobody_off(seen, key_id) and not rules.is_fallback(seen, key_id)
+  }
 
   // A key that's due is replaced, once any consumer that lacks it has been given it.
   claim if seen.issued.keys is [key] and rules.may_create(seen, key.id) {
@@ -56,8 +63,8 @@ pub fn next_step(seen: Snapshot) -> Step? {
   // My program isn't left on a dead key while either key of its rotation could be given to it.
   claim if result is none
       and seen.issued.keys is [first, second]
-      and (rules.is_rotation(seen, first, second) or rules.is_rotation(seen, second, first))
-      and any key in seen.issued.keys { seen.configured.keys.get(key.id) == :stored } {
+      and (rules.has_key_to_give(seen, first, second)
+        or rules.has_key_to_give(seen, second, first)) {
     every name, _ in seen.account.consumers {
       seen.refused.has(name) or not rules.is_on_dead_key(seen, name)
     }
@@ -97,8 +104,13 @@ pub fn next_step(seen: Snapshot) -> Step? {
     if rules.may_retire(seen, key.id) { result == :retire(key.id) }
   }
 
-  claim if stage.of(seen) is :rotating(pair) and is_finished(seen, pair) {
+  claim if stage.of(seen) is :rotating(pair) and not seen.is_paused() and is_finished(seen, pair) {
     result is some(:retire(key_id)) and key_id == pair.old_key.id
+  }
+
+  // Nor does a finished rollback leave its withdrawn one.
+  claim every key in seen.issued.keys {
+    if rules.may_discard(seen, key.id) { result == :discard(key.id) }
   }
 
   match stage.of(seen) {
@@ -271,6 +283,10 @@ fn step_for_rolling_back(seen: Snapshot, pair: Pair) -> Step? {
 }
 
 pub fn is_rolled_back(seen: Snapshot, pair: Pair, requested: Moment) -> Bool {
+  claim if seen.configured.withdrawn.get(pair.new_key.id) == requested {
+    result == rules.is_undone(seen, pair.old_key, pair.new_key)
+  }
+
   quiet_period = seen.account.quiet_period()
   watched = seen.watched_until()
 

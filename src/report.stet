@@ -33,11 +33,12 @@ pub data Entry {
 
 Entry is Json  // A missing risk or owner is left out, and isn't null.
 
-// The report asks for attention just when the account needs it, and lists any refusals and any
-// rotation's holdups.
+// The report asks for attention just when the account needs it, gives any pause, and lists any
+// refusals and any rotation's or rollback's holdups.
 pub spec fn describes(report: Report, seen: Snapshot) -> Bool {
   report.phase is not :failed
     and report.needs_attention == rules.needs_a_person(seen)
+    and report.paused_since == seen.configured.paused_since
     and lists_refusals(report.holdups, seen)
     and covers_any_rotation(report.holdups, seen)
 }
@@ -65,6 +66,10 @@ spec fn covers_any_rotation(entries: [Entry], seen: Snapshot) -> Bool {
 spec fn covers_rotation(entries: [Entry], seen: Snapshot, old_key: Key, new_key: Key) -> Bool {
   if rules.is_rolling_out(seen, old_key, new_key) {
     return lists_holdups(entries, seen, old_key, new_key)
+  }
+
+  if rules.is_rolling_back(seen, old_key, new_key) {
+    return lists_rollback_holdups(entries, seen, old_key, new_key)
   }
 
   if rules.is_rotation(seen, old_key, new_key) { lists_dependents(entries, seen, new_key) }
@@ -98,6 +103,24 @@ spec fn lists_holdups(entries: [Entry], seen: Snapshot, old_key: Key, new_key: K
     }
 }
 
+spec fn lists_rollback_holdups(
+  entries: [Entry],
+  seen: Snapshot,
+  old_key: Key,
+  new_key: Key,
+) -> Bool {
+  (every name: Text {
+    if rules.holds_up_rollback(seen, old_key, new_key, name) {
+      any held in entries { held.name == name }
+    }
+  })
+    and every held in entries {
+      seen.refused.has(held.name)
+        or (rules.holds_up_rollback(seen, old_key, new_key, held.name)
+          and held.needs_attention == rules.is_stuck_in_rollback(seen, old_key, new_key, held.name))
+    }
+}
+
 pub fn of_snapshot(account: Str, seen: Snapshot) -> Report {
   claim result.account == account and describes(result, seen)
 
@@ -110,7 +133,10 @@ pub fn of_snapshot(account: Str, seen: Snapshot) -> Report {
   }
 
   prove report.account == account and report.phase is not :failed
-  prove (report.needs_attention or seen.is_usage_stale() or not seen.refused.is_empty())
+  prove (report.needs_attention
+      or seen.is_usage_stale()
+      or not seen.refused.is_empty()
+      or rules.is_pause_a_worry(seen))
     == rules.needs_a_person(seen)
   prove covers_any_rotation(report.holdups, seen)
   report.holdups = with_refusals(seen, report.holdups)
@@ -135,6 +161,8 @@ const max_pause_days = 14
 
 // A pause may have been forgotten, or be keeping a leaked key live.
 fn pause_warnings(seen: Snapshot) -> List<Text> {
+  claim result.is_empty() != rules.is_pause_a_worry(seen)
+
   since = seen.configured.paused_since else return []
   var warnings = List<Text>()
   if seen.now - since > 24h * max_pause_days {
@@ -233,6 +261,11 @@ fn of_rotating(account: Str, seen: Snapshot, pair: Pair) -> Report {
 }
 
 fn of_rolling_back(account: Str, seen: Snapshot, pair: Pair, requested: Moment) -> Report {
+  proved require pair.old_key.id != pair.new_key.id
+  claim lists_rollback_holdups(result.holdups, seen, pair.old_key, pair.new_key)
+  claim every held in result.holdups { held.reason != "refused" }
+  claim result.needs_attention == rules.is_rollback_stuck(seen, pair.old_key, pair.new_key)
+
   known = seen.account.consumers
   back = known.count((name, _) => stage.is_back(seen, pair, name))
   entries = holdups.of_rollback(seen, pair).map(holdup => entry(seen, holdup, :back))

@@ -126,6 +126,8 @@ pub fn roll_back(servers: Servers, name: Str, account: Account) -> Snapshot {
 }
 
 fn key_to_withdraw(seen: Snapshot) -> Text {
+  claim succeeds == any key in seen.issued.keys { rules.may_withdraw(seen, key) }
+
   reason: Text = match stage.of(seen) {
     :rotating(pair) | :rolling_back(pair, _) => {
       if seen.is_stored(pair.old_key) { return pair.new_key.id }
@@ -141,7 +143,13 @@ fn key_to_withdraw(seen: Snapshot) -> Text {
 // Takes every step that's safe now, and returns how that leaves the account.
 pub fn advance(servers: Servers, name: Str, account: Account) -> Snapshot {
   claim before observe(_, asked, listed) { asked == name and identical(listed, account) }
-  claim if succeeds { last observe returned seen and identical(result, seen) }
+  claim if succeeds {
+    last observe(_, observed) returned seen
+      and observed == name
+      and identical(seen.account, account)
+      and identical(result, seen)
+  }
+
   claim if succeeds { plan.next_step(result) is none }
 
   // A change that fails isn't passed over.

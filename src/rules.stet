@@ -14,10 +14,20 @@ pub spec fn is_rotation(seen: Snapshot, old_key: Key, new_key: Key) -> Bool {
     and not was_made_to_replace(old_key, new_key)
 }
 
-// The new key's value is stored too, so it can be handed out.
+// The new key's value is stored too, and it hasn't been withdrawn, so it can be handed out.
 pub spec fn is_rolling_out(seen: Snapshot, old_key: Key, new_key: Key) -> Bool {
-  is_rotation(seen, old_key, new_key) and seen.configured.keys.get(new_key.id) == :stored
+  is_rotation(seen, old_key, new_key)
+    and seen.configured.keys.get(new_key.id) == :stored
+    and not seen.configured.withdrawn.has(new_key.id)
 }
+
+pub spec fn is_rolling_back(seen: Snapshot, old_key: Key, new_key: Key) -> Bool {
+  is_rotation(seen, old_key, new_key)
+    and seen.configured.keys.get(new_key.id) == :stored
+    and seen.configured.withdrawn.has(new_key.id)
+}
+
+pub spec fn is_paused(seen: Snapshot) -> Bool { seen.configured.paused_since is not none }
 
 pub spec fn was_made_to_replace(key: Key, other: Key) -> Bool {
   key.label is some(label) and is_label_for(label, other)
@@ -33,11 +43,23 @@ pub spec fn is_outgoing(seen: Snapshot, key: Key) -> Bool {
   any new_key in seen.issued.keys { is_rotation(seen, key, new_key) }
 }
 
-// The key to replace is the only live one, and it's due or a person has asked to replace it.
+// The key that `rollback` is about: the new one of a rotation whose two keys are both stored.
+pub spec fn may_withdraw(seen: Snapshot, new_key: Key) -> Bool {
+  any old_key in seen.issued.keys {
+    is_rotation(seen, old_key, new_key)
+      and seen.configured.keys.get(old_key.id) == :stored
+      and seen.configured.keys.get(new_key.id) == :stored
+  }
+}
+
+// There's no pause, and the key to replace is the only live one. It's due, it was withdrawn, or a
+// person has asked to replace it.
 pub spec fn may_create(seen: Snapshot, replaced_id: Str) -> Bool {
   [key] = seen.issued.keys else return false
   key.id == replaced_id
+    and not is_paused(seen)
     and (seen.now - key.created_at >= 24h * seen.account.rotate_after_days
+      or seen.configured.withdrawn.has(key.id)
       or seen.configured.replace == key.id)
 }
 
@@ -60,7 +82,14 @@ spec fn has_key(seen: Snapshot, name: Str, key_id: Str) -> Bool {
   seen.configured.consumers.get(name) is some(assignment) and assignment.key_id == key_id
 }
 
+// Either of a rotation's keys can be handed out if it's stored, unless it's a withdrawn new one.
+pub spec fn has_key_to_give(seen: Snapshot, old_key: Key, new_key: Key) -> Bool {
+  is_rolling_out(seen, old_key, new_key)
+    or (is_rotation(seen, old_key, new_key) and seen.configured.keys.get(old_key.id) == :stored)
+}
+
 // A consumer gets the new key in its turn. Before that, it only gets a key if it has no live one.
+// Nobody's turn comes during a pause, and in a rollback everyone gets the old key.
 spec fn should_get(
   seen: Snapshot,
   old_key: Key,
@@ -70,9 +99,10 @@ spec fn should_get(
   key_id: Str,
 ) -> Bool {
   if not is_rotation(seen, old_key, new_key) { return false }
+  if is_rolling_back(seen, old_key, new_key) { return key_id == old_key.id }
 
   is_new_stored = seen.configured.keys.get(new_key.id) == :stored
-  if is_new_stored and all_below_have_moved(seen, old_key, new_key, risk) {
+  if is_new_stored and not is_paused(seen) and all_below_have_moved(seen, old_key, new_key, risk) {
     return key_id == new_key.id
   }
 
@@ -129,8 +159,10 @@ spec fn is_unused(seen: Snapshot, key: Key) -> Bool {
     and every _, assignment in seen.configured.consumers { assignment.key_id != key.id }
 }
 
-// The key is the old one of a rotation, and the new one has taken its place.
+// The key is the old one of a rotation that isn't paused, and the new one has taken its place.
 pub spec fn may_retire(seen: Snapshot, key_id: Str) -> Bool {
+  if is_paused(seen) { return false }
+
   [first, second] = seen.issued.keys else return false
   (first.id == key_id and is_rolling_out(seen, first, second) and is_replaced(seen, first, second))
     or (second.id == key_id
@@ -159,6 +191,36 @@ pub spec fn has_moved(seen: Snapshot, old_key: Key, new_key: Key, name: Str) -> 
   assignment.key_id == new_key.id
     and assignment.since <= used_new
     and if old_key.last_used.get(name) is some(used_old) { used_old < used_new }
+}
+
+// The key is the withdrawn one of a rollback, and the old one has taken its place again.
+pub spec fn may_discard(seen: Snapshot, key_id: Str) -> Bool {
+  [first, second] = seen.issued.keys else return false
+  (second.id == key_id and is_rolling_back(seen, first, second) and is_undone(seen, first, second))
+    or (first.id == key_id
+      and is_rolling_back(seen, second, first)
+      and is_undone(seen, second, first))
+}
+
+pub spec fn is_undone(seen: Snapshot, old_key: Key, new_key: Key) -> Bool {
+  requested = seen.configured.withdrawn.get(new_key.id) else return false
+  (every name, _ in seen.account.consumers { is_back(seen, old_key, new_key, name) })
+    and (every _, assignment in seen.configured.consumers { assignment.key_id != new_key.id })
+    and is_long_past(seen, requested)
+    and is_silent(seen, new_key)
+    and usage_is_recent(seen)
+}
+
+// The consumer has the old key. Either it has used that since it was last given it and after any
+// use of the new one, or it has had it since before the new one was made and never used that.
+spec fn is_back(seen: Snapshot, old_key: Key, new_key: Key, name: Str) -> Bool {
+  assignment = seen.configured.consumers.get(name) else return false
+  if assignment.key_id != old_key.id { return false }
+  if assignment.since < new_key.created_at and not new_key.last_used.has(name) { return true }
+
+  used_old = old_key.last_used.get(name) else return false
+  assignment.since <= used_old
+    and if new_key.last_used.get(name) is some(used_new) { used_new < used_old }
 }
 
 // This covers known and unknown callers alike.
@@ -221,6 +283,12 @@ pub spec fn holds_up(seen: Snapshot, old_key: Key, new_key: Key, name: Str) -> B
     or (seen.configured.consumers.get(name) is some(had) and had.key_id != new_key.id)
 }
 
+pub spec fn holds_up_rollback(seen: Snapshot, old_key: Key, new_key: Key, name: Str) -> Bool {
+  has_key(seen, name, new_key.id)
+    or has_used_lately(seen, new_key, name)
+    or (seen.account.consumers.has(name) and not is_back(seen, old_key, new_key, name))
+}
+
 // Such a consumer or caller keeps a key that wasn't stored from being cleared.
 pub spec fn may_depend_on(seen: Snapshot, key: Key, name: Str) -> Bool {
   has_key(seen, name, key.id) or key.last_used.has(name)
@@ -239,9 +307,22 @@ pub spec fn is_stuck(seen: Snapshot, old_key: Key, new_key: Key, name: Str) -> B
     or (watched >= due and not has_moved(seen, old_key, new_key, name))
 }
 
-// Usage is stale, a consumer was refused, the live keys aren't one key or one rotation, or time
-// alone won't mend something.
+// The same for a rollback, with the keys' roles swapped. Nobody there has a turn to wait for.
+pub spec fn is_stuck_in_rollback(seen: Snapshot, old_key: Key, new_key: Key, name: Str) -> Bool {
+  has_key(seen, name, new_key.id) or is_stuck(seen, new_key, old_key, name)
+}
+
+// The pause is over 14 days old, or a key that `start` asked to replace is live.
+pub spec fn is_pause_a_worry(seen: Snapshot) -> Bool {
+  since = seen.configured.paused_since else return false
+  seen.now - since > 24h * 14 or (seen.configured.replace is some(key_id) and is_live(seen, key_id))
+}
+
+// A pause is a worry, usage is stale, a consumer was refused, the live keys aren't one key or one
+// rotation, or time alone won't mend something.
 pub spec fn needs_a_person(seen: Snapshot) -> Bool {
+  if is_pause_a_worry(seen) { return true }
+
   not usage_is_recent(seen) or not seen.refused.is_empty() or match seen.issued.keys {
     [key] => any name, _ in seen.account.consumers { not has_key(seen, name, key.id) }
     [first, second] if is_rotation(seen, first, second) => is_stalled(seen, first, second)
@@ -252,7 +333,15 @@ pub spec fn needs_a_person(seen: Snapshot) -> Bool {
 
 spec fn is_stalled(seen: Snapshot, old_key: Key, new_key: Key) -> Bool {
   if seen.configured.keys.get(new_key.id) != :stored { return not is_unused(seen, new_key) }
+  if seen.configured.withdrawn.has(new_key.id) { return is_rollback_stuck(seen, old_key, new_key) }
   is_anyone_stuck(seen, old_key, new_key)
+}
+
+pub spec fn is_rollback_stuck(seen: Snapshot, old_key: Key, new_key: Key) -> Bool {
+  any name: Text {
+    holds_up_rollback(seen, old_key, new_key, name)
+      and is_stuck_in_rollback(seen, old_key, new_key, name)
+  }
 }
 
 pub spec fn is_anyone_stuck(seen: Snapshot, old_key: Key, new_key: Key) -> Bool {
@@ -280,6 +369,27 @@ spec fn has_used_another(seen: Snapshot, caller: Str, key_id: Str, since: Moment
   any key in seen.issued.keys {
     key.id != key_id and key.last_used.get(caller) is some(used) and used > since
   }
+}
+
+// I withdrew a key, and both it and the one that it was to replace are live.
+spec fn have_rolled_back(seen: Snapshot, old_id: Str, new_id: Str) -> Bool {
+  [first, second] = seen.issued.keys else return false
+  seen.configured.withdrawn.has(new_id)
+    and ((first.id == old_id and second.id == new_id and was_made_to_replace(second, first))
+      or (second.id == old_id and first.id == new_id and was_made_to_replace(first, second)))
+}
+
+// I rolled back to this key, so it has to stay.
+pub spec fn is_fallback(seen: Snapshot, key_id: Str) -> Bool {
+  any key in seen.issued.keys { have_rolled_back(seen, key_id, key.id) }
+}
+
+// This isn't a key that I've rolled back from. And if I've paused, either my program has no live
+// key or I'm rolling back to this one.
+pub spec fn respects_my_requests(seen: Snapshot, name: Str, key_id: Str) -> Bool {
+  has_live_key = seen.configured.consumers.get(name) is some(had) and is_live(seen, had.key_id)
+  (every key in seen.issued.keys { not have_rolled_back(seen, key.id, key_id) })
+    and (seen.configured.paused_since is none or not has_live_key or is_fallback(seen, key_id))
 }
 
 // My program is assigned a key that the issuer doesn't list.
