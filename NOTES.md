@@ -19,6 +19,7 @@
 11. The withdrawn key isn't revoked by a rollback while anyone has it, or has used it in the quiet
     period.
 12. While I've paused, only a rollback moves a program that has a live key.
+13. A run for my team never moves another team's program off a live key.
 
 ## Other rules
 - A consumer is overdue if it hasn't used the new key within its allowance: 1 hour if it runs always,
@@ -110,7 +111,23 @@
 - If a person removes the old key's record from the configuration server during a rollback, neither key
   can be handed out, and whoever lacks the old one is marked.
 
+## Running for one team
+- The order of risk, the quiet period and every revocation are judged by the whole account (rules 1,
+  2, 5, 6 and 11). So a team's consumer waits for less risky ones of other teams, and any team's run
+  revokes a key once everyone's work is finished, or clears a lost one.
+- Another team's consumer that's assigned a dead key gets the key that a run without `--owner` would
+  give it (rule 9), so that two teams' runs agree. That's logged as usual. One with no assignment is
+  left alone.
+- If that assignment is refused, it's left out of the holdups, and doesn't need attention or affect the
+  exit code. A note counts such refusals. Any other failure of it is the account's failure.
+- When other teams' consumers hold up a rotation, a rollback or the clearing of a lost key, a note says
+  how many (rule 7), and doesn't name them.
+- The note "advance will …" gives the next step of a run for the same team. The other notes are about
+  the whole account, so the one about a key's latest use may name another team's consumer.
+
 ## Limits
+- A consumer with no `owner` is moved off a live key only by a run without `--owner`. Until then it
+  holds up its account, and any riskier consumer.
 - A run that's already under way when a request is recorded may finish the step that it's on.
 - The servers have to speak API.md. It relies on the issuer refusing a third key, and on the
   configuration server having a write that succeeds only once.
