@@ -125,13 +125,18 @@ pub fn next_step(seen: Snapshot) -> Step? {
   }
 }
 
-// A consumer that has been refused isn't tried again in the same run, with either key.
+// A consumer that has been refused isn't tried again in the same run, with either key. Another
+// team's is left to that team, unless it's down.
+fn may_move(seen: Snapshot, name: Str) -> Bool {
+  not seen.refused.has(name) and (not seen.is_in_other_team(name) or seen.is_on_dead_key(name))
+}
+
 fn assignment(seen: Snapshot, key: Key, candidates: [Text]) -> Step? {
   claim every name in candidates {
-    seen.refused.has(name) or (result is some(:assign(_, names)) and names.has(name))
+    not may_move(seen, name) or (result is some(:assign(_, names)) and names.has(name))
   }
 
-  consumers = candidates.filter(name => not seen.refused.has(name))
+  consumers = candidates.filter(name => may_move(seen, name))
   if consumers.is_empty() { none } else { :assign(key.id, consumers) }
 }
 

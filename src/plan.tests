@@ -1,6 +1,6 @@
 import ./samples {
-  all_back, all_switched, assign, before_rotation, days_ago, now, switch, use_key, with_new_key,
-  with_unstored_key, with_withdrawn_key,
+  all_back, all_switched, assign, before_rotation, days_ago, for_payments, now, switch, use_key,
+  with_new_key, with_unstored_key, with_withdrawn_key,
 }
 
 test "a key is replaced when it's due, or sooner if a person asks" {
@@ -297,4 +297,74 @@ test "any one thing that's missing keeps a withdrawn key live" {
   }
 
   expect next_step(seen) is none
+}
+
+// ## One team
+
+test "a team's run moves only consumers whose owner is exactly that team" {
+  var seen = for_payments(with_new_key())
+  expect next_step(seen) == :assign("k2", ["preview"])
+  seen.account.consumers["docs"].owner = each("Payments", "payments ", "pay", "")
+  expect next_step(seen) == :assign("k2", ["preview"])
+  seen.account.consumers["docs"].owner = "payments"
+  expect next_step(seen) == :assign("k2", ["preview", "docs"])
+}
+
+test "a team's consumer waits for less risky ones of other teams" {
+  var seen = for_payments(with_new_key())
+  switch(edit seen, "preview")
+  for name in ["docs", "invoices"] {
+    expect next_step(seen) is none
+    switch(edit seen, name)
+  }
+
+  expect next_step(seen) == :assign("k2", ["checkout"])
+}
+
+test "a team's run revokes a key only once the other teams have finished with it too" {
+  (finished, step, from, to) = each(
+    (all_switched(), Step.retire("k1"), "k1", "k2"),
+    (all_back(), Step.discard("k2"), "k2", "k1"),
+  )
+  var seen = for_payments(finished)
+  expect next_step(seen) == step
+
+  other = each("invoices", "docs")
+  match each(0..4) {
+    0 => assign(edit seen, other, from, days_ago(20))
+    1 => assign(edit seen, other, to, now)
+    2 => use_key(edit seen, other, from, days_ago(8) + 1s)
+    else => seen.account.consumers[other].runs = :monthly
+  }
+
+  expect next_step(seen) is none
+}
+
+test "a team's run clears a lost key, unless another team has used it" {
+  var seen = for_payments(with_unstored_key())
+  expect next_step(seen) == :write_off("k2")
+  use_key(edit seen, "invoices", "k2", now)
+  expect next_step(seen) is none
+}
+
+test "in any stage, another team's consumer is served if it's on a dead key, and not if it has none" {
+  var seen = for_payments(each(before_rotation(), with_unstored_key(), with_new_key(), all_back()))
+  seen.configured.keys["k1"] = :stored
+  if each(false, true) { seen.configured.paused_since = now }
+  assign(edit seen, "invoices", "k0", now)
+  expect next_step(seen) == :assign("k1", ["invoices"])
+
+  _ = seen.configured.consumers.swap_remove("invoices")
+  expect not (next_step(seen) is some(:assign(_, names)) and names.has("invoices"))
+}
+
+test "another team's consumer on a dead key gets the key that its own team would give it" {
+  var seen = for_payments(with_new_key())
+  if each(false, true) { seen.configured.keys["k1"] = :stored }
+  assign(edit seen, "docs", "k0", now)
+  expect next_step(seen) == :assign("k2", ["docs", "preview"])
+}
+
+test "a team's run rolls back just its own consumers, riskiest first" {
+  expect next_step(for_payments(with_withdrawn_key())) == :assign("k1", ["checkout", "preview"])
 }

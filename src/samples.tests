@@ -45,6 +45,14 @@ pub fn with_unstored_key() -> Snapshot {
   seen
 }
 
+// The run is for payments, which has checkout and preview. finance has invoices. docs has no owner.
+pub fn for_payments(take seen: Snapshot) -> Snapshot {
+  seen.team = "payments"
+  seen.account.consumers["preview"].owner = "payments"
+  seen.account.consumers["invoices"].owner = "finance"
+  seen
+}
+
 pub fn assign(edit seen: Snapshot, consumer: Str, key_id: Str, since: Moment) {
   seen.configured.consumers[consumer] = Assignment { key_id, since }
 }

@@ -35,7 +35,13 @@ pub data Snapshot {
   issued: Issued,
   configured: Configured,
   now: Moment,
+  team: Text? = none,                   // the owner that this run is for, if it isn't for everyone
   refused: Map<Text, Refusal> = Map(),  // the consumers that have been refused a key in this run
+}
+
+// Somebody who isn't in the inventory could be anyone's, so doesn't count as another team's.
+pub fn Snapshot.is_in_other_team(self, name: Str) -> Bool {
+  @team is not none and @account.consumers.get(name) is some(consumer) and consumer.owner != @team
 }
 
 pub fn Snapshot.is_assigned(self, consumer: Str, key: Key) -> Bool {
