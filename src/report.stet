@@ -140,7 +140,11 @@ pub fn of_snapshot(account: Str, seen: Snapshot) -> Report {
     == rules.needs_a_person(seen)
   prove covers_any_rotation(report.holdups, seen)
   report.holdups = with_refusals(seen, report.holdups)
-  if not seen.refused.is_empty() { report.needs_attention = true }
+  if seen.refused.any((name, _) => not seen.is_in_other_team(name)) {
+    report.needs_attention = true
+  }
+
+  report.notes += other_refusal_notes(seen)
   if seen.is_usage_stale() {
     report.needs_attention = true
     report.notes.push(
@@ -182,9 +186,15 @@ fn with_refusals(seen: Snapshot, entries: [Entry]) -> List<Entry> {
   claim lists_refusals(result, seen)
   claim if covers_any_rotation(entries, seen) { covers_any_rotation(result, seen) }
 
-  refusals =
-    seen.refused.map((name, status) => entry(seen, Holdup { name, reason: :refused(status) }))
-  refusals + entries.filter(held => not seen.refused.has(held.name))
+  refusals = seen.refused.map((name, status) => Holdup { name, reason: :refused(status) })
+  entries_for_team(seen, refusals) + entries.filter(held => not seen.refused.has(held.name))
+}
+
+// These aren't among the holdups, and a later `status` can't show them.
+fn other_refusal_notes(seen: Snapshot) -> List<Text> {
+  count = seen.refused.count((name, _) => seen.is_in_other_team(name))
+  if count == 0 { return [] }
+  ["the configuration server refused a live key to {count.with_noun("consumer")} of other teams"]
 }
 
 pub fn of_failure(account: Str, message: Str, paused_since: Moment? = none) -> Report {
@@ -198,7 +208,8 @@ pub fn of_failure(account: Str, message: Str, paused_since: Moment? = none) -> R
 }
 
 fn of_single(account: Str, seen: Snapshot, key: Key) -> Report {
-  stranded = plan.consumers_without(seen, key)
+  stranded = plan.consumers_without(seen, key).map(name => Holdup { name, reason: :no_live_key })
+  entries = entries_for_team(seen, stranded)
   due: Text = if seen.is_withdrawn(key) {
     "now, because it was withdrawn"
   } else {
@@ -208,9 +219,9 @@ fn of_single(account: Str, seen: Snapshot, key: Key) -> Report {
   Report {
     account,
     phase: :settled,
-    needs_attention: not stranded.is_empty(),
+    needs_attention: not entries.is_empty(),
     summary: "{key.id} is the only live key, and is due for rotation {due}",
-    holdups: stranded.map(name => entry(seen, Holdup { name, reason: :no_live_key })),
+    holdups: entries,
   }
 }
 
@@ -218,8 +229,9 @@ fn of_unstored(account: Str, seen: Snapshot, key: Key) -> Report {
   claim lists_dependents(result.holdups, seen, key)
   claim every held in result.holdups { held.reason != "refused" }
 
-  is_in_use = plan.is_in_use(seen, key)
-  summary = if is_in_use {
+  found = holdups.of_unstored(seen, key)
+  entries = entries_for_team(seen, found)
+  summary = if plan.is_in_use(seen, key) {
     "{key.id} is in use, but the configuration server lacks its value"
   } else {
     "{key.id} was created but not stored, and counts as lost from {shown(plan.lost_at(key))}"
@@ -228,10 +240,10 @@ fn of_unstored(account: Str, seen: Snapshot, key: Key) -> Report {
   Report {
     account,
     phase: :unstored,
-    needs_attention: is_in_use,
+    needs_attention: not entries.is_empty(),
     summary,
-    holdups: holdups.of_unstored(seen, key).map(holdup => entry(seen, holdup)),
-    notes: [usage_note(key)] + lag_notes(seen, plan.lost_at(key)),
+    holdups: entries,
+    notes: other_team_notes(seen, found) + [usage_note(key)] + lag_notes(seen, plan.lost_at(key)),
   }
 }
 
@@ -241,8 +253,9 @@ fn of_rotating(account: Str, seen: Snapshot, pair: Pair) -> Report {
   claim result.needs_attention == rules.is_anyone_stuck(seen, pair.old_key, pair.new_key)
 
   known = seen.account.consumers
-  switched = known.count((name, _) => stage.has_switched(seen, pair, name))
-  entries = holdups.of(seen, pair).map(holdup => entry(seen, holdup))
+  switched = progress(seen, name => stage.has_switched(seen, pair, name))
+  found = holdups.of(seen, pair)
+  entries = entries_for_team(seen, found)
 
   var silent_from = pair.new_key.created_at
   for _, used in pair.old_key.last_used { silent_from = max(silent_from, used) }
@@ -254,9 +267,9 @@ fn of_rotating(account: Str, seen: Snapshot, pair: Pair) -> Report {
     account,
     phase: :rotating,
     needs_attention: entries.any(held => held.needs_attention),
-    summary: "replacing {pair.old_key.id} with {pair.new_key.id}, {switched} of {known.size} switched",
+    summary: "replacing {pair.old_key.id} with {pair.new_key.id}, {switched} switched",
     holdups: marked_first(entries),
-    notes: revocation_notes(seen, pair.old_key, silent_from),
+    notes: other_team_notes(seen, found) + revocation_notes(seen, pair.old_key, silent_from),
   }
 }
 
@@ -266,9 +279,9 @@ fn of_rolling_back(account: Str, seen: Snapshot, pair: Pair, requested: Moment) 
   claim every held in result.holdups { held.reason != "refused" }
   claim result.needs_attention == rules.is_rollback_stuck(seen, pair.old_key, pair.new_key)
 
-  known = seen.account.consumers
-  back = known.count((name, _) => stage.is_back(seen, pair, name))
-  entries = holdups.of_rollback(seen, pair).map(holdup => entry(seen, holdup, :back))
+  back = progress(seen, name => stage.is_back(seen, pair, name))
+  found = holdups.of_rollback(seen, pair)
+  entries = entries_for_team(seen, found, :back)
 
   var silent_from = requested
   for _, used in pair.new_key.last_used { silent_from = max(silent_from, used) }
@@ -277,10 +290,38 @@ fn of_rolling_back(account: Str, seen: Snapshot, pair: Pair, requested: Moment) 
     account,
     phase: :rolling_back,
     needs_attention: entries.any(held => held.needs_attention),
-    summary: "rolling back from {pair.new_key.id} to {pair.old_key.id}, {back} of {known.size} back",
+    summary: "rolling back from {pair.new_key.id} to {pair.old_key.id}, {back} back",
     holdups: marked_first(entries),
-    notes: revocation_notes(seen, pair.new_key, silent_from),
+    notes: other_team_notes(seen, found) + revocation_notes(seen, pair.new_key, silent_from),
   }
+}
+
+// How many of the team's consumers are done, as in "1 of 2".
+fn progress(seen: Snapshot, is_done: fn(Str) -> Bool) -> Text {
+  known = seen.account.consumers
+  done = known.count((name, _) => not seen.is_in_other_team(name) and is_done(name))
+  total = known.count((name, _) => not seen.is_in_other_team(name))
+  "{done} of {total}"
+}
+
+fn entries_for_team(
+  seen: Snapshot,
+  found: [Holdup],
+  direction: Direction = :forward,
+) -> List<Entry> {
+  found.filter_map(holdup => {
+    if seen.is_in_other_team(holdup.name) { return none }
+    entry(seen, holdup, direction)
+  })
+}
+
+// Without this, a team's report could show a wait and no reason for it.
+fn other_team_notes(seen: Snapshot, found: [Holdup]) -> List<Text> {
+  left_out = found.filter(holdup => seen.is_in_other_team(holdup.name))
+  if left_out.is_empty() { return [] }
+
+  count = Set.of(left_out.map(holdup => holdup.name)).size
+  ["it waits for {count.with_noun("consumer")} of other teams, which status lists without --owner"]
 }
 
 fn marked_first(entries: [Entry]) -> List<Entry> {

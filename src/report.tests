@@ -1,7 +1,7 @@
 import ./inventory { Cadence }
 import ./samples {
-  all_back, all_switched, assign, before_rotation, days_ago, now, use_key, with_new_key,
-  with_unstored_key,
+  all_back, all_switched, assign, before_rotation, days_ago, for_payments, now, use_key,
+  with_new_key, with_unstored_key, with_withdrawn_key,
 }
 import ./snapshot { Fate }
 
@@ -279,4 +279,93 @@ test "the text has a line for each account, holdup and note, whatever they hold"
   }
 
   expect lines.size == at
+}
+
+// ## One team
+
+const waits_for_one = "  it waits for 1 consumer of other teams, which status lists without --owner"
+
+test "a team's report counts and lists its own consumers, and says that it waits for others" {
+  expect printed(for_payments(with_new_key())) == [
+    "billing: replacing k1 with k2, 0 of 2 switched",
+    "  - preview (low, payments) waits its turn for the new key",
+    "  - checkout (critical, payments) waits its turn for the new key",
+    "  it waits for 2 consumers of other teams, which status lists without --owner",
+    "  k1 stays live until at least 2027-02-07T00:00:00Z",
+    "  advance will give k2 to preview",
+  ]
+}
+
+test "a rollback that's stuck on another team says so, and doesn't need attention" {
+  var seen = for_payments(all_back())
+  assign(edit seen, each("invoices", "docs"), "k2", now)
+  expect printed(seen) == [
+    "billing: rolling back from k2 to k1, 2 of 2 back",
+    waits_for_one,
+    "  k2 stays live until at least 2027-03-01T00:00:00Z",
+  ]
+}
+
+test "another team's consumer that both has and has used an unstored key is counted once" {
+  var seen = for_payments(with_unstored_key())
+  assign(edit seen, "invoices", "k2", now)
+  use_key(edit seen, "invoices", "k2", now)
+  expect printed(seen) == [
+    "billing: k2 is in use, but the configuration server lacks its value",
+    waits_for_one,
+    "  k2 was last used by invoices at 2027-03-01T00:00:00Z",
+  ]
+}
+
+test "a refusal of another team's consumer is only a note" {
+  var seen = for_payments(before_rotation())
+  seen.account.rotate_after_days = 121
+  assign(edit seen, "invoices", "k0", now)
+  seen.refused["invoices"] = 403
+  expect printed(seen) == [
+    "billing: k1 is the only live key, and is due for rotation at 2027-03-02T00:00:00Z",
+    "  the configuration server refused a live key to 1 consumer of other teams",
+  ]
+}
+
+test "what could be anyone's needs every team's attention" {
+  var seen = for_payments(all_switched())
+  expect not of_snapshot("billing", seen).needs_attention
+  match each(0..5) {
+    0 => use_key(edit seen, "10.0.0.9", "k1", now)
+    1 => assign(edit seen, "ghost", "k1", now)
+    2 => seen.configured.paused_since = days_ago(15)
+    3 => seen.now += 7h
+    else => seen.issued.keys[1].label = none
+  }
+
+  expect of_snapshot("billing", seen).needs_attention
+}
+
+type KeyId = k0 | k1 | k2
+type Age = Int where 0 <= it <= 10
+type Event = given(Holder, KeyId, Age) | used(Holder, KeyId, Age)
+
+test "in any stage, a team's holdups are the whole account's, less other teams' consumers" (
+  events: List<Event>,
+) {
+  var seen = for_payments(
+    each(before_rotation(), with_unstored_key(), all_switched(), with_withdrawn_key(), all_back())
+  )
+  for event in events {
+    match event {
+      :given(holder, key, age) => assign(edit seen, holder.name, key.name, days_ago(age))
+      :used(holder, key, age) => if seen.is_live(key.name) {
+        use_key(edit seen, holder.name, key.name, days_ago(age))
+      }
+    }
+  }
+
+  report = of_snapshot("billing", seen)
+  whole = of_snapshot("billing", Snapshot { ..seen, team: none })
+  kept = whole.holdups.filter(held => held.name is not "invoices" | "docs")
+  expect report.phase == whole.phase and report.holdups == kept
+  expect report.needs_attention == kept.any(held => held.needs_attention)
+  expect report.notes.any(note => note.contains("of other teams"))
+    == (kept != whole.holdups and whole.phase is not :settled)
 }
