@@ -235,6 +235,14 @@ fn FakeAccount.check_assignment(self, name: Str, key_id: Str) {
   }
 }
 
+// Each account has these consumers, all on k1, which is stored.
+pub fn Servers.start_over_from(edit self, known: inventory.Inventory) {
+  for name, account in known.accounts {
+    @accounts[name] = account_of(account.consumers)
+    @accounts[name].configured.keys["k1"] = :stored
+  }
+}
+
 // ## What a test can do to the billing account
 
 pub fn Servers.start_over_with(edit self, listed: Map<Text, Consumer>) {

@@ -97,6 +97,10 @@ pub fn parse(source: [u8]) -> Inventory {
   inventory
 }
 
+pub fn Account.has_consumer_of(self, team: Str) -> Bool {
+  @consumers.any((_, consumer) => consumer.owner == team)
+}
+
 // How long a key has to go unused before it counts as silent.
 pub fn Account.quiet_period(self) -> Duration {
   claim result >= 24h * 8 and result >= 24h * @quiet_days

@@ -103,6 +103,7 @@ const accounts_at_once = 8
 data Options {
   inventory: cli.File?,  // the accounts and their consumers (default: inventory.json)
   json: Bool,            // print the report as JSON
+  owner: Text?,          // run status or advance for just this team's consumers
   command: Command,
 }
 
@@ -116,7 +117,9 @@ type Command =
 
 type Names = List<Text> where it.size > 0
 
-Options is cli.Cli { inventory as "-i --inventory FILE", command as "COMMAND" }
+Options is cli.Cli {
+  inventory as "-i --inventory FILE", owner as "--owner NAME", command as "COMMAND"
+}
 
 fn load_inventory(path: Path) -> Inventory {
   source = io.read(path) catch e { fail error.other("can't read the inventory: {e}") }
@@ -124,7 +127,7 @@ fn load_inventory(path: Path) -> Inventory {
 }
 
 // Returns each account that the command is about, once.
-fn chosen_accounts(command: Command, known: Inventory) -> List<Text> {
+fn chosen_accounts(command: Command, team: Text?, known: Inventory) -> List<Text> {
   claim if succeeds {
     every name in result { known.accounts.has(name) }
   }
@@ -132,7 +135,7 @@ fn chosen_accounts(command: Command, known: Inventory) -> List<Text> {
   claim if succeeds {
     every name: Text {
       result.has(name) == match command {
-        :status([]) | :advance([]) => known.accounts.has(name)
+        :status([]) | :advance([]) => rules.concerns(known, team, name)
         :status(names) | :advance(names) => names.has(name)
         :start(names) | :pause(names) | :resume(names) | :rollback(names) => names.has(name)
       }
@@ -144,14 +147,45 @@ fn chosen_accounts(command: Command, known: Inventory) -> List<Text> {
     :start(names) | :pause(names) | :resume(names) | :rollback(names) => names[..]
   }
 
-  if named.first_where(name => not known.accounts.has(name)) is some(name) {
-    fail error.other("the inventory has no account {name}")
+  covered = if team is some(owner) {
+    accounts_of_team(command, owner, known)
+  } else {
+    known.accounts.keys()
   }
 
-  if named.is_empty() { known.accounts.keys() } else { Set.of(named).keys() }
+  for name in named {
+    account = known.accounts.get(name) else fail error.other("the inventory has no account {name}")
+    if team is some(owner) and not account.has_consumer_of(owner) {
+      fail error.other("account {name} has no consumer whose owner is {owner}")
+    }
+  }
+
+  if named.is_empty() { covered } else { Set.of(named).keys() }
 }
 
-fn handle(command: Command, servers: Servers, name: Str, account: Account) -> Report {
+// Fails if the command can't be run for one team, or the team has no consumer.
+fn accounts_of_team(command: Command, team: Str, known: Inventory) -> List<Text> {
+  if whole_account_command(command) is some(word) {
+    fail error.other("--owner can't be used with {word}, which is about a whole account")
+  }
+
+  names = known.accounts.keys().filter(name => known.accounts[name].has_consumer_of(team))
+  if names.is_empty() {
+    fail error.other("the inventory has no consumer whose owner is {team}")
+  }
+
+  names
+}
+
+table whole_account_command(command: Command) -> Str? {
+  :status(_) or :advance(_) => none
+  :start(_)                 => "start"
+  :pause(_)                 => "pause"
+  :resume(_)                => "resume"
+  :rollback(_)              => "rollback"
+}
+
+fn handle(command: Command, servers: Servers, name: Str, account: Account, team: Text?) -> Report {
   // `status` changes nothing, since every change is made inside one of these.
   claim before rotation.advance(_, asked, listed) {
     command is not :status(_) and asked == name and identical(listed, account)
@@ -181,7 +215,7 @@ fn handle(command: Command, servers: Servers, name: Str, account: Account) -> Re
   claim command is not :start(_) or if succeeds { rotation.start returned _ }
 
   // `status` tries no assignment, so it has no refusal to report.
-  claim before rotation.observe(_, _, _, refused) {
+  claim before rotation.observe(_, _, _, _, refused) {
     command is not :status(_) or refused.is_empty()
   }
 
@@ -195,8 +229,8 @@ fn handle(command: Command, servers: Servers, name: Str, account: Account) -> Re
   }
 
   seen = match command {
-    :status(_) => rotation.observe(servers, name, account)
-    :advance(_) => rotation.advance(servers, name, account)
+    :status(_) => rotation.observe(servers, name, account, team)
+    :advance(_) => rotation.advance(servers, name, account, team)
     :start(_) => rotation.start(servers, name, account)
     :pause(_) => rotation.pause(servers, name, account)
     :resume(_) => rotation.resume(servers, name, account)
@@ -206,7 +240,13 @@ fn handle(command: Command, servers: Servers, name: Str, account: Account) -> Re
   report.of_snapshot(name, seen)
 }
 
-fn report_on(command: Command, servers: Servers, name: Str, account: Account) -> Report {
+fn report_on(
+  command: Command,
+  servers: Servers,
+  name: Str,
+  account: Account,
+  team: Text?,
+) -> Report {
   claim before handle(given, _, asked, listed) {
     identical(given, command) and asked == name and identical(listed, account)
   }
@@ -215,7 +255,7 @@ fn report_on(command: Command, servers: Servers, name: Str, account: Account) ->
   claim result.account == name
   claim (result.phase is :failed) == (handle failed _)
 
-  handle(command, servers, name, account) catch e {
+  handle(command, servers, name, account, team) catch e {
     match e {
       error.Error(cause) => report.of_failure(name, cause.operator_message())
       rotation.OnlyPaused(only) =>
@@ -229,7 +269,7 @@ fn run(options: Options) -> List<Report> {
   claim if fails { report_on never called }
 
   // The accounts are chosen by the command that was given, from the whole inventory.
-  claim before chosen_accounts(command, known) {
+  claim before chosen_accounts(command, _, known) {
     identical(command, options.command)
       and any load_inventory returned loaded { identical(known, loaded) }
   }
@@ -255,11 +295,11 @@ fn run(options: Options) -> List<Report> {
   }
 
   known = load_inventory(options.inventory?.path() else "inventory.json")
-  names = chosen_accounts(options.command, known)
+  names = chosen_accounts(options.command, options.owner, known)
   servers = Servers { issuer: issuer.connect(), config: config_server.connect() }
   tasks.map(names, max_tasks: accounts_at_once, name => {
     account = known.accounts.get(name) else panic("only accounts in the inventory are chosen")
-    report_on(options.command, servers, name, account)
+    report_on(options.command, servers, name, account, options.owner)
   })
 }
 

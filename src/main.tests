@@ -1090,6 +1090,173 @@ test "after any series of commands, a resumed account settles on a key that wasn
   })
 }
 
+// ## One team
+
+const teams_json = """
+  \{"accounts": \{
+    "billing": \{"consumers": \{
+      "web": \{"risk": "low", "runs": "always", "owner": "shop"},
+      "feed": \{"risk": "low", "runs": "always", "owner": "data"},
+      "pay": \{"risk": "critical", "runs": "always", "owner": "shop"}}},
+    "search": \{"consumers": \{"crawl": \{"risk": "low", "runs": "always", "owner": "data"}}}}}
+  """
+
+// In both accounts, k1 is stored and due.
+fn list_teams() {
+  write_file("inventory.json", teams_json)
+  Peers.start_over_from(inventory.parse(teams_json))
+}
+
+// These consumers use k1, are given k2 by the command, and use that.
+fn switch_by(command: Str, names: [Text]) {
+  Peers.run_consumers(names, Clock.now())
+  expect run_command(command).exit_code == 0
+  wait(1m)
+  Peers.run_consumers(names, Clock.now())
+}
+
+test "a mistake with --owner stops the run before the servers' settings are read" {
+  scene(main, () => {
+    list_teams()
+    write_file("bad.json", teams_json.replace(`"crawl": {"risk": "low"`, `"crawl": {"risk": "lo"`))
+    (arguments, message) = each(
+      ("shop start billing", "used with start"),
+      ("shop pause billing", "used with pause"),
+      ("shop resume billing", "used with resume"),
+      ("shop rollback billing", "used with rollback"),
+      ("Shop rollback ledger", "used with rollback"),
+      ("Shop status", "the inventory has no consumer whose owner is Shop"),
+      ("Shop advance billing", "the inventory has no consumer whose owner is Shop"),
+      ("'' advance", `the inventory has no consumer whose owner is ""`),
+      ("shop advance billing search", "account search has no consumer whose owner is shop"),
+      ("shop advance ledger", "the inventory has no account ledger"),
+      ("shop -i bad.json status", "crawl"),
+      ("shop -i bad.json rollback billing", "crawl"),
+    )
+    since = checkpoint()
+    ran = run_command(each("", "CONFIG_TOKEN= ISSUER_TOKEN= ") + "--owner {arguments}")
+    expect ran.exit_code == 2 and ran.stdout == "" and ran.stderr.contains(message)
+    expect since.outgoing_calls("").is_empty()
+  })
+}
+
+test "a team's run starts a rotation, moves its own consumers, and calls about no other account" {
+  scene(main, () => {
+    list_teams()
+    since = checkpoint()
+    ran = run_command("--owner shop advance")
+    expect ran.exit_code == 0 and Peers.assigned_ids() == ["k2", "k1", "k1"]
+    expect ran.stdout.lines() == [
+      "billing: replacing k1 with k2, 0 of 2 switched",
+      "  - web (low, shop) has the new key, and should switch by 2027-03-01T10:00:00Z",
+      "  - pay (critical, shop) waits its turn for the new key",
+      "  it waits for 1 consumer of other teams, which status lists without --owner",
+      "  k1 stays live until at least 2027-03-09T09:00:00Z",
+    ]
+    expect since.outgoing_calls("").all(call => call.contains("/accounts/billing"))
+  })
+}
+
+test "a team's run covers the accounts that are named, or else all of its own" {
+  scene(main, () => {
+    list_teams()
+    (named, billing_keys) = each(("", 2), (" search search", 1))
+    ran = run_command("--owner data advance{named}")
+    expect ran.exit_code == 0 and ran.stdout.count("0 of 1 switched") == billing_keys
+    expect Peers.live_ids().size == billing_keys and search_key_ids() == ["k1", "k2"]
+  })
+}
+
+test "a consumer whose turn has come is left to its own team" {
+  scene(main, () => {
+    list_teams()
+    switch_by("advance billing", ["web", "feed"])
+    wait(2 * day)
+    idle = run_command("--owner data advance billing --json")
+    expect idle.exit_code == 0 and idle.stderr == "" and idle.stdout.contains("1 of 1 switched")
+    expect outline(idle) == ["rotating", "- feed recently_switched"]
+    expect not idle.stdout.contains("pay")
+
+    ran = run_command("--owner shop advance")
+    expect ran.exit_code == 0 and ran.stderr == "billing: gave k2 to pay\n"
+    expect ran.stdout.contains("1 of 2 switched")
+  })
+}
+
+test "an overdue consumer needs only its own team's attention" {
+  scene(main, () => {
+    list_teams()
+    switch_by("advance billing", ["web", "feed"])
+    wait(day)
+    Peers.run_consumers(["pay"], Clock.now())
+    _ = run_command("advance billing")
+    wait(day)
+
+    own = run_command("--owner shop --json status")
+    expect outline(own) == ["rotating", "! pay overdue", "- web recently_switched"]
+    expect own.exit_code == 1
+
+    other = run_command("--owner data --json status billing")
+    expect outline(other) == ["rotating", "- feed recently_switched"]
+    expect other.exit_code == 0 and not other.stdout.contains(`"needs_attention": true`)
+  })
+}
+
+test "a team's run rolls back just its own consumers" {
+  scene(main, () => {
+    list_teams()
+    switch_by("advance billing", ["web", "feed"])
+    switch_by("advance billing", ["pay"])
+    now = Clock.now()
+    Peers.accounts["billing"].configured.paused_since = now
+    Peers.accounts["billing"].configured.withdrawn["k2"] = now
+    wait(1h)
+
+    ran = run_command("--owner shop --json advance")
+    expect ran.stderr == "billing: gave k1 to pay\nbilling: gave k1 to web\n"
+    expect Peers.assigned_ids() == ["k1", "k2", "k1"]
+    expect outline(ran) == ["rolling_back", "- web switching", "- pay switching"]
+    expect ran.exit_code == 0 and ran.stdout.contains("0 of 2 back")
+  })
+}
+
+test "a team waits for another's less risky consumer, and either team's run ends the rotation" {
+  scene(main, () => {
+    list_teams()
+    switch_by("--owner shop advance", ["web"])
+    wait(9 * day)
+    held = run_command("--owner shop advance")
+    expect held.stderr == "" and held.stdout.contains("it waits for 1 consumer of other teams")
+
+    switch_by("--owner data advance", ["feed"])
+    wait(9 * day)
+    expect run_command("--owner data advance billing").stderr == ""
+
+    switch_by("--owner shop advance", ["pay"])
+    wait(9 * day)
+    team = each("shop", "data")
+    expect run_command("--owner {team} advance billing").stderr == "billing: revoked k1\n"
+  })
+}
+
+test "a team's run tries to serve another team's consumer that's on a dead key" {
+  scene(main, () => {
+    list_teams()
+    Peers.assign_by_hand("feed", "k0", Clock.now())
+    status: u16 = each(204, 403, 401)
+    if status != 204 { Peers.refuse("feed", status) }
+
+    ran = run_command("--owner shop advance")
+    if status == 401 {
+      expect ran.exit_code == 3 and ran.stdout.starts_with("billing: failed: can't give k1 to feed")
+    } else {
+      expect Peers.assigned_ids() == ["k2", if status == 204 { "k1" } else { "k0" }, "k1"]
+      expect ran.exit_code == 0 and not ran.stdout.contains("feed")
+      expect ran.stdout.contains("refused a live key to 1 consumer") == (status == 403)
+    }
+  })
+}
+
 // ## Secrecy
 
 test "a key's value goes to the configuration server and nowhere else" {

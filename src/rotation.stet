@@ -18,6 +18,7 @@ pub fn observe(
   servers: Servers,
   name: Str,
   account: Account,
+  team: Text? = none,
   refused: Map<Text, Refusal> = Map(),
 ) -> Snapshot {
   claim before ConfigServer.configuration { Issuer.live_keys never called }
@@ -50,7 +51,7 @@ pub fn observe(
   }
 
   issued = servers.issuer.live_keys(name) catch e { fail error.other("can't read the issuer: {e}") }
-  Snapshot { account, issued, configured, now: read_clock(), refused }
+  Snapshot { account, issued, configured, now: read_clock(), team, refused }
 }
 
 // The HTTP client reads the clock too, so claims need a name for this reading of it.
@@ -141,7 +142,7 @@ fn key_to_withdraw(seen: Snapshot) -> Text {
 }
 
 // Takes every step that's safe now, and returns how that leaves the account.
-pub fn advance(servers: Servers, name: Str, account: Account) -> Snapshot {
+pub fn advance(servers: Servers, name: Str, account: Account, team: Text? = none) -> Snapshot {
   claim before observe(_, asked, listed) { asked == name and identical(listed, account) }
   claim if succeeds {
     last observe(_, observed) returned seen
@@ -178,7 +179,7 @@ pub fn advance(servers: Servers, name: Str, account: Account) -> Snapshot {
 
   var taken = List<Step>(), refused = Map<Text, Refusal>()
   loop {
-    seen = observe(servers, name, account, refused)
+    seen = observe(servers, name, account, team, refused)
     step = plan.next_step(seen) else return seen
     if taken.has(step) {
       fail error.other("the servers agreed to {step}, but don't show that they did")

@@ -1,6 +1,6 @@
 // The rules in NOTES.md, as conditions on a snapshot. Only claims use them. They call nothing of
 // the program's, so that a slip in the code can't also be a slip here.
-import ./inventory { Cadence, Risk }
+import ./inventory { Cadence, Inventory, Risk }
 import ./snapshot { Key, Snapshot }
 
 // These are the account's two live keys, and their labels leave no doubt about which is the new
@@ -261,6 +261,14 @@ spec fn longest_gap(runs: Cadence) -> Duration {
 }
 
 spec fn usage_is_recent(seen: Snapshot) -> Bool { seen.now - seen.issued.usage_through <= 6h }
+
+// ## Teams
+
+// The account is in the inventory, and the team, if there is one, has a consumer in it.
+pub spec fn concerns(known: Inventory, team: Text?, name: Str) -> Bool {
+  account = known.accounts.get(name) else return false
+  team is none or any _, consumer in account.consumers { consumer.owner == team }
+}
 
 // ## Who a rotation waits for
 
