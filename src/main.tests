@@ -1257,6 +1257,63 @@ test "a team's run tries to serve another team's consumer that's on a dead key" 
   })
 }
 
+test "two teams that run at once agree on the key for a consumer that's on a dead one" {
+  scene(main, () => {
+    list_teams()
+    _ = run_command("--owner shop advance")
+    Peers.assign_by_hand(each("feed", "pay"), "k0", Clock.now())
+    teams: [Str] = ["shop", "data"]
+    runs = simulate(
+      only: [],
+      () => tasks.map_index(2, i => run_command("--owner {teams[i]} advance billing")),
+    )
+    expect Peers.assigned_ids() == ["k2", "k2", "k1"] and runs.all(ran => ran.exit_code == 0)
+  })
+}
+
+type Team = shop | data
+type TeamAction = advance(Team) | withdraw | consumers_run | nine_days_pass
+type TeamActions = List<TeamAction> where it.size <= 12
+
+fn advance_for(team: Team) {
+  earlier = copy Peers.accounts["billing"].configured.consumers
+  expect run_command("--owner {team.name} advance billing").exit_code is 0 | 1
+  for name, assigned in earlier {
+    is_own = (name == "feed") == (team is :data)
+    expect is_own or Peers.accounts["billing"].configured.consumers[name] == assigned
+  }
+}
+
+// The fakes check the rules at each call.
+test "in any order, teams move only their own consumers, and finish the work between them" (
+  actions: TeamActions,
+) {
+  scene(main, () => {
+    list_teams()
+    everyone: List<Text> = ["web", "feed", "pay"]
+    for action in actions {
+      now = Clock.now()
+      match action {
+        :advance(team) => advance_for(team)
+        :withdraw => if Peers.live_ids() is [_, id] {
+          Peers.accounts["billing"].configured.withdrawn[id] = now
+        }
+        :consumers_run => Peers.run_consumers(everyone, now)
+        :nine_days_pass => wait(9 * day)
+      }
+    }
+
+    for turn in 0..14 {
+      wait(9 * day)
+      Peers.run_consumers(everyone, Clock.now())
+      advance_for(Team.all[turn % 2])
+      if Peers.live_ids().size == 1 { break }
+    }
+
+    expect Peers.live_ids() is [id] and id != "k1" and not Peers.withdrawn().has(id)
+  })
+}
+
 // ## Secrecy
 
 test "a key's value goes to the configuration server and nowhere else" {
