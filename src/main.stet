@@ -32,6 +32,7 @@ claim before config_server.ConfigServer.assign(
     and observed == account
     and rules.may_assign(seen, consumer, key_id)
     and rules.respects_my_requests(seen, consumer, key_id)
+    and rules.disturbs_no_other_team(seen, consumer)
 }
 
 claim before config_server.ConfigServer.write_off(_, account, key_id) inside rotation.advance {
@@ -129,9 +130,10 @@ fn load_inventory(path: Path) -> Inventory {
 // Returns each account that the command is about, once.
 fn chosen_accounts(command: Command, team: Text?, known: Inventory) -> List<Text> {
   claim if succeeds {
-    every name in result { known.accounts.has(name) }
+    every name in result { rules.concerns(known, team, name) }
   }
 
+  claim if succeeds { team is none or command is :status(_) | :advance(_) }
   claim if succeeds {
     every name: Text {
       result.has(name) == match command {
@@ -186,9 +188,11 @@ table whole_account_command(command: Command) -> Str? {
 }
 
 fn handle(command: Command, servers: Servers, name: Str, account: Account, team: Text?) -> Report {
+  proved require team is none or command is :status(_) | :advance(_)
+
   // `status` changes nothing, since every change is made inside one of these.
-  claim before rotation.advance(_, asked, listed) {
-    command is not :status(_) and asked == name and identical(listed, account)
+  claim before rotation.advance(_, asked, listed, owner) {
+    command is not :status(_) and asked == name and identical(listed, account) and owner == team
   }
 
   claim before rotation.start(_, asked, _) { command is :start(_) and asked == name }
@@ -224,6 +228,7 @@ fn handle(command: Command, servers: Servers, name: Str, account: Account, team:
     last rotation.observe(_, observed) returned seen
       and observed == name
       and identical(seen.account, account)
+      and seen.team == team
       and result.account == name
       and report.describes(result, seen)
   }
@@ -247,8 +252,9 @@ fn report_on(
   account: Account,
   team: Text?,
 ) -> Report {
-  claim before handle(given, _, asked, listed) {
-    identical(given, command) and asked == name and identical(listed, account)
+  proved require team is none or command is :status(_) | :advance(_)
+  claim before handle(given, _, asked, listed, owner) {
+    identical(given, command) and asked == name and identical(listed, account) and owner == team
   }
 
   claim every handle returned made { identical(result, made) }
@@ -268,17 +274,20 @@ fn report_on(
 fn run(options: Options) -> List<Report> {
   claim if fails { report_on never called }
 
-  // The accounts are chosen by the command that was given, from the whole inventory.
-  claim before chosen_accounts(command, _, known) {
+  // The accounts are chosen by the command and the team that were given, from the whole inventory.
+  claim before chosen_accounts(command, team, known) {
     identical(command, options.command)
+      and team == options.owner
       and any load_inventory returned loaded { identical(known, loaded) }
   }
 
-  // Each account gets the command that was given, and its own entry in the inventory.
-  claim before report_on(command, _, name, account) {
-    identical(command, options.command) and any load_inventory returned known {
-      known.accounts.get(name) is some(listed) and identical(listed, account)
-    }
+  // Each account gets the command and the team that were given, and its own entry in the inventory.
+  claim before report_on(command, _, name, account, team) {
+    identical(command, options.command)
+      and team == options.owner
+      and any load_inventory returned known {
+        known.accounts.get(name) is some(listed) and identical(listed, account)
+      }
   }
 
   // Each account that was chosen has its report in the result, which has nothing else.

@@ -36,6 +36,10 @@ pub fn next_step(seen: Snapshot) -> Step? {
     every name in names { rules.respects_my_requests(seen, name, key_id) }
   }
 
+  claim if result is some(:assign(_, names)) {
+    every name in names { rules.disturbs_no_other_team(seen, name) }
+  }
+
   claim if result is some(:retire(key_id)) { rules.may_retire(seen, key_id) }
   claim if result is some(:write_off(key_id)) { rules.may_write_off(seen, key_id) }
   claim if result is some(:clear(key_id)) { rules.may_clear(seen, key_id) }

@@ -34,27 +34,34 @@ pub data Entry {
 Entry is Json  // A missing risk or owner is left out, and isn't null.
 
 // The report asks for attention just when the account needs it, gives any pause, and lists any
-// refusals and any rotation's or rollback's holdups.
+// refusals and any rotation's or rollback's holdups, apart from other teams' consumers.
 pub spec fn describes(report: Report, seen: Snapshot) -> Bool {
   report.phase is not :failed
     and report.needs_attention == rules.needs_a_person(seen)
     and report.paused_since == seen.configured.paused_since
+    and omits_other_teams(report.holdups, seen)
     and lists_refusals(report.holdups, seen)
     and covers_any_rotation(report.holdups, seen)
 }
 
+spec fn omits_other_teams(entries: [Entry], seen: Snapshot) -> Bool {
+  every held in entries { not rules.is_in_other_team(seen, held.name) }
+}
+
+// In the rules below, only another team's consumer may go without an entry.
+spec fn accounts_for(entries: [Entry], seen: Snapshot, name: Str) -> Bool {
+  rules.is_in_other_team(seen, name) or any held in entries { held.name == name }
+}
+
 // Whoever was refused has a marked entry that says so, and nobody else has one.
 spec fn lists_refusals(entries: [Entry], seen: Snapshot) -> Bool {
-  (every name, _ in seen.refused {
-    any held in entries { held.name == name }
-  })
-    and every held in entries {
-      if seen.refused.has(held.name) {
-        held.reason == "refused" and held.needs_attention
-      } else {
-        held.reason != "refused"
-      }
+  (every name, _ in seen.refused { accounts_for(entries, seen, name) }) and every held in entries {
+    if seen.refused.has(held.name) {
+      held.reason == "refused" and held.needs_attention
+    } else {
+      held.reason != "refused"
     }
+  }
 }
 
 spec fn covers_any_rotation(entries: [Entry], seen: Snapshot) -> Bool {
@@ -78,9 +85,7 @@ spec fn covers_rotation(entries: [Entry], seen: Snapshot, old_key: Key, new_key:
 // Refusals aside, whoever may depend on the key has a marked entry, and nobody else has one.
 spec fn lists_dependents(entries: [Entry], seen: Snapshot, key: Key) -> Bool {
   (every name: Text {
-    if rules.may_depend_on(seen, key, name) {
-      any held in entries { held.name == name }
-    }
+    if rules.may_depend_on(seen, key, name) { accounts_for(entries, seen, name) }
   })
     and every held in entries {
       seen.refused.has(held.name)
@@ -92,9 +97,7 @@ spec fn lists_dependents(entries: [Entry], seen: Snapshot, key: Key) -> Bool {
 // stuck are marked.
 spec fn lists_holdups(entries: [Entry], seen: Snapshot, old_key: Key, new_key: Key) -> Bool {
   (every name: Text {
-    if rules.holds_up(seen, old_key, new_key, name) {
-      any held in entries { held.name == name }
-    }
+    if rules.holds_up(seen, old_key, new_key, name) { accounts_for(entries, seen, name) }
   })
     and every held in entries {
       seen.refused.has(held.name)
@@ -110,9 +113,7 @@ spec fn lists_rollback_holdups(
   new_key: Key,
 ) -> Bool {
   (every name: Text {
-    if rules.holds_up_rollback(seen, old_key, new_key, name) {
-      any held in entries { held.name == name }
-    }
+    if rules.holds_up_rollback(seen, old_key, new_key, name) { accounts_for(entries, seen, name) }
   })
     and every held in entries {
       seen.refused.has(held.name)
@@ -135,7 +136,7 @@ pub fn of_snapshot(account: Str, seen: Snapshot) -> Report {
   prove report.account == account and report.phase is not :failed
   prove (report.needs_attention
       or seen.is_usage_stale()
-      or not seen.refused.is_empty()
+      or (any name, _ in seen.refused { not rules.is_in_other_team(seen, name) })
       or rules.is_pause_a_worry(seen))
     == rules.needs_a_person(seen)
   prove covers_any_rotation(report.holdups, seen)
@@ -184,6 +185,7 @@ fn pause_warnings(seen: Snapshot) -> List<Text> {
 fn with_refusals(seen: Snapshot, entries: [Entry]) -> List<Entry> {
   proved require every held in entries { held.reason != "refused" }
   claim lists_refusals(result, seen)
+  claim if omits_other_teams(entries, seen) { omits_other_teams(result, seen) }
   claim if covers_any_rotation(entries, seen) { covers_any_rotation(result, seen) }
 
   refusals = seen.refused.map((name, status) => Holdup { name, reason: :refused(status) })
@@ -227,7 +229,9 @@ fn of_single(account: Str, seen: Snapshot, key: Key) -> Report {
 
 fn of_unstored(account: Str, seen: Snapshot, key: Key) -> Report {
   claim lists_dependents(result.holdups, seen, key)
+  claim omits_other_teams(result.holdups, seen)
   claim every held in result.holdups { held.reason != "refused" }
+  claim result.needs_attention == rules.has_dependent(seen, key)
 
   found = holdups.of_unstored(seen, key)
   entries = entries_for_team(seen, found)
@@ -249,6 +253,7 @@ fn of_unstored(account: Str, seen: Snapshot, key: Key) -> Report {
 
 fn of_rotating(account: Str, seen: Snapshot, pair: Pair) -> Report {
   claim lists_holdups(result.holdups, seen, pair.old_key, pair.new_key)
+  claim omits_other_teams(result.holdups, seen)
   claim every held in result.holdups { held.reason != "refused" }
   claim result.needs_attention == rules.is_anyone_stuck(seen, pair.old_key, pair.new_key)
 
@@ -276,6 +281,7 @@ fn of_rotating(account: Str, seen: Snapshot, pair: Pair) -> Report {
 fn of_rolling_back(account: Str, seen: Snapshot, pair: Pair, requested: Moment) -> Report {
   proved require pair.old_key.id != pair.new_key.id
   claim lists_rollback_holdups(result.holdups, seen, pair.old_key, pair.new_key)
+  claim omits_other_teams(result.holdups, seen)
   claim every held in result.holdups { held.reason != "refused" }
   claim result.needs_attention == rules.is_rollback_stuck(seen, pair.old_key, pair.new_key)
 

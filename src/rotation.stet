@@ -25,7 +25,9 @@ pub fn observe(
 
   // The snapshot is just what the two servers said of this account, during this call.
   claim if succeeds {
-    identical(result.account, account) and identical(result.refused, refused)
+    identical(result.account, account)
+      and result.team == team
+      and identical(result.refused, refused)
   }
 
   claim if succeeds {
@@ -143,11 +145,15 @@ fn key_to_withdraw(seen: Snapshot) -> Text {
 
 // Takes every step that's safe now, and returns how that leaves the account.
 pub fn advance(servers: Servers, name: Str, account: Account, team: Text? = none) -> Snapshot {
-  claim before observe(_, asked, listed) { asked == name and identical(listed, account) }
+  claim before observe(_, asked, listed, owner) {
+    asked == name and identical(listed, account) and owner == team
+  }
+
   claim if succeeds {
     last observe(_, observed) returned seen
       and observed == name
       and identical(seen.account, account)
+      and seen.team == team
       and identical(result, seen)
   }
 

@@ -64,10 +64,12 @@ pub spec fn may_create(seen: Snapshot, replaced_id: Str) -> Bool {
 }
 
 // The consumer is known, hasn't been refused, and lacks the key, whose value is stored. It's the
-// only live key, or else it's the one of a rotation's two that the consumer should have.
+// only live key, or else it's the one of a rotation's two that the consumer should have. Another
+// team's consumer also has to be on a dead key.
 pub spec fn may_assign(seen: Snapshot, name: Str, key_id: Str) -> Bool {
   consumer = seen.account.consumers.get(name) else return false
   if seen.refused.has(name) { return false }
+  if is_in_other_team(seen, name) and not is_on_dead_key(seen, name) { return false }
   if has_key(seen, name, key_id) or seen.configured.keys.get(key_id) != :stored { return false }
 
   match seen.issued.keys {
@@ -270,6 +272,14 @@ pub spec fn concerns(known: Inventory, team: Text?, name: Str) -> Bool {
   team is none or any _, consumer in account.consumers { consumer.owner == team }
 }
 
+// The run is for one team, and this is a consumer with another owner, or with none.
+pub spec fn is_in_other_team(seen: Snapshot, name: Str) -> Bool {
+  team = seen.team else return false
+  consumer = seen.account.consumers.get(name) else return false
+  owner = consumer.owner else return true
+  owner != team
+}
+
 // ## Who a rotation waits for
 
 // The caller isn't in the inventory, and has used this key within the quiet period.
@@ -327,12 +337,15 @@ pub spec fn is_pause_a_worry(seen: Snapshot) -> Bool {
 }
 
 // A pause is a worry, usage is stale, a consumer was refused, the live keys aren't one key or one
-// rotation, or time alone won't mend something.
+// rotation, or time alone won't mend something. Other teams' consumers don't count.
 pub spec fn needs_a_person(seen: Snapshot) -> Bool {
   if is_pause_a_worry(seen) { return true }
 
-  not usage_is_recent(seen) or not seen.refused.is_empty() or match seen.issued.keys {
-    [key] => any name, _ in seen.account.consumers { not has_key(seen, name, key.id) }
+  has_refusal = any name, _ in seen.refused { not is_in_other_team(seen, name) }
+  not usage_is_recent(seen) or has_refusal or match seen.issued.keys {
+    [key] => any name, _ in seen.account.consumers {
+      not is_in_other_team(seen, name) and not has_key(seen, name, key.id)
+    }
     [first, second] if is_rotation(seen, first, second) => is_stalled(seen, first, second)
     [first, second] if is_rotation(seen, second, first) => is_stalled(seen, second, first)
     else => true
@@ -340,21 +353,30 @@ pub spec fn needs_a_person(seen: Snapshot) -> Bool {
 }
 
 spec fn is_stalled(seen: Snapshot, old_key: Key, new_key: Key) -> Bool {
-  if seen.configured.keys.get(new_key.id) != :stored { return not is_unused(seen, new_key) }
+  if seen.configured.keys.get(new_key.id) != :stored { return has_dependent(seen, new_key) }
   if seen.configured.withdrawn.has(new_key.id) { return is_rollback_stuck(seen, old_key, new_key) }
   is_anyone_stuck(seen, old_key, new_key)
+}
+
+pub spec fn has_dependent(seen: Snapshot, key: Key) -> Bool {
+  any name: Text {
+    may_depend_on(seen, key, name) and not is_in_other_team(seen, name)
+  }
 }
 
 pub spec fn is_rollback_stuck(seen: Snapshot, old_key: Key, new_key: Key) -> Bool {
   any name: Text {
     holds_up_rollback(seen, old_key, new_key, name)
       and is_stuck_in_rollback(seen, old_key, new_key, name)
+      and not is_in_other_team(seen, name)
   }
 }
 
 pub spec fn is_anyone_stuck(seen: Snapshot, old_key: Key, new_key: Key) -> Bool {
   any name: Text {
-    holds_up(seen, old_key, new_key, name) and is_stuck(seen, old_key, new_key, name)
+    holds_up(seen, old_key, new_key, name)
+      and is_stuck(seen, old_key, new_key, name)
+      and not is_in_other_team(seen, name)
   }
 }
 
@@ -398,6 +420,13 @@ pub spec fn respects_my_requests(seen: Snapshot, name: Str, key_id: Str) -> Bool
   has_live_key = seen.configured.consumers.get(name) is some(had) and is_live(seen, had.key_id)
   (every key in seen.issued.keys { not have_rolled_back(seen, key.id, key_id) })
     and (seen.configured.paused_since is none or not has_live_key or is_fallback(seen, key_id))
+}
+
+// If the run is for my team, this program is ours, or else it's already down.
+pub spec fn disturbs_no_other_team(seen: Snapshot, name: Str) -> Bool {
+  seen.team is none
+    or (seen.account.consumers.get(name) is some(consumer) and consumer.owner == seen.team)
+    or is_on_dead_key(seen, name)
 }
 
 // My program is assigned a key that the issuer doesn't list.
