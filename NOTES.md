@@ -124,6 +124,7 @@
   how many (rule 7), and doesn't name them.
 - The note "advance will …" gives the next step of a run for the same team. The other notes are about
   the whole account, so the one about a key's latest use may name another team's consumer.
+- A run is for one team. If `--owner` is repeated, the last one counts.
 
 ## Limits
 - A consumer with no `owner` is moved off a live key only by a run without `--owner`. Until then it
