@@ -249,6 +249,26 @@ pub fn Servers.start_over_with(edit self, listed: Map<Text, Consumer>) {
   @accounts["billing"] = account_of(listed)
 }
 
+// k2 was made and stored this long ago. Whoever has switched got it then, last used k1 just before
+// that, and used k2 a minute ago.
+pub fn Servers.rotate_by_hand(edit self, age: Duration, switched: [Text], now: Moment) {
+  made = now - age
+  @accounts["billing"].keys_made = 2
+  @accounts["billing"].keys.push(Key {
+    id: "k2",
+    label: "keyturn replaces k1",
+    created_at: made,
+    last_used: Map(),
+  })
+
+  @set_fate("k2", :stored)
+  for name in switched {
+    @use_key(name, "k1", made - 1s)
+    @assign_by_hand(name, "k2", made)
+    @use_key(name, "k2", now - 1m)
+  }
+}
+
 pub fn Servers.live_ids(self) -> List<Text> { @accounts["billing"].keys.map(key => key.id) }
 
 // The key that each consumer has, in order of risk.

@@ -1290,7 +1290,6 @@ test "in any order, teams move only their own consumers, and finish the work bet
 ) {
   scene(main, () => {
     list_teams()
-    everyone: List<Text> = ["web", "feed", "pay"]
     for action in actions {
       now = Clock.now()
       match action {
@@ -1298,19 +1297,86 @@ test "in any order, teams move only their own consumers, and finish the work bet
         :withdraw => if Peers.live_ids() is [_, id] {
           Peers.accounts["billing"].configured.withdrawn[id] = now
         }
-        :consumers_run => Peers.run_consumers(everyone, now)
+        :consumers_run => Peers.run_consumers(all_three, now)
         :nine_days_pass => wait(9 * day)
       }
     }
 
     for turn in 0..14 {
       wait(9 * day)
-      Peers.run_consumers(everyone, Clock.now())
+      Peers.run_consumers(all_three, Clock.now())
       advance_for(Team.all[turn % 2])
       if Peers.live_ids().size == 1 { break }
     }
 
     expect Peers.live_ids() is [id] and id != "k1" and not Peers.withdrawn().has(id)
+  })
+}
+
+// ## Failed assignments
+
+const all_three: List<Text> = ["web", "feed", "pay"]
+
+fn rotate_teams(age: Duration, switched: [Text]) {
+  list_teams()
+  Peers.rotate_by_hand(age, switched, Clock.now())
+}
+
+test "one consumer's failed call doesn't stop a rollback, and a later run serves it" {
+  scene(main, () => {
+    rotate_teams(2 * day, all_three)
+    Peers.refuse("pay", 500)
+    ran = run_command("rollback billing --json")
+    expect Peers.assigned_ids() == ["k1", "k1", "k2"] and ran.exit_code == 3
+    expect outline(ran)
+      == ["rolling_back", "! pay call_failed", "- web switching", "- feed switching"]
+
+    Peers.accounts["billing"].refusals.clear()
+    mended = run_command("advance billing")
+    expect mended.stderr == "billing: gave k1 to pay\n" and mended.exit_code == 0
+  })
+}
+
+test "a 401, or a third failed assignment in a row, fails the account" {
+  scene(main, () => {
+    rotate_teams(2 * day, all_three)
+    status: u16 = each(500, 401)
+    for name in all_three { Peers.refuse(name, status) }
+    ran = run_command("rollback billing")
+    tried: List<Text> = if status == 401 { ["pay"] } else { ["pay", "web", "feed"] }
+    expect Set.of(Peers.accounts["billing"].refused).keys() == tried and ran.exit_code == 3
+    expect ran.stdout.starts_with(
+      "billing: failed: can't give k1 to 3 consumers: stopped at {tried[tried.size - 1]}, because"
+    )
+  })
+}
+
+test "one consumer's failed call doesn't strand another on a dead key, whichever team runs" {
+  scene(main, () => {
+    rotate_teams(2 * day, ["feed"])
+    Peers.revoke_by_hand("k1")
+    Peers.refuse("web", 500)
+    if each(false, true) {
+      ran = run_command("--owner data advance billing --json")
+      expect outline(ran) == ["settled"] and ran.exit_code == 0
+      expect ran.stdout.contains("a call failed to give a live key to 1 consumer of other teams")
+    } else {
+      ran = run_command("advance billing --json")
+      expect outline(ran) == ["settled", "! web call_failed"] and ran.exit_code == 3
+    }
+
+    expect Peers.assigned_ids() == ["k1", "k2", "k2"]
+  })
+}
+
+test "a consumer whose call failed is still waited for by the riskier ones" {
+  scene(main, () => {
+    rotate_teams(2 * day, ["feed"])
+    Peers.refuse("web", 503)
+    ran = run_command("advance billing --json")
+    expect Peers.assigned_ids() == ["k1", "k2", "k1"] and ran.exit_code == 3
+    expect outline(ran)
+      == ["rotating", "! web call_failed", "- feed recently_switched", "- pay queued"]
   })
 }
 
