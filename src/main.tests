@@ -1380,6 +1380,67 @@ test "a consumer whose call failed is still waited for by the riskier ones" {
   })
 }
 
+// Status 0 is a connection that's closed with no reply.
+table Answer   | status: u16? | reason: Str {
+  accepted     | none         | ""
+  refusal      | 403          | "refused"
+  server_error | 500          | "call_failed"
+  too_busy     | 429          | "call_failed"
+  no_reply     | 0            | "call_failed"
+  bad_token    | 401          | ""
+}
+
+type Plight = only_key | unstored | rotating | paused | rolling_back
+
+// Everyone in billing is put on a key that they have to leave. Returns that key's id.
+fn strand_everyone(plight: Plight) -> Text {
+  now = Clock.now()
+  Peers.set_fate("k1", :stored)
+  if plight is not :only_key { Peers.rotate_by_hand(1m, [], now) }
+  match plight {
+    :only_key => Peers.accounts["billing"].keys[0].created_at = now
+    :unstored => _ = Peers.accounts["billing"].configured.keys.swap_remove("k2")
+    :rotating => {}
+    :paused => Peers.accounts["billing"].configured.paused_since = now
+    :rolling_back => Peers.accounts["billing"].configured.withdrawn["k2"] = now
+  }
+
+  bad_id = if plight is :rolling_back { "k2" } else { "k0" }
+  for name in Peers.accounts["billing"].listed.keys() { Peers.assign_by_hand(name, bad_id, now) }
+  bad_id
+}
+
+// They're tried in this order in every plight. In a rotation that takes two steps, one for each
+// key.
+test "whichever assignments fail, in any phase, the others leave a dead or withdrawn key" (
+  plight: Plight,
+  answers: [Answer; 5],
+) {
+  scene(main, () => {
+    names: [Str] = ["a", "b", "c", "d", "e"]
+    list_consumers(names.map(name => (name, if name < "c" { Risk.high } else { :low }, :always)))
+    bad_id = strand_everyone(plight)
+    for i, name in names {
+      if answers[i].status is some(status) { Peers.refuse(name, status) }
+    }
+
+    ran = run_command("advance --json")
+    var has_failed = false, marked = List<Text>()
+    for i, name in names {
+      has_left = Peers.accounts["billing"].configured.consumers[name].key_id != bad_id
+      expect has_left == (answers[i] is :accepted and not has_failed)
+      is_third = i >= 2 and answers[i - 2..=i].all(answer => answer.reason == "call_failed")
+      if is_third or answers[i] is :bad_token { has_failed = true }
+      if answers[i] is not :accepted { marked.push("! {name} {answers[i].reason}") }
+    }
+
+    expect (outline(ran) == ["failed"]) == has_failed
+    expect has_failed or outline(ran).filter(line => line.starts_with("!")) == marked
+    expect ran.exit_code == if marked.is_empty() { 0 } else { 3 }
+    expect not (ran.stdout + ran.stderr).contains(fakes.value_prefix)
+  })
+}
+
 // ## Secrecy
 
 test "a key's value goes to the configuration server and nowhere else" {
