@@ -43,7 +43,8 @@ record already. So a key that's been written off as lost can never be stored and
 
 `PUT /accounts/ACCOUNT/consumers/NAME` with `{"key_id": "k2"}` assigns a stored key to a consumer.
 The server sets `since` when the assignment changes. Any 4xx answer but 401, 408 or 429 is taken to
-refuse just that consumer.
+refuse just that consumer. Any other failure but a 401 also affects just that one, unless it's the
+third in a row.
 
 `PUT /accounts/ACCOUNT/replace` with `{"key_id": "k1"}` records that a person wants that key replaced
 ahead of its time.

@@ -20,6 +20,8 @@
     period.
 12. While I've paused, only a rollback moves a program that has a live key.
 13. A run for my team never moves another team's program off a live key.
+14. One other program's failed assignment doesn't keep mine on a dead or withdrawn key. A 401 is about
+    keyturn's token, and not about one program.
 
 ## Other rules
 - A consumer is overdue if it hasn't used the new key within its allowance: 1 hour if it runs always,
@@ -65,8 +67,12 @@
   again in the run, with either key, but it's still waited for, and every other safe step is taken.
   In the account's usual report it's a marked holdup, with the reason `refused` in place of any other,
   and the status but nothing else of the reply. The exit code is 3. A later `status` doesn't show it.
-- Any other failed call ends that account's work for the run, and the other accounts carry on. The
-  account's report then has just the failure, so use `status` for its holdups.
+- An assignment that fails in another way, after its retries, is treated like a refusal, with the reason
+  `call_failed`. It may still have been carried out.
+- A 401 to an assignment fails the account, and so does the third failed assignment in a row. The row
+  runs on from one step to the next, and ends when an assignment is accepted or refused.
+- Any other failed call fails the account too. That ends its work for the run, and the other accounts
+  carry on. Its report then has just the failure, so use `status` for its holdups.
 - If two runs both ask for a key, the one that the issuer refuses reports a failure.
 - If a store, write-off, revocation, pause, resumption or withdrawal is unanswered, and its retry finds
   it settled, the log's line ends with "unless another run got there first".
@@ -86,7 +92,7 @@
 - A paused account needs attention once the pause is over 14 days old by the local clock, or while a
   key that `start` asked to replace is live. That holds during a rollback too.
 - The time paused counts toward a rotation's waits, so `resume` may revoke the old key at once.
-- When a call fails, the report's `paused_since` is null even if the account is paused.
+- When a call fails the account, the report's `paused_since` is null even if it's paused.
 
 ## Rolling back
 - `rollback` pauses the account before it reads anything. If there's no rotation, or either key isn't
@@ -118,8 +124,9 @@
 - Another team's consumer that's assigned a dead key gets the key that a run without `--owner` would
   give it (rule 9), so that two teams' runs agree. That's logged as usual. One with no assignment is
   left alone.
-- If that assignment is refused, it's left out of the holdups, and doesn't need attention or affect the
-  exit code. A note counts such refusals. Any other failure of it is the account's failure.
+- If that assignment is refused or fails, it's left out of the holdups, and doesn't need attention or
+  affect the exit code. A note counts each kind. A 401 or a third failure in a row still fails the
+  account.
 - When other teams' consumers hold up a rotation, a rollback or the clearing of a lost key, a note says
   how many (rule 7), and doesn't name them.
 - The note "advance will …" gives the next step of a run for the same team. The other notes are about
@@ -130,6 +137,8 @@
 - A consumer with no `owner` is moved off a live key only by a run without `--owner`. Until then it
   holds up its account, and any riskier consumer.
 - A run that's already under way when a request is recorded may finish the step that it's on.
+- Three consumers in a row whose assignments always fail keep every run from reaching the ones after
+  them.
 - The servers have to speak API.md. It relies on the issuer refusing a third key, and on the
   configuration server having a write that succeeds only once.
 - A key is silent after the quiet period, which is long enough for a weekly job that nobody listed to

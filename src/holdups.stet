@@ -2,7 +2,7 @@
 import ./inventory { Consumer }
 import ./plan
 import ./rules
-import ./snapshot { Key, Refusal, Snapshot }
+import ./snapshot { Key, Setback, Snapshot }
 import ./stage { Pair }
 
 // In a rollback, the two keys swap roles in these.
@@ -15,7 +15,7 @@ pub type Reason =
   | has_withdrawn_key               // And this in place of `queued`.
   | recently_switched(used: Moment)
   | no_live_key
-  | refused(status: Refusal)
+  | setback(Setback)
   | unknown_caller(key_id: Text, used: Moment)
   | unlisted(live_key_id: Text?)  // Only the configuration server knows it.
   | has_unstored_key(key_id: Text)
@@ -26,7 +26,7 @@ pub table needs_attention(reason: Reason) -> Bool {
   :queued or :switching(_) or :recently_switched(_)    => false
   :overdue(_) or :still_on_old_key(_) or :no_live_key  => true
   :still_on_new_key(_) or :has_withdrawn_key           => true
-  :unknown_caller(_, _) or :unlisted(_) or :refused(_) => true
+  :unknown_caller(_, _) or :unlisted(_) or :setback(_) => true
   :has_unstored_key(_) or :used_unstored_key(_, _)     => true
 }
 
@@ -58,7 +58,7 @@ pub fn of(seen: Snapshot, pair: Pair) -> List<Holdup> {
 
   claim every holdup in result {
     rules.holds_up(seen, pair.old_key, pair.new_key, holdup.name)
-      and holdup.reason is not :refused(_)
+      and holdup.reason is not :setback(_)
       and needs_attention(holdup.reason)
         == rules.is_stuck(seen, pair.old_key, pair.new_key, holdup.name)
   }
@@ -143,7 +143,7 @@ pub fn of_rollback(seen: Snapshot, pair: Pair) -> List<Holdup> {
 
   claim every holdup in result {
     rules.holds_up_rollback(seen, pair.old_key, pair.new_key, holdup.name)
-      and holdup.reason is not :refused(_)
+      and holdup.reason is not :setback(_)
       and needs_attention(holdup.reason)
         == rules.is_stuck_in_rollback(seen, pair.old_key, pair.new_key, holdup.name)
   }
@@ -186,7 +186,7 @@ fn reason_in_rollback(
   proved require seen.account.consumers.get(name) is some(listed) and identical(listed, consumer)
   claim (result is not none) == rules.holds_up_rollback(seen, pair.old_key, pair.new_key, name)
   claim if result is some(reason) {
-    reason is not :refused(_)
+    reason is not :setback(_)
       and needs_attention(reason)
         == rules.is_stuck_in_rollback(seen, pair.old_key, pair.new_key, name)
   }

@@ -218,9 +218,9 @@ fn handle(command: Command, servers: Servers, name: Str, account: Account, team:
   claim command is :status(_) or if succeeds { rotation.advance returned _ }
   claim command is not :start(_) or if succeeds { rotation.start returned _ }
 
-  // `status` tries no assignment, so it has no refusal to report.
-  claim before rotation.observe(_, _, _, _, refused) {
-    command is not :status(_) or refused.is_empty()
+  // `status` tries no assignment, so it has no setback to report.
+  claim before rotation.observe(_, _, _, _, setbacks) {
+    command is not :status(_) or setbacks.is_empty()
   }
 
   // The report is of the latest snapshot, which has the consumers that the inventory lists.

@@ -403,7 +403,7 @@ test "whoever is refused is tried once and marked, and the others get what they 
   })
 }
 
-test "any 4xx but 401, 408 and 429 is a refusal, and another failure ends the account's work" {
+test "any 4xx but 401, 408 and 429 is a refusal, and only a 401 ends the account's work at once" {
   scene(main, () => {
     list_three_and_pay()
     status: u16 =
@@ -412,9 +412,13 @@ test "any 4xx but 401, 408 and 429 is a refusal, and another failure ends the ac
     ran = run_command("advance")
     expect ran.exit_code == 3 and ran.stdout.contains("{status}")
     expect not (ran.stdout + ran.stderr).contains(fakes.value_prefix)
-    if status is 307 | 401 | 408 | 429 | 500 | 503 {
+    if status == 401 {
       expect ran.stdout.starts_with("billing: failed: can't give k2 to 3 consumers: stopped at a,")
       expect Peers.assigned_ids() == ["k1", "k1", "k1", "k1"]
+    } else if status is 307 | 408 | 429 | 500 | 503 {
+      expect ran.stdout.lines()[1]
+        == "  ! a (low) may not have been given a key, since the call failed with status {status}"
+      expect Peers.assigned_ids() == ["k1", "k2", "k2", "k1"]
     } else {
       expect Peers.accounts["billing"].refused == ["a"]
       expect Peers.assigned_ids() == ["k1", "k2", "k2", "k1"]

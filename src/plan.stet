@@ -70,7 +70,7 @@ pub fn next_step(seen: Snapshot) -> Step? {
       and (rules.has_key_to_give(seen, first, second)
         or rules.has_key_to_give(seen, second, first)) {
     every name, _ in seen.account.consumers {
-      seen.refused.has(name) or not rules.is_on_dead_key(seen, name)
+      seen.setbacks.has(name) or not rules.is_on_dead_key(seen, name)
     }
   }
 
@@ -129,10 +129,10 @@ pub fn next_step(seen: Snapshot) -> Step? {
   }
 }
 
-// A consumer that has been refused isn't tried again in the same run, with either key. Another
+// A consumer that has had a setback isn't tried again in the same run, with either key. Another
 // team's is left to that team, unless it's down.
 fn may_move(seen: Snapshot, name: Str) -> Bool {
-  not seen.refused.has(name) and (not seen.is_in_other_team(name) or seen.is_on_dead_key(name))
+  not seen.setbacks.has(name) and (not seen.is_in_other_team(name) or seen.is_on_dead_key(name))
 }
 
 fn assignment(seen: Snapshot, key: Key, candidates: [Text]) -> Step? {

@@ -259,7 +259,7 @@ test "a rollback gives the old key to all who lack it, riskiest first, paused or
   _ = seen.configured.consumers.swap_remove("preview")
   expect next_step(seen) == :assign("k1", ["checkout", "invoices", "preview", "docs"])
 
-  seen.refused["checkout"] = 403
+  seen.setbacks["checkout"] = each(:refused(403), :call_failed(500))
   assign(edit seen, "preview", "k1", now)
   expect next_step(seen) == :assign("k1", ["invoices", "docs"])
 }

@@ -34,13 +34,13 @@ pub data Entry {
 Entry is Json  // A missing risk or owner is left out, and isn't null.
 
 // The report asks for attention just when the account needs it, gives any pause, and lists any
-// refusals and any rotation's or rollback's holdups, apart from other teams' consumers.
+// setbacks and any rotation's or rollback's holdups, apart from other teams' consumers.
 pub spec fn describes(report: Report, seen: Snapshot) -> Bool {
   report.phase is not :failed
     and report.needs_attention == rules.needs_a_person(seen)
     and report.paused_since == seen.configured.paused_since
     and omits_other_teams(report.holdups, seen)
-    and lists_refusals(report.holdups, seen)
+    and lists_setbacks(report.holdups, seen)
     and covers_any_rotation(report.holdups, seen)
 }
 
@@ -53,15 +53,19 @@ spec fn accounts_for(entries: [Entry], seen: Snapshot, name: Str) -> Bool {
   rules.is_in_other_team(seen, name) or any held in entries { held.name == name }
 }
 
-// Whoever was refused has a marked entry that says so, and nobody else has one.
-spec fn lists_refusals(entries: [Entry], seen: Snapshot) -> Bool {
-  (every name, _ in seen.refused { accounts_for(entries, seen, name) }) and every held in entries {
-    if seen.refused.has(held.name) {
-      held.reason == "refused" and held.needs_attention
-    } else {
-      held.reason != "refused"
+// Whoever had a setback has a marked entry that says which, and nobody else has one.
+spec fn lists_setbacks(entries: [Entry], seen: Snapshot) -> Bool {
+  (every name, _ in seen.setbacks { accounts_for(entries, seen, name) }) and every held in entries {
+    match seen.setbacks.get(held.name) {
+      some(:refused(_)) => held.reason == "refused" and held.needs_attention
+      some(:call_failed(_)) => held.reason == "call_failed" and held.needs_attention
+      none => not tells_of_setback(held)
     }
   }
+}
+
+spec fn tells_of_setback(held: Entry) -> Bool {
+  held.reason == "refused" or held.reason == "call_failed"
 }
 
 spec fn covers_any_rotation(entries: [Entry], seen: Snapshot) -> Bool {
@@ -82,25 +86,25 @@ spec fn covers_rotation(entries: [Entry], seen: Snapshot, old_key: Key, new_key:
   if rules.is_rotation(seen, old_key, new_key) { lists_dependents(entries, seen, new_key) }
 }
 
-// Refusals aside, whoever may depend on the key has a marked entry, and nobody else has one.
+// Setbacks aside, whoever may depend on the key has a marked entry, and nobody else has one.
 spec fn lists_dependents(entries: [Entry], seen: Snapshot, key: Key) -> Bool {
   (every name: Text {
     if rules.may_depend_on(seen, key, name) { accounts_for(entries, seen, name) }
   })
     and every held in entries {
-      seen.refused.has(held.name)
+      seen.setbacks.has(held.name)
         or (rules.may_depend_on(seen, key, held.name) and held.needs_attention)
     }
 }
 
-// Refusals aside, whoever holds up the rotation has an entry, and nobody else. Just those who are
+// Setbacks aside, whoever holds up the rotation has an entry, and nobody else. Just those who are
 // stuck are marked.
 spec fn lists_holdups(entries: [Entry], seen: Snapshot, old_key: Key, new_key: Key) -> Bool {
   (every name: Text {
     if rules.holds_up(seen, old_key, new_key, name) { accounts_for(entries, seen, name) }
   })
     and every held in entries {
-      seen.refused.has(held.name)
+      seen.setbacks.has(held.name)
         or (rules.holds_up(seen, old_key, new_key, held.name)
           and held.needs_attention == rules.is_stuck(seen, old_key, new_key, held.name))
     }
@@ -116,7 +120,7 @@ spec fn lists_rollback_holdups(
     if rules.holds_up_rollback(seen, old_key, new_key, name) { accounts_for(entries, seen, name) }
   })
     and every held in entries {
-      seen.refused.has(held.name)
+      seen.setbacks.has(held.name)
         or (rules.holds_up_rollback(seen, old_key, new_key, held.name)
           and held.needs_attention == rules.is_stuck_in_rollback(seen, old_key, new_key, held.name))
     }
@@ -136,16 +140,16 @@ pub fn of_snapshot(account: Str, seen: Snapshot) -> Report {
   prove report.account == account and report.phase is not :failed
   prove (report.needs_attention
       or seen.is_usage_stale()
-      or (any name, _ in seen.refused { not rules.is_in_other_team(seen, name) })
+      or (any name, _ in seen.setbacks { not rules.is_in_other_team(seen, name) })
       or rules.is_pause_a_worry(seen))
     == rules.needs_a_person(seen)
   prove covers_any_rotation(report.holdups, seen)
-  report.holdups = with_refusals(seen, report.holdups)
-  if seen.refused.any((name, _) => not seen.is_in_other_team(name)) {
+  report.holdups = with_setbacks(seen, report.holdups)
+  if seen.setbacks.any((name, _) => not seen.is_in_other_team(name)) {
     report.needs_attention = true
   }
 
-  report.notes += other_refusal_notes(seen)
+  report.notes += other_setback_notes(seen)
   if seen.is_usage_stale() {
     report.needs_attention = true
     report.notes.push(
@@ -181,22 +185,32 @@ fn pause_warnings(seen: Snapshot) -> List<Text> {
   warnings
 }
 
-// A refusal takes the place of whatever else would be said of that consumer.
-fn with_refusals(seen: Snapshot, entries: [Entry]) -> List<Entry> {
-  proved require every held in entries { held.reason != "refused" }
-  claim lists_refusals(result, seen)
+// A setback takes the place of whatever else would be said of that consumer.
+fn with_setbacks(seen: Snapshot, entries: [Entry]) -> List<Entry> {
+  proved require every held in entries { not tells_of_setback(held) }
+  claim lists_setbacks(result, seen)
   claim if omits_other_teams(entries, seen) { omits_other_teams(result, seen) }
   claim if covers_any_rotation(entries, seen) { covers_any_rotation(result, seen) }
 
-  refusals = seen.refused.map((name, status) => Holdup { name, reason: :refused(status) })
-  entries_for_team(seen, refusals) + entries.filter(held => not seen.refused.has(held.name))
+  setbacks = seen.setbacks.map((name, setback) => Holdup { name, reason: :setback(setback) })
+  entries_for_team(seen, setbacks) + entries.filter(held => not seen.setbacks.has(held.name))
 }
 
 // These aren't among the holdups, and a later `status` can't show them.
-fn other_refusal_notes(seen: Snapshot) -> List<Text> {
-  count = seen.refused.count((name, _) => seen.is_in_other_team(name))
-  if count == 0 { return [] }
-  ["the configuration server refused a live key to {count.with_noun("consumer")} of other teams"]
+fn other_setback_notes(seen: Snapshot) -> List<Text> {
+  causes = seen.setbacks.filter_map((name, setback) => {
+    if not seen.is_in_other_team(name) { return none }
+    if setback is :refused(_) {
+      "the configuration server refused"
+    } else {
+      "a call failed to give"
+    }
+  })
+
+  Set.of(causes).keys().map(cause => {
+    count = causes.count(other => other == cause)
+    "{cause} a live key to {count.with_noun("consumer")} of other teams"
+  })
 }
 
 pub fn of_failure(account: Str, message: Str, paused_since: Moment? = none) -> Report {
@@ -230,7 +244,7 @@ fn of_single(account: Str, seen: Snapshot, key: Key) -> Report {
 fn of_unstored(account: Str, seen: Snapshot, key: Key) -> Report {
   claim lists_dependents(result.holdups, seen, key)
   claim omits_other_teams(result.holdups, seen)
-  claim every held in result.holdups { held.reason != "refused" }
+  claim every held in result.holdups { not tells_of_setback(held) }
   claim result.needs_attention == rules.has_dependent(seen, key)
 
   found = holdups.of_unstored(seen, key)
@@ -254,7 +268,7 @@ fn of_unstored(account: Str, seen: Snapshot, key: Key) -> Report {
 fn of_rotating(account: Str, seen: Snapshot, pair: Pair) -> Report {
   claim lists_holdups(result.holdups, seen, pair.old_key, pair.new_key)
   claim omits_other_teams(result.holdups, seen)
-  claim every held in result.holdups { held.reason != "refused" }
+  claim every held in result.holdups { not tells_of_setback(held) }
   claim result.needs_attention == rules.is_anyone_stuck(seen, pair.old_key, pair.new_key)
 
   known = seen.account.consumers
@@ -282,7 +296,7 @@ fn of_rolling_back(account: Str, seen: Snapshot, pair: Pair, requested: Moment) 
   proved require pair.old_key.id != pair.new_key.id
   claim lists_rollback_holdups(result.holdups, seen, pair.old_key, pair.new_key)
   claim omits_other_teams(result.holdups, seen)
-  claim every held in result.holdups { held.reason != "refused" }
+  claim every held in result.holdups { not tells_of_setback(held) }
   claim result.needs_attention == rules.is_rollback_stuck(seen, pair.old_key, pair.new_key)
 
   back = progress(seen, name => stage.is_back(seen, pair, name))
@@ -382,19 +396,20 @@ fn entry(seen: Snapshot, holdup: Holdup, direction: Direction = :forward) -> Ent
 
 // Scripts match on these.
 table code(reason: Reason) -> Str {
-  :queued                  => "queued"
-  :switching(_)            => "switching"
-  :overdue(_)              => "overdue"
-  :still_on_old_key(_)     => "still_on_old_key"
-  :still_on_new_key(_)     => "still_on_new_key"
-  :has_withdrawn_key       => "still_on_new_key"
-  :recently_switched(_)    => "recently_switched"
-  :no_live_key             => "no_live_key"
-  :refused(_)              => "refused"
-  :unknown_caller(_, _)    => "unknown_caller"
-  :unlisted(_)             => "unlisted"
-  :has_unstored_key(_)     => "has_unstored_key"
-  :used_unstored_key(_, _) => "used_unstored_key"
+  :queued                   => "queued"
+  :switching(_)             => "switching"
+  :overdue(_)               => "overdue"
+  :still_on_old_key(_)      => "still_on_old_key"
+  :still_on_new_key(_)      => "still_on_new_key"
+  :has_withdrawn_key        => "still_on_new_key"
+  :recently_switched(_)     => "recently_switched"
+  :no_live_key              => "no_live_key"
+  :setback(:refused(_))     => "refused"
+  :setback(:call_failed(_)) => "call_failed"
+  :unknown_caller(_, _)     => "unknown_caller"
+  :unlisted(_)              => "unlisted"
+  :has_unstored_key(_)      => "has_unstored_key"
+  :used_unstored_key(_, _)  => "used_unstored_key"
 }
 
 fn explain(reason: Reason, direction: Direction) -> Text {
@@ -410,7 +425,11 @@ fn explain(reason: Reason, direction: Direction) -> Text {
     :has_withdrawn_key => "still has the withdrawn key on the configuration server"
     :recently_switched(used) => "has switched, and last used the {from} key at {shown(used)}"
     :no_live_key => "has no live key on the configuration server"
-    :refused(status) => "was refused a key by the configuration server, with status {status}"
+    :setback(:refused(status)) =>
+      "was refused a key by the configuration server, with status {status}"
+    :setback(:call_failed(some(status))) =>
+      "may not have been given a key, since the call failed with status {status}"
+    :setback(:call_failed(none)) => "may not have been given a key, since the call had no answer"
     :unknown_caller(key_id, used) => "isn't in the inventory, and used {key_id} at {shown(used)}"
     :unlisted(some(key_id)) =>
       "isn't in the inventory, and has {key_id} on the configuration server"
@@ -477,13 +496,15 @@ fn line(text: Str) -> Text {
 pub fn exit_code(reports: [Report]) -> u8 {
   claim result is 0 | 1 | 3
   claim (result == 3) == any report in reports {
-    report.phase is :failed or any held in report.holdups { held.reason == "refused" }
+    report.phase is :failed or any held in report.holdups { tells_of_setback(held) }
   }
 
   claim (result == 0) == (result != 3 and every report in reports { not report.needs_attention })
 
-  if reports.any(report => report.phase is :failed or report.has_refusal()) { return 3 }
+  if reports.any(report => report.phase is :failed or report.has_setback()) { return 3 }
   if reports.any(report => report.needs_attention) { 1 } else { 0 }
 }
 
-fn Report.has_refusal(self) -> Bool { @holdups.any(held => held.reason == "refused") }
+fn Report.has_setback(self) -> Bool {
+  @holdups.any(held => held.reason is "refused" | "call_failed")
+}

@@ -317,14 +317,20 @@ test "another team's consumer that both has and has used an unstored key is coun
   ]
 }
 
-test "a refusal of another team's consumer is only a note" {
+test "a setback of another team's consumer is only a note" {
   var seen = for_payments(before_rotation())
   seen.account.rotate_after_days = 121
   assign(edit seen, "invoices", "k0", now)
-  seen.refused["invoices"] = 403
+  seen.setbacks["invoices"] = :refused(403)
   expect printed(seen) == [
     "billing: k1 is the only live key, and is due for rotation at 2027-03-02T00:00:00Z",
     "  the configuration server refused a live key to 1 consumer of other teams",
+  ]
+
+  seen.setbacks["docs"] = :call_failed(500)
+  expect printed(seen)[1..] == [
+    "  the configuration server refused a live key to 1 consumer of other teams",
+    "  a call failed to give a live key to 1 consumer of other teams",
   ]
 }
 

@@ -6,7 +6,7 @@ import ./inventory { Account }
 import ./issuer { Issuer }
 import ./plan { Step }
 import ./remote { Outcome }
-import ./snapshot { Refusal, Snapshot }
+import ./snapshot { Setback, Snapshot }
 import ./stage
 import ./rules
 
@@ -19,7 +19,7 @@ pub fn observe(
   name: Str,
   account: Account,
   team: Text? = none,
-  refused: Map<Text, Refusal> = Map(),
+  setbacks: Map<Text, Setback> = Map(),
 ) -> Snapshot {
   claim before ConfigServer.configuration { Issuer.live_keys never called }
 
@@ -27,7 +27,7 @@ pub fn observe(
   claim if succeeds {
     identical(result.account, account)
       and result.team == team
-      and identical(result.refused, refused)
+      and identical(result.setbacks, setbacks)
   }
 
   claim if succeeds {
@@ -53,7 +53,7 @@ pub fn observe(
   }
 
   issued = servers.issuer.live_keys(name) catch e { fail error.other("can't read the issuer: {e}") }
-  Snapshot { account, issued, configured, now: read_clock(), team, refused }
+  Snapshot { account, issued, configured, now: read_clock(), team, setbacks }
 }
 
 // The HTTP client reads the clock too, so claims need a name for this reading of it.
@@ -143,6 +143,9 @@ fn key_to_withdraw(seen: Snapshot) -> Text {
   fail OnlyPaused { reason, paused_since: seen.configured.paused_since }
 }
 
+// What has gone wrong so far in one run's work on one account.
+type Tally { setbacks: Map<Text, Setback> = Map(), failures_in_a_row: Int = 0 }
+
 // Takes every step that's safe now, and returns how that leaves the account.
 pub fn advance(servers: Servers, name: Str, account: Account, team: Text? = none) -> Snapshot {
   claim before observe(_, asked, listed, owner) {
@@ -164,39 +167,46 @@ pub fn advance(servers: Servers, name: Str, account: Account, team: Text? = none
     Issuer.create never failed
       and Issuer.revoke never failed
       and ConfigServer.store never failed
-      and ConfigServer.assign never failed
       and ConfigServer.write_off never failed
   }
 
-  // Nor is a refusal, and none is made up.
+  // An assignment that's refused or fails is kept as a setback, and none is made up.
+  claim if succeeds {
+    every ConfigServer.assign(_, _, consumer, _) failed _ { result.setbacks.has(consumer) }
+  }
+
   claim if succeeds {
     every ConfigServer.assign(_, _, consumer, _) returned answer {
-      answer is none or result.refused.has(consumer)
+      answer is none or result.setbacks.has(consumer)
     }
   }
 
   claim if succeeds {
-    every consumer, status in result.refused {
-      any ConfigServer.assign(_, _, asked, _) returned answer {
-        asked == consumer and answer == status
+    every consumer, setback in result.setbacks {
+      if setback is :refused(status) {
+        any ConfigServer.assign(_, _, asked, _) returned answer {
+          asked == consumer and answer == status
+        }
+      } else {
+        any ConfigServer.assign(_, _, asked, _) failed _ { asked == consumer }
       }
     }
   }
 
-  var taken = List<Step>(), refused = Map<Text, Refusal>()
+  var taken = List<Step>(), tally = Tally {}
   loop {
-    seen = observe(servers, name, account, team, refused)
+    seen = observe(servers, name, account, team, tally.setbacks)
     step = plan.next_step(seen) else return seen
     if taken.has(step) {
       fail error.other("the servers agreed to {step}, but don't show that they did")
     }
 
-    take_step(servers, name, step, edit refused)
+    take_step(servers, name, step, edit tally)
     taken.push(step)
   }
 }
 
-fn take_step(servers: Servers, name: Str, step: Step, edit refused: Map<Text, Refusal>) {
+fn take_step(servers: Servers, name: Str, step: Step, edit tally: Tally) {
   // A value is shown only once, so it's never dropped without a try at storing it.
   claim after Issuer.create returned _ { ConfigServer.store called }
 
@@ -214,14 +224,8 @@ fn take_step(servers: Servers, name: Str, step: Step, edit refused: Map<Text, Re
       log_outcome(name, "stored {key.id}", outcome)
     }
     :assign(key_id, consumers) => for consumer in consumers {
-      refusal = servers.config.assign(name, consumer, key_id) catch e {
+      give(servers, name, consumer, key_id, edit tally) catch e {
         fail error.other("can't {step}: stopped at {consumer}, because {e}")
-      }
-
-      if refusal is some(status) {
-        refused[consumer] = status
-      } else {
-        log(name, "gave {key_id} to {consumer}")
       }
     }
     :write_off(key_id) => {
@@ -232,6 +236,26 @@ fn take_step(servers: Servers, name: Str, step: Step, edit refused: Map<Text, Re
       outcome = servers.issuer.revoke(name, key_id) catch e { fail step_error(step, e) }
       log_outcome(name, "revoked {key_id}", outcome)
     }
+  }
+}
+
+// Fails only if the trouble isn't just this consumer's: the token is bad, or this is the third call
+// in a row to fail.
+fn give(servers: Servers, name: Str, consumer: Str, key_id: Str, edit tally: Tally) {
+  refusal = servers.config.assign(name, consumer, key_id) catch e {
+    status = e.code.to_int()
+    if status == 401 or tally.failures_in_a_row >= 2 { fail e }
+
+    tally.failures_in_a_row += 1
+    tally.setbacks[consumer] = :call_failed(status)
+    return
+  }
+
+  tally.failures_in_a_row = 0
+  if refusal is some(status) {
+    tally.setbacks[consumer] = :refused(status)
+  } else {
+    log(name, "gave {key_id} to {consumer}")
   }
 }
 

@@ -63,12 +63,12 @@ pub spec fn may_create(seen: Snapshot, replaced_id: Str) -> Bool {
       or seen.configured.replace == key.id)
 }
 
-// The consumer is known, hasn't been refused, and lacks the key, whose value is stored. It's the
+// The consumer is known, has had no setback, and lacks the key, whose value is stored. It's the
 // only live key, or else it's the one of a rotation's two that the consumer should have. Another
 // team's consumer also has to be on a dead key.
 pub spec fn may_assign(seen: Snapshot, name: Str, key_id: Str) -> Bool {
   consumer = seen.account.consumers.get(name) else return false
-  if seen.refused.has(name) { return false }
+  if seen.setbacks.has(name) { return false }
   if is_in_other_team(seen, name) and not is_on_dead_key(seen, name) { return false }
   if has_key(seen, name, key_id) or seen.configured.keys.get(key_id) != :stored { return false }
 
@@ -336,13 +336,13 @@ pub spec fn is_pause_a_worry(seen: Snapshot) -> Bool {
   seen.now - since > 24h * 14 or (seen.configured.replace is some(key_id) and is_live(seen, key_id))
 }
 
-// A pause is a worry, usage is stale, a consumer was refused, the live keys aren't one key or one
+// A pause is a worry, usage is stale, a consumer had a setback, the live keys aren't one key or one
 // rotation, or time alone won't mend something. Other teams' consumers don't count.
 pub spec fn needs_a_person(seen: Snapshot) -> Bool {
   if is_pause_a_worry(seen) { return true }
 
-  has_refusal = any name, _ in seen.refused { not is_in_other_team(seen, name) }
-  not usage_is_recent(seen) or has_refusal or match seen.issued.keys {
+  has_setback = any name, _ in seen.setbacks { not is_in_other_team(seen, name) }
+  not usage_is_recent(seen) or has_setback or match seen.issued.keys {
     [key] => any name, _ in seen.account.consumers {
       not is_in_other_team(seen, name) and not has_key(seen, name, key.id)
     }

@@ -30,13 +30,17 @@ pub Configured is Json
 // The status of an assignment that was refused. The other statuses aren't about one consumer.
 pub type Refusal = Int where 400 <= it <= 499 and it is not 401 | 408 | 429
 
+// Why one consumer's assignment didn't go through. A call that failed may have had no reply, and
+// may still have been carried out.
+pub type Setback = refused(status: Refusal) | call_failed(status: Int?)
+
 pub data Snapshot {
   account: Account,
   issued: Issued,
   configured: Configured,
   now: Moment,
-  team: Text? = none,                   // the owner that this run is for, if it isn't for everyone
-  refused: Map<Text, Refusal> = Map(),  // the consumers that have been refused a key in this run
+  team: Text? = none,                    // the owner that this run is for, if it isn't for everyone
+  setbacks: Map<Text, Setback> = Map(),  // those of this run, by consumer
 }
 
 // Somebody who isn't in the inventory could be anyone's, so doesn't count as another team's.
