@@ -40,12 +40,22 @@ fn account_of(take listed: Map<Text, Consumer>) -> FakeAccount {
   FakeAccount { configured: Configured { keys: Map(), consumers: assigned }, listed }
 }
 
+// What goes wrong with the next call that begins with these words, as in "issuer DELETE". Any reply
+// that's given here is sent in place of the real one.
+pub data Mishap {
+  call: Text,
+  is_carried_out: Bool = true,
+  reply: FakeResponse? = none,
+  delay: Duration = 0s,  // between the work and the reply
+}
+
 pub shared type Servers {
   pub accounts: Map<Text, FakeAccount>,
   pub usage_lag: Duration = 0s,
   pub next_create_reply: FakeResponse? = none,  // sent in place of the real one, once
   pub loses_reply_to: Text? = none,  // the next call with this method is carried out, unanswered
-  pub writes_left: Size? = none,  // any after these are refused
+  pub mishaps: List<Mishap> = [],
+  pub writes_left: Size? = none,             // any after these are refused
   pub after_next_read: FakeAccount? = none,  // what that account then becomes, once
 }
 
@@ -58,27 +68,36 @@ pub fn Servers.new() -> Servers {
 pub Servers is Peers {
   fn respond(edit self, request: PeerRequest) -> FakeResponse {
     expect request.header("authorization") == "Bearer {request.peer}-token"
-    if request.route[0] != "GET" and @writes_left is some(left) {
-      if left == 0 { return FakeResponse { status: 403 } }
-      @writes_left = left - 1
-    }
-
-    usage_through = request.at - @usage_lag
-    edit account = @accounts.get(request.route[2]) else return FakeResponse { status: 404 }
-    response = if request.peer == "config" {
-      account.answer_as_config(request)
-    } else {
-      account.answer_as_issuer(request, usage_through)
-    }
-
-    if request.route[0] == "GET" and @after_next_read.take() is some(changed) { account = changed }
-    if @loses_reply_to == request.route[0] {
-      @loses_reply_to = none
-      return FakeResponse { status: 0 }
-    }
-
-    if request.route[0] == "POST" { @next_create_reply.take() else response } else { response }
+    call = "{request.peer} {request.route.join(" ")}"
+    at = @mishaps.find_where(mishap => call.starts_with(mishap.call))
+      else return @carry_out(request)
+    mishap = @mishaps.remove(at)
+    real = if mishap.is_carried_out { @carry_out(request) } else { FakeResponse {} }
+    FakeResponse { ..(mishap.reply else real), delay_ms: mishap.delay.ms() }
   }
+}
+
+fn Servers.carry_out(edit self, request: PeerRequest) -> FakeResponse {
+  if request.route[0] != "GET" and @writes_left is some(left) {
+    if left == 0 { return FakeResponse { status: 403 } }
+    @writes_left = left - 1
+  }
+
+  usage_through = request.at - @usage_lag
+  edit account = @accounts.get(request.route[2]) else return FakeResponse { status: 404 }
+  response = if request.peer == "config" {
+    account.answer_as_config(request)
+  } else {
+    account.answer_as_issuer(request, usage_through)
+  }
+
+  if request.route[0] == "GET" and @after_next_read.take() is some(changed) { account = changed }
+  if @loses_reply_to == request.route[0] {
+    @loses_reply_to = none
+    return FakeResponse { status: 0 }
+  }
+
+  if request.route[0] == "POST" { @next_create_reply.take() else response } else { response }
 }
 
 fn FakeAccount.answer_as_issuer(

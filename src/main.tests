@@ -5,7 +5,7 @@ import server/scenarios {
   Behavior, CommandResult, FakeResponse, count_writes_containing, Peers, checkpoint, day,
   run_command, set_peer, set_peer_behavior, wait, write_file,
 }
-import ./fakes { in_order_of_risk, scene }
+import ./fakes { Mishap, in_order_of_risk, scene }
 import ./inventory { Cadence, Consumer, Risk }
 
 with scenarios
@@ -1442,6 +1442,72 @@ test "whichever assignments fail, in any phase, the others leave a dead or withd
     expect has_failed or outline(ran).filter(line => line.starts_with("!")) == marked
     expect ran.exit_code == if marked.is_empty() { 0 } else { 3 }
     expect not (ran.stdout + ran.stderr).contains(fakes.value_prefix)
+  })
+}
+
+// ## Pausing at the last moment
+
+// Runs the command, and the other work once the command has been under way for a while.
+fn run_with(command: Str, after: Duration, meanwhile: fn()) -> CommandResult {
+  (_, ran) = tasks.all(
+    () => {
+      _ = tasks.sleep(after)
+      meanwhile()
+    },
+    () => run_command(command),
+  )
+  ran
+}
+
+fn pause_billing() {
+  ran = run_command("pause billing")
+  expect ran.exit_code == 0 and ran.stdout.contains("paused since")
+}
+
+fn rate_limit(call: Str) -> Mishap {
+  Mishap {
+    call,
+    is_carried_out: false,
+    reply: FakeResponse { status: 429, headers: [("retry-after", "2")] },
+  }
+}
+
+test "a pause keeps the old key from a run that waits for the issuer, or to try its revocation again" {
+  scene(main, () => {
+    rotate_teams(20 * day, all_three)
+    Peers.mishaps = [each(Mishap { call: "issuer GET", delay: 2s }, rate_limit("issuer DELETE"))]
+    has_paused = each(true, false)
+    ran = run_with("advance billing", 1s, () => if has_paused { pause_billing() })
+    expect Peers.live_ids().has("k1") == has_paused and ran.exit_code == 0
+    expect ran.stdout.contains("paused since") == has_paused
+    expect ran.stderr == if has_paused { "" } else { "billing: revoked k1\n" }
+  })
+}
+
+test "a resume whose reply is lost fails, and doesn't lift a later pause" {
+  scene(main, () => {
+    rotate_teams(20 * day, all_three)
+    a_day_ago = Clock.now() - day
+    Peers.accounts["billing"].configured.paused_since = a_day_ago
+    Peers.mishaps = [Mishap { call: "config DELETE", reply: FakeResponse { status: 0 }, delay: 2s }]
+    ran = run_with("resume billing", 1s, () => pause_billing())
+    expect Peers.paused_since() is not none and Peers.live_ids() == ["k1", "k2"]
+    expect ran.exit_code == 3 and ran.stdout.starts_with("billing: failed: can't lift the pause: ")
+  })
+}
+
+test "a pause that the server doesn't keep fails the account, and nothing more is done to it" {
+  scene(main, () => {
+    rotate_teams(20 * day, all_three)
+    reply = FakeResponse { status: each(200, 412) }
+    Peers.mishaps = [
+      Mishap { call: "config PUT accounts billing pause", is_carried_out: false, reply },
+    ]
+    since = checkpoint()
+    ran = run_command(each("pause", "rollback") + " billing")
+    expect Peers.live_ids() == ["k1", "k2"] and Peers.withdrawn().is_empty()
+    expect ran.exit_code == 3 and ran.stdout.contains("agreed to the pause, but doesn't show it")
+    expect since.outgoing_calls("PUT").size == 1
   })
 }
 
