@@ -53,6 +53,9 @@ pub fn ConfigServer.pause(self, account: Str) -> Outcome {
 
 // It's too late if the account wasn't paused.
 pub fn ConfigServer.resume(self, account: Str) -> Outcome {
+  // A second try could lift a pause that somebody has asked for since the first.
+  claim web.Http.send.calls.size <= 1
+
   call = web.Request { method: "DELETE" }
   remote.write_once(@api, "/accounts/{account}/pause", call, already_status: "404")
 }

@@ -49,12 +49,16 @@ pub data Mishap {
   delay: Duration = 0s,  // between the work and the reply
 }
 
+// A call that the servers got, in the words of a Mishap, and how things stood as they answered it.
+pub data Call { words: Text, status: Int, was_paused: Bool }
+
 pub shared type Servers {
   pub accounts: Map<Text, FakeAccount>,
   pub usage_lag: Duration = 0s,
   pub next_create_reply: FakeResponse? = none,  // sent in place of the real one, once
   pub loses_reply_to: Text? = none,  // the next call with this method is carried out, unanswered
   pub mishaps: List<Mishap> = [],
+  pub calls: List<Call> = [],
   pub writes_left: Size? = none,             // any after these are refused
   pub after_next_read: FakeAccount? = none,  // what that account then becomes, once
 }
@@ -68,12 +72,13 @@ pub fn Servers.new() -> Servers {
 pub Servers is Peers {
   fn respond(edit self, request: PeerRequest) -> FakeResponse {
     expect request.header("authorization") == "Bearer {request.peer}-token"
-    call = "{request.peer} {request.route.join(" ")}"
-    at = @mishaps.find_where(mishap => call.starts_with(mishap.call))
-      else return @carry_out(request)
-    mishap = @mishaps.remove(at)
+    words = "{request.peer} {request.route.join(" ")}"
+    at = @mishaps.find_where(mishap => words.starts_with(mishap.call))
+    mishap = if at is some(i) { @mishaps.remove(i) } else { Mishap { call: words } }
     real = if mishap.is_carried_out { @carry_out(request) } else { FakeResponse {} }
-    FakeResponse { ..(mishap.reply else real), delay_ms: mishap.delay.ms() }
+    reply = mishap.reply else real
+    @calls.push(Call { words, status: reply.status, was_paused: @paused_since() is not none })
+    FakeResponse { ..reply, delay_ms: mishap.delay.ms() }
   }
 }
 

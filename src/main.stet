@@ -187,6 +187,12 @@ table whole_account_command(command: Command) -> Str? {
   :rollback(_)              => "rollback"
 }
 
+spec fn has_seen_pause(name: Str) -> Bool {
+  any config_server.ConfigServer.configuration(_, asked) returned reply {
+    asked == name and reply.paused_since is not none
+  }
+}
+
 fn handle(command: Command, servers: Servers, name: Str, account: Account, team: Text?) -> Report {
   proved require team is none or command is :status(_) | :advance(_)
 
@@ -214,6 +220,13 @@ fn handle(command: Command, servers: Servers, name: Str, account: Account, team:
     (command is not :resume(_) or config_server.ConfigServer.resume returned _)
       and (command is not :rollback(_) or config_server.ConfigServer.withdraw returned _)
   }
+
+  // Nothing more is done after a pause until the server has shown it.
+  claim before rotation.advance {
+    command is not :pause(_) | :rollback(_) or has_seen_pause(name)
+  }
+
+  claim before config_server.ConfigServer.withdraw { has_seen_pause(name) }
 
   claim command is :status(_) or if succeeds { rotation.advance returned _ }
   claim command is not :start(_) or if succeeds { rotation.start returned _ }

@@ -1511,6 +1511,61 @@ test "a pause that the server doesn't keep fails the account, and nothing more i
   })
 }
 
+type Trouble = slow | rate_limited | server_error | never_arrives | reply_is_lost
+
+fn Trouble.strike(self, call: Str) -> Mishap {
+  match self {
+    :slow => Mishap { call, delay: 2s }
+    :rate_limited => rate_limit(call)
+    :server_error => Mishap { call, is_carried_out: false, reply: FakeResponse { status: 500 } }
+    :never_arrives => Mishap { call, is_carried_out: false, reply: FakeResponse { status: 0 } }
+    :reply_is_lost => Mishap { call, reply: FakeResponse { status: 0 } }
+  }
+}
+
+table Target     | call: Str {
+  revocation     | "issuer DELETE"
+  issuer_reading | "issuer GET"
+  config_reading | "config GET"
+  resumption     | "config DELETE"
+}
+
+type Troubles = List<(Target, Trouble)> where it.size <= 8
+type HalfSeconds = Int where 0 <= it <= 20
+
+test "whatever goes wrong, a run checks for a pause before each revocation, and resumes at most once" (
+  troubles: Troubles,
+  pause_after: HalfSeconds,
+  is_resume: Bool,
+) {
+  scene(main, () => {
+    rotate_teams(20 * day, all_three)
+    Peers.mishaps = troubles.map(((target, trouble)) => trouble.strike(target.call))
+    command = if is_resume { "resume billing" } else { "--owner shop advance" }
+    ran = run_with(command, 500ms * pause_after, () => {
+      now = Clock.now()
+      Peers.accounts["billing"].configured.paused_since = now
+    })
+
+    calls = copy Peers.calls
+    expect calls.count(call => call.words.starts_with("config DELETE")) <= 1
+    for i, call in calls {
+      if not call.words.starts_with("issuer DELETE") { continue }
+      check = calls[i - 1]
+      expect check.words == "config GET accounts billing" and check.status == 200
+      expect not check.was_paused
+    }
+
+    // A run that succeeds has finished the rotation or reports the pause, and logs a revocation.
+    expect ran.exit_code is 0 | 3
+    if ran.exit_code == 0 and Peers.live_ids().has("k1") {
+      expect ran.stdout.contains("paused since")
+    } else if ran.exit_code == 0 {
+      expect ran.stderr.contains("revoked k1")
+    }
+  })
+}
+
 // ## Secrecy
 
 test "a key's value goes to the configuration server and nowhere else" {
