@@ -22,6 +22,7 @@
 13. A run for my team never moves another team's program off a live key.
 14. One other program's failed assignment doesn't keep mine on a dead or withdrawn key. A 401 is about
     keyturn's token, and not about one program.
+15. Each try at revoking my old key comes straight after a check that I haven't paused.
 
 ## Other rules
 - A consumer is overdue if it hasn't used the new key within its allowance: 1 hour if it runs always,
@@ -74,8 +75,8 @@
 - Any other failed call fails the account too. That ends its work for the run, and the other accounts
   carry on. Its report then has just the failure, so use `status` for its holdups.
 - If two runs both ask for a key, the one that the issuer refuses reports a failure.
-- If a store, write-off, revocation, pause, resumption or withdrawal is unanswered, and its retry finds
-  it settled, the log's line ends with "unless another run got there first".
+- If a store, write-off, revocation, pause or withdrawal is unanswered, and its retry finds it settled,
+  the log's line ends with "unless another run got there first".
 - A key's id from the configuration server is printed only if the issuer lists it as live. Otherwise
   the report says "a key that isn't live".
 - A field of the inventory that's missing, unknown or has a bad value is reported with its account, and
@@ -85,7 +86,13 @@
 ## Pausing
 - `pause`, `resume` and `rollback` record their request on the configuration server, and then work
   like `advance`. Repeating a request doesn't change its time. A request that can't be recorded is a
-  failure, and nothing else is done to that account.
+  failure, and nothing else is done to that account. So is a pause that the next reading doesn't show.
+- `resume` asks only once to lift a pause, and isn't retried even after a 429.
+- The check before each try at revoking the old key also leaves it if a key has been withdrawn since the
+  snapshot. If the check can't be made, the account fails. If an earlier try may have been carried out,
+  the log says so.
+- If a pause stops that revocation and is gone at the next reading, the run tries again. The third time
+  that it's stopped, the account fails.
 - While an account is paused, no key is created and the old key isn't revoked. A consumer with no live
   key is served as if its turn hadn't come, and lost keys are still cleared. `start` records its
   request, but doesn't lift the pause.

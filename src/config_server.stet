@@ -56,7 +56,7 @@ pub fn ConfigServer.resume(self, account: Str) -> Outcome {
   // A second try could lift a pause that somebody has asked for since the first.
   claim web.Http.send.calls.size <= 1
 
-  call = web.Request { method: "DELETE" }
+  call = web.Request { method: "DELETE", effect: :once }
   remote.write_once(@api, "/accounts/{account}/pause", call, already_status: "404")
 }
 

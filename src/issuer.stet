@@ -36,3 +36,11 @@ pub fn Issuer.revoke(self, account: Str, key_id: Str) -> Outcome {
   call = web.Request { method: "DELETE" }
   remote.write_once(@api, "/accounts/{account}/keys/{key_id}", call, already_status: "404")
 }
+
+// The same call with no retries, for a caller that has something to check before each try.
+pub fn Issuer.try_to_revoke(self, account: Str, key_id: Str) -> web.SendResult {
+  claim web.Http.send.calls.size <= 1
+
+  call = web.Request { method: "DELETE", effect: :once }
+  @api.send("/accounts/{account}/keys/{key_id}", call)
+}

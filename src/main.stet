@@ -44,11 +44,31 @@ claim before config_server.ConfigServer.write_off(_, account, key_id) inside rot
 claim before issuer.Issuer.revoke(_, account, key_id) inside rotation.advance {
   last rotation.observe(_, observed) returned seen
     and observed == account
-    and (rules.may_retire(seen, key_id)
-      or rules.may_clear(seen, key_id)
-      or rules.may_discard(seen, key_id))
+    and (rules.may_clear(seen, key_id) or rules.may_discard(seen, key_id))
     and rules.cuts_nobody_off(seen, key_id)
     and not rules.is_fallback(seen, key_id)
+}
+
+claim before issuer.Issuer.try_to_revoke(_, account, key_id) inside rotation.advance {
+  last rotation.observe(_, observed) returned seen
+    and observed == account
+    and rules.may_retire(seen, key_id)
+    and rules.cuts_nobody_off(seen, key_id)
+    and not rules.is_fallback(seen, key_id)
+}
+
+// Each try at revoking my old key comes straight after a check that I haven't paused. Nothing else
+// is read in between, and no check serves for two tries.
+claim before issuer.Issuer.try_to_revoke(_, account, _) inside rotation.advance {
+  last config_server.ConfigServer.configuration(_, asked) returned latest
+    and asked == account
+    and latest.paused_since is none
+    and (after issuer.Issuer.live_keys returned _ {
+      config_server.ConfigServer.configuration called
+    })
+    and after issuer.Issuer.try_to_revoke returned _ {
+      config_server.ConfigServer.configuration called
+    }
 }
 
 // One free place isn't used twice, even after a call that may or may not have filled it.
@@ -93,6 +113,7 @@ claim never uses network except [
   issuer.Issuer.live_keys,
   issuer.Issuer.create,
   issuer.Issuer.revoke,
+  issuer.Issuer.try_to_revoke,
 ]
 
 // A key's value is opened only to store it.

@@ -7,6 +7,7 @@ import server/scenarios {
 }
 import ./fakes { Mishap, in_order_of_risk, scene }
 import ./inventory { Cadence, Consumer, Risk }
+import ./snapshot { Configured }
 
 with scenarios
 with Peers = fakes.Servers.new()
@@ -1511,6 +1512,66 @@ test "a pause that the server doesn't keep fails the account, and nothing more i
   })
 }
 
+test "a rollback keeps the old key from a run that's under way, even if it has been resumed" {
+  scene(main, () => {
+    rotate_teams(20 * day, all_three)
+    Peers.mishaps = [rate_limit("issuer DELETE")]
+    ran = run_with(
+      "advance billing",
+      1s,
+      () => for command in ["rollback", "resume"] {
+        expect run_command("{command} billing").exit_code == 0
+      },
+    )
+    expect Peers.live_ids() == ["k1", "k2"] and ran.exit_code == 0
+  })
+}
+
+test "a revocation goes ahead if the pause that stopped it is lifted, but isn't tried forever" {
+  scene(main, () => {
+    rotate_teams(20 * day, all_three)
+    now = Clock.now()
+    paused = json.encode(Configured { ..Peers.accounts["billing"].configured, paused_since: now })
+    pauses = each(1..=3)
+    for _ in 0..pauses {
+      Peers.mishaps.push(Mishap { call: "config GET" })
+      Peers.mishaps.push(Mishap { call: "config GET", reply: FakeResponse { body: paused } })
+    }
+
+    ran = run_command("advance billing")
+    if pauses < 3 {
+      expect ran.exit_code == 0 and ran.stderr == "billing: revoked k1\n"
+    } else {
+      expect ran.exit_code == 3 and ran.stdout.contains("a pause keeps coming and going")
+    }
+  })
+}
+
+test "the old key stays if the pause can't be checked, or the issuer keeps failing" {
+  scene(main, () => {
+    rotate_teams(20 * day, all_three)
+    (call, message) = each(("config GET", "can't read the configuration"), ("issuer DELETE", "500"))
+    Peers.mishaps =
+      [Mishap { call: "config GET" }] + List.filled(4, Trouble.server_error.strike(call))
+    ran = run_command("advance billing")
+    expect ran.stdout.starts_with("billing: failed: can't revoke the old key k1: ")
+    expect ran.exit_code == 3 and ran.stdout.contains(message) and Peers.live_ids() == ["k1", "k2"]
+  })
+}
+
+test "an unanswered try at revoking the old key is logged, whether or not a pause stops the next" {
+  scene(main, () => {
+    rotate_teams(20 * day, all_three)
+    Peers.mishaps = [Mishap { ..Trouble.reply_is_lost.strike("issuer DELETE"), delay: 2s }]
+    (has_paused, logged) = each(
+      (false, "revoked k1, unless another run got there first"),
+      (true, "stopped trying to revoke k1, but may have done it"),
+    )
+    ran = run_with("advance billing", 1s, () => if has_paused { pause_billing() })
+    expect ran.exit_code == 0 and ran.stderr.ends_with("billing: {logged}\n")
+  })
+}
+
 type Trouble = slow | rate_limited | server_error | never_arrives | reply_is_lost
 
 fn Trouble.strike(self, call: Str) -> Mishap {
@@ -1561,7 +1622,7 @@ test "whatever goes wrong, a run checks for a pause before each revocation, and 
     if ran.exit_code == 0 and Peers.live_ids().has("k1") {
       expect ran.stdout.contains("paused since")
     } else if ran.exit_code == 0 {
-      expect ran.stderr.contains("revoked k1")
+      expect ran.stderr.contains("revoked k1") or ran.stderr.contains("but may have done it")
     }
   })
 }

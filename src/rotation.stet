@@ -6,7 +6,7 @@ import ./inventory { Account }
 import ./issuer { Issuer }
 import ./plan { Step }
 import ./remote { Outcome }
-import ./snapshot { Setback, Snapshot }
+import ./snapshot { Configured, Setback, Snapshot }
 import ./stage
 import ./rules
 
@@ -48,12 +48,15 @@ pub fn observe(
     after Issuer.live_keys returned _ { read_clock called }
   }
 
-  configured = servers.config.configuration(name) catch e {
-    fail error.other("can't read the configuration server: {e}")
-  }
-
+  configured = read_configuration(servers, name)
   issued = servers.issuer.live_keys(name) catch e { fail error.other("can't read the issuer: {e}") }
   Snapshot { account, issued, configured, now: read_clock(), team, setbacks }
+}
+
+fn read_configuration(servers: Servers, name: Str) -> Configured {
+  servers.config.configuration(name) catch e {
+    fail error.other("can't read the configuration server: {e}")
+  }
 }
 
 // The HTTP client reads the clock too, so claims need a name for this reading of it.
@@ -105,6 +108,9 @@ pub fn pause(servers: Servers, name: Str, account: Account) -> Snapshot {
 fn record_pause(servers: Servers, name: Str) {
   outcome = servers.config.pause(name) catch e { fail error.other("can't record the pause: {e}") }
   log_outcome(name, "paused", outcome)
+  if read_configuration(servers, name).paused_since is none {
+    fail error.other("the configuration server agreed to the pause, but doesn't show it")
+  }
 }
 
 pub fn resume(servers: Servers, name: Str, account: Account) -> Snapshot {
@@ -144,7 +150,11 @@ fn key_to_withdraw(seen: Snapshot) -> Text {
 }
 
 // What has gone wrong so far in one run's work on one account.
-type Tally { setbacks: Map<Text, Setback> = Map(), failures_in_a_row: Int = 0 }
+type Tally {
+  setbacks: Map<Text, Setback> = Map(),
+  failures_in_a_row: Int = 0,
+  revocations_called_off: Int = 0,
+}
 
 // Takes every step that's safe now, and returns how that leaves the account.
 pub fn advance(servers: Servers, name: Str, account: Account, team: Text? = none) -> Snapshot {
@@ -166,6 +176,7 @@ pub fn advance(servers: Servers, name: Str, account: Account, team: Text? = none
   claim if succeeds {
     Issuer.create never failed
       and Issuer.revoke never failed
+      and retire never failed
       and ConfigServer.store never failed
       and ConfigServer.write_off never failed
   }
@@ -201,12 +212,12 @@ pub fn advance(servers: Servers, name: Str, account: Account, team: Text? = none
       fail error.other("the servers agreed to {step}, but don't show that they did")
     }
 
-    take_step(servers, name, step, edit tally)
-    taken.push(step)
+    if take_step(servers, name, seen, step, edit tally) { taken.push(step) }
   }
 }
 
-fn take_step(servers: Servers, name: Str, step: Step, edit tally: Tally) {
+// Returns false if another run overtook the step, which may then rightly be planned again.
+fn take_step(servers: Servers, name: Str, seen: Snapshot, step: Step, edit tally: Tally) -> Bool {
   // A value is shown only once, so it's never dropped without a try at storing it.
   claim after Issuer.create returned _ { ConfigServer.store called }
 
@@ -232,11 +243,41 @@ fn take_step(servers: Servers, name: Str, step: Step, edit tally: Tally) {
       outcome = servers.config.write_off(name, key_id) catch e { fail step_error(step, e) }
       log_outcome(name, "wrote off {key_id} as lost", outcome)
     }
-    :retire(key_id) | :clear(key_id) | :discard(key_id) => {
+    :retire(key_id) => return retire(servers, name, seen, key_id, edit tally) catch e {
+      fail step_error(step, e)
+    }
+    :clear(key_id) | :discard(key_id) => {
       outcome = servers.issuer.revoke(name, key_id) catch e { fail step_error(step, e) }
       log_outcome(name, "revoked {key_id}", outcome)
     }
   }
+
+  true
+}
+
+// Revokes the old key, or returns false if a person has paused or rolled back since the snapshot.
+fn retire(servers: Servers, name: Str, seen: Snapshot, key_id: Str, edit tally: Tally) -> Bool {
+  outcome = remote.delete_by(() => {
+    latest = read_configuration(servers, name)
+
+    // A rollback's pause may have been lifted already.
+    has_rolled_back = latest.withdrawn.any((id, _) => not seen.configured.withdrawn.has(id))
+    if latest.paused_since is not none or has_rolled_back { return none }
+
+    servers.issuer.try_to_revoke(name, key_id)
+  }) catch remote.CalledOff(off) {
+    if off.may_be_done {
+      log(name, "stopped trying to revoke {key_id}, but may have done it")
+    }
+
+    // A server whose readings take turns to disagree could otherwise keep the run going forever.
+    if tally.revocations_called_off >= 2 { fail error.other("a pause keeps coming and going") }
+    tally.revocations_called_off += 1
+    return false
+  }
+
+  log_outcome(name, "revoked {key_id}", outcome)
+  true
 }
 
 // Fails only if the trouble isn't just this consumer's: the token is bad, or this is the third call
