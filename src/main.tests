@@ -1627,6 +1627,66 @@ test "whatever goes wrong, a run checks for a pause before each revocation, and 
   })
 }
 
+// ## Overlapping runs
+
+// k2 is an hour old. web got it 10 minutes ago, and hasn't used it. feed is on a dead key.
+fn strand_feed(risk: Risk) {
+  listed = teams_json.replace(`"feed": {"risk": "low"`, `"feed": {"risk": "` + risk.name + `"`)
+  write_file("inventory.json", listed)
+  Peers.start_over_from(inventory.parse(listed))
+  now = Clock.now()
+  Peers.rotate_by_hand(1h, [], now)
+  Peers.assign_by_hand("web", "k2", now - 10m)
+  Peers.assign_by_hand("feed", "k0", now - 1h)
+  Peers.accounts["billing"].has_earlier_run = true
+}
+
+// shop's assignment of feed is held up, by a 429 or on its way, while the other work is done.
+fn advance_shop_around(meanwhile: fn()) -> CommandResult {
+  path = "/accounts/billing/consumers/feed"
+  if each(false, true) {
+    Peers.mishaps = [rate_limit("config PUT accounts billing consumers feed")]
+  } else {
+    set_peer_behavior("config", Behavior { path, response: :slow(2s) })
+  }
+
+  run_with("--owner shop advance", 1s, () => {
+    set_peer_behavior("config", Behavior { path }, optional: true)
+    meanwhile()
+  })
+}
+
+test "a team's run leaves another team's consumer on the key that a rollback has just given it" {
+  scene(main, () => {
+    strand_feed(:low)
+    ran = advance_shop_around(() => expect run_command("rollback billing").exit_code == 0)
+    expect Peers.assigned_ids() == ["k1", "k1", "k1"] and ran.exit_code == 0
+    expect ran.stderr == "" and not ran.stdout.contains("a live key to")
+  })
+}
+
+test "a team's run doesn't undo another team's move of its own consumer" {
+  scene(main, () => {
+    strand_feed(:medium)
+    ran = advance_shop_around(() => {
+      Peers.run_consumers(["web"], Clock.now())
+      expect run_command("--owner data advance billing").exit_code == 0
+    })
+
+    expect Peers.assigned_ids() == ["k2", "k2", "k1"] and ran.exit_code == 0
+    expect ran.stderr == "" and not ran.stdout.contains("a live key to")
+  })
+}
+
+test "another team's consumer that's still on its dead key is served by an assignment that's late" {
+  scene(main, () => {
+    strand_feed(:low)
+    ran = advance_shop_around(() => {})
+    expect Peers.assigned_ids() == ["k2", "k2", "k1"] and ran.exit_code == 0
+    expect ran.stderr == "billing: gave k2 to feed\n"
+  })
+}
+
 // ## Secrecy
 
 test "a key's value goes to the configuration server and nowhere else" {
