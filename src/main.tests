@@ -1687,6 +1687,34 @@ test "another team's consumer that's still on its dead key is served by an assig
   })
 }
 
+type FewTroubles = List<Trouble> where it.size <= 3
+
+test "whenever another team's consumer gets a live key, in any phase, a team's run leaves it there" (
+  plight: Plight,
+  on_readings: FewTroubles,
+  on_assignment: FewTroubles,
+  moved_after: HalfSeconds,
+  gets_newest: Bool,
+) {
+  scene(main, () => {
+    list_teams()
+    _ = strand_everyone(plight)
+    Peers.assign_by_hand("feed", "k0", Clock.now())
+    Peers.accounts["billing"].has_earlier_run = true
+    Peers.mishaps = on_readings.map(trouble => trouble.strike("issuer GET"))
+      + on_assignment.map(trouble => trouble.strike("config PUT accounts billing consumers feed"))
+
+    live = Peers.live_ids()
+    key_id = live[if gets_newest { live.size - 1 } else { 0 }]
+    ran = run_with("--owner shop advance", 250ms * moved_after, () => {
+      Peers.assign_by_hand("feed", key_id, Clock.now())
+    })
+
+    expect Peers.assigned_ids()[1] == key_id
+    expect ran.exit_code == 0 and not ran.stdout.contains("a live key to")
+  })
+}
+
 // ## Secrecy
 
 test "a key's value goes to the configuration server and nowhere else" {
