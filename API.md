@@ -46,6 +46,11 @@ The server sets `since` when the assignment changes. Any 4xx answer but 401, 408
 refuse just that consumer. Any other failure but a 401 also affects just that one, unless it's the
 third in a row.
 
+That body may also have `only_from`, as in `{"key_id": "k2", "only_from": "k0"}`. The server then has
+to answer 412, and change nothing, unless that's the key that the consumer is assigned. The test and
+the change have to be one step. A team's run sends it for other teams' consumers, so a server that
+ignores it lets such a run move one off a live key.
+
 `PUT /accounts/ACCOUNT/replace` with `{"key_id": "k1"}` records that a person wants that key replaced
 ahead of its time.
 

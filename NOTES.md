@@ -19,7 +19,7 @@
 11. The withdrawn key isn't revoked by a rollback while anyone has it, or has used it in the quiet
     period.
 12. While I've paused, only a rollback moves a program that has a live key.
-13. A run for my team never moves another team's program off a live key.
+13. However runs overlap, a run for my team never moves another team's program off a live key.
 14. One other program's failed assignment doesn't keep mine on a dead or withdrawn key. A 401 is about
     keyturn's token, and not about one program.
 15. Each try at revoking my old key comes straight after a check that I haven't paused.
@@ -75,8 +75,9 @@
 - Any other failed call fails the account too. That ends its work for the run, and the other accounts
   carry on. Its report then has just the failure, so use `status` for its holdups.
 - If two runs both ask for a key, the one that the issuer refuses reports a failure.
-- If a store, write-off, revocation, pause or withdrawal is unanswered, and its retry finds it settled,
-  the log's line ends with "unless another run got there first".
+- If a store, write-off, revocation, pause, withdrawal or move of another team's consumer may have been
+  carried out, and its retry finds it settled, the log's line ends with "unless another run got there
+  first".
 - A key's id from the configuration server is printed only if the issuer lists it as live. Otherwise
   the report says "a key that isn't live".
 - A field of the inventory that's missing, unknown or has a bad value is reported with its account, and
@@ -131,6 +132,9 @@
 - Another team's consumer that's assigned a dead key gets the key that a run without `--owner` would
   give it (rule 9), so that two teams' runs agree. That's logged as usual. One with no assignment is
   left alone.
+- The server makes that assignment only if the consumer still has that dead key. If it hasn't, nothing
+  is logged, and the run goes on from a new reading. If the server says so twice of one dead key, that's
+  a refusal.
 - If that assignment is refused or fails, it's left out of the holdups, and doesn't need attention or
   affect the exit code. A note counts each kind. A 401 or a third failure in a row still fails the
   account.
@@ -147,7 +151,7 @@
 - Three consumers in a row whose assignments always fail keep every run from reaching the ones after
   them.
 - The servers have to speak API.md. It relies on the issuer refusing a third key, and on the
-  configuration server having a write that succeeds only once.
+  configuration server having a write that succeeds only once, and honoring `only_from`.
 - A key is silent after the quiet period, which is long enough for a weekly job that nobody listed to
   show up. An unlisted monthly job can be cut off, even one that an earlier report named, unless
   `quiet_days` is raised.

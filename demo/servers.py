@@ -60,7 +60,10 @@ class Account:
             case ["config", "PUT", "consumers", name] if name in self.refused:
                 return 403, {}
             case ["config", "PUT", "consumers", name]:
-                if self.assigned.get(name, {}).get("key_id") != body["key_id"]:
+                had = self.assigned.get(name, {}).get("key_id")
+                if body.get("only_from", had) != had:
+                    return 412, {}
+                if had != body["key_id"]:
                     self.assigned[name] = {"key_id": body["key_id"], "since": now()}
             case ["config", "PUT", "replace"]:
                 self.replace = body["key_id"]

@@ -31,19 +31,36 @@ fn ConfigServer.settle_fate(self, account: Str, key_id: Str, record: Str) -> Out
   remote.write_once(@api, "/accounts/{account}/keys/{key_id}", call, already_status: "412")
 }
 
-// Returns none if the consumer was given the key.
-pub fn ConfigServer.assign(self, account: Str, consumer: Str, key_id: Str) -> Refusal? {
-  @put_key_id("/accounts/{account}/consumers/{consumer}", key_id) catch e {
+pub type Answer =
+  | given
+  | refused(Refusal)
+  | moved_on(Outcome)  // The consumer no longer has the key that it was to be moved from.
+
+// With `only_from`, the server moves the consumer only if it has that key when the call arrives.
+pub fn ConfigServer.assign(
+  self,
+  account: Str,
+  consumer: Str,
+  key_id: Str,
+  only_from: Text?,
+) -> Answer {
+  var fields = json.object().put("key_id", key_id)
+  if only_from is some(had) { fields = fields.put("only_from", had) }
+  @put("/accounts/{account}/consumers/{consumer}", fields.finish()) catch e {
+    if only_from is not none and e.code == "412" {
+      return :moved_on(remote.outcome_of_error(e, already_status: "412"))
+    }
+
     status = e.code.to_int() else fail e
     refusal = Refusal.of(status) else fail e
-    return refusal
+    return :refused(refusal)
   }
 
-  none
+  :given
 }
 
 pub fn ConfigServer.request_replacement(self, account: Str, key_id: Str) {
-  @put_key_id("/accounts/{account}/replace", key_id)
+  @put("/accounts/{account}/replace", json.object().put("key_id", key_id).finish())
 }
 
 // It's too late if the account was paused already. The first request's time then stands.
@@ -70,7 +87,6 @@ fn ConfigServer.record_once(self, path: Url) -> Outcome {
   remote.write_once(@api, path, call, already_status: "412")
 }
 
-fn ConfigServer.put_key_id(self, path: Url, key_id: Str) {
-  body = json.object().put("key_id", key_id).finish()
+fn ConfigServer.put(self, path: Url, body: Str) {
   _ = @api.request(path, web.Request { method: "PUT", body: :json(body) })
 }

@@ -221,13 +221,20 @@ fn FakeAccount.record_key(edit self, id: Str, request: PeerRequest) -> FakeRespo
   FakeResponse { status: 201 }
 }
 
+data Wanted is json.Json { key_id: Text, only_from: Text? = none }
+
 fn FakeAccount.assign_key(edit self, name: Str, request: PeerRequest) -> FakeResponse {
   if @refusals.get(name) is some(status) {
     @refused.push(name)
     return FakeResponse { status, body: `{"error": "s3cr3t-k2", "code": "s3cr3t"}` }
   }
 
-  key_id = request.text_at("key_id")
+  Wanted { key_id, only_from } =
+    json.try_decode<Wanted>(request.body) else panic("it has no key_id")
+  if only_from is not none and only_from != @configured.consumers.get(name)?.key_id {
+    return FakeResponse { status: 412 }
+  }
+
   if not @has_earlier_run { @check_assignment(name, key_id) }
   if @configured.consumers.get(name)?.key_id != key_id {
     @configured.consumers[name] = Assignment { key_id, since: request.at }

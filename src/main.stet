@@ -26,13 +26,14 @@ claim before issuer.Issuer.create(_, account, label) inside rotation.advance {
 }
 
 claim before config_server.ConfigServer.assign(
-  _, account, consumer, key_id,
+  _, account, consumer, key_id, only_from,
 ) inside rotation.advance {
   last rotation.observe(_, observed) returned seen
     and observed == account
     and rules.may_assign(seen, consumer, key_id)
     and rules.respects_my_requests(seen, consumer, key_id)
     and rules.disturbs_no_other_team(seen, consumer)
+    and rules.is_safe_whenever_it_arrives(seen, consumer, only_from)
 }
 
 claim before config_server.ConfigServer.write_off(_, account, key_id) inside rotation.advance {

@@ -1687,6 +1687,37 @@ test "another team's consumer that's still on its dead key is served by an assig
   })
 }
 
+test "another team's consumer that has gone to a second dead key is served, whatever that's called" {
+  scene(main, () => {
+    strand_feed(:low)
+    ran = advance_shop_around(() => Peers.assign_by_hand("feed", "s3cr3t\n\"é", Clock.now()))
+    expect Peers.assigned_ids() == ["k2", "k2", "k1"] and ran.exit_code == 0
+    expect ran.stderr == "billing: gave k2 to feed\n" and not ran.stdout.contains("s3cr3t")
+  })
+}
+
+test "a move of another team's consumer is logged even if its first reply was lost" {
+  scene(main, () => {
+    strand_feed(:low)
+    Peers.loses_reply_to = "PUT"
+    ran = run_command("--owner shop advance")
+    expect ran.stderr.ends_with("billing: gave k2 to feed, unless another run got there first\n")
+    expect Peers.assigned_ids() == ["k2", "k2", "k1"] and ran.exit_code == 0
+  })
+}
+
+test "a server that always answers 412 for another team's consumer has refused it" {
+  scene(main, () => {
+    list_teams()
+    Peers.assign_by_hand("feed", "k0", Clock.now())
+    Peers.refuse("feed", 412)
+    ran = run_command("--owner shop advance")
+    expect Peers.assigned_ids() == ["k2", "k0", "k1"] and ran.exit_code == 0
+    expect Peers.accounts["billing"].refused == ["feed", "feed"]
+    expect ran.stdout.contains("refused a live key to 1 consumer")
+  })
+}
+
 type FewTroubles = List<Trouble> where it.size <= 3
 
 test "whenever another team's consumer gets a live key, in any phase, a team's run leaves it there" (

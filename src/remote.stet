@@ -35,7 +35,8 @@ pub fn write_once(api: web.Client, path: Url, call: web.Request, already_status:
   :done
 }
 
-fn outcome_of_error(take cause: error.Error, already_status: Str) -> Outcome {
+// Passes the error on, unless it has that status.
+pub fn outcome_of_error(take cause: error.Error, already_status: Str) -> Outcome {
   if cause.code != already_status { fail cause }
   if cause.had_no_effect() { :too_late } else { :perhaps_done }
 }

@@ -153,6 +153,7 @@ fn key_to_withdraw(seen: Snapshot) -> Text {
 type Tally {
   setbacks: Map<Text, Setback> = Map(),
   failures_in_a_row: Int = 0,
+  moved_on: Set<(Text, Text?)> = Set(),  // a consumer, and a dead key that it was said to have left
   revocations_called_off: Int = 0,
 }
 
@@ -188,7 +189,7 @@ pub fn advance(servers: Servers, name: Str, account: Account, team: Text? = none
 
   claim if succeeds {
     every ConfigServer.assign(_, _, consumer, _) returned answer {
-      answer is none or result.setbacks.has(consumer)
+      answer is not :refused(_) or result.setbacks.has(consumer)
     }
   }
 
@@ -196,7 +197,8 @@ pub fn advance(servers: Servers, name: Str, account: Account, team: Text? = none
     every consumer, setback in result.setbacks {
       if setback is :refused(status) {
         any ConfigServer.assign(_, _, asked, _) returned answer {
-          asked == consumer and answer == status
+          asked == consumer
+            and (answer == :refused(status) or (answer is :moved_on(_) and status == 412))
         }
       } else {
         any ConfigServer.assign(_, _, asked, _) failed _ { asked == consumer }
@@ -234,10 +236,15 @@ fn take_step(servers: Servers, name: Str, seen: Snapshot, step: Step, edit tally
 
       log_outcome(name, "stored {key.id}", outcome)
     }
-    :assign(key_id, consumers) => for consumer in consumers {
-      give(servers, name, consumer, key_id, edit tally) catch e {
-        fail error.other("can't {step}: stopped at {consumer}, because {e}")
+    :assign(key_id, consumers) => {
+      moved_on_before = tally.moved_on.size
+      for consumer in consumers {
+        give(servers, name, seen, consumer, key_id, edit tally) catch e {
+          fail error.other("can't {step}: stopped at {consumer}, because {e}")
+        }
       }
+
+      return tally.moved_on.size == moved_on_before
     }
     :write_off(key_id) => {
       outcome = servers.config.write_off(name, key_id) catch e { fail step_error(step, e) }
@@ -282,8 +289,23 @@ fn retire(servers: Servers, name: Str, seen: Snapshot, key_id: Str, edit tally: 
 
 // Fails only if the trouble isn't just this consumer's: the token is bad, or this is the third call
 // in a row to fail.
-fn give(servers: Servers, name: Str, consumer: Str, key_id: Str, edit tally: Tally) {
-  refusal = servers.config.assign(name, consumer, key_id) catch e {
+fn give(
+  servers: Servers,
+  name: Str,
+  seen: Snapshot,
+  consumer: Str,
+  key_id: Str,
+  edit tally: Tally,
+) {
+  // Another team's consumer is on a dead key, but another run may serve it before this call
+  // arrives.
+  only_from: Text? = if seen.is_in_other_team(consumer) {
+    seen.configured.consumers.get(consumer)?.key_id
+  } else {
+    none
+  }
+
+  answer = servers.config.assign(name, consumer, key_id, only_from) catch e {
     status = e.code.to_int()
     if status == 401 or tally.failures_in_a_row >= 2 { fail e }
 
@@ -293,10 +315,16 @@ fn give(servers: Servers, name: Str, consumer: Str, key_id: Str, edit tally: Tal
   }
 
   tally.failures_in_a_row = 0
-  if refusal is some(status) {
-    tally.setbacks[consumer] = :refused(status)
-  } else {
-    log(name, "gave {key_id} to {consumer}")
+  match answer {
+    :given => log(name, "gave {key_id} to {consumer}")
+    :refused(status) => tally.setbacks[consumer] = :refused(status)
+    :moved_on(outcome) => {
+      log_outcome(name, "gave {key_id} to {consumer}", outcome)
+
+      // If the server says so again, though it still shows that dead key, it's refusing the
+      // consumer.
+      if not tally.moved_on.add((consumer, only_from)) { tally.setbacks[consumer] = :refused(412) }
+    }
   }
 }
 

@@ -429,6 +429,15 @@ pub spec fn disturbs_no_other_team(seen: Snapshot, name: Str) -> Bool {
     or is_on_dead_key(seen, name)
 }
 
+// If the run is for my team, this program is ours, or else the server is told to move it only from
+// a key that's dead. A dead key never comes back, so it doesn't matter what other runs do
+// meanwhile.
+pub spec fn is_safe_whenever_it_arrives(seen: Snapshot, name: Str, only_from: Text?) -> Bool {
+  seen.team is none
+    or (seen.account.consumers.get(name) is some(consumer) and consumer.owner == seen.team)
+    or (is_on_dead_key(seen, name) and only_from == seen.configured.consumers.get(name)?.key_id)
+}
+
 // My program is assigned a key that the issuer doesn't list.
 pub spec fn is_on_dead_key(seen: Snapshot, name: Str) -> Bool {
   seen.configured.consumers.get(name) is some(assignment) and not is_live(seen, assignment.key_id)
