@@ -733,7 +733,7 @@ test "a request needs accounts that are in a valid inventory, or no call is made
     )
     write_file("inventory.json", listed + `"pay": {"risk": "` + risk + `", "runs": "always"}}}}}`)
     since = checkpoint()
-    ran = run_command(each("pause", "resume", "rollback") + accounts)
+    ran = run_command(each("start", "pause", "resume", "rollback") + accounts)
     expect ran.exit_code == 2 and ran.stdout == "" and ran.stderr.contains(message)
     expect ["GET", "PUT", "DELETE"].all(method => since.outgoing_calls(method).is_empty())
   })
@@ -1129,6 +1129,8 @@ test "a mistake with --owner stops the run before the servers' settings are read
       ("shop pause billing", "used with pause"),
       ("shop resume billing", "used with resume"),
       ("shop rollback billing", "used with rollback"),
+      ("data pause billing", "used with pause"),
+      ("data resume billing", "used with resume"),
       ("Shop rollback ledger", "used with rollback"),
       ("Shop status", "the inventory has no consumer whose owner is Shop"),
       ("Shop advance billing", "the inventory has no consumer whose owner is Shop"),
@@ -1743,6 +1745,60 @@ test "whenever another team's consumer gets a live key, in any phase, a team's r
 
     expect Peers.assigned_ids()[1] == key_id
     expect ran.exit_code == 0 and not ran.stdout.contains("a live key to")
+  })
+}
+
+// ## Starting with two live keys
+
+// The keys that are said to need another start.
+fn passed_over(ran: CommandResult) -> List<Text> {
+  advice = " is still live, so if it has leaked, run start again once it's the only live key"
+  ran.stdout.lines().filter_map(line => "{(try line.strip_suffix(advice)).trim()}")
+}
+
+test "a start that ends a rotation asks, in that run alone, for another start for the new key" {
+  scene(main, () => {
+    rotate_teams(20 * day, all_three)
+    ran = run_command("start billing")
+    expect Peers.live_ids() == ["k2"] and ran.exit_code == 1 and passed_over(ran) == ["k2"]
+
+    later = run_command(each("status", "advance") + " billing")
+    expect later.exit_code == 0 and passed_over(later).is_empty()
+    expect run_command("start billing").exit_code == 0 and Peers.live_ids() == ["k2", "k3"]
+  })
+}
+
+test "a start in the middle of a rotation names the new key" {
+  scene(main, () => {
+    rotate_teams(2 * day, all_three)
+    ran = run_command("start billing")
+    expect Peers.live_ids() == ["k1", "k2"] and ran.exit_code == 1 and passed_over(ran) == ["k2"]
+  })
+}
+
+test "a start that finds a key which a person made names both keys" {
+  scene(main, () => {
+    list_teams()
+    Peers.make_key_by_hand("k9", Clock.now())
+    ran = run_command("start billing")
+    expect ran.exit_code == 1 and passed_over(ran) == ["k1", "k9"]
+  })
+}
+
+test "a start doesn't name a key that it cleared or made, or one that's withdrawn" {
+  scene(main, () => {
+    rotate_teams(1h, [])
+    now = Clock.now()
+    is_withdrawn = each(false, true)
+    if is_withdrawn {
+      Peers.accounts["billing"].configured.withdrawn["k2"] = now
+    } else {
+      _ = Peers.accounts["billing"].configured.keys.swap_remove("k2")
+    }
+
+    ran = run_command("start billing")
+    expect Peers.live_ids() == ["k1", if is_withdrawn { "k2" } else { "k3" }]
+    expect ran.exit_code == 0 and passed_over(ran).is_empty()
   })
 }
 
