@@ -936,14 +936,17 @@ test "a finished rollback leaves the account paused, and resume starts afresh if
   })
 }
 
+fn make_no_key_due() {
+  patient = Account { consumers: Peers.accounts["billing"].listed, rotate_after_days: 3650 }
+  write_file("inventory.json", json.encode(Inventory {
+    accounts: Map.of_pairs([("billing", patient)]),
+  }))
+}
+
 test "a key that isn't due is replaced after a rollback only if start has asked" {
   scene(main, () => {
     roll_trio_back()
-    patient = Account { consumers: Peers.accounts["billing"].listed, rotate_after_days: 3650 }
-    write_file("inventory.json", json.encode(Inventory {
-      accounts: Map.of_pairs([("billing", patient)]),
-    }))
-
+    make_no_key_due()
     has_asked = each(false, true)
     if has_asked {
       expect run_command("start billing").stderr
@@ -1063,6 +1066,15 @@ type Request = advance | start | pause | resume | rollback
 type Action = run(Request) | consumers_run | day_passes | nine_days_pass
 type Actions = List<Action> where it.size <= 16
 
+fn Action.perform(self) {
+  match self {
+    :run(request) => _ = run_command("{request.name} billing")
+    :consumers_run => Peers.run_consumers(trio, Clock.now())
+    :day_passes => wait(day)
+    :nine_days_pass => wait(9 * day)
+  }
+}
+
 // The fakes check the rules at each call.
 test "after any series of commands, a resumed account settles on a key that wasn't withdrawn" (
   actions: Actions,
@@ -1071,14 +1083,9 @@ test "after any series of commands, a resumed account settles on a key that wasn
     if each(false, true) { switch_trio() } else { list_trio() }
     var is_paused = false
     for action in actions {
-      match action {
-        :run(request) => {
-          _ = run_command("{request.name} billing")
-          is_paused = request is :pause | :rollback or (is_paused and request is not :resume)
-        }
-        :consumers_run => Peers.run_consumers(trio, Clock.now())
-        :day_passes => wait(day)
-        :nine_days_pass => wait(9 * day)
+      action.perform()
+      if action is :run(request) {
+        is_paused = request is :pause | :rollback or (is_paused and request is not :resume)
       }
 
       expect (Peers.paused_since() is not none) == is_paused
@@ -1799,6 +1806,39 @@ test "a start doesn't name a key that it cleared or made, or one that's withdraw
     ran = run_command("start billing")
     expect Peers.live_ids() == ["k1", if is_withdrawn { "k2" } else { "k3" }]
     expect ran.exit_code == 0 and passed_over(ran).is_empty()
+  })
+}
+
+type Beginning = one_key | switched | lost_key | spare_key
+
+test "after any history, a key that start finds is named, or else later runs get rid of it" (
+  beginning: Beginning,
+  actions: Actions,
+) {
+  scene(main, () => {
+    if beginning is :switched { switch_trio() } else { list_trio() }
+    if beginning is :spare_key { Peers.make_key_by_hand("spare", Clock.now()) }
+    if beginning is :lost_key {
+      Peers.loses_reply_to = "POST"
+      _ = run_command("advance")
+    }
+
+    for action in actions { action.perform() }
+    make_no_key_due()
+    Peers.loses_reply_to = none
+    found = Peers.live_ids()
+    ran = run_command("start billing")
+    named = passed_over(ran)
+    expect named.all(id => found.has(id) and Peers.live_ids().has(id) and ran.exit_code == 1)
+
+    // That's long enough for a rollback to end, and then a rotation.
+    for _ in 0..7 {
+      wait(9 * day)
+      Peers.run_consumers(trio, Clock.now())
+      _ = run_command("resume billing")
+    }
+
+    expect found.all(id => named.has(id) or not Peers.live_ids().has(id))
   })
 }
 
