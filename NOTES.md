@@ -55,8 +55,8 @@
   still due or `start` has asked for it, and the account isn't paused.
 - Moving a consumer back to the old key doesn't pause a rotation. The next run gives it the new key
   again, and the riskier ones follow once it has used that. Use `pause` or `rollback` to stop that.
-- `start` during a rotation only moves that one on, says so in the log, and can exit with 0. If the
-  new key has leaked, it needs another `start` afterward.
+- `start` during a rotation only moves that one on, and says so in the log. It names a new key that
+  isn't stored too, unless that run clears it. If the account fails, it names no key.
 - If a lost key is the only live one, as when a person revokes the old key, its account's consumers
   are marked unless they have it. It's replaced when it's due, or by `start`.
 - An unknown caller of either key holds up the old key's revocation, until it's added to the inventory

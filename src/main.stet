@@ -265,13 +265,20 @@ fn handle(command: Command, servers: Servers, name: Str, account: Account, team:
       and identical(seen.account, account)
       and seen.team == team
       and result.account == name
-      and report.describes(result, seen)
+      and if command is :start(_) {
+        last rotation.start returned started and report.describes(result, seen, started.passed_over)
+      } else {
+        report.describes(result, seen, [])
+      }
   }
 
   seen = match command {
     :status(_) => rotation.observe(servers, name, account, team)
     :advance(_) => rotation.advance(servers, name, account, team)
-    :start(_) => rotation.start(servers, name, account)
+    :start(_) => {
+      started = rotation.start(servers, name, account)
+      return report.of_snapshot(name, started.seen, started.passed_over)
+    }
     :pause(_) => rotation.pause(servers, name, account)
     :resume(_) => rotation.resume(servers, name, account)
     :rollback(_) => rotation.roll_back(servers, name, account)

@@ -35,9 +35,10 @@ Entry is Json  // A missing risk or owner is left out, and isn't null.
 
 // The report asks for attention just when the account needs it, gives any pause, and lists any
 // setbacks and any rotation's or rollback's holdups, apart from other teams' consumers.
-pub spec fn describes(report: Report, seen: Snapshot) -> Bool {
+pub spec fn describes(report: Report, seen: Snapshot, passed_over: [Text]) -> Bool {
   report.phase is not :failed
-    and report.needs_attention == rules.needs_a_person(seen)
+    and report.needs_attention
+      == (rules.needs_a_person(seen) or rules.needs_another_start(seen, passed_over))
     and report.paused_since == seen.configured.paused_since
     and omits_other_teams(report.holdups, seen)
     and lists_setbacks(report.holdups, seen)
@@ -126,8 +127,9 @@ spec fn lists_rollback_holdups(
     }
 }
 
-pub fn of_snapshot(account: Str, seen: Snapshot) -> Report {
-  claim result.account == account and describes(result, seen)
+// `passed_over` has the keys that this run's `start` found, and didn't ask to have replaced.
+pub fn of_snapshot(account: Str, seen: Snapshot, passed_over: [Text] = []) -> Report {
+  claim result.account == account and describes(result, seen, passed_over)
 
   var report = match stage.of(seen) {
     :single(key) => of_single(account, seen, key)
@@ -158,7 +160,7 @@ pub fn of_snapshot(account: Str, seen: Snapshot) -> Report {
   }
 
   report.paused_since = seen.configured.paused_since
-  warnings = pause_warnings(seen)
+  warnings = pause_warnings(seen) + start_warnings(seen, passed_over)
   if not warnings.is_empty() { report.needs_attention = true }
   report.notes += warnings
 
@@ -183,6 +185,17 @@ fn pause_warnings(seen: Snapshot) -> List<Text> {
   }
 
   warnings
+}
+
+// `start` can't know which key leaked, and nothing remembers that it passed these over.
+fn start_warnings(seen: Snapshot, passed_over: [Text]) -> List<Text> {
+  claim result.is_empty() != rules.needs_another_start(seen, passed_over)
+
+  passed_over
+    .filter(id => seen.is_live(id) and not seen.configured.withdrawn.has(id))
+    .map(
+      id => "{id} is still live, so if it has leaked, run start again once it's the only live key"
+    )
 }
 
 // A setback takes the place of whatever else would be said of that consumer.

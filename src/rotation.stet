@@ -66,8 +66,10 @@ fn read_clock() -> Moment {
   Clock.now()
 }
 
+pub data Started { seen: Snapshot, passed_over: List<Text> }
+
 // The request is recorded first, so that a later `advance` carries on if this run loses its key.
-pub fn start(servers: Servers, name: Str, account: Account) -> Snapshot {
+pub fn start(servers: Servers, name: Str, account: Account) -> Started {
   claim before advance {
     last observe(_, observed) returned seen and observed == name and every key in seen.issued.keys {
       if rules.is_outgoing(seen, key) {
@@ -78,26 +80,46 @@ pub fn start(servers: Servers, name: Str, account: Account) -> Snapshot {
     }
   }
 
-  match stage.of(observe(servers, name, account)) {
-    :single(key) => record_request(servers, name, key.id)
-    :unstored(pair) | :rotating(pair) => {
-      record_request(servers, name, pair.old_key.id)
-      log(name, "a rotation is under way already")
-    }
-    :rolling_back(pair, _) => {
-      record_request(servers, name, pair.old_key.id)
-      log(name, "a rollback has to finish first")
-    }
-    :unmanaged => log(name, "a rotation can't start")
+  // The keys that were passed over are those of the run's first snapshot.
+  claim before ask_to_replace(_, asked, found) {
+    asked == name and advance never called and last observe returned seen and identical(found, seen)
   }
 
-  advance(servers, name, account)
+  claim if succeeds {
+    last ask_to_replace returned ids and result.passed_over == ids
+  }
+
+  passed_over = ask_to_replace(servers, name, observe(servers, name, account))
+  Started { seen: advance(servers, name, account), passed_over }
 }
 
-fn record_request(servers: Servers, name: Str, key_id: Str) {
-  servers.config.request_replacement(name, key_id) catch e {
-    fail error.other("can't record that {key_id} is to be replaced: {e}")
+// Returns the ids of the live keys that it didn't ask to have replaced.
+fn ask_to_replace(servers: Servers, name: Str, found: Snapshot) -> List<Text> {
+  claim if succeeds {
+    every id: Text {
+      result.has(id)
+        == (rules.is_live(found, id)
+          and not any ConfigServer.request_replacement(_, _, key_id) returned _ { key_id == id })
+    }
   }
+
+  live_ids = found.issued.keys.map(key => key.id)
+  (outgoing, obstacle): (Text, LogLine?) = match stage.of(found) {
+    :single(key) => (key.id, none)
+    :unstored(pair) | :rotating(pair) => (pair.old_key.id, "a rotation is under way already")
+    :rolling_back(pair, _) => (pair.old_key.id, "a rollback has to finish first")
+    :unmanaged => {
+      log(name, "a rotation can't start")
+      return live_ids
+    }
+  }
+
+  servers.config.request_replacement(name, outgoing) catch e {
+    fail error.other("can't record that {outgoing} is to be replaced: {e}")
+  }
+
+  if obstacle is some(line) { log(name, line) }
+  live_ids.filter(id => id != outgoing)
 }
 
 pub fn pause(servers: Servers, name: Str, account: Account) -> Snapshot {

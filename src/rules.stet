@@ -336,6 +336,13 @@ pub spec fn is_pause_a_worry(seen: Snapshot) -> Bool {
   seen.now - since > 24h * 14 or (seen.configured.replace is some(key_id) and is_live(seen, key_id))
 }
 
+// One of the keys that `start` passed over is still live, and hasn't been withdrawn.
+pub spec fn needs_another_start(seen: Snapshot, passed_over: [Text]) -> Bool {
+  any key_id in passed_over {
+    is_live(seen, key_id) and not seen.configured.withdrawn.has(key_id)
+  }
+}
+
 // A pause is a worry, usage is stale, a consumer had a setback, the live keys aren't one key or one
 // rotation, or time alone won't mend something. Other teams' consumers don't count.
 pub spec fn needs_a_person(seen: Snapshot) -> Bool {
