@@ -1842,6 +1842,42 @@ test "after any history, a key that start finds is named, or else later runs get
   })
 }
 
+// ## A turn that isn't taken
+
+test "a consumer whose turn isn't taken needs its own team's attention, until it's given the key" {
+  scene(main, () => {
+    rotate_teams(15 * day, ["web", "feed"])
+    ran = run_command(each("", "--owner shop ") + "status billing --json")
+    expect outline(ran) == ["rotating", "! pay not_given"] and ran.exit_code == 1
+    expect run_command("--owner data status billing").exit_code == 0
+
+    served = run_command("--owner shop advance --json")
+    expect outline(served) == ["rotating", "- pay switching"] and served.exit_code == 0
+  })
+}
+
+test "a consumer is only queued while the new key is young, or the account is paused" {
+  scene(main, () => {
+    is_paused = each(false, true)
+    rotate_teams(if is_paused { 15 * day } else { 13 * day }, ["web", "feed"])
+    an_hour_ago = Clock.now() - 1h
+    if is_paused {
+      Peers.accounts["billing"].configured.paused_since = an_hour_ago
+    }
+
+    ran = run_command("status billing --json")
+    expect outline(ran) == ["rotating", "- pay queued"] and ran.exit_code == 0
+  })
+}
+
+test "a consumer that waits behind one whose turn isn't taken is only queued" {
+  scene(main, () => {
+    rotate_teams(15 * day, ["web"])
+    ran = run_command("status billing --json")
+    expect outline(ran) == ["rotating", "! feed not_given", "- pay queued"] and ran.exit_code == 1
+  })
+}
+
 // ## Secrecy
 
 test "a key's value goes to the configuration server and nowhere else" {
