@@ -1298,23 +1298,25 @@ fn advance_for(team: Team) {
   }
 }
 
+fn TeamAction.perform(self) {
+  now = Clock.now()
+  match self {
+    :advance(team) => advance_for(team)
+    :withdraw => if Peers.live_ids() is [_, id] {
+      Peers.accounts["billing"].configured.withdrawn[id] = now
+    }
+    :consumers_run => Peers.run_consumers(all_three, now)
+    :nine_days_pass => wait(9 * day)
+  }
+}
+
 // The fakes check the rules at each call.
 test "in any order, teams move only their own consumers, and finish the work between them" (
   actions: TeamActions,
 ) {
   scene(main, () => {
     list_teams()
-    for action in actions {
-      now = Clock.now()
-      match action {
-        :advance(team) => advance_for(team)
-        :withdraw => if Peers.live_ids() is [_, id] {
-          Peers.accounts["billing"].configured.withdrawn[id] = now
-        }
-        :consumers_run => Peers.run_consumers(all_three, now)
-        :nine_days_pass => wait(9 * day)
-      }
-    }
+    for action in actions { action.perform() }
 
     for turn in 0..14 {
       wait(9 * day)
@@ -1875,6 +1877,27 @@ test "a consumer that waits behind one whose turn isn't taken is only queued" {
     rotate_teams(15 * day, ["web"])
     ran = run_command("status billing --json")
     expect outline(ran) == ["rotating", "! feed not_given", "- pay queued"] and ran.exit_code == 1
+  })
+}
+
+test "whenever one team stops running advance, the work still ends or its status asks for a person" (
+  actions: TeamActions,
+  busy: Team,
+) {
+  scene(main, () => {
+    list_teams()
+    for action in actions { action.perform() }
+    advance_for(busy)
+    earlier = Peers.live_ids()
+    for _ in 0..5 {
+      for action in [TeamAction.nine_days_pass, :consumers_run, :advance(busy)] { action.perform() }
+    }
+
+    if earlier.size == 2 and Peers.live_ids() == earlier {
+      idle = if busy is :shop { "data" } else { "shop" }
+      expect run_command("status billing").exit_code == 1
+      expect run_command("--owner {idle} status billing").exit_code == 1
+    }
   })
 }
 
