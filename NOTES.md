@@ -31,6 +31,8 @@
 - A consumer that used the old key later than its allowance after being given the new one is marked
   as `still_on_old_key` for as long as that use holds up the rotation, even once it's mended. Until it
   has used the new key, it's marked as `overdue`.
+- `not_given` goes by the new key's age, and not by how long the consumer's turn has lasted. So late in
+  a slow rotation, `status` marks a consumer as soon as its turn comes, until a run gives it the key.
 - A consumer hasn't switched if its latest uses of the two keys have the same time, or if its use of
   the new key is dated before its assignment. Coarse or skewed clocks can so cost it one more run.
 - The quiet period starts no sooner than the new key's creation, and has to have passed by both the

@@ -8,6 +8,7 @@ import ./stage { Pair }
 // In a rollback, the two keys swap roles in these.
 pub type Reason =
   | queued                  // It hasn't been given the new key.
+  | not_given               // Its turn has come, but no run has given it the key in good time.
   | switching(due: Moment)  // It has the new key, but may not have run since.
   | overdue(due: Moment)
   | still_on_old_key(used: Moment)  // It has used the new key, but went back or let go too late.
@@ -23,11 +24,11 @@ pub type Reason =
 
 // Time alone mends the others.
 pub table needs_attention(reason: Reason) -> Bool {
-  :queued or :switching(_) or :recently_switched(_)    => false
-  :overdue(_) or :still_on_old_key(_) or :no_live_key  => true
-  :still_on_new_key(_) or :has_withdrawn_key           => true
-  :unknown_caller(_, _) or :unlisted(_) or :setback(_) => true
-  :has_unstored_key(_) or :used_unstored_key(_, _)     => true
+  :queued or :switching(_) or :recently_switched(_)        => false
+  :overdue(_) or :still_on_old_key(_) or :no_live_key      => true
+  :still_on_new_key(_) or :has_withdrawn_key or :not_given => true
+  :unknown_caller(_, _) or :unlisted(_) or :setback(_)     => true
+  :has_unstored_key(_) or :used_unstored_key(_, _)         => true
 }
 
 pub data Holdup { name: Text, reason: Reason }
@@ -76,10 +77,18 @@ pub fn of(seen: Snapshot, pair: Pair) -> List<Holdup> {
     + unlisted_consumers(seen, pair.new_key)
 }
 
+// Once the new key is older than this, a turn that isn't taken may never be.
+pub const max_days_to_give = 14
+
 fn known_consumers(seen: Snapshot, pair: Pair, quiet_period: Duration) -> List<Holdup> {
+  is_late = seen.now - pair.new_key.created_at > 24h * max_days_to_give
+  left_waiting = if is_late { plan.whose_turn(seen, pair) } else { Set<Text>() }
   seen.account.consumers.filter_map((name, consumer) => {
     reason = try reason_for(seen, pair.old_key, pair.new_key, quiet_period, name, consumer)
-    Holdup { name, reason }
+    Holdup {
+      name,
+      reason: if reason is :queued and left_waiting.has(name) { :not_given } else { reason },
+    }
   })
 }
 

@@ -56,6 +56,19 @@ test "a late use of the old key is marked even if it's dated after the issuer's 
   expect found_in(seen) == [("checkout", :still_on_old_key(now + 3h))]
 }
 
+test "a turn that has come is marked once the new key is over 14 days old, by our clock alone" {
+  var seen = all_switched()
+  assign(edit seen, "checkout", "k1", days_ago(100))
+  seen.issued.keys[1].created_at = days_ago(14)
+  seen.issued.usage_through += each(0s, 24h)
+  expect found_in(seen) == [("checkout", :queued)]
+
+  seen.now += 1s
+  expect found_in(seen) == [("checkout", :not_given)]
+  assign(edit seen, "checkout", "k0", now)
+  expect found_in(seen) == [("checkout", :no_live_key)]
+}
+
 test "consumers without the new key, and callers that aren't listed, are all named" {
   var seen = all_switched()
   assign(edit seen, "checkout", "k1", days_ago(100))

@@ -223,8 +223,7 @@ fn step_for_rotating(seen: Snapshot, pair: Pair) -> Step? {
     }
   }
 
-  // During a pause, nobody's turn has come.
-  in_turn = if seen.is_paused() { Set<Text>() } else { Set.of(next_wave(seen, pair)) }
+  in_turn = whose_turn(seen, pair)
   known = seen.account.consumers.keys()
   for_old = known.filter(name => grant_for(seen, pair, in_turn, name) is :old_key)
   for_new = known.filter(name => grant_for(seen, pair, in_turn, name) is :new_key)
@@ -232,6 +231,11 @@ fn step_for_rotating(seen: Snapshot, pair: Pair) -> Step? {
   // Those who are down go first, so that a failed call for another can't keep them down.
   assignment(seen, pair.old_key, for_old)
     else assignment(seen, pair.new_key, for_new.sorted_by(name => not seen.is_on_dead_key(name)))
+}
+
+// During a pause, nobody's turn has come.
+pub fn whose_turn(seen: Snapshot, pair: Pair) -> Set<Text> {
+  if seen.is_paused() { Set<Text>() } else { Set.of(next_wave(seen, pair)) }
 }
 
 // The consumers that lack the new key, and have no less risky one left to wait for.

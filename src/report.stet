@@ -410,6 +410,7 @@ fn entry(seen: Snapshot, holdup: Holdup, direction: Direction = :forward) -> Ent
 // Scripts match on these.
 table code(reason: Reason) -> Str {
   :queued                   => "queued"
+  :not_given                => "not_given"
   :switching(_)             => "switching"
   :overdue(_)               => "overdue"
   :still_on_old_key(_)      => "still_on_old_key"
@@ -430,6 +431,7 @@ fn explain(reason: Reason, direction: Direction) -> Text {
   to = direction.to
   match reason {
     :queued => "waits its turn for the new key"
+    :not_given => "hasn't been given the new key, though its turn has come and the key is over {holdups.max_days_to_give} days old"
     :switching(due) => "has the {to} key, and should switch by {shown(due)}"
     :overdue(due) =>
       "hasn't used the {to} key since it was assigned, and should have by {shown(due)}"

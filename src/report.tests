@@ -287,8 +287,8 @@ const waits_for_one = "  it waits for 1 consumer of other teams, which status li
 
 test "a team's report counts and lists its own consumers, and says that it waits for others" {
   expect printed(for_payments(with_new_key())) == [
-    "billing: replacing k1 with k2, 0 of 2 switched",
-    "  - preview (low, payments) waits its turn for the new key",
+    "billing: replacing k1 with k2, 0 of 2 switched (needs attention)",
+    "  ! preview (low, payments) hasn't been given the new key, though its turn has come and the key is over 14 days old",
     "  - checkout (critical, payments) waits its turn for the new key",
     "  it waits for 2 consumers of other teams, which status lists without --owner",
     "  k1 stays live until at least 2027-02-07T00:00:00Z",

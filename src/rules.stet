@@ -313,11 +313,14 @@ pub spec fn may_depend_on(seen: Snapshot, key: Key, name: Str) -> Bool {
 }
 
 // Of somebody who holds up a rotation: time alone won't mend it. They aren't in the inventory, have
-// no live key, used the old key after their allowance, or are past it and haven't moved.
+// no live key, were left waiting, used the old key after their allowance, or are past it and
+// haven't moved.
 pub spec fn is_stuck(seen: Snapshot, old_key: Key, new_key: Key, name: Str) -> Bool {
   consumer = seen.account.consumers.get(name) else return true
   had = seen.configured.consumers.get(name) else return true
-  if had.key_id != new_key.id { return had.key_id != old_key.id }
+  if had.key_id != new_key.id {
+    return had.key_id != old_key.id or is_left_waiting(seen, old_key, new_key, consumer.risk)
+  }
 
   watched = min(seen.now, seen.issued.usage_through)
   due = had.since + allowance(consumer.runs)
@@ -325,7 +328,15 @@ pub spec fn is_stuck(seen: Snapshot, old_key: Key, new_key: Key, name: Str) -> B
     or (watched >= due and not has_moved(seen, old_key, new_key, name))
 }
 
-// The same for a rollback, with the keys' roles swapped. Nobody there has a turn to wait for.
+// The new key is over 14 days old by our clock, and this level's turn has come.
+spec fn is_left_waiting(seen: Snapshot, old_key: Key, new_key: Key, risk: Risk) -> Bool {
+  seen.now - new_key.created_at > 24h * 14
+    and not is_paused(seen)
+    and all_below_have_moved(seen, old_key, new_key, risk)
+}
+
+// The same as `is_stuck` for a rollback, with the keys' roles swapped. Nobody there has a turn to
+// wait for.
 pub spec fn is_stuck_in_rollback(seen: Snapshot, old_key: Key, new_key: Key, name: Str) -> Bool {
   has_key(seen, name, new_key.id) or is_stuck(seen, new_key, old_key, name)
 }
