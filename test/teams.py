@@ -44,3 +44,33 @@ for each in accounts.values():
 
 assert report_lines("status", "--owner", "Team 7 é", exit_code=0) == lines
 assert len(report_lines("status", exit_code=3)) == 100 * (1 + 300 + 2) + 1
+
+# Nobody else runs, so in 15 days every other team's low consumer is marked.
+del inventory["accounts"]["elsewhere"]
+Path("inventory.json").write_text(json.dumps(inventory))
+for each in accounts.values():
+    for _ in range(15):
+        each.pass_day()
+assert sum("hasn't been given the new key" in line for line in report_lines("status", exit_code=1)) == 100 * 29
+report_lines("status", "--owner", "Team 7 é", exit_code=0)
+
+# A whole account is on a dead key. Every other consumer gets a live one from elsewhere just before
+# the team's assignment arrives, and the call for one of the rest always fails.
+stranded = accounts["account-0"]
+for assigned in stranded.assigned.values():
+    assigned["key_id"] = "k0"
+overtaken = {f"app-{i}" for i in range(0, 300, 2)}
+answer = stranded.answer
+
+
+def interfere(route, body):
+    if route[-1] in overtaken:
+        stranded.assigned[route[-1]]["key_id"] = "k1"
+    return (500, {}) if route[-1] == "app-1" else answer(route, body)
+
+
+stranded.answer = interfere
+lines = report_lines("--owner", "Team 7 é", "advance", "account-0", exit_code=0)
+assert "  a call failed to give a live key to 1 consumer of other teams" in lines
+for name, assigned in stranded.assigned.items():
+    assert assigned["key_id"] == ("k1" if name in overtaken else "k0" if name == "app-1" else "k2"), name
