@@ -179,6 +179,24 @@ type Tally {
   revocations_called_off: Int = 0,
 }
 
+spec fn has_every_setback(setbacks: Map<Text, Setback>) -> Bool {
+  (every ConfigServer.assign(_, _, consumer) failed _ { setbacks.has(consumer) })
+    and every ConfigServer.assign(_, _, consumer) returned answer {
+      answer is not :refused(_) or setbacks.has(consumer)
+    }
+}
+
+spec fn has_happened(consumer: Str, setback: Setback) -> Bool {
+  if setback is :refused(status) {
+    any ConfigServer.assign(_, _, asked) returned answer {
+      asked == consumer
+        and (answer == :refused(status) or (answer is :moved_on(_) and status == 412))
+    }
+  } else {
+    any ConfigServer.assign(_, _, asked) failed _ { asked == consumer }
+  }
+}
+
 // Takes every step that's safe now, and returns how that leaves the account.
 pub fn advance(servers: Servers, name: Str, account: Account, team: Text? = none) -> Snapshot {
   claim before observe(_, asked, listed, owner) {
@@ -205,31 +223,16 @@ pub fn advance(servers: Servers, name: Str, account: Account, team: Text? = none
   }
 
   // An assignment that's refused or fails is kept as a setback, and none is made up.
+  claim if succeeds { has_every_setback(result.setbacks) }
   claim if succeeds {
-    every ConfigServer.assign(_, _, consumer, _) failed _ { result.setbacks.has(consumer) }
-  }
-
-  claim if succeeds {
-    every ConfigServer.assign(_, _, consumer, _) returned answer {
-      answer is not :refused(_) or result.setbacks.has(consumer)
-    }
-  }
-
-  claim if succeeds {
-    every consumer, setback in result.setbacks {
-      if setback is :refused(status) {
-        any ConfigServer.assign(_, _, asked, _) returned answer {
-          asked == consumer
-            and (answer == :refused(status) or (answer is :moved_on(_) and status == 412))
-        }
-      } else {
-        any ConfigServer.assign(_, _, asked, _) failed _ { asked == consumer }
-      }
-    }
+    every consumer, setback in result.setbacks { has_happened(consumer, setback) }
   }
 
   var taken = List<Step>(), tally = Tally {}
   loop {
+    invariant has_every_setback(tally.setbacks)
+    invariant every consumer, setback in tally.setbacks { has_happened(consumer, setback) }
+
     seen = observe(servers, name, account, team, tally.setbacks)
     step = plan.next_step(seen) else return seen
     if taken.has(step) {
@@ -244,6 +247,9 @@ pub fn advance(servers: Servers, name: Str, account: Account, team: Text? = none
 fn take_step(servers: Servers, name: Str, seen: Snapshot, step: Step, edit tally: Tally) -> Bool {
   // A value is shown only once, so it's never dropped without a try at storing it.
   claim after Issuer.create returned _ { ConfigServer.store called }
+  claim every consumer, setback in tally.setbacks {
+    (old tally).setbacks.get(consumer) == setback or has_happened(consumer, setback)
+  }
 
   match step {
     :create(replaces) => {
@@ -261,6 +267,10 @@ fn take_step(servers: Servers, name: Str, seen: Snapshot, step: Step, edit tally
     :assign(key_id, consumers) => {
       moved_on_before = tally.moved_on.size
       for consumer in consumers {
+        invariant every other, setback in tally.setbacks {
+          (old tally).setbacks.get(other) == setback or has_happened(other, setback)
+        }
+
         give(servers, name, seen, consumer, key_id, edit tally) catch e {
           fail error.other("can't {step}: stopped at {consumer}, because {e}")
         }
