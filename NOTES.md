@@ -149,7 +149,30 @@
 ## Limits
 - A consumer with no `owner` is moved off a live key only by a run without `--owner`. Until then it
   holds up its account, and any riskier consumer.
-- A run that's already under way when a request is recorded may finish the step that it's on.
+- A run that's already under way when a request is recorded may finish the step that it's on. It revokes
+  the old key only if the request came after its last check.
+- If that happens in a rollback, everyone gets the withdrawn key. The summary says that it was
+  withdrawn, but that doesn't need attention.
+- A `resume` whose one request reaches the server late lifts whatever pause is there by then.
+- A `rollback` that only paused isn't remembered. Later runs leave everyone where they are, and can exit
+  with 0. Nothing warns beforehand that a rotation can't be rolled back.
+- If a person removes the withdrawn key's record from the configuration server, the rollback stops.
+  Whoever has that key is marked, and isn't given the old one.
+- `start` isn't recorded if a person has made a second key, so it has to be run again afterward.
+- `start` during a rollback waits for that to end, which takes a year if a consumer runs yearly. Unless
+  the account is paused, no report mentions the request.
+- Requests are recorded 8 accounts at a time, each followed by that account's work. So a hung issuer
+  delays the pauses by about 43 s for every 8 accounts.
+- A consumer that another tool keeps putting back on the old key gets a new deadline each time, so
+  `advance` can exit with 0 for good. If that happens faster than a run hands the key out, the run may
+  never end.
+- One use of the new key by each consumer opens the next level at once, so a single run can pass
+  through several levels, with no time to pause. Late usage doesn't hold that up, though a consumer may
+  have gone back since.
+- While the new key isn't stored, a consumer on a dead key isn't reported, unless its assignment was
+  refused or failed. If another team's consumer has used that key, a team's run can exit with 0 for good.
+- A run doesn't pace its calls, so a server's rate limit can fail accounts. A store isn't retried for
+  longer than any other call, so it can lose a new key too.
 - Three consumers in a row whose assignments always fail keep every run from reaching the ones after
   them.
 - The servers have to speak API.md. It relies on the issuer refusing a third key, and on the

@@ -1,5 +1,8 @@
 # Reviews
 
+These are as they were written, and nothing in them is open. What wasn't mended is settled as built,
+and is among the limits in NOTES.md.
+
 ## 2027-01-08, of 9ee57f6
 
 **No bug was found.** I ran the built program against demo/servers.py, with faults added, and tried:
