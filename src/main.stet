@@ -233,6 +233,8 @@ fn handle(command: Command, servers: Servers, name: Str, account: Account, team:
     command is :resume(_) and asked == name
   }
 
+  claim config_server.ConfigServer.resume.calls.size <= 1
+
   // A request is recorded before any step is taken, and a pause before anything is read.
   claim before rotation.observe {
     command is not :pause(_) | :rollback(_) or config_server.ConfigServer.pause returned _
