@@ -170,7 +170,8 @@
   through several levels, with no time to pause. Late usage doesn't hold that up, though a consumer may
   have gone back since.
 - While the new key isn't stored, a consumer on a dead key isn't reported, unless its assignment was
-  refused or failed. If another team's consumer has used that key, a team's run can exit with 0 for good.
+  refused or failed. If another team's consumer has used that key, a team's run can exit with 0 for
+  good.
 - A run doesn't pace its calls, so a server's rate limit can fail accounts. A store isn't retried for
   longer than any other call, so it can lose a new key too.
 - Three consumers in a row whose assignments always fail keep every run from reaching the ones after

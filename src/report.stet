@@ -444,7 +444,8 @@ fn explain(reason: Reason, direction: Direction) -> Text {
       "was refused a key by the configuration server, with status {status}"
     :setback(:call_failed(some(status))) =>
       "may not have been given a key, since the call failed with status {status}"
-    :setback(:call_failed(none)) => "may not have been given a key, since the call had no answer"
+    :setback(:call_failed(none)) =>
+      "may not have been given a key, since the call had no complete answer"
     :unknown_caller(key_id, used) => "isn't in the inventory, and used {key_id} at {shown(used)}"
     :unlisted(some(key_id)) =>
       "isn't in the inventory, and has {key_id} on the configuration server"

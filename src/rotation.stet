@@ -329,8 +329,7 @@ fn give(
   key_id: Str,
   edit tally: Tally,
 ) {
-  // Another team's consumer is on a dead key, but another run may serve it before this call
-  // arrives.
+  // Another team's consumer is on a dead key, but may be served before this call arrives.
   only_from: Text? = if seen.is_in_other_team(consumer) {
     seen.configured.consumers.get(consumer)?.key_id
   } else {
@@ -353,8 +352,7 @@ fn give(
     :moved_on(outcome) => {
       log_outcome(name, "gave {key_id} to {consumer}", outcome)
 
-      // If the server says so again, though it still shows that dead key, it's refusing the
-      // consumer.
+      // A server that still shows that dead key, and says this again, is refusing the consumer.
       if not tally.moved_on.add((consumer, only_from)) { tally.setbacks[consumer] = :refused(412) }
     }
   }
