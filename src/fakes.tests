@@ -31,6 +31,9 @@ pub data FakeAccount {
   // A run that began before a pause or a rollback may finish its step. While this is set, the calls
   // aren't checked, so the test has to check how things end.
   has_earlier_run: Bool = false,
+
+  // A test has paused the account since the last reading, so no run can know of it yet.
+  is_pause_unread: Bool = false,
 }
 
 // Everyone has k1, whose value isn't stored.
@@ -154,7 +157,7 @@ fn FakeAccount.revoke_key(edit self, id: Str, now: Moment) -> FakeResponse {
   expect @configured.consumers.all((_, assigned) => assigned.key_id == @keys[0].id)
   expect revoked.last_used.all((_, used) => now - used >= 24h * 8)
   if revoked.created_at < @keys[0].created_at {
-    expect not @is_paused() and not @configured.withdrawn.has(@keys[0].id)
+    expect (not @is_paused() or @is_pause_unread) and not @configured.withdrawn.has(@keys[0].id)
     expect @configured.consumers.all((name, _) => has_moved(name, revoked, @keys[0]))
     expect @configured.keys.get(@keys[0].id) == :stored and now - @keys[0].created_at >= 24h * 8
   } else if @configured.withdrawn.get(id) is some(requested) {
@@ -175,7 +178,10 @@ fn has_moved(name: Str, from: Key, to: Key) -> Bool {
 
 fn FakeAccount.answer_as_config(edit self, request: PeerRequest) -> FakeResponse {
   match request.route {
-    ["GET", "accounts", _] => FakeResponse { body: json.encode(@configured) }
+    ["GET", "accounts", _] => {
+      @is_pause_unread = false
+      FakeResponse { body: json.encode(@configured) }
+    }
     ["PUT", "accounts", _, "keys", id] => @record_key(id, request)
     ["PUT", "accounts", _, "consumers", name] => @assign_key(name, request)
     ["PUT", "accounts", _, "replace"] => {
