@@ -67,6 +67,58 @@ test "a mistake in the inventory is reported with its account and its consumer" 
   })
 }
 
+// Billing is the only account, with these consumers and any other fields.
+fn billing_json(consumers: [Str], fields: Str = "") -> Text {
+  `{"accounts": {"billing": {"consumers": {` + consumers.join(", ") + "}" + fields + "}}}"
+}
+
+const web_json = `"web": {"risk": "low", "runs": "always", "owner": "shop"}`
+const pay_json = `"pay": {"risk": "critical", "runs": "always", "owner": "shop"}`
+
+fn expect_no_start(command: Str, message: Str) {
+  since = checkpoint()
+  ran = run_command(command)
+  expect ran.exit_code == 2 and ran.stdout == "" and ran.stderr.contains(message)
+  expect since.outgoing_calls("").is_empty()
+}
+
+test "an inventory that's named is read in place of inventory.json, even if it's missing or bad" {
+  scene(main, () => {
+    write_file("inventory.json", billing_json([web_json, pay_json]))
+    expect_no_start("--inventory fleet.json status", "can't read the inventory")
+
+    close = `"close": {"risk": "high", "runs": "fortnightly"}`
+    write_file("fleet.json", billing_json([web_json, close]))
+    expect_no_start("-i fleet.json advance", "consumer close")
+  })
+}
+
+test "an inventory with a bad name, a repeated one, a bad number or no end stops the run" {
+  scene(main, () => {
+    nightly = `"jobs/nightly": {"risk": "critical", "runs": "always", "owner": "shop"}`
+    pay_twice: [Str] = [
+      `"pay": {"risk": "critical", "runs": "always"}`,
+      `"pay": {"risk": "low", "runs": "weekly"}`,
+    ]
+    (command, listed, message): (Str, Text, Str) = each(
+      ("advance", billing_json([web_json, nightly]), "jobs/nightly"),
+      ("status", billing_json(pay_twice), "account billing"),
+      ("advance", billing_json([web_json], `, "rotate_after_days": 0`), "rotate_after_days"),
+      ("--json status", "{billing_json([web_json, pay_json]).trim_suffix("}}}")}", "isn't valid"),
+    )
+    write_file("inventory.json", listed)
+    expect_no_start(command, message)
+  })
+}
+
+test "the last --owner counts, and there's no command that forces a revocation" {
+  scene(main, () => {
+    write_file("inventory.json", billing_json([web_json, pay_json]))
+    expect_no_start("--owner shop --owner ledgers status", "ledgers")
+    expect_no_start("revoke billing", "revoke")
+  })
+}
+
 test "one account's failure doesn't stop the others" {
   scene(main, () => {
     set_peer_behavior("config", Behavior { path: "/accounts/billing", response: :status(404) })
