@@ -1635,6 +1635,24 @@ test "an unanswered try at revoking the old key is logged, whether or not a paus
   })
 }
 
+test "a revocation that a pause stops is logged if any earlier try got a server error" {
+  scene(main, () => {
+    rotate_teams(20 * day, all_three)
+    status: u16 = each(429, 500, 503, 507)
+    first_try = Mishap {
+      call: "issuer DELETE",
+      is_carried_out: false,
+      reply: FakeResponse { status, headers: [("retry-after", "1")] },
+    }
+
+    Peers.mishaps = [first_try, rate_limit("issuer DELETE")]
+    ran = run_with("advance billing", 2s, () => pause_billing())
+    expect ran.exit_code == 0 and Peers.live_ids() == ["k1", "k2"]
+    expect ran.stderr.contains("stopped trying to revoke k1, but may have done it")
+      == (status != 429)
+  })
+}
+
 type Trouble = slow | rate_limited | server_error | never_arrives | reply_is_lost
 
 fn Trouble.strike(self, call: Str) -> Mishap {

@@ -41,26 +41,25 @@ pub fn outcome_of_error(take cause: error.Error, already_status: Str) -> Outcome
   if cause.had_no_effect() { :too_late } else { :perhaps_done }
 }
 
-pub data CalledOff { may_be_done: Bool }
-
-// Deletes something with the usual retries, but leaves each try to `attempt`. That can fail, or
-// return none to call the deletion off.
-pub fn delete_by(attempt: fn() -> web.SendResult? fails error.Error) -> Outcome {
+// Deletes something with the usual retries, but leaves each try to `attempt`. If that fails, there
+// are no more tries, and its failure is passed on.
+pub fn delete_by<E>(attempt: fn() -> web.SendResult fails E) -> Outcome {
   call = web.Request { method: "DELETE" }
-  var failure: error.Error? = none, is_called_off = false
+  var failure: E? = none
   sent = web.with_retries(call, web.Retry { ..retry, keep_last_response: true }, () => {
-    tried = attempt() catch e {
+    attempt() catch e {
       failure = e
-      none
+      :canceled(none)  // `with_retries` can't pass a failure on, but it stops at a canceled call.
     }
-
-    is_called_off = tried is none
-    tried else :invalid("it was called off")  // An invalid call isn't tried again.
   })
 
-  if failure is some(cause) { fail cause }
-  if is_called_off { fail CalledOff { may_be_done: sent is not :invalid(_) } }
+  if failure.take() is some(cause) { fail cause }
 
   _ = sent.require_success(call) catch e { return outcome_of_error(e, already_status: "404") }
   :done
+}
+
+// A server error may have come after the work, even if it's a 503 that asks for a wait.
+pub fn may_have_worked(sent: web.SendResult) -> Bool {
+  not sent.shows_not_done() or sent.status() is some(500..=599)
 }

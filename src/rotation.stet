@@ -294,18 +294,25 @@ fn take_step(servers: Servers, name: Str, seen: Snapshot, step: Step, edit tally
   true
 }
 
+type CalledOff {}
+
+// A rollback pauses too, but its pause may have been lifted already.
+fn is_called_off(seen: Snapshot, latest: Configured) -> Bool {
+  latest.paused_since is not none
+    or latest.withdrawn.any((id, _) => not seen.configured.withdrawn.has(id))
+}
+
 // Revokes the old key, or returns false if a person has paused or rolled back since the snapshot.
 fn retire(servers: Servers, name: Str, seen: Snapshot, key_id: Str, edit tally: Tally) -> Bool {
+  var may_be_revoked = false
   outcome = remote.delete_by(() => {
-    latest = read_configuration(servers, name)
+    if is_called_off(seen, read_configuration(servers, name)) { fail CalledOff {} }
 
-    // A rollback's pause may have been lifted already.
-    has_rolled_back = latest.withdrawn.any((id, _) => not seen.configured.withdrawn.has(id))
-    if latest.paused_since is not none or has_rolled_back { return none }
-
-    servers.issuer.try_to_revoke(name, key_id)
-  }) catch remote.CalledOff(off) {
-    if off.may_be_done {
+    sent = servers.issuer.try_to_revoke(name, key_id)
+    if remote.may_have_worked(sent) { may_be_revoked = true }
+    sent
+  }) catch CalledOff(_) {
+    if may_be_revoked {
       log(name, "stopped trying to revoke {key_id}, but may have done it")
     }
 
