@@ -3,7 +3,8 @@ import error
 import system
 import ./config_server { ConfigServer }
 import ./inventory { Account }
-import ./issuer { Issuer }
+import ./issuer { Issuer, NewKey }
+import ./patience { Patience }
 import ./plan { Step }
 import ./remote { Outcome }
 import ./snapshot { Configured, Setback, Snapshot }
@@ -65,6 +66,8 @@ fn read_clock() -> Moment {
 
   Clock.now()
 }
+
+// ## A person's requests
 
 pub data Started { seen: Snapshot, passed_over: List<Text> }
 
@@ -171,13 +174,7 @@ fn key_to_withdraw(seen: Snapshot) -> Text {
   fail OnlyPaused { reason, paused_since: seen.configured.paused_since }
 }
 
-// What has gone wrong so far in one run's work on one account.
-type Tally {
-  setbacks: Map<Text, Setback> = Map(),
-  failures_in_a_row: Int = 0,
-  moved_on: Set<(Text, Text?)> = Set(),  // a consumer, and a dead key that it was said to have left
-  revocations_called_off: Int = 0,
-}
+// ## Taking steps
 
 spec fn has_every_setback(setbacks: Map<Text, Setback>) -> Bool {
   (every ConfigServer.assign(_, _, consumer) failed _ { setbacks.has(consumer) })
@@ -228,82 +225,108 @@ pub fn advance(servers: Servers, name: Str, account: Account, team: Text? = none
     every consumer, setback in result.setbacks { has_happened(consumer, setback) }
   }
 
-  var taken = List<Step>(), tally = Tally {}
+  var taken = List<Step>(), setbacks = Map<Text, Setback>(), patience = Patience()
   loop {
-    invariant has_every_setback(tally.setbacks)
-    invariant every consumer, setback in tally.setbacks { has_happened(consumer, setback) }
+    invariant has_every_setback(setbacks)
+    invariant every consumer, setback in setbacks { has_happened(consumer, setback) }
 
-    seen = observe(servers, name, account, team, tally.setbacks)
+    seen = observe(servers, name, account, team, setbacks)
     step = plan.next_step(seen) else return seen
     if taken.has(step) {
       fail error.other("the servers agreed to {step}, but don't show that they did")
     }
 
-    if take_step(servers, name, seen, step, edit tally) { taken.push(step) }
+    ending = take_step(servers, name, seen, step, edit setbacks, edit patience)
+    if ending is :taken { taken.push(step) }
   }
 }
 
-// Returns false if another run overtook the step, which may then rightly be planned again.
-fn take_step(servers: Servers, name: Str, seen: Snapshot, step: Step, edit tally: Tally) -> Bool {
+type Ending =
+  | taken
+  | overtaken  // Somebody changed the account first, so the step may rightly be planned again.
+
+fn take_step(
+  servers: Servers,
+  name: Str,
+  seen: Snapshot,
+  step: Step,
+  edit setbacks: Map<Text, Setback>,
+  edit patience: Patience,
+) -> Ending {
   // A value is shown only once, so it's never dropped without a try at storing it.
   claim after Issuer.create returned _ { ConfigServer.store called }
-  claim every consumer, setback in tally.setbacks {
-    (old tally).setbacks.get(consumer) == setback or has_happened(consumer, setback)
+  claim every consumer, setback in setbacks {
+    (old setbacks).get(consumer) == setback or has_happened(consumer, setback)
   }
 
   match step {
     :create(replaces) => {
-      key = servers.issuer.create(name, stage.label_replacing(replaces)) catch e {
-        fail step_error(step, e)
-      }
-
-      log(name, "created {key.id} to replace {replaces}")
-      outcome = servers.config.store(name, key.id, key.value) catch e {
-        fail error.other("can't store {key.id} on the configuration server: {e}")
-      }
-
-      log_outcome(name, "stored {key.id}", outcome)
+      key = create(servers, name, replaces) catch e { fail step_error(step, e) }
+      store(servers, name, key)
     }
-    :assign(key_id, consumers) => {
-      moved_on_before = tally.moved_on.size
-      for consumer in consumers {
-        invariant every other, setback in tally.setbacks {
-          (old tally).setbacks.get(other) == setback or has_happened(other, setback)
-        }
-
-        give(servers, name, seen, consumer, key_id, edit tally) catch e {
-          fail error.other("can't {step}: stopped at {consumer}, because {e}")
-        }
-      }
-
-      return tally.moved_on.size == moved_on_before
-    }
-    :write_off(key_id) => {
-      outcome = servers.config.write_off(name, key_id) catch e { fail step_error(step, e) }
-      log_outcome(name, "wrote off {key_id} as lost", outcome)
-    }
-    :retire(key_id) => return retire(servers, name, seen, key_id, edit tally) catch e {
+    :assign(key_id, consumers) => hand_out(
+      servers,
+      name,
+      seen,
+      key_id,
+      consumers,
+      edit setbacks,
+      edit patience,
+    ) catch e {
       fail step_error(step, e)
     }
-    :clear(key_id) | :discard(key_id) => {
-      outcome = servers.issuer.revoke(name, key_id) catch e { fail step_error(step, e) }
-      log_outcome(name, "revoked {key_id}", outcome)
+    :write_off(key_id) => write_off(servers, name, key_id) catch e { fail step_error(step, e) }
+    :retire(key_id) => retire(servers, name, seen, key_id, edit patience) catch e {
+      fail step_error(step, e)
+    }
+    :clear(key_id) | :discard(key_id) => revoke(servers, name, key_id) catch e {
+      fail step_error(step, e)
     }
   }
-
-  true
 }
+
+fn step_error(step: Step, cause: error.Error) -> error.Error {
+  error.other("can't {step}: {cause}")
+}
+
+fn create(servers: Servers, name: Str, replaces: Str) -> NewKey {
+  key = servers.issuer.create(name, stage.label_replacing(replaces))
+  log(name, "created {key.id} to replace {replaces}")
+  key
+}
+
+fn store(servers: Servers, name: Str, key: NewKey) -> Ending {
+  outcome = servers.config.store(name, key.id, key.value) catch e {
+    fail error.other("can't store {key.id} on the configuration server: {e}")
+  }
+
+  log_outcome(name, "stored {key.id}", outcome)
+  :taken
+}
+
+fn write_off(servers: Servers, name: Str, key_id: Str) -> Ending {
+  log_outcome(name, "wrote off {key_id} as lost", servers.config.write_off(name, key_id))
+  :taken
+}
+
+// This is for a lost or a withdrawn key, which a pause doesn't keep.
+fn revoke(servers: Servers, name: Str, key_id: Str) -> Ending {
+  log_outcome(name, "revoked {key_id}", servers.issuer.revoke(name, key_id))
+  :taken
+}
+
+// ## Revoking the old key
 
 type CalledOff {}
 
-// A rollback pauses too, but its pause may have been lifted already.
-fn is_called_off(seen: Snapshot, latest: Configured) -> Bool {
-  latest.paused_since is not none
-    or latest.withdrawn.any((id, _) => not seen.configured.withdrawn.has(id))
-}
-
-// Revokes the old key, or returns false if a person has paused or rolled back since the snapshot.
-fn retire(servers: Servers, name: Str, seen: Snapshot, key_id: Str, edit tally: Tally) -> Bool {
+// Revokes the old key, unless a person has paused or rolled back since the snapshot.
+fn retire(
+  servers: Servers,
+  name: Str,
+  seen: Snapshot,
+  key_id: Str,
+  edit patience: Patience,
+) -> Ending {
   var may_be_revoked = false
   outcome = remote.delete_by(() => {
     if is_called_off(seen, read_configuration(servers, name)) { fail CalledOff {} }
@@ -316,26 +339,64 @@ fn retire(servers: Servers, name: Str, seen: Snapshot, key_id: Str, edit tally: 
       log(name, "stopped trying to revoke {key_id}, but may have done it")
     }
 
-    // A server whose readings take turns to disagree could otherwise keep the run going forever.
-    if tally.revocations_called_off >= 2 { fail error.other("a pause keeps coming and going") }
-    tally.revocations_called_off += 1
-    return false
+    if patience.bear_called_off_revocation() { return :overtaken }
+    fail error.other("a pause keeps coming and going")
   }
 
   log_outcome(name, "revoked {key_id}", outcome)
-  true
+  :taken
 }
 
-// Fails only if the trouble isn't just this consumer's: the token is bad, or this is the third call
-// in a row to fail.
+// A rollback pauses too, but its pause may have been lifted already.
+fn is_called_off(seen: Snapshot, latest: Configured) -> Bool {
+  latest.paused_since is not none
+    or latest.withdrawn.any((id, _) => not seen.configured.withdrawn.has(id))
+}
+
+// ## Handing a key out
+
+// How one consumer's assignment ended.
+type Delivery = given | set_back(Setback) | overtaken
+
+fn hand_out(
+  servers: Servers,
+  name: Str,
+  seen: Snapshot,
+  key_id: Str,
+  consumers: [Text],
+  edit setbacks: Map<Text, Setback>,
+  edit patience: Patience,
+) -> Ending {
+  var ending = Ending.taken
+  for consumer in consumers {
+    invariant every other, setback in setbacks {
+      (old setbacks).get(other) == setback or has_happened(other, setback)
+    }
+
+    delivery = give(servers, name, seen, consumer, key_id, edit patience) catch e {
+      fail error.other("stopped at {consumer}, because {e}")
+    }
+
+    match delivery {
+      :given => {}
+      :set_back(setback) => setbacks[consumer] = setback
+      :overtaken => ending = :overtaken
+    }
+  }
+
+  ending
+}
+
+// Fails only if the trouble isn't just this consumer's: the token is bad, or too many calls in a
+// row have failed.
 fn give(
   servers: Servers,
   name: Str,
   seen: Snapshot,
   consumer: Str,
   key_id: Str,
-  edit tally: Tally,
-) {
+  edit patience: Patience,
+) -> Delivery {
   // Another team's consumer is on a dead key, but may be served before this call arrives.
   only_from: Text? = if seen.is_in_other_team(consumer) {
     seen.configured.consumers.get(consumer)?.key_id
@@ -345,29 +406,29 @@ fn give(
 
   answer = servers.config.assign(name, consumer, key_id, only_from) catch e {
     status = e.code.to_int()
-    if status == 401 or tally.failures_in_a_row >= 2 { fail e }
-
-    tally.failures_in_a_row += 1
-    tally.setbacks[consumer] = :call_failed(status)
-    return
+    if status == 401 or not patience.bear_failed_assignment() { fail e }
+    return :set_back(:call_failed(status))
   }
 
-  tally.failures_in_a_row = 0
+  patience.end_row_of_failures()
   match answer {
-    :given => log(name, "gave {key_id} to {consumer}")
-    :refused(status) => tally.setbacks[consumer] = :refused(status)
+    :given => {
+      log(name, "gave {key_id} to {consumer}")
+      :given
+    }
+    :refused(status) => :set_back(:refused(status))
     :moved_on(outcome) => {
       log_outcome(name, "gave {key_id} to {consumer}", outcome)
-
-      // A server that still shows that dead key, and says this again, is refusing the consumer.
-      if not tally.moved_on.add((consumer, only_from)) { tally.setbacks[consumer] = :refused(412) }
+      if patience.believe_moved_on(consumer, only_from) {
+        :overtaken
+      } else {
+        :set_back(:refused(412))
+      }
     }
   }
 }
 
-fn step_error(step: Step, cause: error.Error) -> error.Error {
-  error.other("can't {step}: {cause}")
-}
+// ## The log
 
 fn log_outcome(account: Str, change: LogLine, outcome: Outcome) {
   match outcome {
