@@ -5,16 +5,28 @@ import ./rules
 import ./snapshot { Key, Setback, Snapshot }
 import ./stage { Pair }
 
-// In a rollback, the two keys swap roles in these.
+// Consumers move to the new key in a rotation, and to the old one in a rollback.
+pub table Role | word: Str {
+  old_key      | "old"
+  new_key      | "new"
+}
+
+pub fn Role.other(self) -> Role {
+  if self is :old_key { :new_key } else { :old_key }
+}
+
+fn Role.key_in(self, pair: Pair) -> read Key {
+  if self is :old_key { pair.old_key } else { pair.new_key }
+}
+
 pub type Reason =
-  | queued                  // It hasn't been given the new key.
-  | not_given               // Its turn has come, but no run has given it the key in good time.
-  | switching(due: Moment)  // It has the new key, but may not have run since.
-  | overdue(due: Moment)
-  | still_on_old_key(used: Moment)  // It has used the new key, but went back or let go too late.
-  | still_on_new_key(used: Moment)  // A rollback has this in place of the one above.
-  | has_withdrawn_key               // And this in place of `queued`.
-  | recently_switched(used: Moment)
+  | queued                            // It hasn't been given the new key.
+  | not_given                         // Its turn has come, but no run has served it in good time.
+  | has_withdrawn_key                 // A rollback hasn't given it the old key yet.
+  | switching(to: Role, due: Moment)  // It has that key, but may not have run since.
+  | overdue(to: Role, due: Moment)
+  | still_on(from: Role, used: Moment)  // It has used the other key, but went back or let go late.
+  | recently_switched(from: Role, used: Moment)
   | no_live_key
   | setback(Setback)
   | unknown_caller(key_id: Text, used: Moment)
@@ -24,11 +36,11 @@ pub type Reason =
 
 // Time alone mends the others.
 pub table needs_attention(reason: Reason) -> Bool {
-  :queued or :switching(_) or :recently_switched(_)        => false
-  :overdue(_) or :still_on_old_key(_) or :no_live_key      => true
-  :still_on_new_key(_) or :has_withdrawn_key or :not_given => true
-  :unknown_caller(_, _) or :unlisted(_) or :setback(_)     => true
-  :has_unstored_key(_) or :used_unstored_key(_, _)         => true
+  :queued or :switching(_, _) or :recently_switched(_, _) => false
+  :overdue(_, _) or :still_on(_, _) or :no_live_key       => true
+  :has_withdrawn_key or :not_given                        => true
+  :unknown_caller(_, _) or :unlisted(_) or :setback(_)    => true
+  :has_unstored_key(_) or :used_unstored_key(_, _)        => true
 }
 
 pub data Holdup { name: Text, reason: Reason }
@@ -84,7 +96,7 @@ fn known_consumers(seen: Snapshot, pair: Pair, quiet_period: Duration) -> List<H
   is_late = seen.now - pair.new_key.created_at > 24h * max_days_to_give
   left_waiting = if is_late { plan.whose_turn(seen, pair) } else { Set<Text>() }
   seen.account.consumers.filter_map((name, consumer) => {
-    reason = try reason_for(seen, pair.old_key, pair.new_key, quiet_period, name, consumer)
+    reason = try reason_for(seen, pair, :new_key, quiet_period, name, consumer)
     Holdup {
       name,
       reason: if reason is :queued and left_waiting.has(name) { :not_given } else { reason },
@@ -92,31 +104,35 @@ fn known_consumers(seen: Snapshot, pair: Pair, quiet_period: Duration) -> List<H
   })
 }
 
-// The consumer is to move from one key to the other.
+// The consumer is to move to the key that has this role, from the other one.
 fn reason_for(
   seen: Snapshot,
-  from: Key,
-  to: Key,
+  pair: Pair,
+  to: Role,
   quiet_period: Duration,
   name: Str,
   consumer: Consumer,
 ) -> Reason? {
+  from = to.other()
+  source = from.key_in(pair)
+  target = to.key_in(pair)
   assigned = seen.configured.consumers.get(name) else return :no_live_key
-  if assigned.key_id != to.id {
-    return if assigned.key_id == from.id { :queued } else { :no_live_key }
+  if assigned.key_id != target.id {
+    if assigned.key_id != source.id { return :no_live_key }
+    return if from is :old_key { :queued } else { :has_withdrawn_key }
   }
 
   watched = seen.watched_until()
   due = assigned.since + consumer.runs.allowance
-  used_old = from.last_used.get(name)
-  has_late_use = used_old is some(at) and at > due and watched - at < quiet_period
-  has_switched = stage.has_moved(seen, from, to, name)
-  if not has_switched and not has_late_use and watched < due { return :switching(due) }
-  if not stage.has_taken_up(seen, to, name) { return :overdue(due) }
+  used_source = source.last_used.get(name)
+  has_late_use = used_source is some(at) and at > due and watched - at < quiet_period
+  has_moved = stage.has_moved(seen, source, target, name)
+  if not has_moved and not has_late_use and watched < due { return :switching(to, due) }
+  if not stage.has_taken_up(seen, target, name) { return :overdue(to, due) }
 
-  used = try used_old
-  if not has_switched or has_late_use { return :still_on_old_key(used) }
-  if watched - used < quiet_period { :recently_switched(used) } else { none }
+  used = try used_source
+  if not has_moved or has_late_use { return :still_on(from, used) }
+  if watched - used < quiet_period { :recently_switched(from, used) } else { none }
 }
 
 fn unknown_callers(seen: Snapshot, key: Key, quiet_period: Duration) -> List<Holdup> {
@@ -201,12 +217,7 @@ fn reason_in_rollback(
   }
 
   if stage.is_back(seen, pair, name) and not pair.new_key.last_used.has(name) { return none }
-
-  match try reason_for(seen, pair.new_key, pair.old_key, quiet_period, name, consumer) {
-    :queued => :has_withdrawn_key
-    :still_on_old_key(used) => :still_on_new_key(used)
-    other => other
-  }
+  reason_for(seen, pair, :old_key, quiet_period, name, consumer)
 }
 
 // Those who keep a new key that wasn't stored from being cleared.

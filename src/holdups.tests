@@ -15,35 +15,35 @@ expect found_in(all_switched()).is_empty()
 test "a weekly job isn't overdue until it has had the new key for 8 days" {
   var seen = all_switched()
   _ = seen.issued.keys[1].last_used.swap_remove("invoices")
-  expect found_in(seen) == [("invoices", :overdue(now))]
+  expect found_in(seen) == [("invoices", :overdue(:new_key, now))]
 
   assign(edit seen, "invoices", "k2", days_ago(8) + 1s)
   seen.now += 1h  // A run in this hour wouldn't have been counted yet.
-  expect found_in(seen) == [("invoices", :switching(now + 1s))]
+  expect found_in(seen) == [("invoices", :switching(:new_key, now + 1s))]
 }
 
 test "a use from before a consumer was last given the new key isn't a switch" {
   var seen = all_switched()
   assign(edit seen, "checkout", "k2", now - 1h + 1s)
-  expect found_in(seen) == [("checkout", :switching(now + 1s))]
+  expect found_in(seen) == [("checkout", :switching(:new_key, now + 1s))]
   assign(edit seen, "checkout", "k2", now - 1h)
-  expect found_in(seen) == [("checkout", :overdue(now))]
+  expect found_in(seen) == [("checkout", :overdue(:new_key, now))]
 }
 
 test "a consumer that went back, or that runs on both keys, is told from one that has let go" {
   var seen = all_switched()
   use_key(edit seen, "checkout", "k1", now - 1m)
-  expect found_in(seen) == [("checkout", :still_on_old_key(now - 1m))]
+  expect found_in(seen) == [("checkout", :still_on(:old_key, now - 1m))]
   use_key(edit seen, "checkout", "k2", now)
-  expect found_in(seen) == [("checkout", :still_on_old_key(now - 1m))]
+  expect found_in(seen) == [("checkout", :still_on(:old_key, now - 1m))]
   use_key(edit seen, "checkout", "k1", now - 1h)
-  expect found_in(seen) == [("checkout", :still_on_old_key(now - 1h))]
+  expect found_in(seen) == [("checkout", :still_on(:old_key, now - 1h))]
 
   due = days_ago(8) + 1h
   use_key(edit seen, "checkout", "k1", due + 1s)
-  expect found_in(seen) == [("checkout", :still_on_old_key(due + 1s))]
+  expect found_in(seen) == [("checkout", :still_on(:old_key, due + 1s))]
   use_key(edit seen, "checkout", "k1", due)
-  expect found_in(seen) == [("checkout", :recently_switched(due))]
+  expect found_in(seen) == [("checkout", :recently_switched(:old_key, due))]
 }
 
 test "a late use of the old key is marked even if it's dated after the issuer's usage" {
@@ -51,9 +51,9 @@ test "a late use of the old key is marked even if it's dated after the issuer's 
   seen.now += 5h
   assign(edit seen, "checkout", "k2", now + 1h)
   use_key(edit seen, "checkout", "k1", now + 3h)
-  expect found_in(seen) == [("checkout", :overdue(now + 2h))]
+  expect found_in(seen) == [("checkout", :overdue(:new_key, now + 2h))]
   use_key(edit seen, "checkout", "k2", now + each(2h, 4h))
-  expect found_in(seen) == [("checkout", :still_on_old_key(now + 3h))]
+  expect found_in(seen) == [("checkout", :still_on(:old_key, now + 3h))]
 }
 
 test "a turn that has come is marked once the new key is over 14 days old, by our clock alone" {
@@ -113,10 +113,10 @@ test "a consumer that the rotation never reached is back without running" {
 
   if each(false, true) {
     assign(edit seen, "checkout", "k1", made)
-    expect found_in(seen) == [("checkout", :overdue(made + 1h))]
+    expect found_in(seen) == [("checkout", :overdue(:old_key, made + 1h))]
   } else {
     use_key(edit seen, "checkout", "k2", days_ago(20))
-    expect found_in(seen) == [("checkout", :overdue(made - 1s + 1h))]
+    expect found_in(seen) == [("checkout", :overdue(:old_key, made - 1s + 1h))]
   }
 }
 
@@ -125,7 +125,7 @@ test "a consumer isn't back until it has used the old key after the new one" {
   assign(edit seen, "checkout", "k1", days_ago(21))
   use_key(edit seen, "checkout", "k2", days_ago(20))
   use_key(edit seen, "checkout", "k1", days_ago(20) - each(1s, 0s))
-  expect found_in(seen) == [("checkout", :still_on_new_key(days_ago(20)))]
+  expect found_in(seen) == [("checkout", :still_on(:new_key, days_ago(20)))]
   use_key(edit seen, "checkout", "k1", days_ago(20) + 1s)
   expect found_in(seen).is_empty()
 }

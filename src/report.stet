@@ -314,7 +314,7 @@ fn of_rolling_back(account: Str, seen: Snapshot, pair: Pair, requested: Moment) 
 
   back = progress(seen, name => stage.is_back(seen, pair, name))
   found = holdups.of_rollback(seen, pair)
-  entries = entries_for_team(seen, found, :back)
+  entries = entries_for_team(seen, found)
 
   var silent_from = requested
   for _, used in pair.new_key.last_used { silent_from = max(silent_from, used) }
@@ -337,14 +337,10 @@ fn progress(seen: Snapshot, is_done: fn(Str) -> Bool) -> Text {
   "{done} of {total}"
 }
 
-fn entries_for_team(
-  seen: Snapshot,
-  found: [Holdup],
-  direction: Direction = :forward,
-) -> List<Entry> {
+fn entries_for_team(seen: Snapshot, found: [Holdup]) -> List<Entry> {
   found.filter_map(holdup => {
     if seen.is_in_other_team(holdup.name) { return none }
-    entry(seen, holdup, direction)
+    entry(seen, holdup)
   })
 }
 
@@ -389,13 +385,7 @@ fn usage_note(key: Key) -> Text {
   "{key.id} was last used by {latest.key} at {shown(latest.value)}"
 }
 
-// Which key the consumers are leaving, and which they're moving to.
-table Direction | from: Str | to: Str {
-  forward       | "old"     | "new"
-  back          | "new"     | "old"
-}
-
-fn entry(seen: Snapshot, holdup: Holdup, direction: Direction = :forward) -> Entry {
+fn entry(seen: Snapshot, holdup: Holdup) -> Entry {
   consumer = seen.account.consumers.get(holdup.name)
   Entry {
     name: holdup.name,
@@ -403,7 +393,7 @@ fn entry(seen: Snapshot, holdup: Holdup, direction: Direction = :forward) -> Ent
     owner: consumer?.owner,
     needs_attention: holdups.needs_attention(holdup.reason),
     reason: code(holdup.reason),
-    detail: explain(holdup.reason, direction),
+    detail: explain(holdup.reason),
   }
 }
 
@@ -411,12 +401,12 @@ fn entry(seen: Snapshot, holdup: Holdup, direction: Direction = :forward) -> Ent
 table code(reason: Reason) -> Str {
   :queued                   => "queued"
   :not_given                => "not_given"
-  :switching(_)             => "switching"
-  :overdue(_)               => "overdue"
-  :still_on_old_key(_)      => "still_on_old_key"
-  :still_on_new_key(_)      => "still_on_new_key"
+  :switching(_, _)          => "switching"
+  :overdue(_, _)            => "overdue"
+  :still_on(:old_key, _)    => "still_on_old_key"
+  :still_on(:new_key, _)    => "still_on_new_key"
   :has_withdrawn_key        => "still_on_new_key"
-  :recently_switched(_)     => "recently_switched"
+  :recently_switched(_, _)  => "recently_switched"
   :no_live_key              => "no_live_key"
   :setback(:refused(_))     => "refused"
   :setback(:call_failed(_)) => "call_failed"
@@ -426,19 +416,17 @@ table code(reason: Reason) -> Str {
   :used_unstored_key(_, _)  => "used_unstored_key"
 }
 
-fn explain(reason: Reason, direction: Direction) -> Text {
-  from = direction.from
-  to = direction.to
+fn explain(reason: Reason) -> Text {
   match reason {
     :queued => "waits its turn for the new key"
     :not_given => "hasn't been given the new key, though its turn has come and the key is over {holdups.max_days_to_give} days old"
-    :switching(due) => "has the {to} key, and should switch by {shown(due)}"
-    :overdue(due) =>
-      "hasn't used the {to} key since it was assigned, and should have by {shown(due)}"
-    :still_on_old_key(used) | :still_on_new_key(used) =>
-      "has used the {to} key, but was still using the {from} one at {shown(used)}"
+    :switching(to, due) => "has the {to.word} key, and should switch by {shown(due)}"
+    :overdue(to, due) =>
+      "hasn't used the {to.word} key since it was assigned, and should have by {shown(due)}"
+    :still_on(from, used) => "has used the {from.other().word} key, but was still using the {from.word} one at {shown(used)}"
     :has_withdrawn_key => "still has the withdrawn key on the configuration server"
-    :recently_switched(used) => "has switched, and last used the {from} key at {shown(used)}"
+    :recently_switched(from, used) =>
+      "has switched, and last used the {from.word} key at {shown(used)}"
     :no_live_key => "has no live key on the configuration server"
     :setback(:refused(status)) =>
       "was refused a key by the configuration server, with status {status}"
