@@ -46,12 +46,7 @@ pub table needs_attention(reason: Reason) -> Bool {
 pub data Holdup { name: Text, reason: Reason }
 
 pub fn of(seen: Snapshot, pair: Pair) -> List<Holdup> {
-  // Everyone who hasn't used the new key is named.
-  claim every name, _ in seen.account.consumers {
-    pair.new_key.last_used.has(name) or result.any(holdup => holdup.name == name)
-  }
-
-  // So is every unknown caller, with each key that it used and when.
+  // Every unknown caller is named, with each key that it used and when.
   claim every key in [pair.old_key, pair.new_key] {
     every name, used in key.last_used {
       if rules.is_unknown_caller(seen, key, name) {

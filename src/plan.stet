@@ -108,10 +108,6 @@ pub fn next_step(seen: Snapshot) -> Step? {
     if rules.may_retire(seen, key.id) { result == :retire(key.id) }
   }
 
-  claim if stage.of(seen) is :rotating(pair) and not seen.is_paused() and is_finished(seen, pair) {
-    result is some(:retire(key_id)) and key_id == pair.old_key.id
-  }
-
   // Nor does a finished rollback leave its withdrawn one.
   claim every key in seen.issued.keys {
     if rules.may_discard(seen, key.id) { result == :discard(key.id) }

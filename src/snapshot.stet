@@ -27,7 +27,7 @@ pub data Configured {
 
 pub Configured is Json
 
-// The status of an assignment that was refused. The other statuses aren't about one consumer.
+// The status of an assignment that was refused. With any other status, it's the call that failed.
 pub type Refusal = Int where 400 <= it <= 499 and it is not 401 | 408 | 429
 
 // Why one consumer's assignment didn't go through. A call that failed may have had no reply, and
