@@ -13,6 +13,7 @@ import ./inventory { Account, Inventory }
 import ./issuer
 import ./key_value
 import ./report { Report }
+import ./report_rules
 import ./rotation { Servers }
 import ./rules
 
@@ -268,9 +269,10 @@ fn handle(command: Command, servers: Servers, name: Str, account: Account, team:
       and seen.team == team
       and result.account == name
       and if command is :start(_) {
-        last rotation.start returned started and report.describes(result, seen, started.passed_over)
+        last rotation.start returned started
+          and report_rules.describes(result, seen, started.passed_over)
       } else {
-        report.describes(result, seen, [])
+        report_rules.describes(result, seen, [])
       }
   }
 

@@ -3,6 +3,7 @@ import json { Json }
 import ./holdups { Holdup, Reason }
 import ./inventory { Risk }
 import ./plan
+import ./report_rules
 import ./rules
 import ./snapshot { Key, Snapshot }
 import ./stage { Pair }
@@ -33,103 +34,9 @@ pub data Entry {
 
 Entry is Json  // A missing risk or owner is left out, and isn't null.
 
-// The report asks for attention just when the account needs it, gives any pause, and lists any
-// setbacks and any rotation's or rollback's holdups, apart from other teams' consumers.
-pub spec fn describes(report: Report, seen: Snapshot, passed_over: [Text]) -> Bool {
-  report.phase is not :failed
-    and report.needs_attention
-      == (rules.needs_a_person(seen) or rules.needs_another_start(seen, passed_over))
-    and report.paused_since == seen.configured.paused_since
-    and omits_other_teams(report.holdups, seen)
-    and lists_setbacks(report.holdups, seen)
-    and covers_any_rotation(report.holdups, seen)
-}
-
-spec fn omits_other_teams(entries: [Entry], seen: Snapshot) -> Bool {
-  every held in entries { not rules.is_in_other_team(seen, held.name) }
-}
-
-// In the rules below, only another team's consumer may go without an entry.
-spec fn accounts_for(entries: [Entry], seen: Snapshot, name: Str) -> Bool {
-  rules.is_in_other_team(seen, name) or any held in entries { held.name == name }
-}
-
-// Whoever had a setback has a marked entry that says which, and nobody else has one.
-spec fn lists_setbacks(entries: [Entry], seen: Snapshot) -> Bool {
-  (every name, _ in seen.setbacks { accounts_for(entries, seen, name) }) and every held in entries {
-    match seen.setbacks.get(held.name) {
-      some(:refused(_)) => held.reason == "refused" and held.needs_attention
-      some(:call_failed(_)) => held.reason == "call_failed" and held.needs_attention
-      none => not tells_of_setback(held)
-    }
-  }
-}
-
-spec fn tells_of_setback(held: Entry) -> Bool {
-  held.reason == "refused" or held.reason == "call_failed"
-}
-
-spec fn covers_any_rotation(entries: [Entry], seen: Snapshot) -> Bool {
-  if seen.issued.keys is [first, second] {
-    covers_rotation(entries, seen, first, second) and covers_rotation(entries, seen, second, first)
-  }
-}
-
-spec fn covers_rotation(entries: [Entry], seen: Snapshot, old_key: Key, new_key: Key) -> Bool {
-  if rules.is_rolling_out(seen, old_key, new_key) {
-    return lists_holdups(entries, seen, old_key, new_key)
-  }
-
-  if rules.is_rolling_back(seen, old_key, new_key) {
-    return lists_rollback_holdups(entries, seen, old_key, new_key)
-  }
-
-  if rules.is_rotation(seen, old_key, new_key) { lists_dependents(entries, seen, new_key) }
-}
-
-// Setbacks aside, whoever may depend on the key has a marked entry, and nobody else has one.
-spec fn lists_dependents(entries: [Entry], seen: Snapshot, key: Key) -> Bool {
-  (every name: Text {
-    if rules.may_depend_on(seen, key, name) { accounts_for(entries, seen, name) }
-  })
-    and every held in entries {
-      seen.setbacks.has(held.name)
-        or (rules.may_depend_on(seen, key, held.name) and held.needs_attention)
-    }
-}
-
-// Setbacks aside, whoever holds up the rotation has an entry, and nobody else. Just those who are
-// stuck are marked.
-spec fn lists_holdups(entries: [Entry], seen: Snapshot, old_key: Key, new_key: Key) -> Bool {
-  (every name: Text {
-    if rules.holds_up(seen, old_key, new_key, name) { accounts_for(entries, seen, name) }
-  })
-    and every held in entries {
-      seen.setbacks.has(held.name)
-        or (rules.holds_up(seen, old_key, new_key, held.name)
-          and held.needs_attention == rules.is_stuck(seen, old_key, new_key, held.name))
-    }
-}
-
-spec fn lists_rollback_holdups(
-  entries: [Entry],
-  seen: Snapshot,
-  old_key: Key,
-  new_key: Key,
-) -> Bool {
-  (every name: Text {
-    if rules.holds_up_rollback(seen, old_key, new_key, name) { accounts_for(entries, seen, name) }
-  })
-    and every held in entries {
-      seen.setbacks.has(held.name)
-        or (rules.holds_up_rollback(seen, old_key, new_key, held.name)
-          and held.needs_attention == rules.is_stuck_in_rollback(seen, old_key, new_key, held.name))
-    }
-}
-
 // `passed_over` has the keys that this run's `start` found, and didn't ask to have replaced.
 pub fn of_snapshot(account: Str, seen: Snapshot, passed_over: [Text] = []) -> Report {
-  claim result.account == account and describes(result, seen, passed_over)
+  claim result.account == account and report_rules.describes(result, seen, passed_over)
 
   var report = match stage.of(seen) {
     :single(key) => of_single(account, seen, key)
@@ -145,7 +52,7 @@ pub fn of_snapshot(account: Str, seen: Snapshot, passed_over: [Text] = []) -> Re
       or (any name, _ in seen.setbacks { not rules.is_in_other_team(seen, name) })
       or rules.is_pause_a_worry(seen))
     == rules.needs_a_person(seen)
-  prove covers_any_rotation(report.holdups, seen)
+  prove report_rules.covers_any_rotation(report.holdups, seen)
   report.holdups = with_setbacks(seen, report.holdups)
   if seen.setbacks.any((name, _) => not seen.is_in_other_team(name)) {
     report.needs_attention = true
@@ -200,10 +107,15 @@ fn start_warnings(seen: Snapshot, passed_over: [Text]) -> List<Text> {
 
 // A setback takes the place of whatever else would be said of that consumer.
 fn with_setbacks(seen: Snapshot, entries: [Entry]) -> List<Entry> {
-  proved require every held in entries { not tells_of_setback(held) }
-  claim lists_setbacks(result, seen)
-  claim if omits_other_teams(entries, seen) { omits_other_teams(result, seen) }
-  claim if covers_any_rotation(entries, seen) { covers_any_rotation(result, seen) }
+  proved require every held in entries { not report_rules.tells_of_setback(held) }
+  claim report_rules.lists_setbacks(result, seen)
+  claim if report_rules.omits_other_teams(entries, seen) {
+    report_rules.omits_other_teams(result, seen)
+  }
+
+  claim if report_rules.covers_any_rotation(entries, seen) {
+    report_rules.covers_any_rotation(result, seen)
+  }
 
   setbacks = seen.setbacks.map((name, setback) => Holdup { name, reason: :setback(setback) })
   entries_for_team(seen, setbacks) + entries.filter(held => not seen.setbacks.has(held.name))
@@ -255,9 +167,9 @@ fn of_single(account: Str, seen: Snapshot, key: Key) -> Report {
 }
 
 fn of_unstored(account: Str, seen: Snapshot, key: Key) -> Report {
-  claim lists_dependents(result.holdups, seen, key)
-  claim omits_other_teams(result.holdups, seen)
-  claim every held in result.holdups { not tells_of_setback(held) }
+  claim report_rules.lists_dependents(result.holdups, seen, key)
+  claim report_rules.omits_other_teams(result.holdups, seen)
+  claim every held in result.holdups { not report_rules.tells_of_setback(held) }
   claim result.needs_attention == rules.has_dependent(seen, key)
 
   found = holdups.of_unstored(seen, key)
@@ -279,9 +191,9 @@ fn of_unstored(account: Str, seen: Snapshot, key: Key) -> Report {
 }
 
 fn of_rotating(account: Str, seen: Snapshot, pair: Pair) -> Report {
-  claim lists_holdups(result.holdups, seen, pair.old_key, pair.new_key)
-  claim omits_other_teams(result.holdups, seen)
-  claim every held in result.holdups { not tells_of_setback(held) }
+  claim report_rules.lists_holdups(result.holdups, seen, pair.old_key, pair.new_key)
+  claim report_rules.omits_other_teams(result.holdups, seen)
+  claim every held in result.holdups { not report_rules.tells_of_setback(held) }
   claim result.needs_attention == rules.is_anyone_stuck(seen, pair.old_key, pair.new_key)
 
   known = seen.account.consumers
@@ -307,9 +219,9 @@ fn of_rotating(account: Str, seen: Snapshot, pair: Pair) -> Report {
 
 fn of_rolling_back(account: Str, seen: Snapshot, pair: Pair, requested: Moment) -> Report {
   proved require pair.old_key.id != pair.new_key.id
-  claim lists_rollback_holdups(result.holdups, seen, pair.old_key, pair.new_key)
-  claim omits_other_teams(result.holdups, seen)
-  claim every held in result.holdups { not tells_of_setback(held) }
+  claim report_rules.lists_rollback_holdups(result.holdups, seen, pair.old_key, pair.new_key)
+  claim report_rules.omits_other_teams(result.holdups, seen)
+  claim every held in result.holdups { not report_rules.tells_of_setback(held) }
   claim result.needs_attention == rules.is_rollback_stuck(seen, pair.old_key, pair.new_key)
 
   back = progress(seen, name => stage.is_back(seen, pair, name))
@@ -500,7 +412,7 @@ fn line(text: Str) -> Text {
 pub fn exit_code(reports: [Report]) -> u8 {
   claim result is 0 | 1 | 3
   claim (result == 3) == any report in reports {
-    report.phase is :failed or any held in report.holdups { tells_of_setback(held) }
+    report.phase is :failed or any held in report.holdups { report_rules.tells_of_setback(held) }
   }
 
   claim (result == 0) == (result != 3 and every report in reports { not report.needs_attention })
