@@ -12,6 +12,7 @@ import ./config_server
 import ./inventory { Account, Inventory }
 import ./issuer
 import ./key_value
+import ./output
 import ./report { Report }
 import ./report_rules
 import ./rotation { Servers }
@@ -372,20 +373,20 @@ fn main() -> u8 {
     if io.write_stdout failed _ {
       result == 3
     } else {
-      result == report.exit_code(reports)
+      result == output.exit_code(reports)
         and io.printed()
           == if options.json {
-            report.as_json(reports).bytes
+            output.as_json(reports).bytes
           } else {
-            report.as_text(reports).bytes
+            output.as_text(reports).bytes
           }
     }
   }
 
   options = cli.read<Options>("keyturn") catch e { return cli.report(e) }
   reports = run(options) catch e { return io.report(2, "keyturn: {e}") }
-  output = if options.json { report.as_json(reports) } else { report.as_text(reports) }
-  io.write_stdout(output) catch e { return io.report(3, "keyturn: the report was lost: {e}") }
+  text = if options.json { output.as_json(reports) } else { output.as_text(reports) }
+  io.write_stdout(text) catch e { return io.report(3, "keyturn: the report was lost: {e}") }
 
-  report.exit_code(reports)
+  output.exit_code(reports)
 }

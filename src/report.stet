@@ -20,7 +20,7 @@ pub data Report {
   notes: List<Text> = [],
 }
 
-Report is Json { writes_null = true }
+pub Report is Json { writes_null = true }
 
 // A holdup, in words. Only a consumer in the inventory has a risk or an owner.
 pub data Entry {
@@ -32,7 +32,7 @@ pub data Entry {
   detail: Text,
 }
 
-Entry is Json  // A missing risk or owner is left out, and isn't null.
+pub Entry is Json  // A missing risk or owner is left out, and isn't null.
 
 // `passed_over` has the keys that this run's `start` found, and didn't ask to have replaced.
 pub fn of_snapshot(account: Str, seen: Snapshot, passed_over: [Text] = []) -> Report {
@@ -356,71 +356,4 @@ fn explain(reason: Reason) -> Text {
   }
 }
 
-fn shown(moment: Moment) -> Text { "{moment.round_down(1s)}".replace(".000Z", "Z") }
-
-// ## Output
-
-pub fn as_json(reports: List<Report>) -> Text {
-  claim json.means(result, reports)
-
-  json.pretty(json.encode(reports)) + "\n"
-}
-
-pub fn as_text(reports: [Report]) -> Text {
-  // No holdup's line is left out.
-  claim every report in reports {
-    every held in report.holdups {
-      if held.as_line() returns printed { result.contains(printed) }
-    }
-  }
-
-  var text = ""
-  for report in reports {
-    mark = if report.needs_attention { " (needs attention)" } else { "" }
-    text.add(line("{report.account}: {report.summary}{report.pause_mark()}{mark}"))
-    for held in report.holdups { text.add(held.as_line()) }
-    for note in report.notes { text.add(line("  {note}")) }
-  }
-
-  text
-}
-
-fn Report.pause_mark(self) -> Text {
-  if @paused_since is some(since) { " (paused since {shown(since)})" } else { "" }
-}
-
-fn Entry.as_line(self) -> Text {
-  bullet = if @needs_attention { "!" } else { "-" }
-  line("  {bullet} {@title()} {@detail}")
-}
-
-fn Entry.title(self) -> Text {
-  risk = @risk else return @name
-  if @owner is some(owner) { "{@name} ({risk.name}, {owner})" } else { "{@name} ({risk.name})" }
-}
-
-// Names come from other servers, so they mustn't be able to add lines or control the terminal.
-fn line(text: Str) -> Text {
-  var safe = ""
-  for char in text.chars {
-    safe.push_char(if char.is_unsafe_to_print() { '?' } else { char })
-  }
-
-  safe + "\n"
-}
-
-pub fn exit_code(reports: [Report]) -> u8 {
-  claim result is 0 | 1 | 3
-  claim (result == 3) == any report in reports {
-    report.phase is :failed or any held in report.holdups { report_rules.tells_of_setback(held) }
-  }
-
-  claim (result == 0) == (result != 3 and every report in reports { not report.needs_attention })
-
-  if reports.any(report => report.phase is :failed or report.has_setback()) { return 3 }
-  if reports.any(report => report.needs_attention) { 1 } else { 0 }
-}
-
-fn Report.has_setback(self) -> Bool {
-  @holdups.any(held => held.reason is "refused" | "call_failed")
-}
+pub fn shown(moment: Moment) -> Text { "{moment.round_down(1s)}".replace(".000Z", "Z") }

@@ -1,4 +1,5 @@
 import ./inventory { Cadence }
+import ./output { as_json, as_text, exit_code }
 import ./samples {
   all_back, all_switched, assign, before_rotation, days_ago, for_payments, now, use_key,
   with_new_key, with_unstored_key, with_withdrawn_key,
@@ -259,26 +260,6 @@ test "an id that only the configuration server has is never printed, in any stag
 
 test "any snapshot can be reported" (seen: Snapshot) {
   expect printed(seen)[0].starts_with("billing: ")
-}
-
-test "the text has a line for each account, holdup and note, whatever they hold" (
-  reports: List<Report>,
-) {
-  text = as_text(reports)
-  lines = text.lines()
-  var at = 0
-  for report in reports {
-    expect not report.needs_attention or lines[at].ends_with(" (needs attention)")
-    for i, held in report.holdups {
-      bullet = if held.needs_attention { "!" } else { "-" }
-      name = if held.name.chars.any(char => char.is_unsafe_to_print()) { "" } else { held.name[..] }
-      expect lines[at + 1 + i].starts_with("  {bullet} {name}")
-    }
-
-    at += 1 + report.holdups.size + report.notes.size
-  }
-
-  expect lines.size == at
 }
 
 // ## One team
