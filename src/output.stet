@@ -69,5 +69,5 @@ pub fn exit_code(reports: [Report]) -> u8 {
 }
 
 fn has_setback(report: Report) -> Bool {
-  report.holdups.any(held => held.reason is "refused" | "call_failed")
+  report.holdups.any(held => held.reason is :refused | :call_failed)
 }

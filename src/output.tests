@@ -1,3 +1,5 @@
+import ./report { Code }
+
 test "the text has a line for each account, holdup and note, whatever they hold" (
   reports: List<Report>,
 ) {
@@ -16,4 +18,11 @@ test "the text has a line for each account, holdup and note, whatever they hold"
   }
 
   expect lines.size == at
+}
+
+test "the JSON gives each reason by its name" (held: Entry) {
+  reason = each(Code.all)
+  holdups: List<Entry> = [Entry { ..held, reason }]
+  report = Report { account: "a", phase: :rotating, needs_attention: true, summary: "", holdups }
+  expect as_json([report]).contains(`"reason": "` + reason.name + `"`)
 }

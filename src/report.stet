@@ -22,13 +22,30 @@ pub data Report {
 
 pub Report is Json { writes_null = true }
 
+// Scripts match on these names, which the JSON gives as a holdup's reason.
+pub type Code =
+  | queued
+  | not_given
+  | switching
+  | overdue
+  | still_on_old_key
+  | still_on_new_key
+  | recently_switched
+  | no_live_key
+  | refused
+  | call_failed
+  | unknown_caller
+  | unlisted
+  | has_unstored_key
+  | used_unstored_key
+
 // A holdup, in words. Only a consumer in the inventory has a risk or an owner.
 pub data Entry {
   name: Text,
   risk: Risk?,
   owner: Text?,
   needs_attention: Bool,
-  reason: Text,
+  reason: Code,
   detail: Text,
 }
 
@@ -123,18 +140,18 @@ fn with_setbacks(seen: Snapshot, entries: [Entry]) -> List<Entry> {
 
 // These aren't among the holdups, and a later `status` can't show them.
 fn other_setback_notes(seen: Snapshot) -> List<Text> {
-  causes = seen.setbacks.filter_map((name, setback) => {
-    if not seen.is_in_other_team(name) { return none }
-    if setback is :refused(_) {
-      "the configuration server refused"
-    } else {
-      "a call failed to give"
-    }
-  })
+  var counts = Map<Code, Int>()
+  for name, setback in seen.setbacks {
+    if seen.is_in_other_team(name) { counts.increment(code(:setback(setback))) }
+  }
 
-  Set.of(causes).keys().map(cause => {
-    count = causes.count(other => other == cause)
-    "{cause} a live key to {count.with_noun("consumer")} of other teams"
+  counts.map((kind, count) => {
+    others = "{count.with_noun("consumer")} of other teams"
+    if kind is :refused {
+      "the configuration server refused a live key to {others}"
+    } else {
+      "a call failed to give a live key to {others}"
+    }
   })
 }
 
@@ -309,23 +326,22 @@ fn entry(seen: Snapshot, holdup: Holdup) -> Entry {
   }
 }
 
-// Scripts match on these.
-table code(reason: Reason) -> Str {
-  :queued                   => "queued"
-  :not_given                => "not_given"
-  :switching(_, _)          => "switching"
-  :overdue(_, _)            => "overdue"
-  :still_on(:old_key, _)    => "still_on_old_key"
-  :still_on(:new_key, _)    => "still_on_new_key"
-  :has_withdrawn_key        => "still_on_new_key"
-  :recently_switched(_, _)  => "recently_switched"
-  :no_live_key              => "no_live_key"
-  :setback(:refused(_))     => "refused"
-  :setback(:call_failed(_)) => "call_failed"
-  :unknown_caller(_, _)     => "unknown_caller"
-  :unlisted(_)              => "unlisted"
-  :has_unstored_key(_)      => "has_unstored_key"
-  :used_unstored_key(_, _)  => "used_unstored_key"
+table code(reason: Reason) -> Code {
+  :queued                   => :queued
+  :not_given                => :not_given
+  :switching(_, _)          => :switching
+  :overdue(_, _)            => :overdue
+  :still_on(:old_key, _)    => :still_on_old_key
+  :still_on(:new_key, _)    => :still_on_new_key
+  :has_withdrawn_key        => :still_on_new_key
+  :recently_switched(_, _)  => :recently_switched
+  :no_live_key              => :no_live_key
+  :setback(:refused(_))     => :refused
+  :setback(:call_failed(_)) => :call_failed
+  :unknown_caller(_, _)     => :unknown_caller
+  :unlisted(_)              => :unlisted
+  :has_unstored_key(_)      => :has_unstored_key
+  :used_unstored_key(_, _)  => :used_unstored_key
 }
 
 fn explain(reason: Reason) -> Text {

@@ -41,7 +41,7 @@ test "everyone who keeps a key that wasn't stored from being cleared is named" {
   var seen = with_unstored_key()
   assign(edit seen, "invoices", "k2", now)
   for caller in ["docs", "10.0.0.9"] { use_key(edit seen, caller, "k2", now) }
-  expect of_snapshot("billing", seen).holdups.map(held => held.reason)
+  expect of_snapshot("billing", seen).holdups.map(held => held.reason.name)
     == ["has_unstored_key", "used_unstored_key", "used_unstored_key"]
   expect printed(seen)[1..4] == [
     "  ! invoices (medium) has k2 on the configuration server, so it can't be cleared",
@@ -128,7 +128,7 @@ test "a rollback's report swaps the keys' roles, and says how many are back and 
     "  k2 stays live until at least 2027-03-07T00:00:00Z",
     "  advance will give k1 to checkout",
   ]
-  expect of_snapshot("billing", seen).holdups.map(held => held.reason)
+  expect of_snapshot("billing", seen).holdups.map(held => held.reason.name)
     == ["still_on_new_key", "still_on_new_key", "switching", "recently_switched"]
 }
 
@@ -221,7 +221,7 @@ test "a consumer that only one of the inventory and the configuration server has
     "  ! docs (low) has no live key on the configuration server",
   ]
   report = of_snapshot("billing", seen)
-  expect report.holdups.map(held => held.reason) == ["unlisted", "no_live_key"]
+  expect report.holdups.map(held => held.reason.name) == ["unlisted", "no_live_key"]
   expect exit_code([report]) == 1
 }
 
@@ -312,6 +312,18 @@ test "a setback of another team's consumer is only a note" {
   expect printed(seen)[1..] == [
     "  the configuration server refused a live key to 1 consumer of other teams",
     "  a call failed to give a live key to 1 consumer of other teams",
+  ]
+}
+
+test "other teams' setbacks are counted by kind, whatever their statuses, in the order they came" {
+  var seen = for_payments(before_rotation())
+  seen.account.consumers["preview"].owner = "web"
+  seen.setbacks["docs"] = :call_failed(none)
+  seen.setbacks["invoices"] = :refused(403)
+  seen.setbacks["preview"] = :call_failed(500)
+  expect printed(seen)[1..3] == [
+    "  a call failed to give a live key to 2 consumers of other teams",
+    "  the configuration server refused a live key to 1 consumer of other teams",
   ]
 }
 

@@ -29,15 +29,15 @@ spec fn accounts_for(entries: [Entry], seen: Snapshot, name: Str) -> Bool {
 pub spec fn lists_setbacks(entries: [Entry], seen: Snapshot) -> Bool {
   (every name, _ in seen.setbacks { accounts_for(entries, seen, name) }) and every held in entries {
     match seen.setbacks.get(held.name) {
-      some(:refused(_)) => held.reason == "refused" and held.needs_attention
-      some(:call_failed(_)) => held.reason == "call_failed" and held.needs_attention
+      some(:refused(_)) => held.reason is :refused and held.needs_attention
+      some(:call_failed(_)) => held.reason is :call_failed and held.needs_attention
       none => not tells_of_setback(held)
     }
   }
 }
 
 pub spec fn tells_of_setback(held: Entry) -> Bool {
-  held.reason == "refused" or held.reason == "call_failed"
+  held.reason is :refused or held.reason is :call_failed
 }
 
 pub spec fn covers_any_rotation(entries: [Entry], seen: Snapshot) -> Bool {
