@@ -1,9 +1,9 @@
-// Finds who a rotation is waiting for, and why.
+// Finds who an account is waiting for, and why.
 import ./inventory { Consumer }
 import ./plan
 import ./rules
 import ./snapshot { Key, Setback, Snapshot }
-import ./stage { Pair }
+import ./stage { Pair, Stage }
 
 // Consumers move to the new key in a rotation, and to the old one in a rollback.
 pub table Role | word: Str {
@@ -45,6 +45,20 @@ pub table needs_attention(reason: Reason) -> Bool {
 
 pub data Holdup { name: Text, reason: Reason }
 
+pub fn of_stage(seen: Snapshot, current: Stage) -> List<Holdup> {
+  proved require if current is :rolling_back(pair, _) { pair.old_key.id != pair.new_key.id }
+
+  match current {
+    :single(key) =>
+      plan.consumers_without(seen, key).map(name => Holdup { name, reason: :no_live_key })
+    :unstored(pair) => of_unstored(seen, pair.new_key)
+    :rotating(pair) => of(seen, pair)
+    :rolling_back(pair, _) => of_rollback(seen, pair)
+    :unmanaged => []
+  }
+}
+
+// Those who keep a rotation's old key from being revoked.
 pub fn of(seen: Snapshot, pair: Pair) -> List<Holdup> {
   // Every unknown caller is named, with each key that it used and when.
   claim every key in [pair.old_key, pair.new_key] {
@@ -217,6 +231,18 @@ fn reason_in_rollback(
 
 // Those who keep a new key that wasn't stored from being cleared.
 pub fn of_unstored(seen: Snapshot, key: Key) -> List<Holdup> {
+  // Whoever may depend on the key is named and marked, and nobody else.
+  claim every name: Text {
+    if rules.may_depend_on(seen, key, name) {
+      any holdup in result { holdup.name == name }
+    }
+  }
+
+  claim every holdup in result {
+    rules.may_depend_on(seen, key, holdup.name)
+      and holdup.reason is :has_unstored_key(_) | :used_unstored_key(_, _)
+  }
+
   holders = seen.configured.consumers.filter_map((name, assigned) => {
     if assigned.key_id != key.id { return none }
     Holdup { name, reason: :has_unstored_key(key.id) }

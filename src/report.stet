@@ -6,7 +6,7 @@ import ./plan
 import ./report_rules
 import ./rules
 import ./snapshot { Key, Snapshot }
-import ./stage { Pair }
+import ./stage { Pair, Stage }
 
 pub type Phase = settled | unstored | rotating | rolling_back | unmanaged | failed
 
@@ -55,41 +55,164 @@ pub Entry is Json  // A missing risk or owner is left out, and isn't null.
 pub fn of_snapshot(account: Str, seen: Snapshot, passed_over: [Text] = []) -> Report {
   claim result.account == account and report_rules.describes(result, seen, passed_over)
 
-  var report = match stage.of(seen) {
-    :single(key) => of_single(account, seen, key)
-    :unstored(pair) => of_unstored(account, seen, pair.new_key)
-    :rotating(pair) => of_rotating(account, seen, pair)
-    :rolling_back(pair, requested) => of_rolling_back(account, seen, pair, requested)
-    :unmanaged => of_unmanaged(account, seen.issued.keys)
-  }
-
-  prove report.account == account and report.phase is not :failed
-  prove (report.needs_attention
+  current = stage.of(seen)
+  listing = list_holdups(seen, current)
+  prove report_rules.covers_any_rotation(listing.entries, seen)
+  prove (current is :unmanaged
+      or has_mark(listing.entries)
       or seen.is_usage_stale()
       or (any name, _ in seen.setbacks { not rules.is_in_other_team(seen, name) })
       or rules.is_pause_a_worry(seen))
     == rules.needs_a_person(seen)
-  prove report_rules.covers_any_rotation(report.holdups, seen)
-  report.holdups = with_setbacks(seen, report.holdups)
-  if seen.setbacks.any((name, _) => not seen.is_in_other_team(name)) {
-    report.needs_attention = true
+  entries = with_setbacks(seen, listing.entries)
+  warnings = usage_warnings(seen) + pause_warnings(seen) + start_warnings(seen, passed_over)
+  Report {
+    account,
+    phase: phase_of(current),
+    needs_attention: current is :unmanaged or has_mark(entries) or not warnings.is_empty(),
+    paused_since: seen.configured.paused_since,
+    summary: summary(seen, current),
+    holdups: entries,
+    notes: stage_notes(seen, current, listing.left_out)
+      + other_setback_notes(seen)
+      + warnings
+      + next_step_notes(seen),
+  }
+}
+
+pub fn of_failure(account: Str, message: Str, paused_since: Moment? = none) -> Report {
+  Report {
+    account,
+    phase: :failed,
+    needs_attention: true,
+    paused_since,
+    summary: "failed: {message}",
+  }
+}
+
+table phase_of(current: Stage) -> Phase {
+  :single(_)          => :settled
+  :unstored(_)        => :unstored
+  :rotating(_)        => :rotating
+  :rolling_back(_, _) => :rolling_back
+  :unmanaged          => :unmanaged
+}
+
+// ## Holdups
+
+type Listing {
+  entries: List<Entry>,
+  left_out: Int,  // how many consumers of other teams are holdups too
+}
+
+fn list_holdups(seen: Snapshot, current: Stage) -> Listing {
+  proved require if current is :rolling_back(pair, _) { pair.old_key.id != pair.new_key.id }
+  claim report_rules.omits_other_teams(result.entries, seen)
+  claim every held in result.entries { not report_rules.tells_of_setback(held) }
+  claim if current is :single(key) {
+    has_mark(result.entries) == any name, _ in seen.account.consumers {
+      not rules.is_in_other_team(seen, name) and not seen.is_assigned(name, key)
+    }
   }
 
-  report.notes += other_setback_notes(seen)
-  if seen.is_usage_stale() {
-    report.needs_attention = true
-    report.notes.push(
-      "nothing can be revoked, since the issuer's usage stops at {shown(seen.issued.usage_through)}"
-    )
+  claim if current is :unstored(pair) {
+    report_rules.lists_dependents(result.entries, seen, pair.new_key)
+      and has_mark(result.entries) == rules.has_dependent(seen, pair.new_key)
   }
 
-  report.paused_since = seen.configured.paused_since
-  warnings = pause_warnings(seen) + start_warnings(seen, passed_over)
-  if not warnings.is_empty() { report.needs_attention = true }
-  report.notes += warnings
+  claim if current is :rotating(pair) {
+    report_rules.lists_holdups(result.entries, seen, pair.old_key, pair.new_key)
+      and has_mark(result.entries) == rules.is_anyone_stuck(seen, pair.old_key, pair.new_key)
+  }
 
-  if plan.next_step(seen) is some(step) { report.notes.push("advance will {step}") }
-  report
+  claim if current is :rolling_back(pair, _) {
+    report_rules.lists_rollback_holdups(result.entries, seen, pair.old_key, pair.new_key)
+      and has_mark(result.entries) == rules.is_rollback_stuck(seen, pair.old_key, pair.new_key)
+  }
+
+  found = holdups.of_stage(seen, current)
+  entries = entries_for_team(seen, found)
+  others = found.filter(holdup => seen.is_in_other_team(holdup.name))
+  Listing {
+    entries: if current is :rotating(_) | :rolling_back(_, _) {
+      marked_first(entries)
+    } else {
+      entries
+    },
+    left_out: Set.of(others.map(holdup => holdup.name)).size,
+  }
+}
+
+fn has_mark(entries: [Entry]) -> Bool { entries.any(held => held.needs_attention) }
+
+fn marked_first(entries: [Entry]) -> List<Entry> {
+  entries.sorted_by(held => (not held.needs_attention, held.risk?.rank else -1))
+}
+
+// A setback takes the place of whatever else would be said of that consumer.
+fn with_setbacks(seen: Snapshot, entries: [Entry]) -> List<Entry> {
+  proved require every held in entries { not report_rules.tells_of_setback(held) }
+  claim report_rules.lists_setbacks(result, seen)
+  claim if report_rules.omits_other_teams(entries, seen) {
+    has_mark(result)
+      == (has_mark(entries)
+        or any name, _ in seen.setbacks { not rules.is_in_other_team(seen, name) })
+  }
+
+  claim if report_rules.omits_other_teams(entries, seen) {
+    report_rules.omits_other_teams(result, seen)
+  }
+
+  claim if report_rules.covers_any_rotation(entries, seen) {
+    report_rules.covers_any_rotation(result, seen)
+  }
+
+  setbacks = seen.setbacks.map((name, setback) => Holdup { name, reason: :setback(setback) })
+  entries_for_team(seen, setbacks) + entries.filter(held => not seen.setbacks.has(held.name))
+}
+
+fn entries_for_team(seen: Snapshot, found: [Holdup]) -> List<Entry> {
+  found.filter_map(holdup => {
+    if seen.is_in_other_team(holdup.name) { return none }
+    entry(seen, holdup)
+  })
+}
+
+fn entry(seen: Snapshot, holdup: Holdup) -> Entry {
+  consumer = seen.account.consumers.get(holdup.name)
+  Entry {
+    name: holdup.name,
+    risk: consumer?.risk,
+    owner: consumer?.owner,
+    needs_attention: holdups.needs_attention(holdup.reason),
+    reason: code(holdup.reason),
+    detail: explain(holdup.reason),
+  }
+}
+
+table code(reason: Reason) -> Code {
+  :queued                   => :queued
+  :not_given                => :not_given
+  :switching(_, _)          => :switching
+  :overdue(_, _)            => :overdue
+  :still_on(:old_key, _)    => :still_on_old_key
+  :still_on(:new_key, _)    => :still_on_new_key
+  :has_withdrawn_key        => :still_on_new_key
+  :recently_switched(_, _)  => :recently_switched
+  :no_live_key              => :no_live_key
+  :setback(:refused(_))     => :refused
+  :setback(:call_failed(_)) => :call_failed
+  :unknown_caller(_, _)     => :unknown_caller
+  :unlisted(_)              => :unlisted
+  :has_unstored_key(_)      => :has_unstored_key
+  :used_unstored_key(_, _)  => :used_unstored_key
+}
+
+// ## Warnings, which are the notes that need attention
+
+fn usage_warnings(seen: Snapshot) -> List<Text> {
+  if not seen.is_usage_stale() { return [] }
+  ["nothing can be revoked, since the issuer's usage stops at {shown(seen.issued.usage_through)}"]
 }
 
 const max_pause_days = 14
@@ -122,20 +245,59 @@ fn start_warnings(seen: Snapshot, passed_over: [Text]) -> List<Text> {
     )
 }
 
-// A setback takes the place of whatever else would be said of that consumer.
-fn with_setbacks(seen: Snapshot, entries: [Entry]) -> List<Entry> {
-  proved require every held in entries { not report_rules.tells_of_setback(held) }
-  claim report_rules.lists_setbacks(result, seen)
-  claim if report_rules.omits_other_teams(entries, seen) {
-    report_rules.omits_other_teams(result, seen)
+// ## Other notes
+
+fn stage_notes(seen: Snapshot, current: Stage, left_out: Int) -> List<Text> {
+  match current {
+    :single(_) => []
+    :unstored(pair) => other_team_notes(left_out)
+      + [usage_note(pair.new_key)]
+      + lag_notes(seen, plan.lost_at(pair.new_key))
+    :rotating(pair) => other_team_notes(left_out)
+      + revocation_notes(seen, pair.old_key, earliest_quiet_start(seen, pair))
+    :rolling_back(pair, requested) =>
+      other_team_notes(left_out) + revocation_notes(seen, pair.new_key, requested)
+    :unmanaged => seen.issued.keys.map(usage_note)
+  }
+}
+
+// Without this, a team's report could show a wait and no reason for it.
+fn other_team_notes(count: Int) -> List<Text> {
+  if count == 0 { return [] }
+  ["it waits for {count.with_noun("consumer")} of other teams, which status lists without --owner"]
+}
+
+// The old key's quiet period can't start before the new key's creation, or an unknown caller's use
+// of that.
+fn earliest_quiet_start(seen: Snapshot, pair: Pair) -> Moment {
+  var since = pair.new_key.created_at
+  for caller, used in pair.new_key.last_used {
+    if not seen.account.consumers.has(caller) { since = max(since, used) }
   }
 
-  claim if report_rules.covers_any_rotation(entries, seen) {
-    report_rules.covers_any_rotation(result, seen)
-  }
+  since
+}
 
-  setbacks = seen.setbacks.map((name, setback) => Holdup { name, reason: :setback(setback) })
-  entries_for_team(seen, setbacks) + entries.filter(held => not seen.setbacks.has(held.name))
+// The key's quiet period starts with its latest use, but no sooner than `earliest_start`.
+fn revocation_notes(seen: Snapshot, key: Key, earliest_start: Moment) -> List<Text> {
+  var start = earliest_start
+  for _, used in key.last_used { start = max(start, used) }
+
+  end = start + seen.account.quiet_period()
+  ["{key.id} stays live until at least {shown(end)}"] + lag_notes(seen, end)
+}
+
+// Says why a wait goes on after its end has come by our clock. Stale usage has a note of its own.
+fn lag_notes(seen: Snapshot, wait_end: Moment) -> List<Text> {
+  reached = seen.issued.usage_through
+  if seen.is_usage_stale() or not (reached < wait_end <= seen.now) { return [] }
+  ["it waits for the issuer's usage, which has only reached {shown(reached)}"]
+}
+
+fn usage_note(key: Key) -> Text {
+  uses = key.last_used.entry_list()
+  latest = uses.max_by(use => use.value) else return "{key.id} has no recorded use"
+  "{key.id} was last used by {latest.key} at {shown(latest.value)}"
 }
 
 // These aren't among the holdups, and a later `status` can't show them.
@@ -155,106 +317,32 @@ fn other_setback_notes(seen: Snapshot) -> List<Text> {
   })
 }
 
-pub fn of_failure(account: Str, message: Str, paused_since: Moment? = none) -> Report {
-  Report {
-    account,
-    phase: :failed,
-    needs_attention: true,
-    paused_since,
-    summary: "failed: {message}",
-  }
+fn next_step_notes(seen: Snapshot) -> List<Text> {
+  step = plan.next_step(seen) else return []
+  ["advance will {step}"]
 }
 
-fn of_single(account: Str, seen: Snapshot, key: Key) -> Report {
-  stranded = plan.consumers_without(seen, key).map(name => Holdup { name, reason: :no_live_key })
-  entries = entries_for_team(seen, stranded)
-  due: Text = if seen.is_withdrawn(key) {
-    "now, because it was withdrawn"
-  } else {
-    "at {shown(plan.due_at(seen, key))}"
-  }
+// ## Words
 
-  Report {
-    account,
-    phase: :settled,
-    needs_attention: not entries.is_empty(),
-    summary: "{key.id} is the only live key, and is due for rotation {due}",
-    holdups: entries,
-  }
-}
-
-fn of_unstored(account: Str, seen: Snapshot, key: Key) -> Report {
-  claim report_rules.lists_dependents(result.holdups, seen, key)
-  claim report_rules.omits_other_teams(result.holdups, seen)
-  claim every held in result.holdups { not report_rules.tells_of_setback(held) }
-  claim result.needs_attention == rules.has_dependent(seen, key)
-
-  found = holdups.of_unstored(seen, key)
-  entries = entries_for_team(seen, found)
-  summary = if plan.is_in_use(seen, key) {
-    "{key.id} is in use, but the configuration server lacks its value"
-  } else {
-    "{key.id} was created but not stored, and counts as lost from {shown(plan.lost_at(key))}"
-  }
-
-  Report {
-    account,
-    phase: :unstored,
-    needs_attention: not entries.is_empty(),
-    summary,
-    holdups: entries,
-    notes: other_team_notes(seen, found) + [usage_note(key)] + lag_notes(seen, plan.lost_at(key)),
-  }
-}
-
-fn of_rotating(account: Str, seen: Snapshot, pair: Pair) -> Report {
-  claim report_rules.lists_holdups(result.holdups, seen, pair.old_key, pair.new_key)
-  claim report_rules.omits_other_teams(result.holdups, seen)
-  claim every held in result.holdups { not report_rules.tells_of_setback(held) }
-  claim result.needs_attention == rules.is_anyone_stuck(seen, pair.old_key, pair.new_key)
-
-  known = seen.account.consumers
-  switched = progress(seen, name => stage.has_switched(seen, pair, name))
-  found = holdups.of(seen, pair)
-  entries = entries_for_team(seen, found)
-
-  var silent_from = pair.new_key.created_at
-  for _, used in pair.old_key.last_used { silent_from = max(silent_from, used) }
-  for caller, used in pair.new_key.last_used {
-    if not known.has(caller) { silent_from = max(silent_from, used) }
-  }
-
-  Report {
-    account,
-    phase: :rotating,
-    needs_attention: entries.any(held => held.needs_attention),
-    summary: "replacing {pair.old_key.id} with {pair.new_key.id}, {switched} switched",
-    holdups: marked_first(entries),
-    notes: other_team_notes(seen, found) + revocation_notes(seen, pair.old_key, silent_from),
-  }
-}
-
-fn of_rolling_back(account: Str, seen: Snapshot, pair: Pair, requested: Moment) -> Report {
-  proved require pair.old_key.id != pair.new_key.id
-  claim report_rules.lists_rollback_holdups(result.holdups, seen, pair.old_key, pair.new_key)
-  claim report_rules.omits_other_teams(result.holdups, seen)
-  claim every held in result.holdups { not report_rules.tells_of_setback(held) }
-  claim result.needs_attention == rules.is_rollback_stuck(seen, pair.old_key, pair.new_key)
-
-  back = progress(seen, name => stage.is_back(seen, pair, name))
-  found = holdups.of_rollback(seen, pair)
-  entries = entries_for_team(seen, found)
-
-  var silent_from = requested
-  for _, used in pair.new_key.last_used { silent_from = max(silent_from, used) }
-
-  Report {
-    account,
-    phase: :rolling_back,
-    needs_attention: entries.any(held => held.needs_attention),
-    summary: "rolling back from {pair.new_key.id} to {pair.old_key.id}, {back} back",
-    holdups: marked_first(entries),
-    notes: other_team_notes(seen, found) + revocation_notes(seen, pair.new_key, silent_from),
+fn summary(seen: Snapshot, current: Stage) -> Text {
+  match current {
+    :single(key) if seen.is_withdrawn(key) =>
+      "{key.id} is the only live key, and is due for rotation now, because it was withdrawn"
+    :single(key) =>
+      "{key.id} is the only live key, and is due for rotation at {shown(plan.due_at(seen, key))}"
+    :unstored(pair) if plan.is_in_use(seen, pair.new_key) =>
+      "{pair.new_key.id} is in use, but the configuration server lacks its value"
+    :unstored(pair) => "{pair.new_key.id} was created but not stored, and counts as lost from {shown(plan.lost_at(pair.new_key))}"
+    :rotating(pair) => {
+      switched = progress(seen, name => stage.has_switched(seen, pair, name))
+      "replacing {pair.old_key.id} with {pair.new_key.id}, {switched} switched"
+    }
+    :rolling_back(pair, _) => {
+      back = progress(seen, name => stage.is_back(seen, pair, name))
+      "rolling back from {pair.new_key.id} to {pair.old_key.id}, {back} back"
+    }
+    :unmanaged if seen.issued.keys.is_empty() => "it has no live key to replace"
+    :unmanaged => "it has {seen.issued.keys.size} live keys that aren't one of keyturn's rotations, so revoke all but one by hand"
   }
 }
 
@@ -264,84 +352,6 @@ fn progress(seen: Snapshot, is_done: fn(Str) -> Bool) -> Text {
   done = known.count((name, _) => not seen.is_in_other_team(name) and is_done(name))
   total = known.count((name, _) => not seen.is_in_other_team(name))
   "{done} of {total}"
-}
-
-fn entries_for_team(seen: Snapshot, found: [Holdup]) -> List<Entry> {
-  found.filter_map(holdup => {
-    if seen.is_in_other_team(holdup.name) { return none }
-    entry(seen, holdup)
-  })
-}
-
-// Without this, a team's report could show a wait and no reason for it.
-fn other_team_notes(seen: Snapshot, found: [Holdup]) -> List<Text> {
-  left_out = found.filter(holdup => seen.is_in_other_team(holdup.name))
-  if left_out.is_empty() { return [] }
-
-  count = Set.of(left_out.map(holdup => holdup.name)).size
-  ["it waits for {count.with_noun("consumer")} of other teams, which status lists without --owner"]
-}
-
-fn marked_first(entries: [Entry]) -> List<Entry> {
-  entries.sorted_by(held => (not held.needs_attention, held.risk?.rank else -1))
-}
-
-fn revocation_notes(seen: Snapshot, key: Key, silent_from: Moment) -> List<Text> {
-  earliest = silent_from + seen.account.quiet_period()
-  ["{key.id} stays live until at least {shown(earliest)}"] + lag_notes(seen, earliest)
-}
-
-fn of_unmanaged(account: Str, keys: [Key]) -> Report {
-  summary: Text = if keys.is_empty() {
-    "it has no live key to replace"
-  } else {
-    "it has {keys.size} live keys that aren't one of keyturn's rotations, so revoke all but one by hand"
-  }
-
-  Report { account, phase: :unmanaged, needs_attention: true, summary, notes: keys.map(usage_note) }
-}
-
-// Says why a wait goes on after its end has come by our clock. Stale usage has a note of its own.
-fn lag_notes(seen: Snapshot, wait_end: Moment) -> List<Text> {
-  reached = seen.issued.usage_through
-  if seen.is_usage_stale() or not (reached < wait_end <= seen.now) { return [] }
-  ["it waits for the issuer's usage, which has only reached {shown(reached)}"]
-}
-
-fn usage_note(key: Key) -> Text {
-  uses = key.last_used.entry_list()
-  latest = uses.max_by(use => use.value) else return "{key.id} has no recorded use"
-  "{key.id} was last used by {latest.key} at {shown(latest.value)}"
-}
-
-fn entry(seen: Snapshot, holdup: Holdup) -> Entry {
-  consumer = seen.account.consumers.get(holdup.name)
-  Entry {
-    name: holdup.name,
-    risk: consumer?.risk,
-    owner: consumer?.owner,
-    needs_attention: holdups.needs_attention(holdup.reason),
-    reason: code(holdup.reason),
-    detail: explain(holdup.reason),
-  }
-}
-
-table code(reason: Reason) -> Code {
-  :queued                   => :queued
-  :not_given                => :not_given
-  :switching(_, _)          => :switching
-  :overdue(_, _)            => :overdue
-  :still_on(:old_key, _)    => :still_on_old_key
-  :still_on(:new_key, _)    => :still_on_new_key
-  :has_withdrawn_key        => :still_on_new_key
-  :recently_switched(_, _)  => :recently_switched
-  :no_live_key              => :no_live_key
-  :setback(:refused(_))     => :refused
-  :setback(:call_failed(_)) => :call_failed
-  :unknown_caller(_, _)     => :unknown_caller
-  :unlisted(_)              => :unlisted
-  :has_unstored_key(_)      => :has_unstored_key
-  :used_unstored_key(_, _)  => :used_unstored_key
 }
 
 fn explain(reason: Reason) -> Text {
