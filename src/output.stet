@@ -1,7 +1,8 @@
 // How reports leave the program: as text or JSON, and as an exit code.
 import json
-import ./report { Entry, Report, shown }
+import ./report { Entry, Report }
 import ./report_rules
+import ./wording { shown }
 
 pub fn as_json(reports: List<Report>) -> Text {
   claim json.means(result, reports)

@@ -1,12 +1,14 @@
-// What a run tells the operator about each account.
+// Builds what a run tells the operator about each account. wording.stet has its sentences, and
+// report_rules.stet says what it has to cover.
 import json { Json }
 import ./holdups { Holdup, Reason }
 import ./inventory { Risk }
-import ./plan
+import ./plan { Step }
 import ./report_rules
 import ./rules
 import ./snapshot { Key, Snapshot }
 import ./stage { Pair, Stage }
+import ./wording
 
 pub type Phase = settled | unstored | rotating | rolling_back | unmanaged | failed
 
@@ -51,6 +53,20 @@ pub data Entry {
 
 pub Entry is Json  // A missing risk or owner is left out, and isn't null.
 
+// What a report says below its holdups.
+pub type Note =
+  | waits_for_other_teams(consumers: Int)
+  | setbacks_of_other_teams(kind: Code, consumers: Int)
+  | last_used(key_id: Text, caller: Text, at: Moment)
+  | never_used(key_id: Text)
+  | stays_live(key_id: Text, until: Moment)
+  | usage_lags(reached: Moment)
+  | usage_is_stale(reached: Moment)
+  | pause_is_old
+  | pause_holds_up_start(key_id: Text)
+  | passed_over(key_id: Text)
+  | next_step(Step)
+
 // `passed_over` has the keys that this run's `start` found, and didn't ask to have replaced.
 pub fn of_snapshot(account: Str, seen: Snapshot, passed_over: [Text] = []) -> Report {
   claim result.account == account and report_rules.describes(result, seen, passed_over)
@@ -66,17 +82,18 @@ pub fn of_snapshot(account: Str, seen: Snapshot, passed_over: [Text] = []) -> Re
     == rules.needs_a_person(seen)
   entries = with_setbacks(seen, listing.entries)
   warnings = usage_warnings(seen) + pause_warnings(seen) + start_warnings(seen, passed_over)
+  notes = stage_notes(seen, current, listing.left_out)
+    + other_setback_notes(seen)
+    + warnings
+    + next_step_notes(seen)
   Report {
     account,
     phase: phase_of(current),
     needs_attention: current is :unmanaged or has_mark(entries) or not warnings.is_empty(),
     paused_since: seen.configured.paused_since,
-    summary: summary(seen, current),
+    summary: wording.summary(seen, current),
     holdups: entries,
-    notes: stage_notes(seen, current, listing.left_out)
-      + other_setback_notes(seen)
-      + warnings
-      + next_step_notes(seen),
+    notes: notes.map(note => wording.note(note)),
   }
 }
 
@@ -86,7 +103,7 @@ pub fn of_failure(account: Str, message: Str, paused_since: Moment? = none) -> R
     phase: :failed,
     needs_attention: true,
     paused_since,
-    summary: "failed: {message}",
+    summary: wording.failure(message),
   }
 }
 
@@ -186,7 +203,7 @@ fn entry(seen: Snapshot, holdup: Holdup) -> Entry {
     owner: consumer?.owner,
     needs_attention: holdups.needs_attention(holdup.reason),
     reason: code(holdup.reason),
-    detail: explain(holdup.reason),
+    detail: wording.detail(holdup.reason),
   }
 }
 
@@ -210,176 +227,93 @@ table code(reason: Reason) -> Code {
 
 // ## Warnings, which are the notes that need attention
 
-fn usage_warnings(seen: Snapshot) -> List<Text> {
-  if not seen.is_usage_stale() { return [] }
-  ["nothing can be revoked, since the issuer's usage stops at {shown(seen.issued.usage_through)}"]
+fn usage_warnings(seen: Snapshot) -> List<Note> {
+  if seen.is_usage_stale() { [:usage_is_stale(seen.issued.usage_through)] } else { [] }
 }
 
-const max_pause_days = 14
+pub const max_pause_days = 14
 
 // A pause may have been forgotten, or be keeping a leaked key live.
-fn pause_warnings(seen: Snapshot) -> List<Text> {
+fn pause_warnings(seen: Snapshot) -> List<Note> {
   claim result.is_empty() != rules.is_pause_a_worry(seen)
 
   since = seen.configured.paused_since else return []
-  var warnings = List<Text>()
-  if seen.now - since > 24h * max_pause_days {
-    warnings.push("the pause is over {max_pause_days} days old")
-  }
-
+  var warnings = List<Note>()
+  if seen.now - since > 24h * max_pause_days { warnings.push(:pause_is_old) }
   if seen.configured.replace is some(key_id) and seen.is_live(key_id) {
-    warnings.push("start asked for {key_id} to be replaced, which the pause holds up")
+    warnings.push(:pause_holds_up_start(key_id))
   }
 
   warnings
 }
 
 // `start` can't know which key leaked, and nothing remembers that it passed these over.
-fn start_warnings(seen: Snapshot, passed_over: [Text]) -> List<Text> {
+fn start_warnings(seen: Snapshot, passed_over: [Text]) -> List<Note> {
   claim result.is_empty() != rules.needs_another_start(seen, passed_over)
 
   passed_over
     .filter(id => seen.is_live(id) and not seen.configured.withdrawn.has(id))
-    .map(
-      id => "{id} is still live, so if it has leaked, run start again once it's the only live key"
-    )
+    .map(id => Note.passed_over(id))
 }
 
 // ## Other notes
 
-fn stage_notes(seen: Snapshot, current: Stage, left_out: Int) -> List<Text> {
+fn stage_notes(seen: Snapshot, current: Stage, left_out: Int) -> List<Note> {
+  // Without this, a team's report could show a wait and no reason for it.
+  others: List<Note> = if left_out > 0 { [:waits_for_other_teams(left_out)] } else { [] }
   match current {
     :single(_) => []
-    :unstored(pair) => other_team_notes(left_out)
-      + [usage_note(pair.new_key)]
-      + lag_notes(seen, plan.lost_at(pair.new_key))
-    :rotating(pair) => other_team_notes(left_out)
-      + revocation_notes(seen, pair.old_key, earliest_quiet_start(seen, pair))
-    :rolling_back(pair, requested) =>
-      other_team_notes(left_out) + revocation_notes(seen, pair.new_key, requested)
+    :unstored(pair) =>
+      others + [usage_note(pair.new_key)] + lag_notes(seen, plan.lost_at(pair.new_key))
+    :rotating(pair) => others + revocation_notes(seen, pair.old_key, earliest_silence(seen, pair))
+    :rolling_back(pair, requested) => others + revocation_notes(seen, pair.new_key, requested)
     :unmanaged => seen.issued.keys.map(usage_note)
   }
 }
 
-// Without this, a team's report could show a wait and no reason for it.
-fn other_team_notes(count: Int) -> List<Text> {
-  if count == 0 { return [] }
-  ["it waits for {count.with_noun("consumer")} of other teams, which status lists without --owner"]
-}
-
-// The old key's quiet period can't start before the new key's creation, or an unknown caller's use
-// of that.
-fn earliest_quiet_start(seen: Snapshot, pair: Pair) -> Moment {
-  var since = pair.new_key.created_at
+// The old key's silence doesn't count from before the new key's creation, or from before an unknown
+// caller's use of that.
+fn earliest_silence(seen: Snapshot, pair: Pair) -> Moment {
+  var earliest = pair.new_key.created_at
   for caller, used in pair.new_key.last_used {
-    if not seen.account.consumers.has(caller) { since = max(since, used) }
+    if not seen.account.consumers.has(caller) { earliest = max(earliest, used) }
   }
 
-  since
+  earliest
 }
 
-// The key's quiet period starts with its latest use, but no sooner than `earliest_start`.
-fn revocation_notes(seen: Snapshot, key: Key, earliest_start: Moment) -> List<Text> {
-  var start = earliest_start
-  for _, used in key.last_used { start = max(start, used) }
+// The key's silence counts from its latest use, but not from before `earliest`.
+fn revocation_notes(seen: Snapshot, key: Key, earliest: Moment) -> List<Note> {
+  var silent_from = earliest
+  for _, used in key.last_used { silent_from = max(silent_from, used) }
 
-  end = start + seen.account.quiet_period()
-  ["{key.id} stays live until at least {shown(end)}"] + lag_notes(seen, end)
+  until = silent_from + seen.account.quiet_period()
+  [Note.stays_live(key.id, until)] + lag_notes(seen, until)
 }
 
 // Says why a wait goes on after its end has come by our clock. Stale usage has a note of its own.
-fn lag_notes(seen: Snapshot, wait_end: Moment) -> List<Text> {
+fn lag_notes(seen: Snapshot, wait_end: Moment) -> List<Note> {
   reached = seen.issued.usage_through
   if seen.is_usage_stale() or not (reached < wait_end <= seen.now) { return [] }
-  ["it waits for the issuer's usage, which has only reached {shown(reached)}"]
+  [:usage_lags(reached)]
 }
 
-fn usage_note(key: Key) -> Text {
+fn usage_note(key: Key) -> Note {
   uses = key.last_used.entry_list()
-  latest = uses.max_by(use => use.value) else return "{key.id} has no recorded use"
-  "{key.id} was last used by {latest.key} at {shown(latest.value)}"
+  latest = uses.max_by(use => use.value) else return :never_used(key.id)
+  :last_used(key.id, latest.key, latest.value)
 }
 
 // These aren't among the holdups, and a later `status` can't show them.
-fn other_setback_notes(seen: Snapshot) -> List<Text> {
+fn other_setback_notes(seen: Snapshot) -> List<Note> {
   var counts = Map<Code, Int>()
   for name, setback in seen.setbacks {
     if seen.is_in_other_team(name) { counts.increment(code(:setback(setback))) }
   }
 
-  counts.map((kind, count) => {
-    others = "{count.with_noun("consumer")} of other teams"
-    if kind is :refused {
-      "the configuration server refused a live key to {others}"
-    } else {
-      "a call failed to give a live key to {others}"
-    }
-  })
+  counts.map((kind, count) => Note.setbacks_of_other_teams(kind, count))
 }
 
-fn next_step_notes(seen: Snapshot) -> List<Text> {
-  step = plan.next_step(seen) else return []
-  ["advance will {step}"]
+fn next_step_notes(seen: Snapshot) -> List<Note> {
+  if plan.next_step(seen) is some(step) { [:next_step(step)] } else { [] }
 }
-
-// ## Words
-
-fn summary(seen: Snapshot, current: Stage) -> Text {
-  match current {
-    :single(key) if seen.is_withdrawn(key) =>
-      "{key.id} is the only live key, and is due for rotation now, because it was withdrawn"
-    :single(key) =>
-      "{key.id} is the only live key, and is due for rotation at {shown(plan.due_at(seen, key))}"
-    :unstored(pair) if plan.is_in_use(seen, pair.new_key) =>
-      "{pair.new_key.id} is in use, but the configuration server lacks its value"
-    :unstored(pair) => "{pair.new_key.id} was created but not stored, and counts as lost from {shown(plan.lost_at(pair.new_key))}"
-    :rotating(pair) => {
-      switched = progress(seen, name => stage.has_switched(seen, pair, name))
-      "replacing {pair.old_key.id} with {pair.new_key.id}, {switched} switched"
-    }
-    :rolling_back(pair, _) => {
-      back = progress(seen, name => stage.is_back(seen, pair, name))
-      "rolling back from {pair.new_key.id} to {pair.old_key.id}, {back} back"
-    }
-    :unmanaged if seen.issued.keys.is_empty() => "it has no live key to replace"
-    :unmanaged => "it has {seen.issued.keys.size} live keys that aren't one of keyturn's rotations, so revoke all but one by hand"
-  }
-}
-
-// How many of the team's consumers are done, as in "1 of 2".
-fn progress(seen: Snapshot, is_done: fn(Str) -> Bool) -> Text {
-  known = seen.account.consumers
-  done = known.count((name, _) => not seen.is_in_other_team(name) and is_done(name))
-  total = known.count((name, _) => not seen.is_in_other_team(name))
-  "{done} of {total}"
-}
-
-fn explain(reason: Reason) -> Text {
-  match reason {
-    :queued => "waits its turn for the new key"
-    :not_given => "hasn't been given the new key, though its turn has come and the key is over {holdups.max_days_to_give} days old"
-    :switching(to, due) => "has the {to.word} key, and should switch by {shown(due)}"
-    :overdue(to, due) =>
-      "hasn't used the {to.word} key since it was assigned, and should have by {shown(due)}"
-    :still_on(from, used) => "has used the {from.other().word} key, but was still using the {from.word} one at {shown(used)}"
-    :has_withdrawn_key => "still has the withdrawn key on the configuration server"
-    :recently_switched(from, used) =>
-      "has switched, and last used the {from.word} key at {shown(used)}"
-    :no_live_key => "has no live key on the configuration server"
-    :setback(:refused(status)) =>
-      "was refused a key by the configuration server, with status {status}"
-    :setback(:call_failed(some(status))) =>
-      "may not have been given a key, since the call failed with status {status}"
-    :setback(:call_failed(none)) =>
-      "may not have been given a key, since the call had no complete answer"
-    :unknown_caller(key_id, used) => "isn't in the inventory, and used {key_id} at {shown(used)}"
-    :unlisted(some(key_id)) =>
-      "isn't in the inventory, and has {key_id} on the configuration server"
-    :unlisted(none) =>
-      "isn't in the inventory, and has a key that isn't live on the configuration server"
-    :has_unstored_key(key_id) => "has {key_id} on the configuration server, so it can't be cleared"
-    :used_unstored_key(key_id, used) => "used {key_id} at {shown(used)}, so it can't be cleared"
-  }
-}
-
-pub fn shown(moment: Moment) -> Text { "{moment.round_down(1s)}".replace(".000Z", "Z") }

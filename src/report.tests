@@ -5,6 +5,7 @@ import ./samples {
   with_new_key, with_unstored_key, with_withdrawn_key,
 }
 import ./snapshot { Fate }
+import ./wording { shown }
 
 fn printed(seen: Snapshot) -> List<Text> {
   text = as_text([of_snapshot("billing", seen)])
