@@ -24,9 +24,7 @@ pub data FakeAccount {
   keys: List<Key> = [Key { id: "k1", created_at: long_ago, last_used: Map() }],
   keys_made: Int = 1,
   configured: Configured,
-  listed: Map<Text, Consumer>,       // as in the inventory, to check the order of risk
-  refusals: Map<Text, u16> = Map(),  // the status for any assignment to one of these consumers
-  refused: List<Text> = [],          // the consumer of each call that got such a status
+  listed: Map<Text, Consumer>,  // as in the inventory, to check the order of risk
 
   // A run that began before a pause or a rollback may finish its step. While this is set, the calls
   // aren't checked, so the test has to check how things end.
@@ -50,20 +48,52 @@ pub data Mishap {
   is_carried_out: Bool = true,
   reply: FakeResponse? = none,
   delay: Duration = 0s,  // between the work and the reply
+  lasts: Bool = false,   // It strikes every such call, and not just the next.
 }
 
+// Status 0 is a connection that's closed with no reply.
+pub fn lost_reply(call: Str) -> Mishap { Mishap { call, reply: FakeResponse { status: 0 } } }
+
+pub fn rate_limit(call: Str) -> Mishap {
+  Mishap {
+    call,
+    is_carried_out: false,
+    reply: FakeResponse { status: 429, headers: [("retry-after", "2")] },
+  }
+}
+
+// Every such call gets this status, with a body that mustn't be printed, and does nothing.
+pub fn blockage(call: Str, status: u16) -> Mishap {
+  reply = FakeResponse { status, body: `{"error": "s3cr3t-k2", "code": "s3cr3t"}` }
+  Mishap { call, is_carried_out: false, reply, lasts: true }
+}
+
+pub type Trouble = slow | rate_limited | server_error | never_arrives | reply_is_lost
+
+pub fn Trouble.strike(self, call: Str) -> Mishap {
+  match self {
+    :slow => Mishap { call, delay: 2s }
+    :rate_limited => rate_limit(call)
+    :server_error => Mishap { call, is_carried_out: false, reply: FakeResponse { status: 500 } }
+    :never_arrives => Mishap { ..lost_reply(call), is_carried_out: false }
+    :reply_is_lost => lost_reply(call)
+  }
+}
+
+const assignment_call = "config PUT accounts billing consumers "
+
+// The words of the call that gives one of billing's consumers a key.
+pub fn assignment_of(name: Str) -> Text { "{assignment_call}{name}" }
+
 // A call that the servers got, in the words of a Mishap, and how things stood as they answered it.
-pub data Call { words: Text, status: Int, was_paused: Bool }
+pub data Call { words: Text, status: Int, was_carried_out: Bool, was_paused: Bool }
 
 pub shared type Servers {
   pub accounts: Map<Text, FakeAccount>,
   pub usage_lag: Duration = 0s,
-  pub next_create_reply: FakeResponse? = none,  // sent in place of the real one, once
-  pub loses_reply_to: Text? = none,  // the next call with this method is carried out, unanswered
-  pub mishaps: List<Mishap> = [],
+  pub mishaps: List<Mishap> = [],  // The first that fits a call strikes it.
   pub calls: List<Call> = [],
-  pub writes_left: Size? = none,             // any after these are refused
-  pub after_next_read: FakeAccount? = none,  // what that account then becomes, once
+  after_next_read: FakeAccount? = none,  // what that account then becomes, once
 }
 
 pub fn Servers.new() -> Servers {
@@ -76,21 +106,28 @@ pub Servers is Peers {
   fn respond(edit self, request: PeerRequest) -> FakeResponse {
     expect request.header("authorization") == "Bearer {request.peer}-token"
     words = "{request.peer} {request.route.join(" ")}"
-    at = @mishaps.find_where(mishap => words.starts_with(mishap.call))
-    mishap = if at is some(i) { @mishaps.remove(i) } else { Mishap { call: words } }
+    mishap = @next_mishap(words)
     real = if mishap.is_carried_out { @carry_out(request) } else { FakeResponse {} }
     reply = mishap.reply else real
-    @calls.push(Call { words, status: reply.status, was_paused: @paused_since() is not none })
+    @calls.push(Call {
+      words,
+      status: reply.status,
+      was_carried_out: mishap.is_carried_out,
+      was_paused: @paused_since() is not none,
+    })
+
     FakeResponse { ..reply, delay_ms: mishap.delay.ms() }
   }
 }
 
-fn Servers.carry_out(edit self, request: PeerRequest) -> FakeResponse {
-  if request.route[0] != "GET" and @writes_left is some(left) {
-    if left == 0 { return FakeResponse { status: 403 } }
-    @writes_left = left - 1
-  }
+// If nothing is to go wrong with the call, this returns a mishap that does no harm.
+fn Servers.next_mishap(edit self, words: Str) -> Mishap {
+  at = @mishaps.find_where(mishap => "{words} ".starts_with("{mishap.call} "))
+    else return Mishap { call: words }
+  if @mishaps[at].lasts { @mishaps[at] } else { @mishaps.remove(at) }
+}
 
+fn Servers.carry_out(edit self, request: PeerRequest) -> FakeResponse {
   usage_through = request.at - @usage_lag
   edit account = @accounts.get(request.route[2]) else return FakeResponse { status: 404 }
   response = if request.peer == "config" {
@@ -100,12 +137,7 @@ fn Servers.carry_out(edit self, request: PeerRequest) -> FakeResponse {
   }
 
   if request.route[0] == "GET" and @after_next_read.take() is some(changed) { account = changed }
-  if @loses_reply_to == request.route[0] {
-    @loses_reply_to = none
-    return FakeResponse { status: 0 }
-  }
-
-  if request.route[0] == "POST" { @next_create_reply.take() else response } else { response }
+  response
 }
 
 fn FakeAccount.answer_as_issuer(
@@ -230,11 +262,6 @@ fn FakeAccount.record_key(edit self, id: Str, request: PeerRequest) -> FakeRespo
 data Wanted is json.Json { key_id: Text, only_from: Text? = none }
 
 fn FakeAccount.assign_key(edit self, name: Str, request: PeerRequest) -> FakeResponse {
-  if @refusals.get(name) is some(status) {
-    @refused.push(name)
-    return FakeResponse { status, body: `{"error": "s3cr3t-k2", "code": "s3cr3t"}` }
-  }
-
   Wanted { key_id, only_from } =
     json.try_decode<Wanted>(request.body) else panic("it has no key_id")
   if only_from is not none and only_from != @configured.consumers.get(name)?.key_id {
@@ -333,8 +360,14 @@ pub fn Servers.revoke_by_hand(edit self, id: Str) {
   @accounts["billing"].keys.retain(key => key.id != id)
 }
 
-pub fn Servers.refuse(edit self, name: Str, status: u16) {
-  @accounts["billing"].refusals[name] = status
+pub fn Servers.block_assignments(edit self, name: Str, status: u16) {
+  @mishaps.push(blockage(assignment_of(name), status))
+}
+
+// The consumer of each assignment that a mishap has kept from being carried out.
+pub fn Servers.blocked_assignments(self) -> List<Text> {
+  blocked = @calls.filter(call => not call.was_carried_out)
+  blocked.filter_map(call => "{try call.words.strip_prefix(assignment_call)}")
 }
 
 pub fn Servers.set_fate(edit self, key_id: Str, fate: Fate) {

@@ -5,7 +5,9 @@ import server/scenarios {
   Behavior, CommandResult, FakeResponse, count_writes_containing, Peers, checkpoint, day,
   run_command, set_peer, set_peer_behavior, wait, write_file,
 }
-import ./fakes { Mishap, in_order_of_risk, scene }
+import ./fakes {
+  Mishap, Trouble, assignment_of, blockage, in_order_of_risk, lost_reply, rate_limit, scene,
+}
 import ./inventory { Cadence, Consumer, Risk }
 import ./snapshot { Configured }
 
@@ -435,7 +437,7 @@ test "whoever is refused is tried once and marked, and the others get what they 
     list_three_and_pay()
     names: [Str] = ["a", "b", "c", "pay"]
     refused = names.filter(name => name != "b" and each(false, true))
-    for name in refused { Peers.refuse(name, 403) }
+    for name in refused { Peers.block_assignments(name, 403) }
 
     // Those on a dead key are tried before the new key is even created.
     had = each("k1", "k0")
@@ -449,7 +451,7 @@ test "whoever is refused is tried once and marked, and the others get what they 
     }
 
     tried = refused.filter(name => name != "pay" or had == "k0")
-    expect Peers.accounts["billing"].refused.join(" ") == tried.join(" ")
+    expect Peers.blocked_assignments().join(" ") == tried.join(" ")
     expect outline(ran).filter(line => line.starts_with("!"))
       == tried.map(name => "! {name} refused")
     expect ran.exit_code == if tried.is_empty() { 0 } else { 3 }
@@ -461,7 +463,7 @@ test "any 4xx but 401, 408 and 429 is a refusal, and only a 401 ends the account
     list_three_and_pay()
     status: u16 =
       each(307, 400, 401, 402, 403, 404, 407, 408, 409, 412, 421, 425, 429, 499, 500, 503)
-    Peers.refuse("a", status)
+    Peers.block_assignments("a", status)
     ran = run_command("advance")
     expect ran.exit_code == 3 and ran.stdout.contains("{status}")
     expect not (ran.stdout + ran.stderr).contains(fakes.value_prefix)
@@ -473,7 +475,7 @@ test "any 4xx but 401, 408 and 429 is a refusal, and only a 401 ends the account
         == "  ! a (low) may not have been given a key, since the call failed with status {status}"
       expect Peers.assigned_ids() == ["k1", "k2", "k2", "k1"]
     } else {
-      expect Peers.accounts["billing"].refused == ["a"]
+      expect Peers.blocked_assignments() == ["a"]
       expect Peers.assigned_ids() == ["k1", "k2", "k2", "k1"]
     }
   })
@@ -504,7 +506,9 @@ test "a consumer that has switched is marked while a late use of the old key hol
 
 test "a key whose creation wasn't answered is cleared, and another is made" {
   scene(main, () => {
-    Peers.next_create_reply = FakeResponse { status: each(0, 500, 504) }
+    Peers.mishaps = [
+      Mishap { call: "issuer POST", reply: FakeResponse { status: each(0, 500, 504) } },
+    ]
     expect run_command("advance billing").exit_code == 3
     expect run_command("advance billing").exit_code == 0
     expect Peers.live_ids() == ["k1", "k2"] and Peers.assigned_ids() == ["k1", "k1", "k1"]
@@ -535,7 +539,7 @@ test "a store that arrives after its key was cleared does nothing" {
 
 test "a key that's stored just before its write-off arrives is handed out, and not revoked" {
   scene(main, () => {
-    Peers.next_create_reply = FakeResponse { status: 0 }
+    Peers.mishaps = [lost_reply("issuer POST")]
     _ = run_command("advance billing")
     wait(10m)
     earlier = copy Peers.accounts["billing"]
@@ -552,7 +556,7 @@ test "a key that's stored just before its write-off arrives is handed out, and n
 test "two runs that clear a lost key at once make one key in its place" {
   scene(main, () => {
     Peers.set_fate("k1", :stored)
-    Peers.next_create_reply = FakeResponse { status: 0 }
+    Peers.mishaps = [lost_reply("issuer POST")]
     _ = run_command("advance billing")
     wait(10m)
     _ = simulate(only: [], () => tasks.map_index(2, _ => run_command("advance billing")))
@@ -562,7 +566,7 @@ test "two runs that clear a lost key at once make one key in its place" {
 
 test "a write-off or a revocation that's refused is a failure, and isn't logged as done" {
   scene(main, () => {
-    Peers.next_create_reply = FakeResponse { status: 0 }
+    Peers.mishaps = [lost_reply("issuer POST")]
     _ = run_command("advance billing")
     wait(10m)
     (peer, message, log) = each(
@@ -577,11 +581,11 @@ test "a write-off or a revocation that's refused is a failure, and isn't logged 
 
 test "a write-off or a revocation is logged even if its first reply was lost" {
   scene(main, () => {
-    Peers.loses_reply_to = "POST"
+    Peers.mishaps = [lost_reply("issuer POST")]
     _ = run_command("advance billing")
     wait(10m)
-    (method, change) = each(("DELETE", "revoked k2"), ("PUT", "wrote off k2 as lost"))
-    Peers.loses_reply_to = method
+    (call, change) = each(("issuer DELETE", "revoked k2"), ("config PUT", "wrote off k2 as lost"))
+    Peers.mishaps = [lost_reply(call)]
     ran = run_command("advance billing")
     expect ran.exit_code == 0
     expect ran.stderr.contains("billing: {change}, unless another run got there first\n")
@@ -609,14 +613,20 @@ test "a store that's refused isn't blamed on the key's creation" {
 
 test "whichever change is refused, the report names that one, and the log has those before it" {
   scene(main, () => {
-    Peers.loses_reply_to = "POST"
+    Peers.mishaps = [lost_reply("issuer POST")]
     _ = run_command("advance billing")
     wait(10m)
-    changes = ["write off k2", "revoke the lost key k2", "create a key", "store k3"]
-    allowed = each(0..=changes.size)
-    Peers.writes_left = allowed
+    writes: List<(Text, Text?)> = [
+      ("config PUT accounts billing keys k2", "write off k2"),
+      ("issuer DELETE", "revoke the lost key k2"),
+      ("issuer POST", "create a key"),
+      ("config PUT accounts billing keys k3", "store k3"),
+      (assignment_of("preview"), none),
+    ]
+    allowed = each(0..writes.size)
+    Peers.mishaps = writes[allowed..].map(((call, _)) => blockage(call, 403))
     ran = run_command("advance billing")
-    if changes.get(allowed) is some(change) {
+    if writes[allowed].1 is some(change) {
       expect ran.stdout.starts_with("billing: failed: can't {change}")
     } else {
       expect ran.stdout.contains("! preview (low) was refused a key")
@@ -664,7 +674,7 @@ test "whatever fails as a key is created, the rotation finishes" {
 
 test "whatever fails as a lost key is cleared, the rotation finishes" {
   scene(main, () => {
-    Peers.next_create_reply = FakeResponse { status: 0 }
+    Peers.mishaps = [lost_reply("issuer POST")]
     _ = run_command("advance billing")
     wait(10m)
     advance_with_faults()
@@ -718,7 +728,7 @@ test "start rotates a key that isn't due, once" {
 
 test "advance carries on from a start that lost its key" {
   scene(main, () => {
-    Peers.next_create_reply = FakeResponse { status: 0 }
+    Peers.mishaps = [lost_reply("issuer POST")]
     expect run_command("start search").exit_code == 3
     wait(10m)
     expect run_command("advance search").exit_code == 0 and search_key_ids() == ["k1", "k3"]
@@ -728,7 +738,7 @@ test "advance carries on from a start that lost its key" {
 test "a start that finds a lost key clears it, and still rotates" {
   scene(main, () => {
     write_file("eager.json", `{"accounts": {"search": {"consumers": {}}}}`)
-    Peers.loses_reply_to = "POST"
+    Peers.mishaps = [lost_reply("issuer POST")]
     expect run_command("-i eager.json advance").exit_code == 3
     wait(10m)
     expect run_command("start search").exit_code == 0 and search_key_ids() == ["k1", "k3"]
@@ -844,7 +854,7 @@ test "the time paused counts toward the quiet period" {
 
 test "a lost key is cleared during a pause, and no other is made" {
   scene(main, () => {
-    Peers.loses_reply_to = "POST"
+    Peers.mishaps = [lost_reply("issuer POST")]
     _ = run_command("advance billing")
     wait(10m)
     expect run_command("pause billing").stderr.lines()
@@ -926,7 +936,7 @@ test "a rollback only pauses if there's no rotation, or either key isn't stored"
       ("rotating", "the old key k1 isn't stored"),
     )
     if phase == "unmanaged" { Peers.make_key_by_hand("spare", Clock.now()) }
-    if phase == "unstored" { Peers.loses_reply_to = "POST" }
+    if phase == "unstored" { Peers.mishaps = [lost_reply("issuer POST")] }
     if phase is "unstored" | "rotating" { _ = run_command("advance billing") }
     Peers.assign_by_hand("checkout", "k0", Clock.now())  // `advance` might mend this.
 
@@ -956,12 +966,12 @@ test "a rollback that can't read the issuer, or withdraw the key, fails and leav
 test "a refused consumer doesn't block a rollback, and every command but status carries it on" {
   scene(main, () => {
     settle_trio_on_new_key()
-    Peers.refuse("pay", 403)
+    Peers.block_assignments("pay", 403)
     ran = run_command("rollback billing --json")
     expect outline(ran) == ["rolling_back", "! pay refused", "- web switching", "- batch switching"]
-    expect ran.exit_code == 3 and Peers.accounts["billing"].refused == ["pay"]
+    expect ran.exit_code == 3 and Peers.blocked_assignments() == ["pay"]
 
-    Peers.accounts["billing"].refusals.clear()
+    Peers.mishaps.clear()
     expect outline(run_command("status --json"))[1] == "! pay still_on_new_key"
     _ = run_command(each("advance", "start", "pause", "resume", "rollback") + " billing")
     expect Peers.assigned_ids() == ["k1", "k1", "k1"]
@@ -1310,7 +1320,7 @@ test "a team's run tries to serve another team's consumer that's on a dead key" 
     list_teams()
     Peers.assign_by_hand("feed", "k0", Clock.now())
     status: u16 = each(204, 403, 401)
-    if status != 204 { Peers.refuse("feed", status) }
+    if status != 204 { Peers.block_assignments("feed", status) }
 
     ran = run_command("--owner shop advance")
     if status == 401 {
@@ -1393,13 +1403,13 @@ fn rotate_teams(age: Duration, switched: [Text]) {
 test "one consumer's failed call doesn't stop a rollback, and a later run serves it" {
   scene(main, () => {
     rotate_teams(2 * day, all_three)
-    Peers.refuse("pay", 500)
+    Peers.block_assignments("pay", 500)
     ran = run_command("rollback billing --json")
     expect Peers.assigned_ids() == ["k1", "k1", "k2"] and ran.exit_code == 3
     expect outline(ran)
       == ["rolling_back", "! pay call_failed", "- web switching", "- feed switching"]
 
-    Peers.accounts["billing"].refusals.clear()
+    Peers.mishaps.clear()
     mended = run_command("advance billing")
     expect mended.stderr == "billing: gave k1 to pay\n" and mended.exit_code == 0
   })
@@ -1409,10 +1419,10 @@ test "a 401, or a third failed assignment in a row, fails the account" {
   scene(main, () => {
     rotate_teams(2 * day, all_three)
     status: u16 = each(500, 401)
-    for name in all_three { Peers.refuse(name, status) }
+    for name in all_three { Peers.block_assignments(name, status) }
     ran = run_command("rollback billing")
     tried: List<Text> = if status == 401 { ["pay"] } else { ["pay", "web", "feed"] }
-    expect Set.of(Peers.accounts["billing"].refused).keys() == tried and ran.exit_code == 3
+    expect Set.of(Peers.blocked_assignments()).keys() == tried and ran.exit_code == 3
     expect ran.stdout.starts_with(
       "billing: failed: can't give k1 to 3 consumers: stopped at {tried[tried.size - 1]}, because"
     )
@@ -1423,7 +1433,7 @@ test "one consumer's failed call doesn't strand another on a dead key, whichever
   scene(main, () => {
     rotate_teams(2 * day, ["feed"])
     Peers.revoke_by_hand("k1")
-    Peers.refuse("web", 500)
+    Peers.block_assignments("web", 500)
     if each(false, true) {
       ran = run_command("--owner data advance billing --json")
       expect outline(ran) == ["settled"] and ran.exit_code == 0
@@ -1440,7 +1450,7 @@ test "one consumer's failed call doesn't strand another on a dead key, whichever
 test "a consumer whose call failed is still waited for by the riskier ones" {
   scene(main, () => {
     rotate_teams(2 * day, ["feed"])
-    Peers.refuse("web", 503)
+    Peers.block_assignments("web", 503)
     ran = run_command("advance billing --json")
     expect Peers.assigned_ids() == ["k1", "k2", "k1"] and ran.exit_code == 3
     expect outline(ran)
@@ -1489,7 +1499,7 @@ test "whichever assignments fail, in any phase, the others leave a dead or withd
     list_consumers(names.map(name => (name, if name < "c" { Risk.high } else { :low }, :always)))
     bad_id = strand_everyone(plight)
     for i, name in names {
-      if answers[i].status is some(status) { Peers.refuse(name, status) }
+      if answers[i].status is some(status) { Peers.block_assignments(name, status) }
     }
 
     ran = run_command("advance --json")
@@ -1528,14 +1538,6 @@ fn pause_billing() {
   expect ran.exit_code == 0 and ran.stdout.contains("paused since")
 }
 
-fn rate_limit(call: Str) -> Mishap {
-  Mishap {
-    call,
-    is_carried_out: false,
-    reply: FakeResponse { status: 429, headers: [("retry-after", "2")] },
-  }
-}
-
 test "a pause keeps the old key from a run that waits for the issuer, or to try its revocation again" {
   scene(main, () => {
     rotate_teams(20 * day, all_three)
@@ -1553,7 +1555,7 @@ test "a resume whose reply is lost fails, and doesn't lift a later pause" {
     rotate_teams(20 * day, all_three)
     a_day_ago = Clock.now() - day
     Peers.accounts["billing"].configured.paused_since = a_day_ago
-    Peers.mishaps = [Mishap { call: "config DELETE", reply: FakeResponse { status: 0 }, delay: 2s }]
+    Peers.mishaps = [Mishap { ..lost_reply("config DELETE"), delay: 2s }]
     ran = run_with("resume billing", 1s, () => pause_billing())
     expect Peers.paused_since() is not none and Peers.live_ids() == ["k1", "k2"]
     expect ran.exit_code == 3 and ran.stdout.starts_with("billing: failed: can't lift the pause: ")
@@ -1625,7 +1627,7 @@ test "the old key stays if the pause can't be checked, or the issuer keeps faili
 test "an unanswered try at revoking the old key is logged, whether or not a pause stops the next" {
   scene(main, () => {
     rotate_teams(20 * day, all_three)
-    Peers.mishaps = [Mishap { ..Trouble.reply_is_lost.strike("issuer DELETE"), delay: 2s }]
+    Peers.mishaps = [Mishap { ..lost_reply("issuer DELETE"), delay: 2s }]
     (has_paused, logged) = each(
       (false, "revoked k1, unless another run got there first"),
       (true, "stopped trying to revoke k1, but may have done it"),
@@ -1651,18 +1653,6 @@ test "a revocation that a pause stops is logged if any earlier try got a server 
     expect ran.stderr.contains("stopped trying to revoke k1, but may have done it")
       == (status != 429)
   })
-}
-
-type Trouble = slow | rate_limited | server_error | never_arrives | reply_is_lost
-
-fn Trouble.strike(self, call: Str) -> Mishap {
-  match self {
-    :slow => Mishap { call, delay: 2s }
-    :rate_limited => rate_limit(call)
-    :server_error => Mishap { call, is_carried_out: false, reply: FakeResponse { status: 500 } }
-    :never_arrives => Mishap { call, is_carried_out: false, reply: FakeResponse { status: 0 } }
-    :reply_is_lost => Mishap { call, reply: FakeResponse { status: 0 } }
-  }
 }
 
 table Target     | call: Str {
@@ -1727,7 +1717,7 @@ fn strand_feed(risk: Risk) {
 fn advance_shop_around(meanwhile: fn()) -> CommandResult {
   path = "/accounts/billing/consumers/feed"
   if each(false, true) {
-    Peers.mishaps = [rate_limit("config PUT accounts billing consumers feed")]
+    Peers.mishaps = [rate_limit(assignment_of("feed"))]
   } else {
     set_peer_behavior("config", Behavior { path, response: :slow(2s) })
   }
@@ -1781,7 +1771,7 @@ test "another team's consumer that has gone to a second dead key is served, what
 test "a move of another team's consumer is logged even if its first reply was lost" {
   scene(main, () => {
     strand_feed(:low)
-    Peers.loses_reply_to = "PUT"
+    Peers.mishaps = [lost_reply("config PUT")]
     ran = run_command("--owner shop advance")
     expect ran.stderr.ends_with("billing: gave k2 to feed, unless another run got there first\n")
     expect Peers.assigned_ids() == ["k2", "k2", "k1"] and ran.exit_code == 0
@@ -1792,10 +1782,10 @@ test "a server that always answers 412 for another team's consumer has refused i
   scene(main, () => {
     list_teams()
     Peers.assign_by_hand("feed", "k0", Clock.now())
-    Peers.refuse("feed", 412)
+    Peers.block_assignments("feed", 412)
     ran = run_command("--owner shop advance")
     expect Peers.assigned_ids() == ["k2", "k0", "k1"] and ran.exit_code == 0
-    expect Peers.accounts["billing"].refused == ["feed", "feed"]
+    expect Peers.blocked_assignments() == ["feed", "feed"]
     expect ran.stdout.contains("refused a live key to 1 consumer")
   })
 }
@@ -1815,7 +1805,7 @@ test "whenever another team's consumer gets a live key, in any phase, a team's r
     Peers.assign_by_hand("feed", "k0", Clock.now())
     Peers.accounts["billing"].has_earlier_run = true
     Peers.mishaps = on_readings.map(trouble => trouble.strike("issuer GET"))
-      + on_assignment.map(trouble => trouble.strike("config PUT accounts billing consumers feed"))
+      + on_assignment.map(trouble => trouble.strike(assignment_of("feed")))
 
     live = Peers.live_ids()
     key_id = live[if gets_newest { live.size - 1 } else { 0 }]
@@ -1892,13 +1882,13 @@ test "after any history, a key that start finds is named, or else later runs get
     if beginning is :switched { switch_trio() } else { list_trio() }
     if beginning is :spare_key { Peers.make_key_by_hand("spare", Clock.now()) }
     if beginning is :lost_key {
-      Peers.loses_reply_to = "POST"
+      Peers.mishaps = [lost_reply("issuer POST")]
       _ = run_command("advance")
     }
 
     for action in actions { action.perform() }
     make_no_key_due()
-    Peers.loses_reply_to = none
+    Peers.mishaps.clear()
     found = Peers.live_ids()
     ran = run_command("start billing")
     named = passed_over(ran)
@@ -1993,7 +1983,9 @@ test "a value isn't printed even if a server repeats it in a bad reply" {
       "s3cr3t-k2",
     )
     if each(false, true) {
-      Peers.next_create_reply = FakeResponse { status: each(201, 400, 500), body }
+      Peers.mishaps = [
+        Mishap { call: "issuer POST", reply: FakeResponse { status: each(201, 400, 500), body } },
+      ]
     } else {
       refusal = Behavior { path: "/accounts/billing/keys", response: :status(each(400, 500)), body }
       set_peer_behavior("config", refusal)
