@@ -30,8 +30,9 @@ pub data FakeAccount {
   // aren't checked, so the test has to check how things end.
   has_earlier_run: Bool = false,
 
-  // A test has paused the account since the last reading, so no run can know of it yet.
-  is_pause_unread: Bool = false,
+  // A pause binds the runs once the configuration server has answered a call during it. Until then,
+  // none of them can know of it.
+  is_pause_known: Bool = false,
 }
 
 // Everyone has k1, whose value isn't stored.
@@ -189,7 +190,7 @@ fn FakeAccount.revoke_key(edit self, id: Str, now: Moment) -> FakeResponse {
   expect @configured.consumers.all((_, assigned) => assigned.key_id == @keys[0].id)
   expect revoked.last_used.all((_, used) => now - used >= 24h * 8)
   if revoked.created_at < @keys[0].created_at {
-    expect (not @is_paused() or @is_pause_unread) and not @configured.withdrawn.has(@keys[0].id)
+    expect not @is_pause_known and not @configured.withdrawn.has(@keys[0].id)
     expect @configured.consumers.all((name, _) => has_moved(name, revoked, @keys[0]))
     expect @configured.keys.get(@keys[0].id) == :stored and now - @keys[0].created_at >= 24h * 8
   } else if @configured.withdrawn.get(id) is some(requested) {
@@ -209,11 +210,8 @@ fn has_moved(name: Str, from: Key, to: Key) -> Bool {
 }
 
 fn FakeAccount.answer_as_config(edit self, request: PeerRequest) -> FakeResponse {
-  match request.route {
-    ["GET", "accounts", _] => {
-      @is_pause_unread = false
-      FakeResponse { body: json.encode(@configured) }
-    }
+  response = match request.route {
+    ["GET", "accounts", _] => FakeResponse { body: json.encode(@configured) }
     ["PUT", "accounts", _, "keys", id] => @record_key(id, request)
     ["PUT", "accounts", _, "consumers", name] => @assign_key(name, request)
     ["PUT", "accounts", _, "replace"] => {
@@ -227,6 +225,9 @@ fn FakeAccount.answer_as_config(edit self, request: PeerRequest) -> FakeResponse
     }
     else => panic("the configuration server has no such call")
   }
+
+  @is_pause_known = @is_paused()
+  response
 }
 
 fn FakeAccount.record_pause(edit self, request: PeerRequest) -> FakeResponse {

@@ -1677,7 +1677,6 @@ test "whatever goes wrong, a run checks for a pause before each revocation, and 
     ran = run_with(command, 500ms * pause_after, () => {
       now = Clock.now()
       Peers.accounts["billing"].configured.paused_since = now
-      Peers.accounts["billing"].is_pause_unread = true
     })
 
     calls = copy Peers.calls
