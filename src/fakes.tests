@@ -2,7 +2,7 @@
 // on 2027-03-01 at 09:00 UTC.
 import json
 import server/scenarios { FakeResponse, PeerRequest, Peers, peer_address }
-import ./inventory { Consumer }
+import ./inventory { Consumer, Inventory }
 import ./snapshot { Assignment, Configured, Fate, Issued, Key }
 
 // Billing's key is due for rotation, and search's isn't. Billing's consumers are listed out of
@@ -15,8 +15,6 @@ const inventory_json = """
       "invoices": \{"risk": "medium", "runs": "weekly", "owner": "finance"}}},
     "search": \{"rotate_after_days": 3650, "consumers": \{}}}}
   """
-
-pub const in_order_of_risk: List<Text> = ["preview", "invoices", "checkout"]
 
 const long_ago = Moment.from_seconds(1_767_225_600)  // 2026-01-01
 
@@ -35,11 +33,26 @@ pub data FakeAccount {
   is_pause_known: Bool = false,
 }
 
-// Everyone has k1, whose value isn't stored.
-fn account_of(take listed: Map<Text, Consumer>) -> FakeAccount {
-  names = listed.keys().sorted_by(name => listed[name].risk.rank)
+// Whether the configuration server has the first key's value.
+pub type FirstKey = k1_stored | k1_unstored
+
+fn accounts_of(known: Inventory, first_key: FirstKey) -> Map<Text, FakeAccount> {
+  accounts =
+    known.accounts.map((name, account) => (copy name, account_of(account.consumers, first_key)))
+  Map.of_pairs(accounts)
+}
+
+// Everyone has k1.
+fn account_of(take listed: Map<Text, Consumer>, first_key: FirstKey) -> FakeAccount {
+  names = in_order_of_risk(listed)
   assigned = Map.of(names, name => (name, Assignment { key_id: "k1", since: long_ago }))
-  FakeAccount { configured: Configured { keys: Map(), consumers: assigned }, listed }
+  var configured = Configured { keys: Map(), consumers: assigned }
+  if first_key is :k1_stored { configured.keys["k1"] = :stored }
+  FakeAccount { configured, listed }
+}
+
+fn in_order_of_risk(listed: Map<Text, Consumer>) -> List<Text> {
+  listed.keys().sorted_by(name => listed[name].risk.rank)
 }
 
 // What goes wrong with the next call that begins with these words, as in "issuer DELETE". Any reply
@@ -99,8 +112,11 @@ pub shared type Servers {
 
 pub fn Servers.new() -> Servers {
   known = inventory.parse(inventory_json) catch _ { panic("the inventory is valid") }
-  accounts = known.accounts.map((name, account) => (copy name, account_of(account.consumers)))
-  Servers { accounts: Map.of_pairs(accounts) }
+  Servers { accounts: accounts_of(known, :k1_unstored) }
+}
+
+pub fn Servers.start_over(edit self, known: Inventory, first_key: FirstKey) {
+  @accounts = accounts_of(known, first_key)
 }
 
 pub Servers is Peers {
@@ -300,19 +316,10 @@ fn FakeAccount.check_assignment(self, name: Str, key_id: Str) {
   }
 }
 
-// Each account has these consumers, all on k1, which is stored.
-pub fn Servers.start_over_from(edit self, known: inventory.Inventory) {
-  for name, account in known.accounts {
-    @accounts[name] = account_of(account.consumers)
-    @accounts[name].configured.keys["k1"] = :stored
-  }
-}
-
 // ## What a test can do to the billing account
 
-pub fn Servers.start_over_with(edit self, listed: Map<Text, Consumer>) {
-  @accounts["billing"] = account_of(listed)
-}
+// Its consumers, in order of risk.
+pub fn Servers.everyone(self) -> List<Text> { in_order_of_risk(@accounts["billing"].listed) }
 
 // k2 was made and stored this long ago. Whoever has switched got it then, last used k1 just before
 // that, and used k2 a minute ago.

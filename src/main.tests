@@ -5,9 +5,7 @@ import server/scenarios {
   Behavior, CommandResult, FakeResponse, count_writes_containing, Peers, checkpoint, day,
   run_command, set_peer, set_peer_behavior, wait, write_file,
 }
-import ./fakes {
-  Mishap, Trouble, assignment_of, blockage, in_order_of_risk, lost_reply, rate_limit, scene,
-}
+import ./fakes { FirstKey, Mishap, Trouble, assignment_of, blockage, lost_reply, rate_limit, scene }
 import ./inventory { Cadence, Consumer, Risk }
 import ./snapshot { Configured }
 
@@ -161,7 +159,11 @@ test "a key that another run hands out between the two reads isn't taken for a d
 
 // ## Rotating
 
-fn run_everyone() { Peers.run_consumers(in_order_of_risk, Clock.now()) }
+// Billing's consumers, in order of risk.
+fn everyone() -> List<Text> { Peers.everyone() }
+
+// Each of them uses the key that it has.
+fn run_everyone(ago: Duration = 0s) { Peers.run_consumers(everyone(), Clock.now() - ago) }
 
 test "a rotation goes in order of risk, waits for a weekly job, and ends after 8 silent days" {
   scene(main, () => {
@@ -328,13 +330,46 @@ test "a server that agrees to a change and doesn't make it is reported, and not 
 
 // ## Consumers with no live key
 
-// Billing becomes the only account, and has these consumers, all on k1.
-fn list_consumers(rows: [(Str, Risk, Cadence)]) {
-  var consumers = Map<Text, Consumer>()
-  for row in rows { consumers[row.0] = Consumer { risk: row.1, runs: row.2 } }
-  Peers.start_over_with(consumers)
-  known = Inventory { accounts: Map.of_pairs([("billing", Account { consumers })]) }
+// These become the only accounts, on both servers and in inventory.json. Everyone has k1, which is
+// due.
+fn set_up(known: Inventory, first_key: FirstKey) {
   write_file("inventory.json", json.encode(known))
+  Peers.start_over(known, first_key)
+}
+
+// Billing is the only account, and its consumers have no owner.
+fn billing_with(rows: [(Str, Risk, Cadence)]) -> Inventory {
+  var consumers = Map<Text, Consumer>()
+  for (name, risk, runs) in rows { consumers[name] = Consumer { risk, runs } }
+  Inventory { accounts: Map.of_pairs([("billing", Account { consumers })]) }
+}
+
+const batch_and_pay = billing_with([("batch", :low, :weekly), ("pay", :critical, :always)])
+
+const web_batch_and_pay =
+  billing_with([("web", :low, :always), ("batch", :medium, :weekly), ("pay", :critical, :always)])
+
+const abc_and_pay = billing_with([
+  ("a", :low, :always),
+  ("b", :low, :always),
+  ("c", :low, :always),
+  ("pay", :critical, :always),
+])
+
+// In billing, shop has web and pay, and data has feed. In search, data has crawl.
+fn shop_and_data(feed_risk: Risk = :low) -> Inventory {
+  billing = Map<Text, Consumer>.of_pairs([
+    ("web", Consumer { risk: :low, runs: :always, owner: "shop" }),
+    ("feed", Consumer { risk: feed_risk, runs: :always, owner: "data" }),
+    ("pay", Consumer { risk: :critical, runs: :always, owner: "shop" }),
+  ])
+  search =
+    Map<Text, Consumer>.of_pairs([("crawl", Consumer { risk: :low, runs: :always, owner: "data" })])
+  accounts = Map<Text, Account>.of_pairs([
+    ("billing", Account { consumers: billing }),
+    ("search", Account { consumers: search }),
+  ])
+  Inventory { accounts }
 }
 
 // The first account's phase, and then each of its holdups, from the output of --json.
@@ -350,13 +385,9 @@ fn outline(ran: CommandResult) -> List<Text> {
   lines
 }
 
-fn list_batch_and_pay() {
-  list_consumers([("batch", :low, :weekly), ("pay", :critical, :always)])
-}
-
 test "a consumer on a dead key gets the new one out of turn, if the old one isn't stored" {
   scene(main, () => {
-    list_batch_and_pay()
+    set_up(batch_and_pay, :k1_unstored)
     _ = run_command("advance")
     Peers.assign_by_hand("pay", "k2", Clock.now())
     Peers.revoke_by_hand("k2")
@@ -368,7 +399,7 @@ test "a consumer on a dead key gets the new one out of turn, if the old one isn'
 
 test "a consumer with no assignment gets the old key if that's stored, and otherwise waits" {
   scene(main, () => {
-    list_batch_and_pay()
+    set_up(batch_and_pay, :k1_unstored)
     _ = run_command("advance")
     Peers.unassign_by_hand("pay")
     wait(day)
@@ -397,20 +428,9 @@ test "two runs at once give a consumer on a dead key the same one, and hasten no
 
 // ## Refused assignments
 
-// k1 is stored and due.
-fn list_three_and_pay() {
-  list_consumers([
-    ("a", :low, :always),
-    ("b", :low, :always),
-    ("c", :low, :always),
-    ("pay", :critical, :always),
-  ])
-  Peers.set_fate("k1", :stored)
-}
-
 test "a refused consumer doesn't block its level, and is still waited for" {
   scene(main, () => {
-    list_three_and_pay()
+    set_up(abc_and_pay, :k1_stored)
     refusal = Behavior { path: "/accounts/billing/consumers/a", response: :status(403) }
     set_peer_behavior("config", refusal)
     ran = run_command("advance --json")
@@ -434,7 +454,7 @@ test "a refused consumer doesn't block its level, and is still waited for" {
 
 test "whoever is refused is tried once and marked, and the others get what they would have" {
   scene(main, () => {
-    list_three_and_pay()
+    set_up(abc_and_pay, :k1_stored)
     names: [Str] = ["a", "b", "c", "pay"]
     refused = names.filter(name => name != "b" and each(false, true))
     for name in refused { Peers.block_assignments(name, 403) }
@@ -460,7 +480,7 @@ test "whoever is refused is tried once and marked, and the others get what they 
 
 test "any 4xx but 401, 408 and 429 is a refusal, and only a 401 ends the account's work at once" {
   scene(main, () => {
-    list_three_and_pay()
+    set_up(abc_and_pay, :k1_stored)
     status: u16 =
       each(307, 400, 401, 402, 403, 404, 407, 408, 409, 412, 421, 425, 429, 499, 500, 503)
     Peers.block_assignments("a", status)
@@ -490,7 +510,7 @@ test "a consumer that has switched is marked while a late use of the old key hol
       (2 * day, 30m, "rotating, - web recently_switched", 0),
       (20 * day, 11 * day, "settled", 0),
     )
-    list_consumers([("web", :low, :always)])
+    set_up(billing_with([("web", :low, :always)]), :k1_unstored)
     _ = run_command("advance")
     Peers.use_key("web", "k1", Clock.now() + used_after)
     wait(age)
@@ -684,7 +704,7 @@ test "whatever fails as a lost key is cleared, the rotation finishes" {
 
 test "whatever fails as the old key is revoked, the rotation finishes" {
   scene(main, () => {
-    for _ in in_order_of_risk {
+    for _ in everyone() {
       _ = run_command("advance billing")
       run_everyone()
     }
@@ -768,18 +788,9 @@ test "two people who start at once make one key" {
 
 // ## Pausing
 
-const trio: List<Text> = ["web", "batch", "pay"]
-
-// k1 is stored and due.
-fn list_trio() {
-  list_consumers([("web", :low, :always), ("batch", :medium, :weekly), ("pay", :critical, :always)])
-  Peers.set_fate("k1", :stored)
-}
-
-// k2 is made, and all three get it and use it.
-fn switch_trio() {
-  list_trio()
-  for name in trio {
+// k2 is made, and each consumer gets it and uses it.
+fn switch_everyone() {
+  for name in everyone() {
     _ = run_command("advance")
     Peers.run_consumers([name], Clock.now())
   }
@@ -803,7 +814,8 @@ test "a request needs accounts that are in a valid inventory, or no call is made
 
 test "a consumer that was put back by hand stays there from a pause until it's resumed" {
   scene(main, () => {
-    switch_trio()
+    set_up(web_batch_and_pay, :k1_stored)
+    switch_everyone()
     wait(2 * day)
     Peers.assign_by_hand("pay", "k1", Clock.now())
     expect run_command("pause billing").stderr == "billing: paused\n"
@@ -827,7 +839,7 @@ test "a consumer that was put back by hand stays there from a pause until it's r
 
 test "a pause before a rotation serves a new consumer, and outlasts a start" {
   scene(main, () => {
-    list_trio()
+    set_up(web_batch_and_pay, :k1_stored)
     _ = run_command("pause billing")
     wait(1h)
     Peers.unassign_by_hand("pay")
@@ -844,7 +856,8 @@ test "a pause before a rotation serves a new consumer, and outlasts a start" {
 
 test "the time paused counts toward the quiet period" {
   scene(main, () => {
-    switch_trio()
+    set_up(web_batch_and_pay, :k1_stored)
+    switch_everyone()
     _ = run_command("pause billing")
     wait(9 * day)
     expect run_command("advance").stderr == ""
@@ -892,16 +905,17 @@ test "a request that can't be recorded fails, and nothing else is done" {
 // ## Rolling back
 
 // Everyone has been on k2 for 20 days, so `advance` would revoke k1.
-fn settle_trio_on_new_key() {
-  switch_trio()
+fn settle_on_new_key() {
+  set_up(web_batch_and_pay, :k1_stored)
+  switch_everyone()
   wait(20 * day)
-  Peers.run_consumers(trio, Clock.now() - 1m)
+  run_everyone(ago: 1m)
   expect run_command("status").stdout.contains("advance will revoke the old key k1")
 }
 
 test "a rollback moves everyone back, riskiest first, and resume doesn't undo it" {
   scene(main, () => {
-    settle_trio_on_new_key()
+    settle_on_new_key()
     ran = run_command("rollback billing --json")
     expect ran.stderr.lines() == [
       "billing: paused",
@@ -916,9 +930,9 @@ test "a rollback moves everyone back, riskiest first, and resume doesn't undo it
 
     requested = (Peers.paused_since(), Peers.withdrawn())
     wait(7 * day)
-    Peers.run_consumers(trio, Clock.now())
+    run_everyone()
     later = run_command(each("advance", "rollback") + " billing --json")
-    expect outline(later) == ["rolling_back"] + trio.map(name => "- {name} recently_switched")
+    expect outline(later) == ["rolling_back"] + everyone().map(name => "- {name} recently_switched")
     expect later.stderr == "" and later.exit_code == 0
     expect (Peers.paused_since(), Peers.withdrawn()) == requested
 
@@ -952,7 +966,7 @@ test "a rollback only pauses if there's no rotation, or either key isn't stored"
 
 test "a rollback that can't read the issuer, or withdraw the key, fails and leaves the pause" {
   scene(main, () => {
-    settle_trio_on_new_key()
+    settle_on_new_key()
     (peer, path, message) = each(
       ("issuer", "keys", "can't read the issuer"),
       ("config", "withdrawn", "can't record that k2 is withdrawn"),
@@ -965,7 +979,7 @@ test "a rollback that can't read the issuer, or withdraw the key, fails and leav
 
 test "a refused consumer doesn't block a rollback, and every command but status carries it on" {
   scene(main, () => {
-    settle_trio_on_new_key()
+    settle_on_new_key()
     Peers.block_assignments("pay", 403)
     ran = run_command("rollback billing --json")
     expect outline(ran) == ["rolling_back", "! pay refused", "- web switching", "- batch switching"]
@@ -979,16 +993,16 @@ test "a refused consumer doesn't block a rollback, and every command but status 
 }
 
 // The rollback was 9 days ago, and all three used k1 a minute ago.
-fn roll_trio_back() {
-  settle_trio_on_new_key()
+fn roll_everyone_back() {
+  settle_on_new_key()
   _ = run_command("rollback billing")
   wait(9 * day)
-  Peers.run_consumers(trio, Clock.now() - 1m)
+  run_everyone(ago: 1m)
 }
 
 test "a finished rollback leaves the account paused, and resume starts afresh if the key is due" {
   scene(main, () => {
-    roll_trio_back()
+    roll_everyone_back()
     ran = run_command("advance --json")
     expect ran.stderr == "billing: revoked k2\n" and ran.exit_code == 0
     expect outline(ran) == ["settled"] and Peers.paused_since() is not none
@@ -1007,7 +1021,7 @@ fn make_no_key_due() {
 
 test "a key that isn't due is replaced after a rollback only if start has asked" {
   scene(main, () => {
-    roll_trio_back()
+    roll_everyone_back()
     make_no_key_due()
     has_asked = each(false, true)
     if has_asked {
@@ -1022,7 +1036,7 @@ test "a key that isn't due is replaced after a rollback only if start has asked"
 
 test "only those who have or use the withdrawn key hold up a rollback's end" {
   scene(main, () => {
-    roll_trio_back()
+    roll_everyone_back()
     now = Clock.now()
     var holdup: Str? = none
     match each(0..5) {
@@ -1056,7 +1070,7 @@ test "only those who have or use the withdrawn key hold up a rollback's end" {
 
 test "if the old key is revoked during a rollback, the withdrawn one is handed out and is due" {
   scene(main, () => {
-    roll_trio_back()
+    roll_everyone_back()
     Peers.revoke_by_hand("k1")
     ran = run_command("advance")
     expect Peers.live_ids() == ["k2"] and Peers.assigned_ids() == ["k2", "k2", "k2"]
@@ -1069,7 +1083,7 @@ test "if the old key is revoked during a rollback, the withdrawn one is handed o
     // A second rollback doesn't make the first one forgotten.
     expect run_command("rollback billing").exit_code == 0
     wait(9 * day)
-    Peers.run_consumers(trio, Clock.now())
+    run_everyone()
     expect run_command("resume billing").exit_code == 0 and Peers.live_ids() == ["k2", "k4"]
   })
 }
@@ -1078,7 +1092,7 @@ test "if the old key is revoked during a rollback, the withdrawn one is handed o
 
 test "a run that read the account just before a pause finishes that step, and takes no other" {
   scene(main, () => {
-    list_trio()
+    set_up(web_batch_and_pay, :k1_stored)
     earlier = copy Peers.accounts["billing"]
     _ = run_command("pause billing")
     Peers.accounts["billing"].has_earlier_run = true
@@ -1090,7 +1104,8 @@ test "a run that read the account just before a pause finishes that step, and ta
 
 test "a rollback that races an advance, or another rollback, leaves everyone on the old key" {
   scene(main, () => {
-    switch_trio()
+    set_up(web_batch_and_pay, :k1_stored)
+    switch_everyone()
     Peers.assign_by_hand("pay", "k1", Clock.now())
     commands: [Str] = ["rollback billing", each("advance", "rollback billing")]
     Peers.accounts["billing"].has_earlier_run = commands[1] == "advance"
@@ -1102,7 +1117,7 @@ test "a rollback that races an advance, or another rollback, leaves everyone on 
 
 test "a rollback that races the old key's revocation leaves everyone on a live key" {
   scene(main, () => {
-    settle_trio_on_new_key()
+    settle_on_new_key()
     Peers.accounts["billing"].has_earlier_run = true
     commands: [Str] = ["rollback billing", "advance"]
     _ = simulate(only: [], () => tasks.map_index(2, i => run_command(commands[i])))
@@ -1113,13 +1128,13 @@ test "a rollback that races the old key's revocation leaves everyone on a live k
 
 test "whatever fails during a rollback, it's recorded or reported, and a second try finishes it" {
   scene(main, () => {
-    settle_trio_on_new_key()
+    settle_on_new_key()
     ran = simulate(() => run_command("rollback billing"))
     if ran.exit_code != 0 { expect run_command("rollback billing").exit_code == 0 }
     expect Peers.assigned_ids() == ["k1", "k1", "k1"]
 
     wait(9 * day)
-    Peers.run_consumers(trio, Clock.now())
+    run_everyone()
     expect run_command("advance").exit_code == 0 and Peers.live_ids() == ["k1"]
   })
 }
@@ -1131,7 +1146,7 @@ type Actions = List<Action> where it.size <= 16
 fn Action.perform(self) {
   match self {
     :run(request) => _ = run_command("{request.name} billing")
-    :consumers_run => Peers.run_consumers(trio, Clock.now())
+    :consumers_run => run_everyone()
     :day_passes => wait(day)
     :nine_days_pass => wait(9 * day)
   }
@@ -1142,7 +1157,8 @@ test "after any series of commands, a resumed account settles on a key that wasn
   actions: Actions,
 ) {
   scene(main, () => {
-    if each(false, true) { switch_trio() } else { list_trio() }
+    set_up(web_batch_and_pay, :k1_stored)
+    if each(false, true) { switch_everyone() }
     var is_paused = false
     for action in actions {
       action.perform()
@@ -1155,7 +1171,7 @@ test "after any series of commands, a resumed account settles on a key that wasn
 
     for _ in 0..7 {
       wait(9 * day)
-      Peers.run_consumers(trio, Clock.now())
+      run_everyone()
       expect run_command("resume billing").exit_code == 0
       if Peers.live_ids().size == 1 { break }
     }
@@ -1165,21 +1181,6 @@ test "after any series of commands, a resumed account settles on a key that wasn
 }
 
 // ## One team
-
-const teams_json = """
-  \{"accounts": \{
-    "billing": \{"consumers": \{
-      "web": \{"risk": "low", "runs": "always", "owner": "shop"},
-      "feed": \{"risk": "low", "runs": "always", "owner": "data"},
-      "pay": \{"risk": "critical", "runs": "always", "owner": "shop"}}},
-    "search": \{"consumers": \{"crawl": \{"risk": "low", "runs": "always", "owner": "data"}}}}}
-  """
-
-// In both accounts, k1 is stored and due.
-fn list_teams() {
-  write_file("inventory.json", teams_json)
-  Peers.start_over_from(inventory.parse(teams_json))
-}
 
 // These consumers use k1, are given k2 by the command, and use that.
 fn switch_by(command: Str, names: [Text]) {
@@ -1191,8 +1192,10 @@ fn switch_by(command: Str, names: [Text]) {
 
 test "a mistake with --owner stops the run before the servers' settings are read" {
   scene(main, () => {
-    list_teams()
-    write_file("bad.json", teams_json.replace(`"crawl": {"risk": "low"`, `"crawl": {"risk": "lo"`))
+    set_up(shop_and_data(), :k1_stored)
+    billing = `"billing": {"consumers": {` + web_json + "}}"
+    search = `"search": {"consumers": {"crawl": {"risk": "lo", "runs": "always", "owner": "data"}}}`
+    write_file("bad.json", `{"accounts": {` + billing + ", " + search + "}}")
     (arguments, message) = each(
       ("shop start billing", "used with start"),
       ("shop pause billing", "used with pause"),
@@ -1218,7 +1221,7 @@ test "a mistake with --owner stops the run before the servers' settings are read
 
 test "a team's run starts a rotation, moves its own consumers, and calls about no other account" {
   scene(main, () => {
-    list_teams()
+    set_up(shop_and_data(), :k1_stored)
     since = checkpoint()
     ran = run_command("--owner shop advance")
     expect ran.exit_code == 0 and Peers.assigned_ids() == ["k2", "k1", "k1"]
@@ -1235,7 +1238,7 @@ test "a team's run starts a rotation, moves its own consumers, and calls about n
 
 test "a team's run covers the accounts that are named, or else all of its own" {
   scene(main, () => {
-    list_teams()
+    set_up(shop_and_data(), :k1_stored)
     (named, billing_keys) = each(("", 2), (" search search", 1))
     ran = run_command("--owner data advance{named}")
     expect ran.exit_code == 0 and ran.stdout.count("0 of 1 switched") == billing_keys
@@ -1245,7 +1248,7 @@ test "a team's run covers the accounts that are named, or else all of its own" {
 
 test "a consumer whose turn has come is left to its own team" {
   scene(main, () => {
-    list_teams()
+    set_up(shop_and_data(), :k1_stored)
     switch_by("advance billing", ["web", "feed"])
     wait(2 * day)
     idle = run_command("--owner data advance billing --json")
@@ -1261,7 +1264,7 @@ test "a consumer whose turn has come is left to its own team" {
 
 test "an overdue consumer needs only its own team's attention" {
   scene(main, () => {
-    list_teams()
+    set_up(shop_and_data(), :k1_stored)
     switch_by("advance billing", ["web", "feed"])
     wait(day)
     Peers.run_consumers(["pay"], Clock.now())
@@ -1280,7 +1283,7 @@ test "an overdue consumer needs only its own team's attention" {
 
 test "a team's run rolls back just its own consumers" {
   scene(main, () => {
-    list_teams()
+    set_up(shop_and_data(), :k1_stored)
     switch_by("advance billing", ["web", "feed"])
     switch_by("advance billing", ["pay"])
     now = Clock.now()
@@ -1298,7 +1301,7 @@ test "a team's run rolls back just its own consumers" {
 
 test "a team waits for another's less risky consumer, and either team's run ends the rotation" {
   scene(main, () => {
-    list_teams()
+    set_up(shop_and_data(), :k1_stored)
     switch_by("--owner shop advance", ["web"])
     wait(9 * day)
     held = run_command("--owner shop advance")
@@ -1317,7 +1320,7 @@ test "a team waits for another's less risky consumer, and either team's run ends
 
 test "a team's run tries to serve another team's consumer that's on a dead key" {
   scene(main, () => {
-    list_teams()
+    set_up(shop_and_data(), :k1_stored)
     Peers.assign_by_hand("feed", "k0", Clock.now())
     status: u16 = each(204, 403, 401)
     if status != 204 { Peers.block_assignments("feed", status) }
@@ -1335,7 +1338,7 @@ test "a team's run tries to serve another team's consumer that's on a dead key" 
 
 test "two teams that run at once agree on the key for a consumer that's on a dead one" {
   scene(main, () => {
-    list_teams()
+    set_up(shop_and_data(), :k1_stored)
     _ = run_command("--owner shop advance")
     Peers.assign_by_hand(each("feed", "pay"), "k0", Clock.now())
     teams: [Str] = ["shop", "data"]
@@ -1367,7 +1370,7 @@ fn TeamAction.perform(self) {
     :withdraw => if Peers.live_ids() is [_, id] {
       Peers.accounts["billing"].configured.withdrawn[id] = now
     }
-    :consumers_run => Peers.run_consumers(all_three, now)
+    :consumers_run => run_everyone()
     :nine_days_pass => wait(9 * day)
   }
 }
@@ -1377,12 +1380,12 @@ test "in any order, teams move only their own consumers, and finish the work bet
   actions: TeamActions,
 ) {
   scene(main, () => {
-    list_teams()
+    set_up(shop_and_data(), :k1_stored)
     for action in actions { action.perform() }
 
     for turn in 0..14 {
       wait(9 * day)
-      Peers.run_consumers(all_three, Clock.now())
+      run_everyone()
       advance_for(Team.all[turn % 2])
       if Peers.live_ids().size == 1 { break }
     }
@@ -1393,16 +1396,15 @@ test "in any order, teams move only their own consumers, and finish the work bet
 
 // ## Failed assignments
 
-const all_three: List<Text> = ["web", "feed", "pay"]
-
-fn rotate_teams(age: Duration, switched: [Text]) {
-  list_teams()
-  Peers.rotate_by_hand(age, switched, Clock.now())
+// shop and data have had k2 for this long, and their consumers have switched, apart from these.
+fn rotate_teams(age: Duration, left_on_k1: [Text] = []) {
+  set_up(shop_and_data(), :k1_stored)
+  Peers.rotate_by_hand(age, everyone().filter(name => not left_on_k1.has(name)), Clock.now())
 }
 
 test "one consumer's failed call doesn't stop a rollback, and a later run serves it" {
   scene(main, () => {
-    rotate_teams(2 * day, all_three)
+    rotate_teams(2 * day)
     Peers.block_assignments("pay", 500)
     ran = run_command("rollback billing --json")
     expect Peers.assigned_ids() == ["k1", "k1", "k2"] and ran.exit_code == 3
@@ -1417,9 +1419,9 @@ test "one consumer's failed call doesn't stop a rollback, and a later run serves
 
 test "a 401, or a third failed assignment in a row, fails the account" {
   scene(main, () => {
-    rotate_teams(2 * day, all_three)
+    rotate_teams(2 * day)
     status: u16 = each(500, 401)
-    for name in all_three { Peers.block_assignments(name, status) }
+    for name in everyone() { Peers.block_assignments(name, status) }
     ran = run_command("rollback billing")
     tried: List<Text> = if status == 401 { ["pay"] } else { ["pay", "web", "feed"] }
     expect Set.of(Peers.blocked_assignments()).keys() == tried and ran.exit_code == 3
@@ -1431,7 +1433,7 @@ test "a 401, or a third failed assignment in a row, fails the account" {
 
 test "one consumer's failed call doesn't strand another on a dead key, whichever team runs" {
   scene(main, () => {
-    rotate_teams(2 * day, ["feed"])
+    rotate_teams(2 * day, left_on_k1: ["web", "pay"])
     Peers.revoke_by_hand("k1")
     Peers.block_assignments("web", 500)
     if each(false, true) {
@@ -1449,7 +1451,7 @@ test "one consumer's failed call doesn't strand another on a dead key, whichever
 
 test "a consumer whose call failed is still waited for by the riskier ones" {
   scene(main, () => {
-    rotate_teams(2 * day, ["feed"])
+    rotate_teams(2 * day, left_on_k1: ["web", "pay"])
     Peers.block_assignments("web", 503)
     ran = run_command("advance billing --json")
     expect Peers.assigned_ids() == ["k1", "k2", "k1"] and ran.exit_code == 3
@@ -1473,7 +1475,6 @@ type Plight = only_key | unstored | rotating | paused | rolling_back
 // Everyone in billing is put on a key that they have to leave. Returns that key's id.
 fn strand_everyone(plight: Plight) -> Text {
   now = Clock.now()
-  Peers.set_fate("k1", :stored)
   if plight is not :only_key { Peers.rotate_by_hand(1m, [], now) }
   match plight {
     :only_key => Peers.accounts["billing"].keys[0].created_at = now
@@ -1484,7 +1485,7 @@ fn strand_everyone(plight: Plight) -> Text {
   }
 
   bad_id = if plight is :rolling_back { "k2" } else { "k0" }
-  for name in Peers.accounts["billing"].listed.keys() { Peers.assign_by_hand(name, bad_id, now) }
+  for name in everyone() { Peers.assign_by_hand(name, bad_id, now) }
   bad_id
 }
 
@@ -1496,7 +1497,9 @@ test "whichever assignments fail, in any phase, the others leave a dead or withd
 ) {
   scene(main, () => {
     names: [Str] = ["a", "b", "c", "d", "e"]
-    list_consumers(names.map(name => (name, if name < "c" { Risk.high } else { :low }, :always)))
+    known =
+      billing_with(names.map(name => (name, if name < "c" { Risk.high } else { :low }, :always)))
+    set_up(known, :k1_stored)
     bad_id = strand_everyone(plight)
     for i, name in names {
       if answers[i].status is some(status) { Peers.block_assignments(name, status) }
@@ -1540,7 +1543,7 @@ fn pause_billing() {
 
 test "a pause keeps the old key from a run that waits for the issuer, or to try its revocation again" {
   scene(main, () => {
-    rotate_teams(20 * day, all_three)
+    rotate_teams(20 * day)
     Peers.mishaps = [each(Mishap { call: "issuer GET", delay: 2s }, rate_limit("issuer DELETE"))]
     has_paused = each(true, false)
     ran = run_with("advance billing", 1s, () => if has_paused { pause_billing() })
@@ -1552,7 +1555,7 @@ test "a pause keeps the old key from a run that waits for the issuer, or to try 
 
 test "a resume whose reply is lost fails, and doesn't lift a later pause" {
   scene(main, () => {
-    rotate_teams(20 * day, all_three)
+    rotate_teams(20 * day)
     a_day_ago = Clock.now() - day
     Peers.accounts["billing"].configured.paused_since = a_day_ago
     Peers.mishaps = [Mishap { ..lost_reply("config DELETE"), delay: 2s }]
@@ -1564,7 +1567,7 @@ test "a resume whose reply is lost fails, and doesn't lift a later pause" {
 
 test "a pause that the server doesn't keep fails the account, and nothing more is done to it" {
   scene(main, () => {
-    rotate_teams(20 * day, all_three)
+    rotate_teams(20 * day)
     reply = FakeResponse { status: each(200, 412) }
     Peers.mishaps = [
       Mishap { call: "config PUT accounts billing pause", is_carried_out: false, reply },
@@ -1579,7 +1582,7 @@ test "a pause that the server doesn't keep fails the account, and nothing more i
 
 test "a rollback keeps the old key from a run that's under way, even if it has been resumed" {
   scene(main, () => {
-    rotate_teams(20 * day, all_three)
+    rotate_teams(20 * day)
     Peers.mishaps = [rate_limit("issuer DELETE")]
     ran = run_with(
       "advance billing",
@@ -1594,7 +1597,7 @@ test "a rollback keeps the old key from a run that's under way, even if it has b
 
 test "a revocation goes ahead if the pause that stopped it is lifted, but isn't tried forever" {
   scene(main, () => {
-    rotate_teams(20 * day, all_three)
+    rotate_teams(20 * day)
     now = Clock.now()
     paused = json.encode(Configured { ..Peers.accounts["billing"].configured, paused_since: now })
     pauses = each(1..=3)
@@ -1614,7 +1617,7 @@ test "a revocation goes ahead if the pause that stopped it is lifted, but isn't 
 
 test "the old key stays if the pause can't be checked, or the issuer keeps failing" {
   scene(main, () => {
-    rotate_teams(20 * day, all_three)
+    rotate_teams(20 * day)
     (call, message) = each(("config GET", "can't read the configuration"), ("issuer DELETE", "500"))
     Peers.mishaps =
       [Mishap { call: "config GET" }] + List.filled(4, Trouble.server_error.strike(call))
@@ -1626,7 +1629,7 @@ test "the old key stays if the pause can't be checked, or the issuer keeps faili
 
 test "an unanswered try at revoking the old key is logged, whether or not a pause stops the next" {
   scene(main, () => {
-    rotate_teams(20 * day, all_three)
+    rotate_teams(20 * day)
     Peers.mishaps = [Mishap { ..lost_reply("issuer DELETE"), delay: 2s }]
     (has_paused, logged) = each(
       (false, "revoked k1, unless another run got there first"),
@@ -1639,7 +1642,7 @@ test "an unanswered try at revoking the old key is logged, whether or not a paus
 
 test "a revocation that a pause stops is logged if any earlier try got a server error" {
   scene(main, () => {
-    rotate_teams(20 * day, all_three)
+    rotate_teams(20 * day)
     status: u16 = each(429, 500, 503, 507)
     first_try = Mishap {
       call: "issuer DELETE",
@@ -1671,7 +1674,7 @@ test "whatever goes wrong, a run checks for a pause before each revocation, and 
   is_resume: Bool,
 ) {
   scene(main, () => {
-    rotate_teams(20 * day, all_three)
+    rotate_teams(20 * day)
     Peers.mishaps = troubles.map(((target, trouble)) => trouble.strike(target.call))
     command = if is_resume { "resume billing" } else { "--owner shop advance" }
     ran = run_with(command, 500ms * pause_after, () => {
@@ -1702,9 +1705,7 @@ test "whatever goes wrong, a run checks for a pause before each revocation, and 
 
 // k2 is an hour old. web got it 10 minutes ago, and hasn't used it. feed is on a dead key.
 fn strand_feed(risk: Risk) {
-  listed = teams_json.replace(`"feed": {"risk": "low"`, `"feed": {"risk": "` + risk.name + `"`)
-  write_file("inventory.json", listed)
-  Peers.start_over_from(inventory.parse(listed))
+  set_up(shop_and_data(feed_risk: risk), :k1_stored)
   now = Clock.now()
   Peers.rotate_by_hand(1h, [], now)
   Peers.assign_by_hand("web", "k2", now - 10m)
@@ -1779,7 +1780,7 @@ test "a move of another team's consumer is logged even if its first reply was lo
 
 test "a server that always answers 412 for another team's consumer has refused it" {
   scene(main, () => {
-    list_teams()
+    set_up(shop_and_data(), :k1_stored)
     Peers.assign_by_hand("feed", "k0", Clock.now())
     Peers.block_assignments("feed", 412)
     ran = run_command("--owner shop advance")
@@ -1799,7 +1800,7 @@ test "whenever another team's consumer gets a live key, in any phase, a team's r
   gets_newest: Bool,
 ) {
   scene(main, () => {
-    list_teams()
+    set_up(shop_and_data(), :k1_stored)
     _ = strand_everyone(plight)
     Peers.assign_by_hand("feed", "k0", Clock.now())
     Peers.accounts["billing"].has_earlier_run = true
@@ -1827,7 +1828,7 @@ fn passed_over(ran: CommandResult) -> List<Text> {
 
 test "a start that ends a rotation asks, in that run alone, for another start for the new key" {
   scene(main, () => {
-    rotate_teams(20 * day, all_three)
+    rotate_teams(20 * day)
     ran = run_command("start billing")
     expect Peers.live_ids() == ["k2"] and ran.exit_code == 1 and passed_over(ran) == ["k2"]
 
@@ -1839,7 +1840,7 @@ test "a start that ends a rotation asks, in that run alone, for another start fo
 
 test "a start in the middle of a rotation names the new key" {
   scene(main, () => {
-    rotate_teams(2 * day, all_three)
+    rotate_teams(2 * day)
     ran = run_command("start billing")
     expect Peers.live_ids() == ["k1", "k2"] and ran.exit_code == 1 and passed_over(ran) == ["k2"]
   })
@@ -1847,7 +1848,7 @@ test "a start in the middle of a rotation names the new key" {
 
 test "a start that finds a key which a person made names both keys" {
   scene(main, () => {
-    list_teams()
+    set_up(shop_and_data(), :k1_stored)
     Peers.make_key_by_hand("k9", Clock.now())
     ran = run_command("start billing")
     expect ran.exit_code == 1 and passed_over(ran) == ["k1", "k9"]
@@ -1856,7 +1857,7 @@ test "a start that finds a key which a person made names both keys" {
 
 test "a start doesn't name a key that it cleared or made, or one that's withdrawn" {
   scene(main, () => {
-    rotate_teams(1h, [])
+    rotate_teams(1h, left_on_k1: ["web", "feed", "pay"])
     now = Clock.now()
     is_withdrawn = each(false, true)
     if is_withdrawn {
@@ -1878,7 +1879,8 @@ test "after any history, a key that start finds is named, or else later runs get
   actions: Actions,
 ) {
   scene(main, () => {
-    if beginning is :switched { switch_trio() } else { list_trio() }
+    set_up(web_batch_and_pay, :k1_stored)
+    if beginning is :switched { switch_everyone() }
     if beginning is :spare_key { Peers.make_key_by_hand("spare", Clock.now()) }
     if beginning is :lost_key {
       Peers.mishaps = [lost_reply("issuer POST")]
@@ -1896,7 +1898,7 @@ test "after any history, a key that start finds is named, or else later runs get
     // That's long enough for a rollback to end, and then a rotation.
     for _ in 0..7 {
       wait(9 * day)
-      Peers.run_consumers(trio, Clock.now())
+      run_everyone()
       _ = run_command("resume billing")
     }
 
@@ -1908,7 +1910,7 @@ test "after any history, a key that start finds is named, or else later runs get
 
 test "a consumer whose turn isn't taken needs its own team's attention, until it's given the key" {
   scene(main, () => {
-    rotate_teams(15 * day, ["web", "feed"])
+    rotate_teams(15 * day, left_on_k1: ["pay"])
     ran = run_command(each("", "--owner shop ") + "status billing --json")
     expect outline(ran) == ["rotating", "! pay not_given"] and ran.exit_code == 1
     expect run_command("--owner data status billing").exit_code == 0
@@ -1921,7 +1923,7 @@ test "a consumer whose turn isn't taken needs its own team's attention, until it
 test "a consumer is only queued while the new key is young, or the account is paused" {
   scene(main, () => {
     is_paused = each(false, true)
-    rotate_teams(if is_paused { 15 * day } else { 13 * day }, ["web", "feed"])
+    rotate_teams(if is_paused { 15 * day } else { 13 * day }, left_on_k1: ["pay"])
     an_hour_ago = Clock.now() - 1h
     if is_paused {
       Peers.accounts["billing"].configured.paused_since = an_hour_ago
@@ -1934,7 +1936,7 @@ test "a consumer is only queued while the new key is young, or the account is pa
 
 test "a consumer that waits behind one whose turn isn't taken is only queued" {
   scene(main, () => {
-    rotate_teams(15 * day, ["web"])
+    rotate_teams(15 * day, left_on_k1: ["feed", "pay"])
     ran = run_command("status billing --json")
     expect outline(ran) == ["rotating", "! feed not_given", "- pay queued"] and ran.exit_code == 1
   })
@@ -1945,7 +1947,7 @@ test "whenever one team stops running advance, the work still ends or its status
   busy: Team,
 ) {
   scene(main, () => {
-    list_teams()
+    set_up(shop_and_data(), :k1_stored)
     for action in actions { action.perform() }
     advance_for(busy)
     earlier = Peers.live_ids()
