@@ -1140,28 +1140,58 @@ test "whatever fails during a rollback, it's recorded or reported, and a second 
 }
 
 type Request = advance | start | pause | resume | rollback
-type Action = run(Request) | consumers_run | day_passes | nine_days_pass
-type Actions = List<Action> where it.size <= 16
+type Team = shop | data
 
-fn Action.perform(self) {
-  match self {
+type Action =
+  | run(Request)
+  | advance(Team)
+  | withdraw  // A rollback is recorded, and left for the teams' runs to carry out.
+  | consumers_run
+  | day_passes
+  | nine_days_pass
+
+// These are for an account that's run as a whole.
+type AccountAction = Action where it is not :advance(_) | :withdraw
+type AccountActions = List<AccountAction> where it.size <= 16
+
+// These are for one that only shop and data run.
+type TeamAction = Action where it is not :run(_) | :day_passes
+type TeamActions = List<TeamAction> where it.size <= 12
+
+fn perform(action: Action) {
+  now = Clock.now()
+  match action {
     :run(request) => _ = run_command("{request.name} billing")
+    :advance(team) => advance_for(team)
+    :withdraw => if Peers.live_ids() is [_, id] {
+      Peers.accounts["billing"].configured.withdrawn[id] = now
+    }
     :consumers_run => run_everyone()
     :day_passes => wait(day)
     :nine_days_pass => wait(9 * day)
   }
 }
 
+// The team's run has to leave the other's consumers as they are.
+fn advance_for(team: Team) {
+  earlier = copy Peers.accounts["billing"].configured.consumers
+  expect run_command("--owner {team.name} advance billing").exit_code is 0 | 1
+  for name, assigned in earlier {
+    is_own = (name == "feed") == (team is :data)
+    expect is_own or Peers.accounts["billing"].configured.consumers[name] == assigned
+  }
+}
+
 // The fakes check the rules at each call.
 test "after any series of commands, a resumed account settles on a key that wasn't withdrawn" (
-  actions: Actions,
+  actions: AccountActions,
 ) {
   scene(main, () => {
     set_up(web_batch_and_pay, :k1_stored)
     if each(false, true) { switch_everyone() }
     var is_paused = false
     for action in actions {
-      action.perform()
+      perform(action)
       if action is :run(request) {
         is_paused = request is :pause | :rollback or (is_paused and request is not :resume)
       }
@@ -1350,38 +1380,13 @@ test "two teams that run at once agree on the key for a consumer that's on a dea
   })
 }
 
-type Team = shop | data
-type TeamAction = advance(Team) | withdraw | consumers_run | nine_days_pass
-type TeamActions = List<TeamAction> where it.size <= 12
-
-fn advance_for(team: Team) {
-  earlier = copy Peers.accounts["billing"].configured.consumers
-  expect run_command("--owner {team.name} advance billing").exit_code is 0 | 1
-  for name, assigned in earlier {
-    is_own = (name == "feed") == (team is :data)
-    expect is_own or Peers.accounts["billing"].configured.consumers[name] == assigned
-  }
-}
-
-fn TeamAction.perform(self) {
-  now = Clock.now()
-  match self {
-    :advance(team) => advance_for(team)
-    :withdraw => if Peers.live_ids() is [_, id] {
-      Peers.accounts["billing"].configured.withdrawn[id] = now
-    }
-    :consumers_run => run_everyone()
-    :nine_days_pass => wait(9 * day)
-  }
-}
-
 // The fakes check the rules at each call.
 test "in any order, teams move only their own consumers, and finish the work between them" (
   actions: TeamActions,
 ) {
   scene(main, () => {
     set_up(shop_and_data(), :k1_stored)
-    for action in actions { action.perform() }
+    for action in actions { perform(action) }
 
     for turn in 0..14 {
       wait(9 * day)
@@ -1876,7 +1881,7 @@ type Beginning = one_key | switched | lost_key | spare_key
 
 test "after any history, a key that start finds is named, or else later runs get rid of it" (
   beginning: Beginning,
-  actions: Actions,
+  actions: AccountActions,
 ) {
   scene(main, () => {
     set_up(web_batch_and_pay, :k1_stored)
@@ -1887,7 +1892,7 @@ test "after any history, a key that start finds is named, or else later runs get
       _ = run_command("advance")
     }
 
-    for action in actions { action.perform() }
+    for action in actions { perform(action) }
     make_no_key_due()
     Peers.mishaps.clear()
     found = Peers.live_ids()
@@ -1948,11 +1953,11 @@ test "whenever one team stops running advance, the work still ends or its status
 ) {
   scene(main, () => {
     set_up(shop_and_data(), :k1_stored)
-    for action in actions { action.perform() }
+    for action in actions { perform(action) }
     advance_for(busy)
     earlier = Peers.live_ids()
     for _ in 0..5 {
-      for action in [TeamAction.nine_days_pass, :consumers_run, :advance(busy)] { action.perform() }
+      for action in [Action.nine_days_pass, :consumers_run, :advance(busy)] { perform(action) }
     }
 
     if earlier.size == 2 and Peers.live_ids() == earlier {
