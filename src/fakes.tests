@@ -428,7 +428,7 @@ pub fn FakeAccount.changes_since(self, earlier: FakeAccount) -> List<Text> {
 
 // ## The scene
 
-pub fn scene(main: concurrent fn() -> u8, story: fn()) {
+pub fn run_scene(main: concurrent fn() -> u8, story: fn()) {
   variables: [Str] = [
     "ISSUER_URL={peer_address("issuer")}",
     "ISSUER_TOKEN=issuer-token",

@@ -2,20 +2,29 @@
 import json
 import tasks
 import server/scenarios {
-  Behavior, CommandResult, FakeResponse, count_writes_containing, Peers, checkpoint, day,
+  Behavior, CommandResult, FakeResponse, Peers, checkpoint, count_writes_containing, day,
   run_command, set_peer, set_peer_behavior, wait, write_file,
 }
-import ./fakes { FirstKey, Mishap, Trouble, assignment_of, blockage, lost_reply, rate_limit, scene }
-import ./inventory { Cadence, Consumer, Risk }
+import ./fakes { Mishap, Trouble, assignment_of, blockage, lost_reply, rate_limit }
+import ./inventory { Risk }
+import ./scenes/helpers {
+  AccountActions, Action, Plight, Team, TeamActions, Ticks, abc_and_pay, advance_for, batch_and_pay,
+  billing_with, everyone, expect_rotation_to_finish, make_no_key_due, outline, perform,
+  rotate_teams, run_everyone, run_with, search_key_ids, set_up, settle_on_new_key, shop_and_data,
+  strand_everyone, switch_everyone, web_batch_and_pay,
+}
 import ./snapshot { Configured }
 
 with scenarios
 with Peers = fakes.Servers.new()
 
+// Runs the story with the real main, against the servers in fakes.tests.
+pub fn scene(story: fn()) { fakes.run_scene(main, story) }
+
 // ## Reading
 
 test "status reports on every account, or on those that are named" {
-  scene(main, () => {
+  scene(() => {
     expect run_command("status").stdout.lines() == [
       "billing: k1 is the only live key, and is due for rotation at 2026-04-01T00:00:00Z",
       "  advance will create a key to replace k1",
@@ -28,7 +37,7 @@ test "status reports on every account, or on those that are named" {
 }
 
 test "a mistake in the command, the settings or the inventory stops it before any call" {
-  scene(main, () => {
+  scene(() => {
     write_file("bad.json", `{"accounts": {"a": {"consumers": {}, "quiet_days": 1}}}`)
     since = checkpoint()
     (command, message) = each(
@@ -44,7 +53,7 @@ test "a mistake in the command, the settings or the inventory stops it before an
 }
 
 test "a mistake in the inventory is reported with its account and its consumer" {
-  scene(main, () => {
+  scene(() => {
     checkout = `{"consumers": {"checkout": {"risk": "critical", "runs": "always"}`
     (command, rest, place) = each(
       ("status", `, "invoices": {"risk": "lo", "runs": "weekly"}}}`, "billing, consumer invoices"),
@@ -83,7 +92,7 @@ fn expect_no_start(command: Str, message: Str) {
 }
 
 test "an inventory that's named is read in place of inventory.json, even if it's missing or bad" {
-  scene(main, () => {
+  scene(() => {
     write_file("inventory.json", billing_json([web_json, pay_json]))
     expect_no_start("--inventory fleet.json status", "can't read the inventory")
 
@@ -94,7 +103,7 @@ test "an inventory that's named is read in place of inventory.json, even if it's
 }
 
 test "an inventory with a bad name, a repeated one, a bad number or no end stops the run" {
-  scene(main, () => {
+  scene(() => {
     nightly = `"jobs/nightly": {"risk": "critical", "runs": "always", "owner": "shop"}`
     pay_twice: [Str] = [
       `"pay": {"risk": "critical", "runs": "always"}`,
@@ -112,7 +121,7 @@ test "an inventory with a bad name, a repeated one, a bad number or no end stops
 }
 
 test "the last --owner counts, and there's no command that forces a revocation" {
-  scene(main, () => {
+  scene(() => {
     write_file("inventory.json", billing_json([web_json, pay_json]))
     expect_no_start("--owner shop --owner ledgers status", "ledgers")
     expect_no_start("revoke billing", "revoke")
@@ -120,7 +129,7 @@ test "the last --owner counts, and there's no command that forces a revocation" 
 }
 
 test "one account's failure doesn't stop the others" {
-  scene(main, () => {
+  scene(() => {
     set_peer_behavior("config", Behavior { path: "/accounts/billing", response: :status(404) })
     ran = run_command("status")
     expect ran.exit_code == 3
@@ -130,7 +139,7 @@ test "one account's failure doesn't stop the others" {
 }
 
 test "usage that's missing or ambiguous is an error, and isn't taken for silence" {
-  scene(main, () => {
+  scene(() => {
     usage = each(
       "",
       `, "last_used": null`,
@@ -145,7 +154,7 @@ test "usage that's missing or ambiguous is an error, and isn't taken for silence
 }
 
 test "a key that another run hands out between the two reads isn't taken for a dead one" {
-  scene(main, () => {
+  scene(() => {
     Peers.set_fate("k1", :stored)
     earlier = copy Peers.accounts["billing"]
     _ = run_command("advance billing")
@@ -159,14 +168,8 @@ test "a key that another run hands out between the two reads isn't taken for a d
 
 // ## Rotating
 
-// Billing's consumers, in order of risk.
-fn everyone() -> List<Text> { Peers.everyone() }
-
-// Each of them uses the key that it has.
-fn run_everyone(ago: Duration = 0s) { Peers.run_consumers(everyone(), Clock.now() - ago) }
-
 test "a rotation goes in order of risk, waits for a weekly job, and ends after 8 silent days" {
-  scene(main, () => {
+  scene(() => {
     var log = List<Text>()
     for today in 0..20 {
       Peers.run_consumers(["preview", "checkout"], Clock.now())
@@ -191,7 +194,7 @@ test "a rotation goes in order of risk, waits for a weekly job, and ends after 8
 }
 
 test "a consumer that goes back to the old key holds up the riskier ones until it returns" {
-  scene(main, () => {
+  scene(() => {
     _ = run_command("advance billing")
     run_everyone()
     wait(2h)
@@ -206,7 +209,7 @@ test "a consumer that goes back to the old key holds up the riskier ones until i
 }
 
 test "a consumer that goes back within one tick of the issuer's clock holds up the riskier ones" {
-  scene(main, () => {
+  scene(() => {
     _ = run_command("advance billing")
     tick = Clock.now()
     for key_id in ["k2", "k1"] { Peers.use_key("preview", key_id, tick) }
@@ -216,7 +219,7 @@ test "a consumer that goes back within one tick of the issuer's clock holds up t
 }
 
 test "a consumer that a person moved back holds up the riskier ones until it runs again" {
-  scene(main, () => {
+  scene(() => {
     _ = run_command("advance billing")
     run_everyone()
     wait(1m)
@@ -230,7 +233,7 @@ test "a consumer that a person moved back holds up the riskier ones until it run
 }
 
 test "a weekly job that nobody listed keeps the old key until it stops" {
-  scene(main, () => {
+  scene(() => {
     for today in 0..30 {
       run_everyone()
       if today is 0 | 7 | 14 | 21 { Peers.use_key("10.0.0.9", "k1", Clock.now()) }
@@ -243,7 +246,7 @@ test "a weekly job that nobody listed keeps the old key until it stops" {
 }
 
 test "status names who is holding up a rotation, worst first, and changes nothing" {
-  scene(main, () => {
+  scene(() => {
     for _ in 0..2 {
       run_everyone()
       _ = run_command("advance billing")
@@ -269,7 +272,7 @@ test "status names who is holding up a rotation, worst first, and changes nothin
 }
 
 test "an unknown caller of either key reaches each command's output and exit code" {
-  scene(main, () => {
+  scene(() => {
     _ = run_command("advance billing")
     Peers.use_key("10.0.0.9", each("k1", "k2"), Clock.now())
     command = each("status", "advance", "start search billing") + each("", " --json")
@@ -284,7 +287,7 @@ test "an unknown caller of either key reaches each command's output and exit cod
 }
 
 test "--json gives scripts each holdup's owner and reason" {
-  scene(main, () => {
+  scene(() => {
     for _ in 0..2 {
       run_everyone()
       _ = run_command("advance billing")
@@ -301,7 +304,7 @@ test "--json gives scripts each holdup's owner and reason" {
 }
 
 test "while the issuer's usage is stale, the old key stays" {
-  scene(main, () => {
+  scene(() => {
     Peers.usage_lag = 7h
     for _ in 0..5 {
       expect run_command("advance billing").exit_code == 1
@@ -316,7 +319,7 @@ test "while the issuer's usage is stale, the old key stays" {
 }
 
 test "a server that agrees to a change and doesn't make it is reported, and not asked forever" {
-  scene(main, () => {
+  scene(() => {
     set_peer_behavior("config", Behavior {
       path: "/accounts/billing/consumers",
       response: :status(204),
@@ -330,63 +333,8 @@ test "a server that agrees to a change and doesn't make it is reported, and not 
 
 // ## Consumers with no live key
 
-// These become the only accounts, on both servers and in inventory.json. Everyone has k1, which is
-// due.
-fn set_up(known: Inventory, first_key: FirstKey) {
-  write_file("inventory.json", json.encode(known))
-  Peers.start_over(known, first_key)
-}
-
-// Billing is the only account, and its consumers have no owner.
-fn billing_with(rows: [(Str, Risk, Cadence)]) -> Inventory {
-  var consumers = Map<Text, Consumer>()
-  for (name, risk, runs) in rows { consumers[name] = Consumer { risk, runs } }
-  Inventory { accounts: Map.of_pairs([("billing", Account { consumers })]) }
-}
-
-const batch_and_pay = billing_with([("batch", :low, :weekly), ("pay", :critical, :always)])
-
-const web_batch_and_pay =
-  billing_with([("web", :low, :always), ("batch", :medium, :weekly), ("pay", :critical, :always)])
-
-const abc_and_pay = billing_with([
-  ("a", :low, :always),
-  ("b", :low, :always),
-  ("c", :low, :always),
-  ("pay", :critical, :always),
-])
-
-// In billing, shop has web and pay, and data has feed. In search, data has crawl.
-fn shop_and_data(feed_risk: Risk = :low) -> Inventory {
-  billing = Map<Text, Consumer>.of_pairs([
-    ("web", Consumer { risk: :low, runs: :always, owner: "shop" }),
-    ("feed", Consumer { risk: feed_risk, runs: :always, owner: "data" }),
-    ("pay", Consumer { risk: :critical, runs: :always, owner: "shop" }),
-  ])
-  search =
-    Map<Text, Consumer>.of_pairs([("crawl", Consumer { risk: :low, runs: :always, owner: "data" })])
-  accounts = Map<Text, Account>.of_pairs([
-    ("billing", Account { consumers: billing }),
-    ("search", Account { consumers: search }),
-  ])
-  Inventory { accounts }
-}
-
-// The first account's phase, and then each of its holdups, from the output of --json.
-fn outline(ran: CommandResult) -> List<Text> {
-  reports = json.parse(ran.stdout)
-  first = reports.root().item(0)
-  var lines: List<Text> = [first.at("phase").text()]
-  for held in first.at("holdups").items() {
-    mark = if held.at("needs_attention").bool() { "!" } else { "-" }
-    lines.push("{mark} {held.at("name").text()} {held.at("reason").text()}")
-  }
-
-  lines
-}
-
 test "a consumer on a dead key gets the new one out of turn, if the old one isn't stored" {
-  scene(main, () => {
+  scene(() => {
     set_up(batch_and_pay, :k1_unstored)
     _ = run_command("advance")
     Peers.assign_by_hand("pay", "k2", Clock.now())
@@ -398,7 +346,7 @@ test "a consumer on a dead key gets the new one out of turn, if the old one isn'
 }
 
 test "a consumer with no assignment gets the old key if that's stored, and otherwise waits" {
-  scene(main, () => {
+  scene(() => {
     set_up(batch_and_pay, :k1_unstored)
     _ = run_command("advance")
     Peers.unassign_by_hand("pay")
@@ -416,7 +364,7 @@ test "a consumer with no assignment gets the old key if that's stored, and other
 }
 
 test "two runs at once give a consumer on a dead key the same one, and hasten nobody else" {
-  scene(main, () => {
+  scene(() => {
     _ = run_command("advance billing")
     expected = each("k1", "k2")
     Peers.set_fate(expected, :stored)
@@ -429,7 +377,7 @@ test "two runs at once give a consumer on a dead key the same one, and hasten no
 // ## Refused assignments
 
 test "a refused consumer doesn't block its level, and is still waited for" {
-  scene(main, () => {
+  scene(() => {
     set_up(abc_and_pay, :k1_stored)
     refusal = Behavior { path: "/accounts/billing/consumers/a", response: :status(403) }
     set_peer_behavior("config", refusal)
@@ -453,7 +401,7 @@ test "a refused consumer doesn't block its level, and is still waited for" {
 }
 
 test "whoever is refused is tried once and marked, and the others get what they would have" {
-  scene(main, () => {
+  scene(() => {
     set_up(abc_and_pay, :k1_stored)
     names: [Str] = ["a", "b", "c", "pay"]
     refused = names.filter(name => name != "b" and each(false, true))
@@ -479,7 +427,7 @@ test "whoever is refused is tried once and marked, and the others get what they 
 }
 
 test "any 4xx but 401, 408 and 429 is a refusal, and only a 401 ends the account's work at once" {
-  scene(main, () => {
+  scene(() => {
     set_up(abc_and_pay, :k1_stored)
     status: u16 =
       each(307, 400, 401, 402, 403, 404, 407, 408, 409, 412, 421, 425, 429, 499, 500, 503)
@@ -504,7 +452,7 @@ test "any 4xx but 401, 408 and 429 is a refusal, and only a 401 ends the account
 // ## Late uses of the old key
 
 test "a consumer that has switched is marked while a late use of the old key holds things up" {
-  scene(main, () => {
+  scene(() => {
     (age, used_after, expected, exit_code) = each(
       (20 * day, 20 * day - 12h, "rotating, ! web still_on_old_key", 1),
       (2 * day, 30m, "rotating, - web recently_switched", 0),
@@ -525,7 +473,7 @@ test "a consumer that has switched is marked while a late use of the old key hol
 // ## Lost keys and other failures
 
 test "a key whose creation wasn't answered is cleared, and another is made" {
-  scene(main, () => {
+  scene(() => {
     Peers.mishaps = [
       Mishap { call: "issuer POST", reply: FakeResponse { status: each(0, 500, 504) } },
     ]
@@ -545,7 +493,7 @@ test "a key whose creation wasn't answered is cleared, and another is made" {
 }
 
 test "a store that arrives after its key was cleared does nothing" {
-  scene(main, () => {
+  scene(() => {
     set_peer_behavior("config", Behavior { path: "/accounts/billing/keys", response: :late(12m) })
     expect run_command("advance billing").exit_code == 3
     set_peer_behavior("config", Behavior { path: "/accounts/billing/keys" })
@@ -558,7 +506,7 @@ test "a store that arrives after its key was cleared does nothing" {
 }
 
 test "a key that's stored just before its write-off arrives is handed out, and not revoked" {
-  scene(main, () => {
+  scene(() => {
     Peers.mishaps = [lost_reply("issuer POST")]
     _ = run_command("advance billing")
     wait(10m)
@@ -574,7 +522,7 @@ test "a key that's stored just before its write-off arrives is handed out, and n
 }
 
 test "two runs that clear a lost key at once make one key in its place" {
-  scene(main, () => {
+  scene(() => {
     Peers.set_fate("k1", :stored)
     Peers.mishaps = [lost_reply("issuer POST")]
     _ = run_command("advance billing")
@@ -585,7 +533,7 @@ test "two runs that clear a lost key at once make one key in its place" {
 }
 
 test "a write-off or a revocation that's refused is a failure, and isn't logged as done" {
-  scene(main, () => {
+  scene(() => {
     Peers.mishaps = [lost_reply("issuer POST")]
     _ = run_command("advance billing")
     wait(10m)
@@ -600,7 +548,7 @@ test "a write-off or a revocation that's refused is a failure, and isn't logged 
 }
 
 test "a write-off or a revocation is logged even if its first reply was lost" {
-  scene(main, () => {
+  scene(() => {
     Peers.mishaps = [lost_reply("issuer POST")]
     _ = run_command("advance billing")
     wait(10m)
@@ -613,7 +561,7 @@ test "a write-off or a revocation is logged even if its first reply was lost" {
 }
 
 test "a second key that a person made is never taken for a lost one" {
-  scene(main, () => {
+  scene(() => {
     Peers.make_key_by_hand("spare", Clock.now())
     wait(30 * day)
     since = checkpoint()
@@ -623,7 +571,7 @@ test "a second key that a person made is never taken for a lost one" {
 }
 
 test "a store that's refused isn't blamed on the key's creation" {
-  scene(main, () => {
+  scene(() => {
     set_peer_behavior("config", Behavior { path: "/accounts/billing/keys", response: :status(403) })
     ran = run_command("advance billing")
     expect ran.exit_code == 3
@@ -632,7 +580,7 @@ test "a store that's refused isn't blamed on the key's creation" {
 }
 
 test "whichever change is refused, the report names that one, and the log has those before it" {
-  scene(main, () => {
+  scene(() => {
     Peers.mishaps = [lost_reply("issuer POST")]
     _ = run_command("advance billing")
     wait(10m)
@@ -657,23 +605,12 @@ test "whichever change is refused, the report names that one, and the log has th
 }
 
 test "an assignment that fails names its consumer" {
-  scene(main, () => {
+  scene(() => {
     refusal = Behavior { path: "/accounts/billing/consumers", response: :status(401) }
     set_peer_behavior("config", refusal)
     ran = run_command("advance billing")
     expect ran.exit_code == 3 and ran.stdout.contains("stopped at preview, because")
   })
-}
-
-// Runs the rotation to its end, wherever it had got to. The fakes check the rules at each call.
-fn expect_rotation_to_finish() {
-  for days in [1, 1, 1, 9] {
-    wait(days * day)
-    run_everyone()
-    expect run_command("advance billing").exit_code == 0
-  }
-
-  expect Peers.live_ids() is [id] and id != "k1" and Peers.assigned_ids() == [id, id, id]
 }
 
 // A run that gets past its faults has logged every change that the servers show.
@@ -686,14 +623,14 @@ fn advance_with_faults() {
 }
 
 test "whatever fails as a key is created, the rotation finishes" {
-  scene(main, () => {
+  scene(() => {
     advance_with_faults()
     expect_rotation_to_finish()
   })
 }
 
 test "whatever fails as a lost key is cleared, the rotation finishes" {
-  scene(main, () => {
+  scene(() => {
     Peers.mishaps = [lost_reply("issuer POST")]
     _ = run_command("advance billing")
     wait(10m)
@@ -703,7 +640,7 @@ test "whatever fails as a lost key is cleared, the rotation finishes" {
 }
 
 test "whatever fails as the old key is revoked, the rotation finishes" {
-  scene(main, () => {
+  scene(() => {
     for _ in everyone() {
       _ = run_command("advance billing")
       run_everyone()
@@ -716,7 +653,7 @@ test "whatever fails as the old key is revoked, the rotation finishes" {
 }
 
 test "three runs at once, against flaky servers, keep the rules" {
-  scene(main, () => {
+  scene(() => {
     for peer in ["issuer", "config"] { set_peer(peer, :flaky(25)) }
     simulate(
       only: [],
@@ -734,10 +671,8 @@ test "three runs at once, against flaky servers, keep the rules" {
 
 // ## Starting early
 
-fn search_key_ids() -> List<Text> { Peers.accounts["search"].keys.map(key => key.id) }
-
 test "start rotates a key that isn't due, once" {
-  scene(main, () => {
+  scene(() => {
     expect run_command("start").exit_code == 2
     expect run_command("start search").exit_code == 0 and search_key_ids() == ["k1", "k2"]
     expect run_command("start search").stderr == "search: a rotation is under way already\n"
@@ -747,7 +682,7 @@ test "start rotates a key that isn't due, once" {
 }
 
 test "advance carries on from a start that lost its key" {
-  scene(main, () => {
+  scene(() => {
     Peers.mishaps = [lost_reply("issuer POST")]
     expect run_command("start search").exit_code == 3
     wait(10m)
@@ -756,7 +691,7 @@ test "advance carries on from a start that lost its key" {
 }
 
 test "a start that finds a lost key clears it, and still rotates" {
-  scene(main, () => {
+  scene(() => {
     write_file("eager.json", `{"accounts": {"search": {"consumers": {}}}}`)
     Peers.mishaps = [lost_reply("issuer POST")]
     expect run_command("-i eager.json advance").exit_code == 3
@@ -766,7 +701,7 @@ test "a start that finds a lost key clears it, and still rotates" {
 }
 
 test "a start that can't be recorded fails, and makes no key" {
-  scene(main, () => {
+  scene(() => {
     set_peer_behavior("config", Behavior {
       path: "/accounts/search/replace",
       response: :status(403),
@@ -779,7 +714,7 @@ test "a start that can't be recorded fails, and makes no key" {
 }
 
 test "two people who start at once make one key" {
-  scene(main, () => {
+  scene(() => {
     _ = simulate(only: [], () => tasks.map_index(2, _ => run_command("start search")))
     expect search_key_ids() == ["k1", "k2"]
     expect Peers.accounts["search"].configured.keys.get("k2") == :stored
@@ -788,16 +723,8 @@ test "two people who start at once make one key" {
 
 // ## Pausing
 
-// k2 is made, and each consumer gets it and uses it.
-fn switch_everyone() {
-  for name in everyone() {
-    _ = run_command("advance")
-    Peers.run_consumers([name], Clock.now())
-  }
-}
-
 test "a request needs accounts that are in a valid inventory, or no call is made" {
-  scene(main, () => {
+  scene(() => {
     listed = `{"accounts": {"billing": {"consumers": {"web": {"risk": "low", "runs": "always"}, `
     (accounts, risk, message) = each(
       ("", "critical", "ACCOUNTS"),
@@ -813,7 +740,7 @@ test "a request needs accounts that are in a valid inventory, or no call is made
 }
 
 test "a consumer that was put back by hand stays there from a pause until it's resumed" {
-  scene(main, () => {
+  scene(() => {
     set_up(web_batch_and_pay, :k1_stored)
     switch_everyone()
     wait(2 * day)
@@ -838,7 +765,7 @@ test "a consumer that was put back by hand stays there from a pause until it's r
 }
 
 test "a pause before a rotation serves a new consumer, and outlasts a start" {
-  scene(main, () => {
+  scene(() => {
     set_up(web_batch_and_pay, :k1_stored)
     _ = run_command("pause billing")
     wait(1h)
@@ -855,7 +782,7 @@ test "a pause before a rotation serves a new consumer, and outlasts a start" {
 }
 
 test "the time paused counts toward the quiet period" {
-  scene(main, () => {
+  scene(() => {
     set_up(web_batch_and_pay, :k1_stored)
     switch_everyone()
     _ = run_command("pause billing")
@@ -866,7 +793,7 @@ test "the time paused counts toward the quiet period" {
 }
 
 test "a lost key is cleared during a pause, and no other is made" {
-  scene(main, () => {
+  scene(() => {
     Peers.mishaps = [lost_reply("issuer POST")]
     _ = run_command("advance billing")
     wait(10m)
@@ -876,7 +803,7 @@ test "a lost key is cleared during a pause, and no other is made" {
 }
 
 test "resuming an account that isn't paused just advances it, and leaves the others paused" {
-  scene(main, () => {
+  scene(() => {
     _ = run_command("pause search")
     ran = run_command("resume billing")
     expect ran.exit_code == 0 and ran.stderr.starts_with("billing: created k2")
@@ -885,7 +812,7 @@ test "resuming an account that isn't paused just advances it, and leaves the oth
 }
 
 test "a request that can't be recorded fails, and nothing else is done" {
-  scene(main, () => {
+  scene(() => {
     (command, message) = each(
       ("pause", "record the pause"),
       ("resume", "lift the pause"),
@@ -904,17 +831,8 @@ test "a request that can't be recorded fails, and nothing else is done" {
 
 // ## Rolling back
 
-// Everyone has been on k2 for 20 days, so `advance` would revoke k1.
-fn settle_on_new_key() {
-  set_up(web_batch_and_pay, :k1_stored)
-  switch_everyone()
-  wait(20 * day)
-  run_everyone(ago: 1m)
-  expect run_command("status").stdout.contains("advance will revoke the old key k1")
-}
-
 test "a rollback moves everyone back, riskiest first, and resume doesn't undo it" {
-  scene(main, () => {
+  scene(() => {
     settle_on_new_key()
     ran = run_command("rollback billing --json")
     expect ran.stderr.lines() == [
@@ -942,7 +860,7 @@ test "a rollback moves everyone back, riskiest first, and resume doesn't undo it
 }
 
 test "a rollback only pauses if there's no rotation, or either key isn't stored" {
-  scene(main, () => {
+  scene(() => {
     (phase, reason) = each(
       ("settled", "there's no rotation"),
       ("unmanaged", "there's no rotation"),
@@ -965,7 +883,7 @@ test "a rollback only pauses if there's no rotation, or either key isn't stored"
 }
 
 test "a rollback that can't read the issuer, or withdraw the key, fails and leaves the pause" {
-  scene(main, () => {
+  scene(() => {
     settle_on_new_key()
     (peer, path, message) = each(
       ("issuer", "keys", "can't read the issuer"),
@@ -978,7 +896,7 @@ test "a rollback that can't read the issuer, or withdraw the key, fails and leav
 }
 
 test "a refused consumer doesn't block a rollback, and every command but status carries it on" {
-  scene(main, () => {
+  scene(() => {
     settle_on_new_key()
     Peers.block_assignments("pay", 403)
     ran = run_command("rollback billing --json")
@@ -1001,7 +919,7 @@ fn roll_everyone_back() {
 }
 
 test "a finished rollback leaves the account paused, and resume starts afresh if the key is due" {
-  scene(main, () => {
+  scene(() => {
     roll_everyone_back()
     ran = run_command("advance --json")
     expect ran.stderr == "billing: revoked k2\n" and ran.exit_code == 0
@@ -1012,15 +930,8 @@ test "a finished rollback leaves the account paused, and resume starts afresh if
   })
 }
 
-fn make_no_key_due() {
-  patient = Account { consumers: Peers.accounts["billing"].listed, rotate_after_days: 3650 }
-  write_file("inventory.json", json.encode(Inventory {
-    accounts: Map.of_pairs([("billing", patient)]),
-  }))
-}
-
 test "a key that isn't due is replaced after a rollback only if start has asked" {
-  scene(main, () => {
+  scene(() => {
     roll_everyone_back()
     make_no_key_due()
     has_asked = each(false, true)
@@ -1035,7 +946,7 @@ test "a key that isn't due is replaced after a rollback only if start has asked"
 }
 
 test "only those who have or use the withdrawn key hold up a rollback's end" {
-  scene(main, () => {
+  scene(() => {
     roll_everyone_back()
     now = Clock.now()
     var holdup: Str? = none
@@ -1069,7 +980,7 @@ test "only those who have or use the withdrawn key hold up a rollback's end" {
 }
 
 test "if the old key is revoked during a rollback, the withdrawn one is handed out and is due" {
-  scene(main, () => {
+  scene(() => {
     roll_everyone_back()
     Peers.revoke_by_hand("k1")
     ran = run_command("advance")
@@ -1091,7 +1002,7 @@ test "if the old key is revoked during a rollback, the withdrawn one is handed o
 // ## Requests among other runs and faults
 
 test "a run that read the account just before a pause finishes that step, and takes no other" {
-  scene(main, () => {
+  scene(() => {
     set_up(web_batch_and_pay, :k1_stored)
     earlier = copy Peers.accounts["billing"]
     _ = run_command("pause billing")
@@ -1103,7 +1014,7 @@ test "a run that read the account just before a pause finishes that step, and ta
 }
 
 test "a rollback that races an advance, or another rollback, leaves everyone on the old key" {
-  scene(main, () => {
+  scene(() => {
     set_up(web_batch_and_pay, :k1_stored)
     switch_everyone()
     Peers.assign_by_hand("pay", "k1", Clock.now())
@@ -1116,7 +1027,7 @@ test "a rollback that races an advance, or another rollback, leaves everyone on 
 }
 
 test "a rollback that races the old key's revocation leaves everyone on a live key" {
-  scene(main, () => {
+  scene(() => {
     settle_on_new_key()
     Peers.accounts["billing"].has_earlier_run = true
     commands: [Str] = ["rollback billing", "advance"]
@@ -1127,7 +1038,7 @@ test "a rollback that races the old key's revocation leaves everyone on a live k
 }
 
 test "whatever fails during a rollback, it's recorded or reported, and a second try finishes it" {
-  scene(main, () => {
+  scene(() => {
     settle_on_new_key()
     ran = simulate(() => run_command("rollback billing"))
     if ran.exit_code != 0 { expect run_command("rollback billing").exit_code == 0 }
@@ -1139,54 +1050,11 @@ test "whatever fails during a rollback, it's recorded or reported, and a second 
   })
 }
 
-type Request = advance | start | pause | resume | rollback
-type Team = shop | data
-
-type Action =
-  | run(Request)
-  | advance(Team)
-  | withdraw  // A rollback is recorded, and left for the teams' runs to carry out.
-  | consumers_run
-  | day_passes
-  | nine_days_pass
-
-// These are for an account that's run as a whole.
-type AccountAction = Action where it is not :advance(_) | :withdraw
-type AccountActions = List<AccountAction> where it.size <= 16
-
-// These are for one that only shop and data run.
-type TeamAction = Action where it is not :run(_) | :day_passes
-type TeamActions = List<TeamAction> where it.size <= 12
-
-fn perform(action: Action) {
-  now = Clock.now()
-  match action {
-    :run(request) => _ = run_command("{request.name} billing")
-    :advance(team) => advance_for(team)
-    :withdraw => if Peers.live_ids() is [_, id] {
-      Peers.accounts["billing"].configured.withdrawn[id] = now
-    }
-    :consumers_run => run_everyone()
-    :day_passes => wait(day)
-    :nine_days_pass => wait(9 * day)
-  }
-}
-
-// The team's run has to leave the other's consumers as they are.
-fn advance_for(team: Team) {
-  earlier = copy Peers.accounts["billing"].configured.consumers
-  expect run_command("--owner {team.name} advance billing").exit_code is 0 | 1
-  for name, assigned in earlier {
-    is_own = (name == "feed") == (team is :data)
-    expect is_own or Peers.accounts["billing"].configured.consumers[name] == assigned
-  }
-}
-
 // The fakes check the rules at each call.
 test "after any series of commands, a resumed account settles on a key that wasn't withdrawn" (
   actions: AccountActions,
 ) {
-  scene(main, () => {
+  scene(() => {
     set_up(web_batch_and_pay, :k1_stored)
     if each(false, true) { switch_everyone() }
     var is_paused = false
@@ -1221,7 +1089,7 @@ fn switch_by(command: Str, names: [Text]) {
 }
 
 test "a mistake with --owner stops the run before the servers' settings are read" {
-  scene(main, () => {
+  scene(() => {
     set_up(shop_and_data(), :k1_stored)
     billing = `"billing": {"consumers": {` + web_json + "}}"
     search = `"search": {"consumers": {"crawl": {"risk": "lo", "runs": "always", "owner": "data"}}}`
@@ -1250,7 +1118,7 @@ test "a mistake with --owner stops the run before the servers' settings are read
 }
 
 test "a team's run starts a rotation, moves its own consumers, and calls about no other account" {
-  scene(main, () => {
+  scene(() => {
     set_up(shop_and_data(), :k1_stored)
     since = checkpoint()
     ran = run_command("--owner shop advance")
@@ -1267,7 +1135,7 @@ test "a team's run starts a rotation, moves its own consumers, and calls about n
 }
 
 test "a team's run covers the accounts that are named, or else all of its own" {
-  scene(main, () => {
+  scene(() => {
     set_up(shop_and_data(), :k1_stored)
     (named, billing_keys) = each(("", 2), (" search search", 1))
     ran = run_command("--owner data advance{named}")
@@ -1277,7 +1145,7 @@ test "a team's run covers the accounts that are named, or else all of its own" {
 }
 
 test "a consumer whose turn has come is left to its own team" {
-  scene(main, () => {
+  scene(() => {
     set_up(shop_and_data(), :k1_stored)
     switch_by("advance billing", ["web", "feed"])
     wait(2 * day)
@@ -1293,7 +1161,7 @@ test "a consumer whose turn has come is left to its own team" {
 }
 
 test "an overdue consumer needs only its own team's attention" {
-  scene(main, () => {
+  scene(() => {
     set_up(shop_and_data(), :k1_stored)
     switch_by("advance billing", ["web", "feed"])
     wait(day)
@@ -1312,7 +1180,7 @@ test "an overdue consumer needs only its own team's attention" {
 }
 
 test "a team's run rolls back just its own consumers" {
-  scene(main, () => {
+  scene(() => {
     set_up(shop_and_data(), :k1_stored)
     switch_by("advance billing", ["web", "feed"])
     switch_by("advance billing", ["pay"])
@@ -1330,7 +1198,7 @@ test "a team's run rolls back just its own consumers" {
 }
 
 test "a team waits for another's less risky consumer, and either team's run ends the rotation" {
-  scene(main, () => {
+  scene(() => {
     set_up(shop_and_data(), :k1_stored)
     switch_by("--owner shop advance", ["web"])
     wait(9 * day)
@@ -1349,7 +1217,7 @@ test "a team waits for another's less risky consumer, and either team's run ends
 }
 
 test "a team's run tries to serve another team's consumer that's on a dead key" {
-  scene(main, () => {
+  scene(() => {
     set_up(shop_and_data(), :k1_stored)
     Peers.assign_by_hand("feed", "k0", Clock.now())
     status: u16 = each(204, 403, 401)
@@ -1367,7 +1235,7 @@ test "a team's run tries to serve another team's consumer that's on a dead key" 
 }
 
 test "two teams that run at once agree on the key for a consumer that's on a dead one" {
-  scene(main, () => {
+  scene(() => {
     set_up(shop_and_data(), :k1_stored)
     _ = run_command("--owner shop advance")
     Peers.assign_by_hand(each("feed", "pay"), "k0", Clock.now())
@@ -1384,7 +1252,7 @@ test "two teams that run at once agree on the key for a consumer that's on a dea
 test "in any order, teams move only their own consumers, and finish the work between them" (
   actions: TeamActions,
 ) {
-  scene(main, () => {
+  scene(() => {
     set_up(shop_and_data(), :k1_stored)
     for action in actions { perform(action) }
 
@@ -1401,14 +1269,8 @@ test "in any order, teams move only their own consumers, and finish the work bet
 
 // ## Failed assignments
 
-// shop and data have had k2 for this long, and their consumers have switched, apart from these.
-fn rotate_teams(age: Duration, left_on_k1: [Text] = []) {
-  set_up(shop_and_data(), :k1_stored)
-  Peers.rotate_by_hand(age, everyone().filter(name => not left_on_k1.has(name)), Clock.now())
-}
-
 test "one consumer's failed call doesn't stop a rollback, and a later run serves it" {
-  scene(main, () => {
+  scene(() => {
     rotate_teams(2 * day)
     Peers.block_assignments("pay", 500)
     ran = run_command("rollback billing --json")
@@ -1423,7 +1285,7 @@ test "one consumer's failed call doesn't stop a rollback, and a later run serves
 }
 
 test "a 401, or a third failed assignment in a row, fails the account" {
-  scene(main, () => {
+  scene(() => {
     rotate_teams(2 * day)
     status: u16 = each(500, 401)
     for name in everyone() { Peers.block_assignments(name, status) }
@@ -1437,7 +1299,7 @@ test "a 401, or a third failed assignment in a row, fails the account" {
 }
 
 test "one consumer's failed call doesn't strand another on a dead key, whichever team runs" {
-  scene(main, () => {
+  scene(() => {
     rotate_teams(2 * day, left_on_k1: ["web", "pay"])
     Peers.revoke_by_hand("k1")
     Peers.block_assignments("web", 500)
@@ -1455,7 +1317,7 @@ test "one consumer's failed call doesn't strand another on a dead key, whichever
 }
 
 test "a consumer whose call failed is still waited for by the riskier ones" {
-  scene(main, () => {
+  scene(() => {
     rotate_teams(2 * day, left_on_k1: ["web", "pay"])
     Peers.block_assignments("web", 503)
     ran = run_command("advance billing --json")
@@ -1475,32 +1337,13 @@ table Answer   | status: u16? | reason: Str {
   bad_token    | 401          | ""
 }
 
-type Plight = only_key | unstored | rotating | paused | rolling_back
-
-// Everyone in billing is put on a key that they have to leave. Returns that key's id.
-fn strand_everyone(plight: Plight) -> Text {
-  now = Clock.now()
-  if plight is not :only_key { Peers.rotate_by_hand(1m, [], now) }
-  match plight {
-    :only_key => Peers.accounts["billing"].keys[0].created_at = now
-    :unstored => _ = Peers.accounts["billing"].configured.keys.swap_remove("k2")
-    :rotating => {}
-    :paused => Peers.accounts["billing"].configured.paused_since = now
-    :rolling_back => Peers.accounts["billing"].configured.withdrawn["k2"] = now
-  }
-
-  bad_id = if plight is :rolling_back { "k2" } else { "k0" }
-  for name in everyone() { Peers.assign_by_hand(name, bad_id, now) }
-  bad_id
-}
-
 // They're tried in this order in every plight. In a rotation that takes two steps, one for each
 // key.
 test "whichever assignments fail, in any phase, the others leave a dead or withdrawn key" (
   plight: Plight,
   answers: [Answer; 5],
 ) {
-  scene(main, () => {
+  scene(() => {
     names: [Str] = ["a", "b", "c", "d", "e"]
     known =
       billing_with(names.map(name => (name, if name < "c" { Risk.high } else { :low }, :always)))
@@ -1529,25 +1372,13 @@ test "whichever assignments fail, in any phase, the others leave a dead or withd
 
 // ## Pausing at the last moment
 
-// Runs the command, and the other work once the command has been under way for a while.
-fn run_with(command: Str, after: Duration, meanwhile: fn()) -> CommandResult {
-  (_, ran) = tasks.all(
-    () => {
-      _ = tasks.sleep(after)
-      meanwhile()
-    },
-    () => run_command(command),
-  )
-  ran
-}
-
 fn pause_billing() {
   ran = run_command("pause billing")
   expect ran.exit_code == 0 and ran.stdout.contains("paused since")
 }
 
 test "a pause keeps the old key from a run that waits for the issuer, or to try its revocation again" {
-  scene(main, () => {
+  scene(() => {
     rotate_teams(20 * day)
     Peers.mishaps = [each(Mishap { call: "issuer GET", delay: 2s }, rate_limit("issuer DELETE"))]
     has_paused = each(true, false)
@@ -1559,7 +1390,7 @@ test "a pause keeps the old key from a run that waits for the issuer, or to try 
 }
 
 test "a resume whose reply is lost fails, and doesn't lift a later pause" {
-  scene(main, () => {
+  scene(() => {
     rotate_teams(20 * day)
     a_day_ago = Clock.now() - day
     Peers.accounts["billing"].configured.paused_since = a_day_ago
@@ -1571,7 +1402,7 @@ test "a resume whose reply is lost fails, and doesn't lift a later pause" {
 }
 
 test "a pause that the server doesn't keep fails the account, and nothing more is done to it" {
-  scene(main, () => {
+  scene(() => {
     rotate_teams(20 * day)
     reply = FakeResponse { status: each(200, 412) }
     Peers.mishaps = [
@@ -1586,7 +1417,7 @@ test "a pause that the server doesn't keep fails the account, and nothing more i
 }
 
 test "a rollback keeps the old key from a run that's under way, even if it has been resumed" {
-  scene(main, () => {
+  scene(() => {
     rotate_teams(20 * day)
     Peers.mishaps = [rate_limit("issuer DELETE")]
     ran = run_with(
@@ -1601,7 +1432,7 @@ test "a rollback keeps the old key from a run that's under way, even if it has b
 }
 
 test "a revocation goes ahead if the pause that stopped it is lifted, but isn't tried forever" {
-  scene(main, () => {
+  scene(() => {
     rotate_teams(20 * day)
     now = Clock.now()
     paused = json.encode(Configured { ..Peers.accounts["billing"].configured, paused_since: now })
@@ -1621,7 +1452,7 @@ test "a revocation goes ahead if the pause that stopped it is lifted, but isn't 
 }
 
 test "the old key stays if the pause can't be checked, or the issuer keeps failing" {
-  scene(main, () => {
+  scene(() => {
     rotate_teams(20 * day)
     (call, message) = each(("config GET", "can't read the configuration"), ("issuer DELETE", "500"))
     Peers.mishaps =
@@ -1633,7 +1464,7 @@ test "the old key stays if the pause can't be checked, or the issuer keeps faili
 }
 
 test "an unanswered try at revoking the old key is logged, whether or not a pause stops the next" {
-  scene(main, () => {
+  scene(() => {
     rotate_teams(20 * day)
     Peers.mishaps = [Mishap { ..lost_reply("issuer DELETE"), delay: 2s }]
     (has_paused, logged) = each(
@@ -1646,7 +1477,7 @@ test "an unanswered try at revoking the old key is logged, whether or not a paus
 }
 
 test "a revocation that a pause stops is logged if any earlier try got a server error" {
-  scene(main, () => {
+  scene(() => {
     rotate_teams(20 * day)
     status: u16 = each(429, 500, 503, 507)
     first_try = Mishap {
@@ -1671,14 +1502,13 @@ table Target     | call: Str {
 }
 
 type Troubles = List<(Target, Trouble)> where it.size <= 8
-type HalfSeconds = Int where 0 <= it <= 20
 
 test "whatever goes wrong, a run checks for a pause before each revocation, and resumes at most once" (
   troubles: Troubles,
-  pause_after: HalfSeconds,
+  pause_after: Ticks,
   is_resume: Bool,
 ) {
-  scene(main, () => {
+  scene(() => {
     rotate_teams(20 * day)
     Peers.mishaps = troubles.map(((target, trouble)) => trouble.strike(target.call))
     command = if is_resume { "resume billing" } else { "--owner shop advance" }
@@ -1734,7 +1564,7 @@ fn advance_shop_around(meanwhile: fn()) -> CommandResult {
 }
 
 test "a team's run leaves another team's consumer on the key that a rollback has just given it" {
-  scene(main, () => {
+  scene(() => {
     strand_feed(:low)
     ran = advance_shop_around(() => expect run_command("rollback billing").exit_code == 0)
     expect Peers.assigned_ids() == ["k1", "k1", "k1"] and ran.exit_code == 0
@@ -1743,7 +1573,7 @@ test "a team's run leaves another team's consumer on the key that a rollback has
 }
 
 test "a team's run doesn't undo another team's move of its own consumer" {
-  scene(main, () => {
+  scene(() => {
     strand_feed(:medium)
     ran = advance_shop_around(() => {
       Peers.run_consumers(["web"], Clock.now())
@@ -1756,7 +1586,7 @@ test "a team's run doesn't undo another team's move of its own consumer" {
 }
 
 test "another team's consumer that's still on its dead key is served by an assignment that's late" {
-  scene(main, () => {
+  scene(() => {
     strand_feed(:low)
     ran = advance_shop_around(() => {})
     expect Peers.assigned_ids() == ["k2", "k2", "k1"] and ran.exit_code == 0
@@ -1765,7 +1595,7 @@ test "another team's consumer that's still on its dead key is served by an assig
 }
 
 test "another team's consumer that has gone to a second dead key is served, whatever that's called" {
-  scene(main, () => {
+  scene(() => {
     strand_feed(:low)
     ran = advance_shop_around(() => Peers.assign_by_hand("feed", "s3cr3t\n\"é", Clock.now()))
     expect Peers.assigned_ids() == ["k2", "k2", "k1"] and ran.exit_code == 0
@@ -1774,7 +1604,7 @@ test "another team's consumer that has gone to a second dead key is served, what
 }
 
 test "a move of another team's consumer is logged even if its first reply was lost" {
-  scene(main, () => {
+  scene(() => {
     strand_feed(:low)
     Peers.mishaps = [lost_reply("config PUT")]
     ran = run_command("--owner shop advance")
@@ -1784,7 +1614,7 @@ test "a move of another team's consumer is logged even if its first reply was lo
 }
 
 test "a server that always answers 412 for another team's consumer has refused it" {
-  scene(main, () => {
+  scene(() => {
     set_up(shop_and_data(), :k1_stored)
     Peers.assign_by_hand("feed", "k0", Clock.now())
     Peers.block_assignments("feed", 412)
@@ -1801,10 +1631,10 @@ test "whenever another team's consumer gets a live key, in any phase, a team's r
   plight: Plight,
   on_readings: FewTroubles,
   on_assignment: FewTroubles,
-  moved_after: HalfSeconds,
+  moved_after: Ticks,
   gets_newest: Bool,
 ) {
-  scene(main, () => {
+  scene(() => {
     set_up(shop_and_data(), :k1_stored)
     _ = strand_everyone(plight)
     Peers.assign_by_hand("feed", "k0", Clock.now())
@@ -1832,7 +1662,7 @@ fn passed_over(ran: CommandResult) -> List<Text> {
 }
 
 test "a start that ends a rotation asks, in that run alone, for another start for the new key" {
-  scene(main, () => {
+  scene(() => {
     rotate_teams(20 * day)
     ran = run_command("start billing")
     expect Peers.live_ids() == ["k2"] and ran.exit_code == 1 and passed_over(ran) == ["k2"]
@@ -1844,7 +1674,7 @@ test "a start that ends a rotation asks, in that run alone, for another start fo
 }
 
 test "a start in the middle of a rotation names the new key" {
-  scene(main, () => {
+  scene(() => {
     rotate_teams(2 * day)
     ran = run_command("start billing")
     expect Peers.live_ids() == ["k1", "k2"] and ran.exit_code == 1 and passed_over(ran) == ["k2"]
@@ -1852,7 +1682,7 @@ test "a start in the middle of a rotation names the new key" {
 }
 
 test "a start that finds a key which a person made names both keys" {
-  scene(main, () => {
+  scene(() => {
     set_up(shop_and_data(), :k1_stored)
     Peers.make_key_by_hand("k9", Clock.now())
     ran = run_command("start billing")
@@ -1861,7 +1691,7 @@ test "a start that finds a key which a person made names both keys" {
 }
 
 test "a start doesn't name a key that it cleared or made, or one that's withdrawn" {
-  scene(main, () => {
+  scene(() => {
     rotate_teams(1h, left_on_k1: ["web", "feed", "pay"])
     now = Clock.now()
     is_withdrawn = each(false, true)
@@ -1883,7 +1713,7 @@ test "after any history, a key that start finds is named, or else later runs get
   beginning: Beginning,
   actions: AccountActions,
 ) {
-  scene(main, () => {
+  scene(() => {
     set_up(web_batch_and_pay, :k1_stored)
     if beginning is :switched { switch_everyone() }
     if beginning is :spare_key { Peers.make_key_by_hand("spare", Clock.now()) }
@@ -1914,7 +1744,7 @@ test "after any history, a key that start finds is named, or else later runs get
 // ## A turn that isn't taken
 
 test "a consumer whose turn isn't taken needs its own team's attention, until it's given the key" {
-  scene(main, () => {
+  scene(() => {
     rotate_teams(15 * day, left_on_k1: ["pay"])
     ran = run_command(each("", "--owner shop ") + "status billing --json")
     expect outline(ran) == ["rotating", "! pay not_given"] and ran.exit_code == 1
@@ -1926,7 +1756,7 @@ test "a consumer whose turn isn't taken needs its own team's attention, until it
 }
 
 test "a consumer is only queued while the new key is young, or the account is paused" {
-  scene(main, () => {
+  scene(() => {
     is_paused = each(false, true)
     rotate_teams(if is_paused { 15 * day } else { 13 * day }, left_on_k1: ["pay"])
     an_hour_ago = Clock.now() - 1h
@@ -1940,7 +1770,7 @@ test "a consumer is only queued while the new key is young, or the account is pa
 }
 
 test "a consumer that waits behind one whose turn isn't taken is only queued" {
-  scene(main, () => {
+  scene(() => {
     rotate_teams(15 * day, left_on_k1: ["feed", "pay"])
     ran = run_command("status billing --json")
     expect outline(ran) == ["rotating", "! feed not_given", "- pay queued"] and ran.exit_code == 1
@@ -1951,7 +1781,7 @@ test "whenever one team stops running advance, the work still ends or its status
   actions: TeamActions,
   busy: Team,
 ) {
-  scene(main, () => {
+  scene(() => {
     set_up(shop_and_data(), :k1_stored)
     for action in actions { perform(action) }
     advance_for(busy)
@@ -1971,7 +1801,7 @@ test "whenever one team stops running advance, the work still ends or its status
 // ## Secrecy
 
 test "a key's value goes to the configuration server and nowhere else" {
-  scene(main, () => {
+  scene(() => {
     since = checkpoint()
     expect_rotation_to_finish()
     expect since.places_reached(fakes.value_prefix) == [:peer("config")]
@@ -1981,7 +1811,7 @@ test "a key's value goes to the configuration server and nowhere else" {
 }
 
 test "a value isn't printed even if a server repeats it in a bad reply" {
-  scene(main, () => {
+  scene(() => {
     body = each(
       `{"id": "k2", "value": "s3cr3t-k2`,
       `{"id": "k2", "value": ["s3cr3t-k2"]}`,
@@ -2003,7 +1833,7 @@ test "a value isn't printed even if a server repeats it in a bad reply" {
 }
 
 test "a value isn't printed even if a server gives it back in a reading" {
-  scene(main, () => {
+  scene(() => {
     listed = `{"usage_through": "2027-03-01T09:00:00Z", "keys": [`
     key = listed + `{"id": "k1", "last_used": {}, `
     (peer, body, exit_code) = each(
@@ -2031,7 +1861,7 @@ test "a value isn't printed even if a server gives it back in a reading" {
 }
 
 test "a value isn't printed even if a refusal has it as its code, its message or a header" {
-  scene(main, () => {
+  scene(() => {
     body = each(
       `{"error": {"code": "s3cr3t", "message": "s3cr3t-k2"}}`,
       `{"error": "s3cr3t-k2", "code": "s3cr3t", "title": "s3cr3t-k2", "detail": "s3cr3t-k2"}`,
@@ -2049,7 +1879,7 @@ test "a value isn't printed even if a refusal has it as its code, its message or
 }
 
 test "a value that was pasted as an unlisted consumer's key_id isn't printed" {
-  scene(main, () => {
+  scene(() => {
     _ = run_command("advance billing")
     (key_id, shown) = each(("s3cr3t-value", "a key that isn't live"), ("k1", "k1"))
     Peers.assign_by_hand("ghost", key_id, Clock.now())
