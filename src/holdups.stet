@@ -49,13 +49,20 @@ pub fn of_stage(seen: Snapshot, current: Stage) -> List<Holdup> {
   proved require if current is :rolling_back(pair, _) { pair.old_key.id != pair.new_key.id }
 
   match current {
-    :single(key) =>
-      plan.consumers_without(seen, key).map(name => Holdup { name, reason: :no_live_key })
+    :single(key) => of_single(seen, key)
     :unstored(pair) => of_unstored(seen, pair.new_key)
     :rotating(pair) => of(seen, pair)
     :rolling_back(pair, _) => of_rollback(seen, pair)
     :unmanaged => []
   }
+}
+
+// Those who lack the only live key.
+fn of_single(seen: Snapshot, key: Key) -> List<Holdup> {
+  seen.account.consumers.filter_map((name, _) => {
+    if seen.is_assigned(name, key) { return none }
+    Holdup { name, reason: :no_live_key }
+  })
 }
 
 // Those who keep a rotation's old key from being revoked.
