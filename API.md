@@ -37,6 +37,8 @@ never reads a value back.
      "paused_since": "2027-03-01T08:00:00Z",
      "withdrawn": {"k3": "2027-03-01T08:00:00Z"}}
 
+Consumers' names are printed, even those that aren't in the inventory, so they mustn't be secrets.
+
 `PUT /accounts/ACCOUNT/keys/ID` with `{"state": "stored", "value": "…"}` or `{"state": "lost"}`
 records a key. It's sent with `If-None-Match: *`, and the server has to answer 412 if that id has a
 record already. So a key that's been written off as lost can never be stored and handed out later.
