@@ -33,8 +33,9 @@ hold. README.md explains the terms.
 - A consumer is `overdue` if it hasn't used the new key within its allowance: 1 hour if it runs always,
   2 if hourly, 26 if daily, 8 days if weekly, 32 if monthly, 93 if quarterly and 367 if yearly. The
   quiet period is at least the longest allowance in the account.
-- A consumer that has used the new key, but used the old one later than its allowance, is marked as
-  `still_on_old_key` for as long as that use holds up the rotation, even once it's mended.
+- A consumer that used the old key later than its allowance is marked for as long as that use holds up
+  the rotation, even once it's mended. It's `overdue` until it has used the new key, and then
+  `still_on_old_key`.
 - A consumer hasn't switched, and isn't back, if its latest uses of the two keys have the same time, or
   if its use is dated before its assignment. Coarse or skewed clocks can so cost it one more run.
 - `not_given` goes by the new key's age, and not by how long the consumer's turn has lasted. So late in
@@ -103,7 +104,8 @@ hold. README.md explains the terms.
   due at once. It's the old key of the next rotation, and if that's rolled back too, everyone returns
   to it and it's due again.
 - If a person removes either key's record from the configuration server, the rollback stops. Whoever
-  has the withdrawn key is marked, and isn't given the old one.
+  has the withdrawn key is marked, and isn't given the old one. If it's the old key's record, neither key
+  can be handed out, and whoever else lacks the old one is marked too.
 
 ### Running for one team
 - A run is for one team. If `--owner` is repeated, the last one counts.
